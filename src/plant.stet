@@ -13,7 +13,7 @@ pub data Channel { label: Name, center_khz: Khz, band: Band }
 
 pub type Plant {
   modems: NamedIdMap<Text, Modem> = NamedIdMap.new(),
-  nodes: NamedIdMap<Text, Node> = NamedIdMap.new(),
+  pub readonly nodes: NamedIdMap<Text, Node> = NamedIdMap.new(),
   // A label is only unique within its node.
   channels: NamedIdMap<(Id<Node>, Text), Channel> = NamedIdMap.new(),
   lineups: Groups<Node, Channel> = Groups.new(),

@@ -1,0 +1,155 @@
+// The bonding groups of every node, and the edits that can be made to them.
+import idmap { Groups, Id, IdMap }
+import unicode
+import ./plant { Channel, ChannelLimit, Modem, Name, Node, Plant }
+import ./rules { are_captured, are_carried, has_no_repeats, is_within_limit }
+import ./spectrum { Width, mhz }
+
+pub data Group { name: Name, modem: Id<Modem>, channels: List<Id<Channel>> = [] }
+
+pub type Refusal =
+  | blank_name
+  | name_taken
+  | not_carried
+  | already_in_group
+  | too_many(limit: ChannelLimit)
+  | too_wide(span: Width, window: Width)
+
+pub fn Refusal.reason(self) -> Text {
+  match self {
+    :blank_name => "a group needs a name"
+    :name_taken => "the node already has a group of that name"
+    :not_carried => "the node doesn't carry it"
+    :already_in_group => "it's already in the group"
+    :too_many(limit) => "the modem bonds at most {limit.with_noun("channel", "channels")}"
+    :too_wide(span, window) => "a span of {mhz(span)} MHz is over the {mhz(window)} MHz window"
+  }
+}
+
+pub type Plan {
+  pub readonly plant: Frozen<Plant>,
+  groups: IdMap<Group> = IdMap.new(),
+  homes: Groups<Node, Group> = Groups.new(),
+}
+  claim @homes.joins(@plant.nodes.by_id, @groups)
+  // Every group belongs to a node, and holds only channels that the node carries, each once, and no
+  // more of them than its modem allows.
+  claim every id: Id<Group> {
+    if @groups.has(id) {
+      @homes.owner_of(id) is some(node)
+        and are_carried(@plant, node, @groups.at(id).channels)
+        and has_no_repeats(@groups.at(id).channels)
+        and is_within_limit(@plant, @groups.at(id).modem, @groups.at(id).channels.size)
+    }
+  }
+
+// True if every group but this one is as it was, under the same node, and this one hasn't moved to
+// another node.
+spec fn Plan.differs_only_in(self, before: Plan, edited: Id<Group>) -> Bool {
+  identical(@plant, before.plant)
+    and (every id: Id<Group> {
+      id == edited or identical(@groups.get(id), before.groups.get(id))
+    })
+    and (every id: Id<Group> {
+      if @has(id) and before.has(id) { @homes.owner_of(id) == before.homes.owner_of(id) }
+    })
+}
+
+pub fn Plan.new(take plant: Frozen<Plant>) -> Plan { Plan { plant } }
+
+pub fn Plan.has(self, id: Id<Group>) -> Bool { @groups.has(id) }
+
+pub fn Plan.group(self, id: Id<Group>) -> read Group {
+  require @has(id)
+
+  @groups.at(id)
+}
+
+pub fn Plan.node_of(self, id: Id<Group>) -> Id<Node> {
+  require @has(id)
+
+  @homes.owner_of(id) else panic("every group has a node")
+}
+
+// Returns a node's groups in the order of their names.
+pub fn Plan.groups_of(self, node: Id<Node>) -> List<Id<Group>> {
+  @homes.members_of(node).sorted_by(id => unicode.name_key(@group(id).name))
+}
+
+// Returns the name without the spaces around it, or fails if it can't be used on this node.
+fn Plan.free_name(self, node: Id<Node>, typed: Str) -> Name {
+  name = Name.of(unicode.trim(typed)) else fail Refusal.blank_name
+  key = unicode.name_key(name)
+  if @homes.members_of(node).any(id => unicode.name_key(@group(id).name) == key) {
+    fail Refusal.name_taken
+  }
+
+  name
+}
+
+pub fn Plan.add_group(edit self, node: Id<Node>, name: Str, modem: Id<Modem>) -> Id<Group> {
+  require @plant.has_node(node), @plant.has_modem(modem)
+  claim if fails { identical(self, old self) }
+  claim if succeeds {
+    not (old self).has(result)
+      and @has(result)
+      and @node_of(result) == node
+      and @differs_only_in(old self, result)
+  }
+
+  id = @groups.add(Group { name: @free_name(node, name), modem })
+  @homes.put(node, id)
+  id
+}
+
+// Returns the refusal for channels that this modem's tuner can't capture at once.
+fn window_refusal(plant: Plant, modem: Id<Modem>, channels: [Id<Channel>]) -> Refusal? {
+  require plant.has_modem(modem), channels.all(id => plant.has_channel(id))
+  claim (result is none) == are_captured(plant, modem, channels)
+
+  span = (try plant.span(channels)).width()
+  window = plant.modem(modem).window_khz
+  if span > window { :too_wide(span, window) } else { none }
+}
+
+// Returns why the channel can't join the group, or none if it can.
+pub fn Plan.refusal(self, id: Id<Group>, channel: Id<Channel>) -> Refusal? {
+  require @has(id)
+
+  group = @group(id)
+  limit = @plant.modem(group.modem).max_channels
+  if not @plant.carries(@node_of(id), channel) { return :not_carried }
+  if group.channels.has(channel) { return :already_in_group }
+  if group.channels.size >= limit { return :too_many(limit) }
+  window_refusal(@plant, group.modem, group.channels + [channel])
+}
+
+pub fn Plan.add_channel(edit self, id: Id<Group>, channel: Id<Channel>) {
+  require @has(id)
+  spec before = old @group(id)
+  spec wanted = before.channels + [channel]
+
+  // A channel is refused exactly when adding it would break a rule.
+  claim succeeds
+    == (are_carried(@plant, (old self).node_of(id), wanted)
+      and not before.channels.has(channel)
+      and is_within_limit(@plant, before.modem, wanted.size)
+      and are_captured(@plant, before.modem, wanted))
+  claim if succeeds { @group(id).channels == wanted } else { identical(self, old self) }
+  claim @differs_only_in(old self, id)
+
+  if @refusal(id, channel) is some(refusal) { fail refusal }
+  @groups.at(id).channels.push(channel)
+}
+
+pub fn Plan.remove_channel(edit self, id: Id<Group>, channel: Id<Channel>) {
+  require @has(id)
+  claim every other: Id<Channel> {
+    @group(id).channels.has(other) == (other != channel and (old @group(id)).channels.has(other))
+  }
+
+  claim @differs_only_in(old self, id)
+
+  edit channels = @groups.at(id).channels
+  if channels.find(channel) is some(at) { _ = channels.remove(at) }
+}

@@ -1,0 +1,31 @@
+// The rules of a bonding group, as the claims state them. Nothing here runs, and none of it calls
+// the code that it judges.
+import idmap { Id }
+import ./plant { Channel, Modem, Node, Plant }
+
+pub spec fn has_no_repeats(channels: [Id<Channel>]) -> Bool {
+  every later in 0..channels.size {
+    every earlier in 0..later { channels[earlier] != channels[later] }
+  }
+}
+
+pub spec fn are_carried(plant: Plant, node: Id<Node>, channels: [Id<Channel>]) -> Bool {
+  every id in channels { plant.has_channel(id) and plant.carries(node, id) }
+}
+
+pub spec fn is_within_limit(plant: Plant, modem: Id<Modem>, count: Int) -> Bool {
+  plant.has_modem(modem) and count <= plant.modem(modem).max_channels
+}
+
+// No channel's upper edge is more than a capture window above any channel's lower edge.
+pub spec fn are_captured(plant: Plant, modem: Id<Modem>, channels: [Id<Channel>]) -> Bool {
+  every low in channels {
+    every high in channels {
+      plant.has_modem(modem)
+        and plant.has_channel(low)
+        and plant.has_channel(high)
+        and plant.channel(high).band.upper - plant.channel(low).band.lower
+          <= plant.modem(modem).window_khz
+    }
+  }
+}
