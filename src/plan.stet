@@ -42,6 +42,26 @@ pub type Plan {
         and is_within_limit(@plant, @groups.at(id).modem, @groups.at(id).channels.size)
     }
   }
+  // No edit reaches the groups of two nodes.
+  claim every method {
+    every a: Id<Group> {
+      every b: Id<Group> {
+        if @has_changed(old self, a) and @has_changed(old self, b) {
+          @home_now_or(old self, a) == @home_now_or(old self, b)
+        }
+      }
+    }
+  }
+
+spec fn Plan.has_changed(self, before: Plan, id: Id<Group>) -> Bool {
+  not identical(@groups.get(id), before.groups.get(id))
+    or @homes.owner_of(id) != before.homes.owner_of(id)
+}
+
+// The node that a group belongs to, or that it belonged to if it has been removed.
+spec fn Plan.home_now_or(self, before: Plan, id: Id<Group>) -> Id<Node>? {
+  @homes.owner_of(id) else before.homes.owner_of(id)
+}
 
 // True if every group but this one is as it was, under the same node, and this one hasn't moved to
 // another node.
@@ -76,11 +96,12 @@ pub fn Plan.groups_of(self, node: Id<Node>) -> List<Id<Group>> {
   @homes.members_of(node).sorted_by(id => unicode.name_key(@group(id).name))
 }
 
-// Returns the name without the spaces around it, or fails if it can't be used on this node.
-fn Plan.free_name(self, node: Id<Node>, typed: Str) -> Name {
+// Returns the name without the spaces around it, or fails if it can't be used on this node. A group
+// that's being `renamed` doesn't stand in its own way.
+fn Plan.free_name(self, node: Id<Node>, typed: Str, renamed: Id<Group>? = none) -> Name {
   name = Name.of(unicode.trim(typed)) else fail Refusal.blank_name
   key = unicode.name_key(name)
-  if @homes.members_of(node).any(id => unicode.name_key(@group(id).name) == key) {
+  if @homes.members_of(node).any(id => id != renamed and unicode.name_key(@group(id).name) == key) {
     fail Refusal.name_taken
   }
 
@@ -100,6 +121,21 @@ pub fn Plan.add_group(edit self, node: Id<Node>, name: Str, modem: Id<Modem>) ->
   id = @groups.add(Group { name: @free_name(node, name), modem })
   @homes.put(node, id)
   id
+}
+
+pub fn Plan.rename_group(edit self, id: Id<Group>, name: Str) {
+  require @has(id)
+  claim @group(id).channels == old @group(id).channels and @group(id).modem == old @group(id).modem
+  claim @differs_only_in(old self, id)
+
+  @groups.at(id).name = @free_name(@node_of(id), name, renamed: id)
+}
+
+pub fn Plan.remove_group(edit self, id: Id<Group>) {
+  claim not @has(id) and @differs_only_in(old self, id)
+
+  _ = @homes.remove_member(id)
+  _ = @groups.remove(id)
 }
 
 // Returns the refusal for channels that this modem's tuner can't capture at once.
@@ -152,4 +188,25 @@ pub fn Plan.remove_channel(edit self, id: Id<Group>, channel: Id<Channel>) {
 
   edit channels = @groups.at(id).channels
   if channels.find(channel) is some(at) { _ = channels.remove(at) }
+}
+
+// Returns why this modem can't bond the group's channels, or none if it can.
+pub fn Plan.modem_refusal(self, id: Id<Group>, modem: Id<Modem>) -> Refusal? {
+  require @has(id), @plant.has_modem(modem)
+
+  channels = @group(id).channels
+  limit = @plant.modem(modem).max_channels
+  if channels.size > limit { :too_many(limit) } else { window_refusal(@plant, modem, channels) }
+}
+
+pub fn Plan.set_modem(edit self, id: Id<Group>, modem: Id<Modem>) {
+  require @has(id), @plant.has_modem(modem)
+  spec channels = old @group(id).channels
+  claim succeeds
+    == (is_within_limit(@plant, modem, channels.size) and are_captured(@plant, modem, channels))
+  claim if succeeds { @group(id).modem == modem } else { identical(self, old self) }
+  claim @group(id).channels == channels and @differs_only_in(old self, id)
+
+  if @modem_refusal(id, modem) is some(refusal) { fail refusal }
+  @groups.at(id).modem = modem
 }

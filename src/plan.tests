@@ -1,9 +1,9 @@
-import ./fixtures { add_group, channel, describe, small_plant }
+import ./fixtures { add_group, channel, describe, modem, node, small_plant }
 
 // Returns a plan with one group, BG1 on North.
-fn plan_with(modem: Text, labels: Str) -> (Plan, Id<Group>) {
+fn plan_with(modem_name: Text, labels: Str) -> (Plan, Id<Group>) {
   var plan = Plan.new(small_plant())
-  id = add_group(edit plan, "North", "BG1", modem, labels)
+  id = add_group(edit plan, "North", "BG1", modem_name, labels)
   (plan, id)
 }
 
@@ -41,4 +41,100 @@ test "groups may share a channel, but not a name on one node" {
   expect add_group(edit plan, "North", " ", "Small", "") fails Refusal.blank_name
   expect describe(plan, "North") == ["alpha Large: A", "BG1 Small: A"]
   expect describe(plan, "South") == ["BG1 Small: B"]
+}
+
+test "a group can take another spelling of its own name, but not a neighbor's name" {
+  var (plan, id) = plan_with("Small", "A")
+  _ = add_group(edit plan, "North", "BG2", "Small", "B")
+  expect plan.rename_group(id, "bg2") fails Refusal.name_taken
+  plan.rename_group(id, "bg1")
+  expect describe(plan, "North") == ["bg1 Small: A", "BG2 Small: B"]
+}
+
+test "a group only moves to a modem that can bond it" {
+  var (plan, id) = plan_with("Large", "A B C Far")
+  expect plan.set_modem(id, modem(plan, "Small")) fails Refusal.too_many(3)
+  plan.remove_channel(id, channel(plan, "North", "B"))
+  expect plan.set_modem(id, modem(plan, "Small")) fails Refusal.too_wide(54_000, 24_000)
+  plan.remove_channel(id, channel(plan, "North", "Far"))
+  plan.set_modem(id, modem(plan, "Small"))
+  expect describe(plan, "North") == ["BG1 Small: A C"]
+}
+
+// The fixture's plant again, worked out by hand, for a model that shares no code with the plan.
+table Site | title: Str {
+  north    | "North"
+  south    | "South"
+}
+
+table Slot | title: Str {
+  one      | "1"
+  two      | "2"
+}
+
+table Tuner | title: Str | window: Int | limit: Int {
+  small     | "Small"    | 24_000      | 3
+  large     | "Large"    | 96_000      | 5
+}
+
+table Carrier | site: Site | label: Str | low: Int | high: Int {
+  a           | :north     | "A"        | 552_000  | 558_000
+  b           | :north     | "B"        | 558_000  | 564_000
+  c           | :north     | "C"        | 564_000  | 570_000
+  wide        | :north     | "Wide"     | 559_000  | 585_000
+  d           | :north     | "D"        | 570_000  | 576_000
+  e           | :north     | "E"        | 570_001  | 576_001
+  far         | :north     | "Far"      | 600_000  | 606_000
+  south_a     | :south     | "A"        | 552_000  | 558_000
+  south_b     | :south     | "B"        | 558_000  | 564_000
+}
+
+type Edit = add(List<Carrier>) | remove(Carrier) | retune(Tuner) | delete
+type ModelGroup { tuner: Tuner = :small, carriers: List<Carrier> = [] }
+
+fn ModelGroup.is_allowed_on(self, site: Site) -> Bool {
+  @carriers.size <= @tuner.limit
+    and @carriers.all(x => x.site == site and @carriers.count(y => y == x) == 1)
+    and @carriers.all(x => @carriers.all(y => y.high - x.low <= @tuner.window))
+}
+
+fn describe_model(model: Map<(Site, Slot), ModelGroup>, site: Site) -> List<Text> {
+  Slot.all.filter_map(slot => {
+    group = try model.get((site, slot))
+    labels = Carrier.all.filter(x => group.carriers.has(x)).map(x => x.label)
+    "{slot.title} {group.tuner.title}: {labels.join(" ")}"
+  })
+}
+
+test "edits agree with a plain model, on every node" (steps: List<(Site, Slot, Edit)>) {
+  var plan = Plan.new(small_plant()), model = Map<(Site, Slot), ModelGroup>()
+  for (site, slot, step) in steps {
+    id = plan.groups_of(node(plan, site.title)).first_where(x => plan.group(x).name == slot.title)
+      else add_group(edit plan, site.title, slot.title, "Small", "")
+    edit group = model.get_or_insert((site, slot), ModelGroup {})
+
+    match step {
+      :add(carriers) => for carrier in carriers {
+        wanted = ModelGroup { ..group, carriers: group.carriers + [carrier] }
+        if wanted.is_allowed_on(site) { group = wanted }
+        plan.add_channel(id, channel(plan, carrier.site.title, carrier.label)) catch _ {}
+      }
+      :remove(carrier) => {
+        group.carriers.retain(x => x != carrier)
+        plan.remove_channel(id, channel(plan, carrier.site.title, carrier.label))
+      }
+      :retune(tuner) => {
+        if (ModelGroup { ..group, tuner }).is_allowed_on(site) { group.tuner = tuner }
+        plan.set_modem(id, modem(plan, tuner.title)) catch _ {}
+      }
+      :delete => {
+        _ = model.swap_remove((site, slot))
+        plan.remove_group(id)
+      }
+    }
+
+    for any_site in Site.all {
+      expect describe(plan, any_site.title) == describe_model(model, any_site)
+    }
+  }
 }
