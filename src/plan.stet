@@ -148,16 +148,23 @@ fn window_refusal(plant: Plant, modem: Id<Modem>, channels: [Id<Channel>]) -> Re
   if span > window { :too_wide(span, window) } else { none }
 }
 
-// Returns why the channel can't join the group, or none if it can.
-pub fn Plan.refusal(self, id: Id<Group>, channel: Id<Channel>) -> Refusal? {
+// Returns why the group can't hold the channel, whatever its frequency is.
+fn Plan.membership_refusal(self, id: Id<Group>, channel: Id<Channel>) -> Refusal? {
   require @has(id)
 
   group = @group(id)
   limit = @plant.modem(group.modem).max_channels
   if not @plant.carries(@node_of(id), channel) { return :not_carried }
   if group.channels.has(channel) { return :already_in_group }
-  if group.channels.size >= limit { return :too_many(limit) }
-  window_refusal(@plant, group.modem, group.channels + [channel])
+  if group.channels.size >= limit { :too_many(limit) } else { none }
+}
+
+// Returns why the channel can't join the group, or none if it can.
+pub fn Plan.refusal(self, id: Id<Group>, channel: Id<Channel>) -> Refusal? {
+  require @has(id)
+
+  @membership_refusal(id, channel)
+    else window_refusal(@plant, @group(id).modem, @group(id).channels + [channel])
 }
 
 pub fn Plan.add_channel(edit self, id: Id<Group>, channel: Id<Channel>) {
@@ -175,6 +182,15 @@ pub fn Plan.add_channel(edit self, id: Id<Group>, channel: Id<Channel>) {
   claim @differs_only_in(old self, id)
 
   if @refusal(id, channel) is some(refusal) { fail refusal }
+  @groups.at(id).channels.push(channel)
+}
+
+// Like `add_channel`, for a group that's being loaded. That may have become too wide since it was
+// saved, if a channel has moved, and it has to be shown before it can be mended.
+pub fn Plan.restore_channel(edit self, id: Id<Group>, channel: Id<Channel>) {
+  require @has(id)
+
+  if @membership_refusal(id, channel) is some(refusal) { fail refusal }
   @groups.at(id).channels.push(channel)
 }
 
@@ -209,4 +225,34 @@ pub fn Plan.set_modem(edit self, id: Id<Group>, modem: Id<Modem>) {
 
   if @modem_refusal(id, modem) is some(refusal) { fail refusal }
   @groups.at(id).modem = modem
+}
+
+pub spec fn Plan.is_captured(self, id: Id<Group>) -> Bool {
+  @has(id) and are_captured(@plant, @group(id).modem, @group(id).channels)
+}
+
+pub spec fn Plan.is_all_captured(self) -> Bool {
+  every id: Id<Group> {
+    if @has(id) { @is_captured(id) }
+  }
+}
+
+// Returns why the group can't be saved, or none if it can. The window is the only rule that a group
+// in a Plan can break.
+pub fn Plan.fault(self, id: Id<Group>) -> Refusal? {
+  require @has(id)
+  claim (result is none) == @is_captured(id)
+
+  window_refusal(@plant, @group(id).modem, @group(id).channels)
+}
+
+// Checks every group of every node, and returns the first that can't be saved.
+pub fn Plan.first_fault(self) -> (Id<Group>, Refusal)? {
+  claim if result is some((id, _)) { @has(id) and not @is_captured(id) } else { @is_all_captured() }
+
+  for id in @groups.ids() {
+    if @fault(id) is some(refusal) { return (id, refusal) }
+  }
+
+  none
 }
