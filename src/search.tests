@@ -1,0 +1,51 @@
+fn channel(name: Str, khz: Khz) -> Choice { Choice { name, khz } }
+
+fn ranked(typed: Str, choices: [Choice]) -> List<Text> {
+  Search(typed).rank(choices).map(at => choices[at].name)
+}
+
+// Puts brackets around the letters that matched.
+fn marked(typed: Str, choice: Choice) -> Text {
+  (name, frequency) = Search(typed).highlight(choice)
+  "{bracketed(name)}|{bracketed(frequency)}"
+}
+
+fn bracketed(found: [Piece]) -> Text {
+  found.map(piece => if piece.is_match { "[{piece.text}]" } else { piece.text }).join("")
+}
+
+test "a channel is found by part of its label or its frequency, in any case" {
+  choices = [channel("DS1", 555_000), channel("DS2", 561_250), channel("Ofdm-A", 834_000)]
+  expect ranked("", choices) == ["DS1", "DS2", "Ofdm-A"]
+  expect ranked(each("ofa", "OFD", "834"), choices) == ["Ofdm-A"]
+  expect ranked(each("561.25", "561250", "ds 561", "561 MHz"), choices) == ["DS2"]
+  expect ranked("x", choices).is_empty()
+}
+
+test "letters that are together rank above letters that are apart" {
+  expect ranked("603", [channel("DS60", 435_000), channel("DS88", 603_500)]) == ["DS88", "DS60"]
+}
+
+test "a whole label or frequency comes first, even where a shorter text scores as well" {
+  expect ranked("ds1", [channel("DS10", 99_000), channel("DS1", 1_002_000)]) == ["DS1", "DS10"]
+  expect ranked("57", [channel("A", 573_000), channel("Lowest", 57_000)]) == ["Lowest", "A"]
+}
+
+test "every channel of a full lineup comes first for its own label and frequency" {
+  lineup = List.filled_by(158, n => channel("DS{n + 1}", 57_000 + 6_000 * n))
+  for choice in lineup {
+    expect ranked(choice.name, lineup)[0] == choice.name
+    expect ranked(mhz(choice.khz else panic("it's a channel")), lineup)[0] == choice.name
+  }
+}
+
+test "the typed letters are marked in the name and in the frequency" {
+  expect marked("ds 61", channel("DS2", 561_000)) == "[DS]2|5[61].000 MHz"
+  expect marked("", channel("DS2", 561_000)) == "DS2|561.000 MHz"
+  expect marked("cafr", Choice { name: "Café Row" }) == "[Caf]é [R]ow|"
+  expect marked("cafe", Choice { name: "Cafe\u{301} Row" }) == "[Cafe\u{301}] Row|"
+}
+
+test "highlighting keeps every letter of a name" (typed: Text, choice: Choice) {
+  expect Search(typed).highlight(choice).0.map(piece => piece.text).join("") == choice.name
+}
