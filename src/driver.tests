@@ -1,0 +1,38 @@
+// Types into the editor with no terminal, for the tests of each screen.
+import extra/term_ui as ui
+import extra/tui { Frame }
+import ./app { App }
+import ./fixtures { small_plant }
+import ./plan { Plan }
+import ./view
+
+pub const up = "\x1b[A"
+pub const down = "\x1b[B"
+pub const escape = "\x1b"
+pub const ctrl_q = "\x11"
+
+pub data Driver { app: App, session: ui.Session = ui.Session.new((80, 24)) }
+
+pub fn Driver.new() -> Driver { Driver { app: App(Plan.new(small_plant())) } }
+
+pub fn Driver.frame(edit self) -> Frame {
+  @session.render((edit provider) => with ui.View = edit provider { view.show(edit @app) })
+}
+
+// Returns the text of the screen after these keys.
+pub fn Driver.press(edit self, keys: Str) -> Text {
+  @session.send_keys(keys, uses_alt: false)
+  @frame().text()
+}
+
+// Returns the selected row of the list that has the keys, with single spaces between its words.
+pub fn Driver.selection(edit self) -> Text {
+  ui.highlighted_text(@frame()).words().list().join(" ")
+}
+
+// Returns the letters that are marked as having matched, from the top of the screen down.
+pub fn Driver.matched_letters(edit self) -> List<Text> {
+  @frame()
+    .runs()
+    .flat_map(row => row.filter(run => run.style.color is :yellow).map(run => run.text))
+}
