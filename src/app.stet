@@ -1,8 +1,17 @@
 // The state of the interface, and what the technician can do to it. It knows nothing about drawing.
 import idmap { Id }
+import unicode
 import ./picker { Picker }
-import ./plan { Plan }
-import ./plant { Node }
+import ./plan { Group, Plan }
+import ./plant { Modem, Node }
+
+pub type Dialog =
+  | new_group(Picker)
+  | change_modem(Id<Group>, Picker)
+  | rename(Id<Group>, typed: Text)
+  | delete(Id<Group>)
+
+pub data Notice { text: Text, is_refusal: Bool = false }
 
 pub data App {
   // The whole App is copied at each key, so a large plan is shared until it's edited.
@@ -10,15 +19,85 @@ pub data App {
   node_picker: Picker = Picker {},
   // The node that's open, or none while one is being picked.
   node: Id<Node>? = none,
+  group_row: Size = 0,
+  dialog: Dialog? = none,
+  // What came of the last key.
+  notice: Notice? = none,
 }
 
 pub fn App.new(take plan: Plan) -> App { App { plan: Frozen.of(plan) } }
 
-pub fn App.open_node(edit self, node: Id<Node>) { @node = node }
+pub fn App.open_node(edit self, node: Id<Node>) {
+  @node = node
+  @group_row = 0
+}
 
 // Goes back to the whole list of nodes, with the one that was open selected.
 pub fn App.close_node(edit self) {
   node = @node.take() else return
   row = @plan.plant.node_ids().find(node) else panic("an open node is in the plant")
   @node_picker = Picker { row }
+}
+
+// Returns the groups of the node that's open.
+pub fn App.groups(self) -> List<Id<Group>> {
+  if @node is some(node) { @plan.groups_of(node) } else { [] }
+}
+
+pub fn App.selected_group(self) -> Id<Group>? { @groups().get(@group_row) }
+
+fn App.select_group(edit self, id: Id<Group>) {
+  @node = @plan.node_of(id)
+  @group_row = @groups().find(id) else panic("a group is among its node's")
+}
+
+fn App.tell(edit self, text: Str) { @notice = Notice { text } }
+fn App.refuse(edit self, text: Str) { @notice = Notice { text, is_refusal: true } }
+
+// Every edit of the plan goes through here.
+fn App.change<E>(edit self, apply: fn(edit Plan) fails E) { @plan.edit_value(apply) }
+
+// There's nothing to ask if the plant has only one modem model.
+pub fn App.begin_group(edit self) {
+  if @plan.plant.modem_ids() is [only] { @add_group(only) } else { @dialog = :new_group(Picker {}) }
+}
+
+// The group gets the first of the names BG1, BG2 and so on that's free.
+pub fn App.add_group(edit self, modem: Id<Modem>) {
+  node = @node else panic("groups are added to an open node")
+  taken = Set.of(@groups().map(id => unicode.name_key(@plan.group(id).name)))
+  var number = 1
+  while taken.has("bg{number}") { number += 1 }
+
+  var added: Id<Group>? = none
+  @change(plan => added = plan.add_group(node, "BG{number}", modem)) catch _ {
+    panic("the name is free")
+  }
+
+  @select_group(added else panic("it was just added"))
+  @dialog = none
+}
+
+// After a refusal the dialog stays open, for another try.
+pub fn App.rename_group(edit self, id: Id<Group>, name: Str) {
+  @change(plan => plan.rename_group(id, name)) catch refusal {
+    return @refuse("Not renamed: {refusal.reason()}.")
+  }
+
+  @select_group(id)
+  @dialog = none
+}
+
+pub fn App.set_modem(edit self, id: Id<Group>, modem: Id<Modem>) {
+  @change(plan => plan.set_modem(id, modem)) catch refusal {
+    return @refuse("Not changed: {refusal.reason()}.")
+  }
+
+  @dialog = none
+}
+
+pub fn App.delete_group(edit self, id: Id<Group>) {
+  @tell("Deleted {@plan.group(id).name}.")
+  @change(plan => plan.remove_group(id))
+  @dialog = none
 }

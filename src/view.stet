@@ -2,21 +2,23 @@
 import extra/term_ui as ui
 import extra/tui { Style }
 import ./app { App }
+import ./dialogs
+import ./node_view
 import ./picker { Remark }
 import ./search { Choice }
 
 // This runs again after every key, so the state only changes inside a handler.
 pub fn show(edit app: App) {
-  title_bar(app)
-  if app.node is none {
-    node_list(edit app)
-  } else {
-    ui.spacer()
-    if ui.is_pressed(:escape, help: "nodes") { app.close_node() }
-  }
+  ui.intercept_keys(_ => {
+    app.notice = none
+    false
+  })
 
+  title_bar(app)
+  if app.node is none { node_list(edit app) } else { node_view.show(edit app) }
+  if app.dialog is none { dialogs.footer(app) }
   if ui.is_pressed(:char('q'), mods: :ctrl, help: "quit") { ui.quit() }
-  ui.key_help()
+  dialogs.show(edit app)
 }
 
 fn title_bar(app: App) {

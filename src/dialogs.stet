@@ -1,0 +1,88 @@
+// The questions that the editor asks, each in a box above the screen.
+import idmap { Id }
+import extra/term_ui as ui
+import extra/tui { Style }
+import ./app { App }
+import ./picker { Picker, Remark }
+import ./plan { Group, Plan }
+import ./plant { Modem }
+import ./search { Choice }
+import ./spectrum { mhz }
+
+pub fn show(edit app: App) {
+  dialog = app.dialog else return
+  match dialog {
+    :new_group(_) => box(edit app, "Modem model for the new group", new_group)
+    :change_modem(id, _) => box(edit app, "Modem model for {app.plan.group(id).name}", change_modem)
+    :rename(id, _) => box(edit app, "Rename {app.plan.group(id).name}", rename)
+    :delete(id) => box(edit app, "Delete {app.plan.group(id).name}?", current => {
+      if ui.is_pressed(:char('y'), help: "delete") { current.delete_group(id) }
+    })
+  }
+}
+
+// What came of the last key, and the keys that work now. It ends the screen, or else the dialog.
+pub fn footer(app: App) {
+  if app.notice is some(notice) {
+    color = if notice.is_refusal {
+      Style { color: :red, bold: true }
+    } else {
+      Style { color: :green }
+    }
+
+    ui.text(notice.text, style: color)
+  } else {
+    ui.label("")
+  }
+
+  ui.key_help()
+}
+
+fn box(edit app: App, title: Str, contents: fn(edit App)) {
+  ui.dialog("dialog", title, width: :fixed(74), () => {
+    contents(edit app)
+    if ui.is_pressed(:escape, help: "cancel") { app.dialog = none }
+    footer(app)
+  })
+}
+
+fn new_group(edit app: App) {
+  if edit app.dialog is some(:new_group(picker))
+      and pick_modem(app.plan, edit picker, none) is some(modem) {
+    app.add_group(modem)
+  }
+}
+
+fn change_modem(edit app: App) {
+  if edit app.dialog is some(:change_modem(id, picker))
+      and pick_modem(app.plan, edit picker, id) is some(modem) {
+    app.set_modem(id, modem)
+  }
+}
+
+fn rename(edit app: App) {
+  if edit app.dialog is some(:rename(id, typed)) and ui.text_input("name", edit typed) {
+    app.rename_group(id, typed)
+  }
+}
+
+// Models that can't bond `group` are marked.
+fn pick_modem(plan: Plan, edit picker: Picker, group: Id<Group>?) -> Id<Modem>? {
+  modems = plan.plant.modem_ids()
+  choices = modems.map(id => Choice { name: plan.plant.modem(id).name })
+  var picked: Size? = none
+  ui.column(height: :fixed(min(modems.size, 8) + 2), () => {
+    picked = picker.show("modem", "Type part of a name, then Enter", choices, at => {
+      modem = plan.plant.modem(modems[at])
+      limits =
+        "{modem.max_channels.with_noun("channel", "channels")} in {mhz(modem.window_khz)} MHz"
+      if group is some(id) and plan.modem_refusal(id, modems[at]) is not none {
+        Remark { text: "{limits}, too small for this group", style: Style { color: :red } }
+      } else {
+        Remark { text: limits }
+      }
+    })
+  })
+
+  modems[try picked]
+}
