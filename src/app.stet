@@ -3,7 +3,7 @@ import idmap { Id }
 import unicode
 import ./picker { Picker }
 import ./plan { Group, Plan }
-import ./plant { Modem, Node }
+import ./plant { Channel, Modem, Node }
 
 pub type Dialog =
   | new_group(Picker)
@@ -20,6 +20,9 @@ pub data App {
   // The node that's open, or none while one is being picked.
   node: Id<Node>? = none,
   group_row: Size = 0,
+  // The selected row among the group's own channels.
+  member_row: Size = 0,
+  channel_picker: Picker = Picker {},
   dialog: Dialog? = none,
   // What came of the last key.
   notice: Notice? = none,
@@ -30,6 +33,8 @@ pub fn App.new(take plan: Plan) -> App { App { plan: Frozen.of(plan) } }
 pub fn App.open_node(edit self, node: Id<Node>) {
   @node = node
   @group_row = 0
+  @member_row = 0
+  @channel_picker = Picker {}
 }
 
 // Goes back to the whole list of nodes, with the one that was open selected.
@@ -49,6 +54,7 @@ pub fn App.selected_group(self) -> Id<Group>? { @groups().get(@group_row) }
 fn App.select_group(edit self, id: Id<Group>) {
   @node = @plan.node_of(id)
   @group_row = @groups().find(id) else panic("a group is among its node's")
+  @channel_picker = Picker {}
 }
 
 fn App.tell(edit self, text: Str) { @notice = Notice { text } }
@@ -100,4 +106,23 @@ pub fn App.delete_group(edit self, id: Id<Group>) {
   @tell("Deleted {@plan.group(id).name}.")
   @change(plan => plan.remove_group(id))
   @dialog = none
+}
+
+// Afterward the whole lineup is listed again with the next channel up selected, so that Enter alone
+// adds a run of neighbors.
+pub fn App.add_channel(edit self, id: Id<Group>, channel: Id<Channel>) {
+  label = @plan.plant.channel(channel).label
+  @change(plan => plan.add_channel(id, channel)) catch refusal {
+    return @refuse("Can't add {label}: {refusal.reason()}.")
+  }
+
+  lineup = @plan.plant.lineup(@plan.node_of(id))
+  row = lineup.find(channel) else panic("the node carries it")
+  @channel_picker = Picker { row: min(row + 1, lineup.size - 1) }
+  @tell("Added {label} to {@plan.group(id).name}.")
+}
+
+pub fn App.remove_channel(edit self, id: Id<Group>, channel: Id<Channel>) {
+  @change(plan => plan.remove_channel(id, channel))
+  @tell("Removed {@plan.plant.channel(channel).label} from {@plan.group(id).name}.")
 }

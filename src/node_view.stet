@@ -1,10 +1,13 @@
-// The screen for one node: its groups, and their keys.
+// The screen for one node: its groups, the channels of the selected one, and the channels to add.
 import idmap { Id }
 import extra/term_ui as ui
 import extra/tui { Style }
 import ./app { App }
-import ./picker { Picker }
+import ./picker { Picker, Remark }
 import ./plan { Group, Plan }
+import ./plant { Channel }
+import ./search { Choice }
+import ./spectrum { exact_mhz, mhz }
 
 const group_columns = [
   ui.TableColumn { title: "Group", width: :at_most(16) },
@@ -12,15 +15,29 @@ const group_columns = [
   ui.TableColumn { title: "Channels", width: :fit, align: :right },
 ]
 
+const member_columns = [
+  ui.TableColumn { title: "Label" },
+  ui.TableColumn { title: "Center", width: :fit, align: :right },
+]
+
+const max_group_rows = 5
+
 pub fn show(edit app: App) {
-  ui.panel("Groups", height: :fill, () => group_list(edit app))
-  if ui.is_pressed(:escape, help: "nodes") { app.close_node() }
+  // The panel also has two borders and a heading.
+  height = min(app.groups().size, max_group_rows) + 3
+  ui.panel("Groups", height: :fixed(height), () => group_list(edit app))
+
+  id = app.selected_group() else return ui.spacer()
+  ui.row(height: :fill, () => {
+    ui.panel("Add a channel", width: :weighted(2), () => channel_picker(edit app, id))
+    ui.panel("In {app.plan.group(id).name}", width: :fill, () => member_list(edit app, id))
+  })
 }
 
 fn group_list(edit app: App) {
   groups = app.groups()
   if groups.is_empty() {
-    ui.label("This node has no groups yet. Press n to start one.", style: Style { dim: true })
+    hint("groups", "This node has no groups yet. Press n to start one.")
   } else {
     app.group_row = ui.table_list(
       "groups",
@@ -31,9 +48,11 @@ fn group_list(edit app: App) {
     )
   }
 
+  if ui.is_pressed(:escape, help: "nodes") { app.close_node() }
   if ui.is_pressed(:char('n'), help: "new") { app.begin_group() }
 
   id = app.selected_group() else return
+  if ui.is_pressed(:enter, help: "add channels") { ui.focus("channel") }
   if ui.is_pressed(:char('r'), help: "rename") { app.dialog = :rename(id, app.plan.group(id).name) }
   if ui.is_pressed(:char('m'), help: "modem") { app.dialog = :change_modem(id, Picker {}) }
   if ui.is_pressed(:char('d'), help: "delete") { app.dialog = :delete(id) }
@@ -46,5 +65,79 @@ fn group_cell(plan: Plan, id: Id<Group>, column: Size) {
     0 => ui.label(group.name)
     1 => ui.label(modem.name)
     else => ui.label("{group.channels.size} of {modem.max_channels}", align: :right)
+  }
+}
+
+// Stands in for an empty list under the same name, so that the focus stays where it is.
+fn hint(name: Str, text: Str) {
+  ui.control(name, _ => ui.label(text, style: Style { dim: true }))
+}
+
+fn channel_picker(edit app: App, id: Id<Group>) {
+  plan = app.plan
+  lineup = plan.plant.lineup(plan.node_of(id))
+  choices = lineup.map(each => {
+    channel = plan.plant.channel(each)
+    Choice { name: channel.label, khz: channel.center_khz }
+  })
+
+  picked = app.channel_picker.show(
+    "channel",
+    "Type part of a label or a frequency",
+    choices,
+    at => { prospect(plan, id, lineup[at]) },
+  )
+
+  if picked is some(at) { app.add_channel(id, lineup[at]) }
+  if ui.is_pressed(:escape, help: "groups") {
+    app.channel_picker = Picker {}
+    ui.focus("groups")
+  }
+
+  if ui.is_pressed(:tab, help: "remove channels") { ui.focus("members") }
+}
+
+// Says what would happen if the channel were picked.
+fn prospect(plan: Plan, id: Id<Group>, channel: Id<Channel>) -> Remark {
+  refusal = plan.refusal(id, channel) else {
+    span = plan.plant.span(plan.group(id).channels + [channel]) else panic("there's a channel")
+    return Remark { text: "fits, span {mhz(span.width())} MHz", style: Style { color: :green } }
+  }
+
+  match refusal {
+    :already_in_group => Remark { text: "in this group" }
+    :too_many(_) => Remark { text: "group is full" }
+    :too_wide(span, window) => Remark {
+      text: "{mhz(span - window)} MHz too wide",
+      style: Style { color: :red },
+    }
+    :not_carried | :blank_name | :name_taken => Remark { text: refusal.reason() }
+  }
+}
+
+fn member_list(edit app: App, id: Id<Group>) {
+  if ui.is_pressed(:escape, help: "groups") { ui.focus("groups") }
+
+  plant = app.plan.plant
+  members = plant.by_frequency(app.plan.group(id).channels)
+  if members.is_empty() { return hint("members", "No channels yet.") }
+
+  app.member_row = ui.table_list(
+    "members",
+    member_columns,
+    members.size,
+    app.member_row,
+    (row, column) => {
+      channel = plant.channel(members[row])
+      if column == 0 {
+        ui.label(channel.label)
+      } else {
+        ui.label("{exact_mhz(channel.center_khz)} MHz", align: :right)
+      }
+    },
+  )
+
+  if ui.is_pressed(:char('d'), help: "remove") or ui.is_pressed(:delete) {
+    app.remove_channel(id, members[app.member_row])
   }
 }

@@ -54,3 +54,53 @@ test "d deletes a group only after y" {
   expect editor.selection().starts_with("BG1")
   expect editor.press("dy").contains("no groups yet")
 }
+
+test "a channel is picked by its label or its frequency, with the typed letters marked" {
+  var editor = editor_with_groups()
+  _ = editor.press("{down}\rwd")
+  expect editor.matched_letters() == ["W", "d"]
+  expect editor.press("\r").contains("Added Wide to BG3.")
+  _ = editor.press("567")
+  expect editor.matched_letters() == ["567"]
+  _ = editor.press("\r")
+  expect editor.north() == ["BG1 Small: A B", "BG3 Large: A C Wide Far"]
+}
+
+test "the list says what each channel would do to the group" {
+  var editor = editor_with_groups()
+  _ = editor.press("\r")
+  expect editor.selection() == "A 555.000 MHz in this group"
+  _ = editor.press("d")
+  expect editor.selection() == "D 573.000 MHz fits, span 24 MHz"
+  _ = editor.press("\x7fe")
+  expect editor.selection() == "E 573.001 MHz 0.001 MHz too wide"
+}
+
+test "a channel that would break a rule is refused, with the reason" {
+  var editor = editor_with_groups()
+  expect editor.press("\re\r")
+    .contains("Can't add E: a span of 24.001 MHz is over the 24 MHz window.")
+  expect editor.press("\x7fa\r").contains("Can't add A: it's already in the group.")
+  expect editor.press("\x7fc\rd\r").contains("Can't add D: the modem bonds at most 3 channels.")
+  expect editor.north()[0] == "BG1 Small: A B C"
+}
+
+test "Enter alone adds the next channel up" {
+  var editor = Driver()
+  _ = editor.press("north\rnlarge\r\r561\r\r\r")
+  expect editor.north() == ["BG1 Large: B C Wide"]
+}
+
+test "d removes the selected channel, and never goes on to the group" {
+  var editor = editor_with_groups()
+  expect editor.press("\r\t{down}d").contains("Removed B from BG1.")
+  expect editor.press("ddy").contains("No channels yet.")
+  expect editor.north() == ["BG1 Small: ", "BG3 Large: A Far"]
+}
+
+test "Escape goes back a step at a time" {
+  var editor = editor_with_groups()
+  _ = editor.press("\r{each("far", "\t")}{escape}")
+  expect editor.session.focused_name() == "groups" and editor.app.channel_picker.typed.is_empty()
+  expect editor.press(escape).contains("Pick a node")
+}
