@@ -3,6 +3,7 @@ import idmap { Id }
 import extra/term_ui as ui
 import extra/tui { Style }
 import ./app { App }
+import ./gauge { Reading }
 import ./picker { Picker, Remark }
 import ./plan { Group, Plan }
 import ./plant { Channel }
@@ -13,6 +14,8 @@ const group_columns = [
   ui.TableColumn { title: "Group", width: :at_most(16) },
   ui.TableColumn { title: "Modem", width: :at_most(16) },
   ui.TableColumn { title: "Channels", width: :fit, align: :right },
+  ui.TableColumn { title: "Span of window", width: :fit, align: :right },
+  ui.TableColumn { title: "" },
 ]
 
 const member_columns = [
@@ -28,6 +31,7 @@ pub fn show(edit app: App) {
   ui.panel("Groups", height: :fixed(height), () => group_list(edit app))
 
   id = app.selected_group() else return ui.spacer()
+  gauge.show_spectrum(app.plan, id)
   ui.row(height: :fill, () => {
     ui.panel("Add a channel", width: :weighted(2), () => channel_picker(edit app, id))
     ui.panel("In {app.plan.group(id).name}", width: :fill, () => member_list(edit app, id))
@@ -64,7 +68,9 @@ fn group_cell(plan: Plan, id: Id<Group>, column: Size) {
   match column {
     0 => ui.label(group.name)
     1 => ui.label(modem.name)
-    else => ui.label("{group.channels.size} of {modem.max_channels}", align: :right)
+    2 => ui.label("{group.channels.size} of {modem.max_channels}", align: :right)
+    3 => ui.label(Reading.of_group(plan, id).figures(), align: :right)
+    else => Reading.of_group(plan, id).show_bar()
   }
 }
 

@@ -13,6 +13,13 @@ fn editor_with_groups() -> Driver {
 
 fn Driver.north(self) -> List<Text> { describe(@app.plan, "North") }
 
+test "every group shows its span against its own modem's window" {
+  var editor = editor_with_groups()
+  screen = editor.press(down)
+  expect screen.contains("12 of 24 MHz") and screen.contains("54 of 96 MHz")
+  expect screen.contains("552 to 606 MHz, with 42 MHz to spare in the 96 MHz window.")
+}
+
 test "n asks for a modem model, and gives the group the first free name" {
   var editor = editor_with_groups()
   expect editor.press("n").contains("3 channels in 24 MHz")
