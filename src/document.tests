@@ -1,0 +1,65 @@
+import system { FakeDisk }
+import ./fixtures { add_group, channel, describe, plant_json, small_plant }
+
+with Fs, Disk, FileInfo, FileControl = FakeDisk.new()
+
+fn open(source: Str = plant_json) -> Document { Document.open("plan.json", small_plant(source)) }
+
+fn Document.add(edit self, node: Text, name: Str, labels: Str) {
+  @change(plan => _ = add_group(edit plan, node, name, "Small", labels))
+}
+
+fn Document.groups(self) -> List<Text> {
+  ["North", "South"].flat_map(node => describe(@plan, node).map(group => "{node} {group}"))
+}
+
+fn saved_with(labels: Str) -> Document {
+  var document = open()
+  document.add("North", "BG1", labels)
+  document.save()
+  document
+}
+
+test "a missing file is an empty plan, and what's saved is opened again" {
+  expect open().groups().is_empty() and not io.exists("plan.json")
+  expect not saved_with("A B").has_unsaved_edits
+  expect open().groups() == ["North BG1 Small: A B"]
+}
+
+test "reloading drops the edits" {
+  var document = saved_with("A")
+  document.add("South", "BG1", "B")
+  expect document.has_unsaved_edits
+  document.reload()
+  expect document.groups() == ["North BG1 Small: A"] and not document.has_unsaved_edits
+}
+
+test "the edits are kept if there's no plan to reload" {
+  var document = saved_with("A")
+  document.add("South", "BG1", "B")
+  if each(true, false) { io.remove("plan.json") } else { io.save("plan.json", "damaged") }
+  expect document.reload() fails FileProblem { .. }
+  expect document.groups().size == 2 and document.has_unsaved_edits
+}
+
+test "a group that has become too wide stops every save until it's mended" {
+  _ = saved_with("A D")
+  before = io.read("plan.json")
+  var document = open(plant_json.replace("573000", "579000"))
+  document.add("South", "BG1", "A")
+  expect document.save() fails Fault { refusal: :too_wide(30_000, 24_000), .. }
+  expect io.read("plan.json") == before
+
+  (id, _) = document.plan.first_fault() else panic("it's still too wide")
+  document.change(plan => plan.remove_channel(id, channel(plan, "North", "D")))
+  document.save()
+  expect open().groups() == ["North BG1 Small: A", "South BG1 Small: A"]
+}
+
+test "a full disk leaves the file as it was, and the edits unsaved" {
+  var document = saved_with("A")
+  document.add("South", "BG1", "B")
+  Fs.free_bytes = 0
+  expect document.save() fails FileProblem { .. }
+  expect document.has_unsaved_edits and open().groups() == ["North BG1 Small: A"]
+}
