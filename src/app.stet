@@ -1,6 +1,7 @@
 // The state of the interface, and what the technician can do to it. It knows nothing about drawing.
 import idmap { Id }
 import unicode
+import ./document { Document, Fault, FileProblem }
 import ./picker { Picker }
 import ./plan { Group, Plan }
 import ./plant { Channel, Modem, Node }
@@ -10,12 +11,13 @@ pub type Dialog =
   | change_modem(Id<Group>, Picker)
   | rename(Id<Group>, typed: Text)
   | delete(Id<Group>)
+  | load
+  | quit
 
 pub data Notice { text: Text, is_refusal: Bool = false }
 
 pub data App {
-  // The whole App is copied at each key, so a large plan is shared until it's edited.
-  plan: Frozen<Plan>,
+  document: Document,
   node_picker: Picker = Picker {},
   // The node that's open, or none while one is being picked.
   node: Id<Node>? = none,
@@ -28,7 +30,13 @@ pub data App {
   notice: Notice? = none,
 }
 
-pub fn App.new(take plan: Plan) -> App { App { plan: Frozen.of(plan) } }
+pub fn App.new(take document: Document) -> App {
+  var app = App { document }
+  app.warn_of_fault()
+  app
+}
+
+fn App.plan(self) -> read Plan { @document.plan }
 
 pub fn App.open_node(edit self, node: Id<Node>) {
   @node = node
@@ -40,19 +48,19 @@ pub fn App.open_node(edit self, node: Id<Node>) {
 // Goes back to the whole list of nodes, with the one that was open selected.
 pub fn App.close_node(edit self) {
   node = @node.take() else return
-  row = @plan.plant.node_ids().find(node) else panic("an open node is in the plant")
+  row = @plan().plant.node_ids().find(node) else panic("an open node is in the plant")
   @node_picker = Picker { row }
 }
 
 // Returns the groups of the node that's open.
 pub fn App.groups(self) -> List<Id<Group>> {
-  if @node is some(node) { @plan.groups_of(node) } else { [] }
+  if @node is some(node) { @plan().groups_of(node) } else { [] }
 }
 
 pub fn App.selected_group(self) -> Id<Group>? { @groups().get(@group_row) }
 
 fn App.select_group(edit self, id: Id<Group>) {
-  @node = @plan.node_of(id)
+  @node = @plan().node_of(id)
   @group_row = @groups().find(id) else panic("a group is among its node's")
   @channel_picker = Picker {}
 }
@@ -60,23 +68,24 @@ fn App.select_group(edit self, id: Id<Group>) {
 fn App.tell(edit self, text: Str) { @notice = Notice { text } }
 fn App.refuse(edit self, text: Str) { @notice = Notice { text, is_refusal: true } }
 
-// Every edit of the plan goes through here.
-fn App.change<E>(edit self, apply: fn(edit Plan) fails E) { @plan.edit_value(apply) }
-
 // There's nothing to ask if the plant has only one modem model.
 pub fn App.begin_group(edit self) {
-  if @plan.plant.modem_ids() is [only] { @add_group(only) } else { @dialog = :new_group(Picker {}) }
+  if @plan().plant.modem_ids() is [only] {
+    @add_group(only)
+  } else {
+    @dialog = :new_group(Picker {})
+  }
 }
 
 // The group gets the first of the names BG1, BG2 and so on that's free.
 pub fn App.add_group(edit self, modem: Id<Modem>) {
   node = @node else panic("groups are added to an open node")
-  taken = Set.of(@groups().map(id => unicode.name_key(@plan.group(id).name)))
+  taken = Set.of(@groups().map(id => unicode.name_key(@plan().group(id).name)))
   var number = 1
   while taken.has("bg{number}") { number += 1 }
 
   var added: Id<Group>? = none
-  @change(plan => added = plan.add_group(node, "BG{number}", modem)) catch _ {
+  @document.change(plan => added = plan.add_group(node, "BG{number}", modem)) catch _ {
     panic("the name is free")
   }
 
@@ -86,7 +95,7 @@ pub fn App.add_group(edit self, modem: Id<Modem>) {
 
 // After a refusal the dialog stays open, for another try.
 pub fn App.rename_group(edit self, id: Id<Group>, name: Str) {
-  @change(plan => plan.rename_group(id, name)) catch refusal {
+  @document.change(plan => plan.rename_group(id, name)) catch refusal {
     return @refuse("Not renamed: {refusal.reason()}.")
   }
 
@@ -95,7 +104,7 @@ pub fn App.rename_group(edit self, id: Id<Group>, name: Str) {
 }
 
 pub fn App.set_modem(edit self, id: Id<Group>, modem: Id<Modem>) {
-  @change(plan => plan.set_modem(id, modem)) catch refusal {
+  @document.change(plan => plan.set_modem(id, modem)) catch refusal {
     return @refuse("Not changed: {refusal.reason()}.")
   }
 
@@ -103,26 +112,64 @@ pub fn App.set_modem(edit self, id: Id<Group>, modem: Id<Modem>) {
 }
 
 pub fn App.delete_group(edit self, id: Id<Group>) {
-  @tell("Deleted {@plan.group(id).name}.")
-  @change(plan => plan.remove_group(id))
+  @tell("Deleted {@plan().group(id).name}.")
+  @document.change(plan => plan.remove_group(id))
   @dialog = none
 }
 
 // Afterward the whole lineup is listed again with the next channel up selected, so that Enter alone
 // adds a run of neighbors.
 pub fn App.add_channel(edit self, id: Id<Group>, channel: Id<Channel>) {
-  label = @plan.plant.channel(channel).label
-  @change(plan => plan.add_channel(id, channel)) catch refusal {
+  label = @plan().plant.channel(channel).label
+  @document.change(plan => plan.add_channel(id, channel)) catch refusal {
     return @refuse("Can't add {label}: {refusal.reason()}.")
   }
 
-  lineup = @plan.plant.lineup(@plan.node_of(id))
+  lineup = @plan().plant.lineup(@plan().node_of(id))
   row = lineup.find(channel) else panic("the node carries it")
   @channel_picker = Picker { row: min(row + 1, lineup.size - 1) }
-  @tell("Added {label} to {@plan.group(id).name}.")
+  @tell("Added {label} to {@plan().group(id).name}.")
 }
 
 pub fn App.remove_channel(edit self, id: Id<Group>, channel: Id<Channel>) {
-  @change(plan => plan.remove_channel(id, channel))
-  @tell("Removed {@plan.plant.channel(channel).label} from {@plan.group(id).name}.")
+  @document.change(plan => plan.remove_channel(id, channel))
+  @tell("Removed {@plan().plant.channel(channel).label} from {@plan().group(id).name}.")
+}
+
+// Returns whether it was saved. If a group is in the way, that group is shown.
+pub fn App.save(edit self) -> Bool {
+  @dialog = none
+  @document.save() catch e {
+    match e {
+      FileProblem(problem) => @refuse("Not saved: {problem.reason}.")
+      Fault(fault) => {
+        @select_group(fault.group)
+        @refuse(
+          "Not saved. Mend {@plan().group(fault.group).name} first: {fault.refusal.reason()}."
+        )
+      }
+    }
+
+    return false
+  }
+
+  @tell("Checked and saved.")
+  true
+}
+
+pub fn App.ask_to_load(edit self) {
+  if @document.has_unsaved_edits { @dialog = :load } else { @load() }
+}
+
+pub fn App.load(edit self) {
+  @dialog = none
+  @document.reload() catch problem { return @refuse("Not loaded: {problem.reason}.") }
+  @tell("Loaded.")
+  @warn_of_fault()
+}
+
+fn App.warn_of_fault(edit self) {
+  (id, refusal) = @plan().first_fault() else return
+  node = @plan().plant.node(@plan().node_of(id))
+  @refuse("{node.name}, {@plan().group(id).name}: {refusal.reason()}.")
 }

@@ -13,10 +13,18 @@ pub fn show(edit app: App) {
   dialog = app.dialog else return
   match dialog {
     :new_group(_) => box(edit app, "Modem model for the new group", new_group)
-    :change_modem(id, _) => box(edit app, "Modem model for {app.plan.group(id).name}", change_modem)
-    :rename(id, _) => box(edit app, "Rename {app.plan.group(id).name}", rename)
-    :delete(id) => box(edit app, "Delete {app.plan.group(id).name}?", current => {
+    :change_modem(id, _) =>
+      box(edit app, "Modem model for {app.document.plan.group(id).name}", change_modem)
+    :rename(id, _) => box(edit app, "Rename {app.document.plan.group(id).name}", rename)
+    :delete(id) => box(edit app, "Delete {app.document.plan.group(id).name}?", current => {
       if ui.is_pressed(:char('y'), help: "delete") { current.delete_group(id) }
+    })
+    :load => box(edit app, "Drop your unsaved edits and load the plan file?", current => {
+      if ui.is_pressed(:char('y'), help: "load") { current.load() }
+    })
+    :quit => box(edit app, "Save your edits before quitting?", current => {
+      if ui.is_pressed(:char('s'), help: "save and quit") and current.save() { ui.quit() }
+      if ui.is_pressed(:char('x'), help: "quit without saving") { ui.quit() }
     })
   }
 }
@@ -48,14 +56,14 @@ fn box(edit app: App, title: Str, contents: fn(edit App)) {
 
 fn new_group(edit app: App) {
   if edit app.dialog is some(:new_group(picker))
-      and pick_modem(app.plan, edit picker, none) is some(modem) {
+      and pick_modem(app.document.plan, edit picker, none) is some(modem) {
     app.add_group(modem)
   }
 }
 
 fn change_modem(edit app: App) {
   if edit app.dialog is some(:change_modem(id, picker))
-      and pick_modem(app.plan, edit picker, id) is some(modem) {
+      and pick_modem(app.document.plan, edit picker, id) is some(modem) {
     app.set_modem(id, modem)
   }
 }

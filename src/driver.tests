@@ -2,18 +2,25 @@
 import extra/term_ui as ui
 import extra/tui { Frame }
 import ./app { App }
-import ./fixtures { small_plant }
-import ./plan { Plan }
+import ./document { Document }
+import ./fixtures { describe, plant_json, small_plant }
 import ./view
 
-pub const up = "\x1b[A"
 pub const down = "\x1b[B"
 pub const escape = "\x1b"
+pub const ctrl_c = "\x03"
+pub const ctrl_o = "\x0f"
+pub const ctrl_s = "\x13"
 pub const ctrl_q = "\x11"
 
 pub data Driver { app: App, session: ui.Session = ui.Session.new((80, 24)) }
 
-pub fn Driver.new() -> Driver { Driver { app: App(Plan.new(small_plant())) } }
+// Opens plan.json on the test's disk.
+pub fn Driver.new(plant_source: Str = plant_json) -> Driver {
+  Driver { app: App(Document.open("plan.json", small_plant(plant_source))) }
+}
+
+pub fn Driver.north(self) -> List<Text> { describe(@app.document.plan, "North") }
 
 pub fn Driver.frame(edit self) -> Frame {
   @session.render((edit provider) => with ui.View = edit provider { view.show(edit @app) })

@@ -1,4 +1,4 @@
-// bonding PLANT
+// bonding PLANT PLAN
 //
 // A full-screen editor for the bonding groups of each fiber node.
 import cli
@@ -8,7 +8,7 @@ import system { unquoted_line }
 import terminal
 import extra/term_ui as ui
 import ./app { App }
-import ./plan { Plan }
+import ./document { Document }
 import ./plant { Plant }
 import ./plant_file
 import ./view
@@ -16,9 +16,10 @@ import ./view
 // Edits the bonding groups of each fiber node.
 data Options {
   plant: cli.File,  // the nodes, their channels and the modem models, as JSON
+  plan: cli.File,   // the groups, which the first save creates
 }
 
-Options is cli.Cli { plant as "PLANT" }
+Options is cli.Cli { plant as "PLANT", plan as "PLAN" }
 
 // How long the program has to finish after a signal such as SIGTERM.
 const time_to_stop = 5s
@@ -54,8 +55,15 @@ fn run_on_screen(edit app: App) -> ui.Ending {
 }
 
 fn run(options: Options) -> u8 {
-  var app = App(Plan.new(Frozen.of(read_plant(options.plant.path()))))
-  match run_on_screen(edit app) {
+  plant = Frozen.of(read_plant(options.plant.path()))
+  document = Document.open(options.plan.path(), plant) catch problem {
+    fail Failure { message: "can't load the plan: {problem.reason}" }
+  }
+
+  var app = App(document)
+  ending = run_on_screen(edit app)
+  if app.document.has_unsaved_edits { Log.line("bonding: the latest edits weren't saved") }
+  match ending {
     :quit => 0
     :interrupted => 130  // as a shell reports Ctrl-C
   }

@@ -1,12 +1,12 @@
 // These tests run the real main on a simulated machine.
 import extra/tui
 import server/scenarios {
-  CommandResult, HostProcess, becomes_true, run_command, start_command, write_file,
+  CommandResult, HostProcess, becomes_true, read_file, run_command, start_command, write_file,
 }
-import ./driver { ctrl_q }
+import ./driver { ctrl_q, ctrl_s }
 import ./fixtures { plant_json }
 
-const arguments = "plant.json"
+const arguments = "plant.json plan.json"
 
 fn on_machine(scene: fn()) {
   scenarios.run(main, autostart: false, files: [("plant.json", plant_json)], scene)
@@ -30,12 +30,21 @@ fn start_editor() -> HostProcess {
   editor
 }
 
-test "a node is picked, and Ctrl-Q ends with success" with scenarios {
+test "a group that's saved is there in the next run" with scenarios {
   on_machine(() => {
     editor = start_editor()
-    press(editor, "sou\r", "› South")
+    press(editor, "sou\rn\r\r\r\r{ctrl_s}", "Checked and saved.")
     editor.type_text(ctrl_q)
     expect editor.wait_for_exit(5s) == 0
+    press(start_editor(), "sou\r", "12 of 24 MHz")
+  })
+}
+
+test "a file that isn't a plan is left alone" with scenarios {
+  on_machine(() => {
+    outcome = run_command("plant.json plant.json", has_terminal: true)
+    expect outcome.exit_code == 1 and outcome.stderr.contains("can't load the plan")
+    expect read_file("plant.json") == plant_json
   })
 }
 

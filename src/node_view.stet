@@ -31,10 +31,10 @@ pub fn show(edit app: App) {
   ui.panel("Groups", height: :fixed(height), () => group_list(edit app))
 
   id = app.selected_group() else return ui.spacer()
-  gauge.show_spectrum(app.plan, id)
+  gauge.show_spectrum(app.document.plan, id)
   ui.row(height: :fill, () => {
     ui.panel("Add a channel", width: :weighted(2), () => channel_picker(edit app, id))
-    ui.panel("In {app.plan.group(id).name}", width: :fill, () => member_list(edit app, id))
+    ui.panel("In {app.document.plan.group(id).name}", width: :fill, () => member_list(edit app, id))
   })
 }
 
@@ -48,7 +48,7 @@ fn group_list(edit app: App) {
       group_columns,
       groups.size,
       app.group_row,
-      (row, column) => { group_cell(app.plan, groups[row], column) },
+      (row, column) => { group_cell(app.document.plan, groups[row], column) },
     )
   }
 
@@ -57,7 +57,10 @@ fn group_list(edit app: App) {
 
   id = app.selected_group() else return
   if ui.is_pressed(:enter, help: "add channels") { ui.focus("channel") }
-  if ui.is_pressed(:char('r'), help: "rename") { app.dialog = :rename(id, app.plan.group(id).name) }
+  if ui.is_pressed(:char('r'), help: "rename") {
+    app.dialog = :rename(id, app.document.plan.group(id).name)
+  }
+
   if ui.is_pressed(:char('m'), help: "modem") { app.dialog = :change_modem(id, Picker {}) }
   if ui.is_pressed(:char('d'), help: "delete") { app.dialog = :delete(id) }
 }
@@ -80,7 +83,7 @@ fn hint(name: Str, text: Str) {
 }
 
 fn channel_picker(edit app: App, id: Id<Group>) {
-  plan = app.plan
+  plan = app.document.plan
   lineup = plan.plant.lineup(plan.node_of(id))
   choices = lineup.map(each => {
     channel = plan.plant.channel(each)
@@ -124,8 +127,8 @@ fn prospect(plan: Plan, id: Id<Group>, channel: Id<Channel>) -> Remark {
 fn member_list(edit app: App, id: Id<Group>) {
   if ui.is_pressed(:escape, help: "groups") { ui.focus("groups") }
 
-  plant = app.plan.plant
-  members = plant.by_frequency(app.plan.group(id).channels)
+  plant = app.document.plan.plant
+  members = plant.by_frequency(app.document.plan.group(id).channels)
   if members.is_empty() { return hint("members", "No channels yet.") }
 
   app.member_row = ui.table_list(

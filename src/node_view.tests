@@ -1,17 +1,20 @@
+import system { FakeDisk }
 import ./driver { Driver, down, escape }
-import ./fixtures { add_group, describe, plant_json, small_plant }
+import ./fixtures { add_group, plant_json }
+
+with Fs, Disk, FileInfo, FileControl = FakeDisk.new()
 
 // North is open, with a group of each modem model.
 fn editor_with_groups() -> Driver {
-  var plan = Plan.new(small_plant())
-  _ = add_group(edit plan, "North", "BG1", "Small", "A B")
-  _ = add_group(edit plan, "North", "BG3", "Large", "A Far")
-  var editor = Driver { app: App(plan) }
+  var editor = Driver()
+  editor.app.document.change(plan => {
+    _ = add_group(edit plan, "North", "BG1", "Small", "A B")
+    _ = add_group(edit plan, "North", "BG3", "Large", "A Far")
+  })
+
   _ = editor.press("north\r")
   editor
 }
-
-fn Driver.north(self) -> List<Text> { describe(@app.plan, "North") }
 
 test "every group shows its span against its own modem's window" {
   var editor = editor_with_groups()
@@ -30,7 +33,7 @@ test "n asks for a modem model, and gives the group the first free name" {
 
 test "n doesn't ask if there's only one model" {
   small = `{"name": "Small", "window_khz": 24000, "max_channels": 3},`
-  var editor = Driver { app: App(Plan.new(small_plant(plant_json.replace(small, "")))) }
+  var editor = Driver(plant_json.replace(small, ""))
   expect editor.press("north\r").contains("no groups yet")
   _ = editor.press("n")
   expect editor.north() == ["BG1 Large: "]

@@ -1,42 +1,72 @@
 // The frame of the screen, the list of nodes, and the keys that work everywhere.
+import idmap { Id }
 import extra/term_ui as ui
-import extra/tui { Style }
+import extra/tui { Event, Style }
 import ./app { App }
 import ./dialogs
 import ./node_view
 import ./picker { Remark }
+import ./plan { Plan }
+import ./plant { Node }
 import ./search { Choice }
 
 // This runs again after every key, so the state only changes inside a handler.
 pub fn show(edit app: App) {
-  ui.intercept_keys(_ => {
+  ui.intercept_keys(event => {
     app.notice = none
-    false
+    handle_quit_key(edit app, event)
   })
 
   title_bar(app)
   if app.node is none { node_list(edit app) } else { node_view.show(edit app) }
   if app.dialog is none { dialogs.footer(app) }
-  if ui.is_pressed(:char('q'), mods: :ctrl, help: "quit") { ui.quit() }
+  if ui.is_pressed(:char('s'), mods: :ctrl) { _ = app.save() }
+  if ui.is_pressed(:char('o'), mods: :ctrl) { app.ask_to_load() }
   dialogs.show(edit app)
 }
 
+// Returns whether it took the key. This comes before any dialog, where Ctrl-C would otherwise drop
+// the edits without asking.
+fn handle_quit_key(edit app: App, event: Event) -> Bool {
+  :key(:char(letter), :ctrl) = event else return false
+  has_edits = app.document.has_unsaved_edits
+  match letter {
+    'c' if not has_edits or app.dialog is some(:quit) => return false
+    'c' | 'q' if has_edits => app.dialog = :quit
+    'q' => ui.quit()
+    else => return false
+  }
+
+  true
+}
+
 fn title_bar(app: App) {
-  place = if app.node is some(node) { " › {app.plan.plant.node(node).name}" } else { "" }
-  ui.label(" Bonding groups{place}", style: Style { bold: true })
+  place = if app.node is some(node) { " › {app.document.plan.plant.node(node).name}" } else { "" }
+  ui.row(gap: 1, () => {
+    ui.label(" Nodes{place}", style: Style { bold: true }, width: :fill)
+    if app.document.has_unsaved_edits { ui.label("[unsaved]", style: Style { color: :magenta }) }
+    ui.label("ctrl+s save  ctrl+o load  ctrl+q quit", style: Style { dim: true })
+  })
 }
 
 fn node_list(edit app: App) {
-  plan = app.plan
+  plan = app.document.plan
   nodes = plan.plant.node_ids()
   choices = nodes.map(node => Choice { name: plan.plant.node(node).name })
   ui.panel("Pick a node", height: :fill, () => {
     picked = app.node_picker.show("node", "Type part of a name, then Enter", choices, at => {
-      channels = plan.plant.lineup(nodes[at]).size.with_noun("channel", "channels")
-      groups = plan.groups_of(nodes[at]).size.with_noun("group", "groups")
-      Remark { text: "{channels}, {groups}" }
+      node_summary(plan, nodes[at])
     })
 
     if picked is some(at) { app.open_node(nodes[at]) }
   })
+}
+
+fn node_summary(plan: Plan, node: Id<Node>) -> Remark {
+  groups = plan.groups_of(node)
+  channels = plan.plant.lineup(node).size.with_noun("channel", "channels")
+  text = "{channels}, {groups.size.with_noun("group", "groups")}"
+  too_wide = groups.count(id => plan.fault(id) is not none)
+  if too_wide == 0 { return Remark { text } }
+  Remark { text: "{text}, {too_wide} too wide", style: Style { color: :red } }
 }

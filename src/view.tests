@@ -1,4 +1,11 @@
-import ./driver { Driver, ctrl_q, down, escape }
+import system { FakeDisk }
+import ./driver { Driver, ctrl_c, ctrl_o, ctrl_q, ctrl_s, down, escape }
+import ./fixtures { plant_json }
+
+with Fs, Disk, FileInfo, FileControl = FakeDisk.new()
+
+// Gives North a group of A and D, which fills its window.
+const make_group = "north\rnsmall\r\ra\rd\r"
 
 test "it starts with every node, and the first selected" {
   var editor = Driver()
@@ -10,7 +17,7 @@ test "typing narrows the nodes and marks the letters, and Enter opens the best" 
   var editor = Driver()
   expect not editor.press("sth").contains("North")
   expect editor.matched_letters() == ["S", "th"]
-  expect editor.press("\r").contains("Bonding groups › South")
+  expect editor.press("\r").contains("Nodes › South")
 }
 
 test "typing goes back to the top of the list" {
@@ -33,4 +40,54 @@ test "Ctrl-Q quits" {
   var editor = Driver()
   _ = editor.press(ctrl_q)
   expect editor.session.has_quit()
+}
+
+test "Ctrl-S saves, and Ctrl-O asks before it drops edits" {
+  var editor = Driver()
+  expect editor.press(make_group).contains("[unsaved]")
+  saved = editor.press(ctrl_s)
+  expect saved.contains("Checked and saved.") and not saved.contains("[unsaved]")
+
+  expect editor.press("b\r{ctrl_o}").contains("Drop your unsaved edits")
+  _ = editor.press(escape)
+  expect editor.north() == ["BG1 Small: A B D"]
+  expect editor.press("{ctrl_o}y").contains("Loaded.")
+  expect editor.north() == ["BG1 Small: A D"]
+}
+
+test "a refused channel leaves nothing to save" {
+  var editor = Driver()
+  expect not editor.press("{make_group}{ctrl_s}far\r").contains("[unsaved]")
+}
+
+test "quitting with unsaved edits asks first, even from a dialog" {
+  var editor = Driver()
+  _ = editor.press("{make_group}{each("", "{escape}r")}")
+  expect editor.press(each(ctrl_q, ctrl_c)).contains("Save your edits before quitting?")
+  expect not editor.session.has_quit()
+
+  answer = each("s", "x", ctrl_c)
+  _ = editor.press(answer)
+  expect editor.session.has_quit() and Driver().north().size == Int(answer == "s")
+}
+
+test "it doesn't quit if the save fails" {
+  var editor = Driver()
+  Fs.free_bytes = 0
+  expect editor.press("{make_group}{ctrl_q}s").contains("Not saved: plan.json")
+  expect not editor.session.has_quit()
+}
+
+test "a group that has become too wide is pointed out, and a save goes to it" {
+  var earlier = Driver()
+  _ = earlier.press("{make_group}{ctrl_s}")
+
+  var editor = Driver(plant_json.replace("573000", "579000"))
+  opening = editor.press("")
+  expect opening.contains("North, BG1: a span of 30 MHz is over the 24 MHz window.")
+  expect opening.contains("1 group, 1 too wide")
+
+  refused = editor.press("south\r{ctrl_s}")
+  expect refused.contains("Not saved. Mend BG1 first") and refused.contains("› North")
+  expect editor.press("mlarge\r{ctrl_s}").contains("Checked and saved.")
 }

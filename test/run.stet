@@ -29,7 +29,8 @@ fn main() {
   }
 
   io.save("plant.json", plant)
-  :started(child) = exec.start("{program} plant.json", options) else panic("it didn't start")
+  :started(child) =
+    exec.start("{program} plant.json plan.json", options) else panic("it didn't start")
   terminal = Exec.stream(child, :input) else panic("it has no terminal")
   var screen = tui.Pane.new(80, 24, 0)
   wait_for(terminal, edit screen, "Pick a node")
