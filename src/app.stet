@@ -2,6 +2,7 @@
 import idmap { Id }
 import unicode
 import ./document { Document, Fault, FileProblem }
+import ./merge { Conflict }
 import ./picker { Picker }
 import ./plan { Group, Plan }
 import ./plant { Channel, Modem, Node }
@@ -13,6 +14,7 @@ pub type Dialog =
   | delete(Id<Group>)
   | load
   | quit
+  | overrule(Conflict)
 
 pub data Notice { text: Text, is_refusal: Bool = false }
 
@@ -142,6 +144,7 @@ pub fn App.save(edit self) -> Bool {
   @document.save() catch e {
     match e {
       FileProblem(problem) => @refuse("Not saved: {problem.reason}.")
+      Conflict(conflict) => @dialog = :overrule(conflict)
       Fault(fault) => {
         @select_group(fault.group)
         @refuse(
@@ -155,6 +158,11 @@ pub fn App.save(edit self) -> Bool {
 
   @tell("Checked and saved.")
   true
+}
+
+pub fn App.overrule(edit self, conflict: Conflict) {
+  @document.overrule(conflict)
+  _ = @save()
 }
 
 pub fn App.ask_to_load(edit self) {

@@ -22,6 +22,10 @@ pub fn show(edit app: App) {
     :load => box(edit app, "Drop your unsaved edits and load the plan file?", current => {
       if ui.is_pressed(:char('y'), help: "load") { current.load() }
     })
+    :overrule(conflict) => box(edit app, "Not saved", current => {
+      ui.text("Somebody else has saved different groups for {conflict.node}.")
+      if ui.is_pressed(:char('y'), help: "replace theirs with yours") { current.overrule(conflict) }
+    })
     :quit => box(edit app, "Save your edits before quitting?", current => {
       if ui.is_pressed(:char('s'), help: "save and quit") and current.save() { ui.quit() }
       if ui.is_pressed(:char('x'), help: "quit without saving") { ui.quit() }

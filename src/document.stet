@@ -1,8 +1,9 @@
 // A plan and the file that it's kept in. This is the only module that writes anything.
+import file_changes { Snapshot }
 import idmap { Id }
-import io
+import ./merge { Conflict }
 import ./plan { Group, Plan, Refusal }
-import ./plan_file
+import ./plan_file { PlanFile }
 import ./plant { Plant }
 
 // The whole of the editor's state is copied at each key, so a large plan is shared until it's
@@ -10,6 +11,8 @@ import ./plant { Plant }
 pub type Document {
   path: Path,
   pub readonly plan: Frozen<Plan>,
+  // What the file held when it was last read or written.
+  base: Frozen<PlanFile>,
   pub readonly has_unsaved_edits: Bool = false,
 }
 
@@ -19,26 +22,29 @@ pub data FileProblem { reason: Text }
 // A group that failed the check before a save.
 pub data Fault { group: Id<Group>, refusal: Refusal }
 
+fn Document.new(path: Path, take plan: Plan) -> Document {
+  Document { path, base: Frozen.of(PlanFile.of_plan(plan)), plan: Frozen.of(plan) }
+}
+
 // A missing file is an empty plan, and isn't created until that's saved.
 pub fn Document.open(path: Path, plant: Frozen<Plant>) -> Document {
-  plan = read_plan(path, plant) else Plan.new(plant)
-  Document { path, plan: Frozen.of(plan) }
+  source = read_file(path).bytes else return Document(path, Plan.new(plant))
+  Document(path, parse(source, plant))
 }
 
 // Drops the edits, unless the file can't be loaded.
 pub fn Document.reload(edit self) {
   claim if fails { identical(self, old self) }
 
-  plan = read_plan(@path, @plan.plant) else fail FileProblem { reason: "there's no plan file yet" }
-  self = Document { path: @path, plan: Frozen.of(plan) }
+  source = read_file(@path).bytes else fail FileProblem { reason: "there's no plan file yet" }
+  self = Document(@path, parse(source, @plan.plant))
 }
 
-fn read_plan(path: Path, plant: Frozen<Plant>) -> Plan? {
-  source = io.read(path) catch e {
-    if e.reason is :missing { return none }
-    fail FileProblem { reason: e.unquoted() }
-  }
+fn read_file(path: Path) -> Snapshot {
+  file_changes.snapshot(path) catch e { fail FileProblem { reason: e.unquoted() } }
+}
 
+fn parse(source: [u8], plant: Frozen<Plant>) -> Plan {
   plan_file.decode(source).to_plan(plant) catch e { fail FileProblem { reason: e.reason } }
 }
 
@@ -48,10 +54,30 @@ pub fn Document.change<E>(edit self, apply: fn(edit Plan) fails E) {
   @has_unsaved_edits = true
 }
 
-// Checks every node's groups, and saves all of them or none.
+// Checks every node's groups, and saves all of them or none. Nodes that somebody else has saved in
+// the meantime are taken in first, so ids of groups from before this call no longer count.
 pub fn Document.save(edit self) {
+  seen = read_file(@path)
+  if seen.bytes is some(source) { @take_in(PlanFile.of_plan(parse(source, @plan.plant))) }
   if @plan.first_fault() is some((group, refusal)) { fail Fault { group, refusal } }
 
-  io.save(@path, plan_file.encode(@plan)) catch e { fail FileProblem { reason: e.unquoted() } }
+  seen.replace_if_unchanged(@path, plan_file.encode(@plan)) catch e {
+    fail FileProblem { reason: e.unquoted() }
+  }
+
+  @base = Frozen.of(PlanFile.of_plan(@plan))
   @has_unsaved_edits = false
+}
+
+fn Document.take_in(edit self, take theirs: PlanFile) {
+  if theirs == @base.value { return }
+
+  merged = merge.merge(@base, PlanFile.of_plan(@plan), theirs)
+  @plan = Frozen.of(merged.to_plan(@plan.plant) catch _ { panic("each node is from a sound plan") })
+  @base = Frozen.of(theirs)
+}
+
+// Lets the next save replace their version of this one node, unless they change it again.
+pub fn Document.overrule(edit self, conflict: Conflict) {
+  @base.edit_value(base => base.set_groups(conflict.node, conflict.theirs))
 }

@@ -1,4 +1,7 @@
+import io
+import sim
 import system { FakeDisk }
+import tasks
 import ./fixtures { add_group, channel, describe, plant_json, small_plant }
 
 with Fs, Disk, FileInfo, FileControl = FakeDisk.new()
@@ -62,4 +65,57 @@ test "a full disk leaves the file as it was, and the edits unsaved" {
   Fs.free_bytes = 0
   expect document.save() fails FileProblem { .. }
   expect document.has_unsaved_edits and open().groups() == ["North BG1 Small: A"]
+}
+
+test "a save keeps what somebody else has saved for another node" {
+  var ours = saved_with("A"), theirs = open()
+  theirs.add("South", "Theirs", "B")
+  theirs.save()
+  ours.add("North", "Ours", "C")
+  ours.save()
+  expect open().groups() == ["North BG1 Small: A", "North Ours Small: C", "South Theirs Small: B"]
+  expect ours.groups() == open().groups()
+}
+
+test "a save doesn't replace a file that has stopped being a plan" {
+  var document = saved_with("A")
+  io.save("plan.json", "half edited")
+  expect document.save() fails FileProblem { .. }
+  expect io.read("plan.json") == "half edited"
+}
+
+test "a save writes every node if the file has gone" {
+  var document = saved_with("A")
+  io.remove("plan.json")
+  document.save()
+  expect open().groups() == ["North BG1 Small: A"]
+}
+
+test "somebody else's group is checked against this plant before it's saved again" {
+  var ours = open(plant_json.replace("573000", "579000"))
+  _ = saved_with("A D")
+  expect ours.save() fails Fault { .. }
+  expect ours.groups() == ["North BG1 Small: A D"]
+}
+
+// Returns whether the save was reported as done.
+fn add_and_save(node: Text) -> Bool {
+  var document = open() catch _ { return false }
+  document.add(node, "BG2", "B")
+  document.save() catch _ { return false }
+  true
+}
+
+test "no group that was reported as saved is lost, when two save at once and the disk fails" {
+  _ = saved_with("A")
+  nodes: List<Text> = ["North", "South"]
+  var were_saved = List<Bool>()
+  simulate(() => were_saved = tasks.map(nodes, node => add_and_save(node)))
+  Disk.restart(Sim.below(9))
+
+  groups = open().groups()
+  expect groups.has("North BG1 Small: A")
+  for at, node in nodes {
+    if were_saved[at] { expect groups.has("{node} BG2 Small: B") }
+  }
 }

@@ -33,6 +33,11 @@ pub fn PlanFile.of_plan(plan: Plan) -> PlanFile {
   PlanFile { nodes }
 }
 
+// A node with no groups isn't listed, so `groups` is none for one.
+pub fn PlanFile.set_groups(edit self, node: Str, groups: read List<GroupEntry>?) {
+  if groups is some(entries) { @nodes[node] = entries } else { _ = @nodes.swap_remove(node) }
+}
+
 fn entry_for(plant: Plant, group: Group) -> GroupEntry {
   GroupEntry {
     name: group.name,

@@ -91,3 +91,15 @@ test "a group that has become too wide is pointed out, and a save goes to it" {
   expect refused.contains("Not saved. Mend BG1 first") and refused.contains("› North")
   expect editor.press("mlarge\r{ctrl_s}").contains("Checked and saved.")
 }
+
+test "replacing somebody else's groups for a node takes a y, and leaves their other nodes" {
+  var ours = Driver(), theirs = Driver()
+  _ = theirs.press("north\rnlarge\r{escape}south\rn\r{ctrl_s}")
+  expect ours.press("{make_group}{ctrl_s}")
+    .contains("Somebody else has saved different groups for North.")
+  expect ours.press(escape).contains("[unsaved]") and Driver().north() == ["BG1 Large: "]
+
+  expect ours.press("{ctrl_s}y").contains("Checked and saved.")
+  var later = Driver()
+  expect later.north() == ["BG1 Small: A D"] and later.press("").contains("2 channels, 1 group")
+}

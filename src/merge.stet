@@ -1,0 +1,37 @@
+// Several technicians may have one plan file open. A save only replaces the nodes that were edited
+// here, so it can't undo what somebody else has saved for another node.
+import ./plan_file { GroupEntry, PlanFile }
+
+// Both sides have changed this node, in different ways. `theirs` is what the file has for it now.
+pub data Conflict { node: Text, theirs: List<GroupEntry>? }
+
+spec fn agree(a: PlanFile, b: PlanFile, node: Text) -> Bool {
+  a.nodes.get(node) == b.nodes.get(node)
+}
+
+// `base` is what the file held when we last read or wrote it, and `theirs` is what it holds now.
+pub fn merge(base: PlanFile, ours: PlanFile, theirs: PlanFile) -> PlanFile {
+  // A node is as they left it unless we've edited it, and then it's as we left it.
+  claim if succeeds {
+    every node: Text {
+      if agree(ours, base, node) { agree(result, theirs, node) } else { agree(result, ours, node) }
+    }
+  }
+
+  // Nothing that they changed is lost.
+  claim if succeeds {
+    every node: Text { agree(theirs, base, node) or agree(result, theirs, node) }
+  }
+
+  var merged = theirs
+  for node in Set.of(base.nodes.keys() + ours.nodes.keys()) {
+    before = base.nodes.get(node)
+    mine = ours.nodes.get(node)
+    current: read List<GroupEntry>? = theirs.nodes.get(node)
+    if mine == before { continue }
+    if current != before and current != mine { fail Conflict { node, theirs: current } }
+    merged.set_groups(node, mine)
+  }
+
+  merged
+}
