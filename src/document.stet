@@ -57,6 +57,15 @@ pub fn Document.change<E>(edit self, apply: fn(edit Plan) fails E) {
 // Checks every node's groups, and saves all of them or none. Nodes that somebody else has saved in
 // the meantime are taken in first, so ids of groups from before this call no longer count.
 pub fn Document.save(edit self) {
+  // All that's written is a plan from `encode`, whose callers have to prove that every group in it
+  // fits its window.
+  claim before Snapshot.replace_if_unchanged(_, _, contents, _) {
+    last plan_file.encode returned text and contents == text.bytes
+  }
+
+  claim never uses files except [files.read, Snapshot.replace_if_unchanged]
+  claim if succeeds { Snapshot.replace_if_unchanged returned _ }
+
   seen = read_file(@path)
   if seen.bytes is some(source) { @take_in(PlanFile.of_plan(parse(source, @plan.plant))) }
   if @plan.first_fault() is some((group, refusal)) { fail Fault { group, refusal } }

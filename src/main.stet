@@ -13,6 +13,9 @@ import ./plant { Plant }
 import ./plant_file
 import ./view
 
+// Nothing is written except by a save, which checks every group.
+claim never uses files except [files.read, Document.save]
+
 // Edits the bonding groups of each fiber node.
 data Options {
   plant: cli.File,  // the nodes, their channels and the modem models, as JSON

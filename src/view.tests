@@ -1,6 +1,6 @@
 import system { FakeDisk }
 import ./driver { Driver, ctrl_c, ctrl_o, ctrl_q, ctrl_s, down, escape }
-import ./fixtures { plant_json }
+import ./fixtures { describe, node, plant_json }
 
 with Fs, Disk, FileInfo, FileControl = FakeDisk.new()
 
@@ -102,4 +102,29 @@ test "replacing somebody else's groups for a node takes a y, and leaves their ot
   expect ours.press("{ctrl_s}y").contains("Checked and saved.")
   var later = Driver()
   expect later.north() == ["BG1 Small: A D"] and later.press("").contains("2 channels, 1 group")
+}
+
+test "whatever keys are pressed, other nodes are left alone and a save can be loaded" (
+  choices: List<u8>,
+  size: (u8, u8),
+) {
+  var editor = Driver()
+  _ = editor.press("south\rn\r\r\r{escape}{escape}{make_group}{ctrl_s}")
+  editor.session.resize((size.0 % 100, size.1 % 30))
+  for choice in choices.first_items(60) {
+    _ = editor.frame()
+    was_loading = editor.app.dialog is some(:load)
+    closed =
+      ["North", "South"].filter(name => editor.app.node != node(editor.app.document.plan, name))
+    before = closed.map(name => describe(editor.app.document.plan, name))
+
+    events = editor.session.active_events()
+    editor.session.send_event(events[choice % events.size])
+    _ = editor.frame()
+    if not was_loading {
+      expect closed.map(name => describe(editor.app.document.plan, name)) == before
+    }
+  }
+
+  expect editor.app.save() and Driver().north() == editor.north()
 }
