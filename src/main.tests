@@ -1,7 +1,9 @@
 // These tests run the real main on a simulated machine.
+import json
 import extra/tui
 import server/scenarios {
-  CommandResult, HostProcess, becomes_true, read_file, run_command, start_command, write_file,
+  CommandResult, HostProcess, becomes_true, power_loss, read_file, run_command, start_command,
+  write_file,
 }
 import ./driver { ctrl_q, ctrl_s }
 import ./fixtures { plant_json }
@@ -82,5 +84,35 @@ test "Ctrl-C isn't a success" with scenarios {
     editor = start_editor()
     editor.type_text("\x03")
     expect editor.wait_for_exit(5s) == 130
+  })
+}
+
+test "a kill, a power loss or a failing disk leaves the old plan or the new one" with scenarios {
+  on_machine(() => {
+    old_plan = `{"nodes":{"North":[{"name":"BG1","modem":"Small","channels":["A"]}]}}`
+    new_plan = json.pretty(old_plan.replace(`"A"`, `"A","B"`)) + "\n"
+    write_file("plan.json", old_plan)
+
+    var exit_code: Int? = none
+    simulate(() => {
+      editor = start_command(arguments, has_terminal: true)
+      editor.type_text("north\r\rb\r{ctrl_q}s")
+      exit_code = editor.wait_for_exit(1m)
+      if exit_code is none { editor.signal(:kill) }  // It stays open after a save that failed.
+    })
+
+    power_loss()
+    saved = read_file("plan.json")
+    expect saved == new_plan or (saved == old_plan and exit_code != 0)
+  })
+}
+
+test "it says so if a hangup costs some edits" with scenarios {
+  on_machine(() => {
+    editor = start_editor()
+    press(editor, "north\rn\r", "[unsaved]")
+    editor.signal(:hup)
+    expect editor.wait_for_exit(10s) == 129 and read_file("plan.json") is none
+    expect editor.stderr().contains("the latest edits weren't saved")
   })
 }

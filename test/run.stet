@@ -1,24 +1,28 @@
-// Types into the built program, PROGRAM, on a terminal of its own, and checks what it draws.
-//
-// Keep this to starting, a key or two and quitting. Test whole screens with a ui.Session.
+// Types into the built program, PROGRAM, on a terminal of its own, and checks what it draws and
+// saves. Whole screens are tested in src/, with no terminal.
 import exec
 import io
+import json
 import net
 import settings
 import tasks
 import extra/tui
 
-const plant: [u8] = embed "../examples/plant.json"
+const sample_plant: [u8] = embed "../examples/plant.json"
+
+const ctrl_q = "\x11"
+const ctrl_s = "\x13"
 
 // Plays the program's output on `screen`, which is a terminal emulator, until that shows `text`.
 fn wait_for(terminal: net.Conn, edit screen: tui.Pane, text: Str) {
   while not screen.frame(0).text().contains(text) {
-    output = tasks.limit_waits(10s, () => terminal.next()) catch _ { none }
+    output = tasks.limit_waits(60s, () => terminal.next()) catch _ { none }
     _ = screen.push(output else panic("it didn't show {text}, but {screen.frame(0).text()}"))
   }
 }
 
-fn main() {
+// Runs the editor on plant.json and plan.json. Each step has some keys, and what they should show.
+fn edit_plan(steps: [(Str, Str)]) {
   program = settings.program("PROGRAM") else panic("PROGRAM isn't set")
   options = exec.Start {
     input: :terminal,
@@ -28,17 +32,81 @@ fn main() {
     input_permit: exec.any_input(),
   }
 
-  io.save("plant.json", plant)
   :started(child) =
     exec.start("{program} plant.json plan.json", options) else panic("it didn't start")
   terminal = Exec.stream(child, :input) else panic("it has no terminal")
   var screen = tui.Pane.new(80, 24, 0)
   wait_for(terminal, edit screen, "Pick a node")
-  terminal.add("mill\r".bytes)
-  wait_for(terminal, edit screen, "› N214 Mill Road")
-  terminal.add("\x11".bytes)
+  for (keys, expected) in steps {
+    terminal.add(keys.bytes)
+    wait_for(terminal, edit screen, expected)
+  }
+
+  terminal.add(ctrl_q.bytes)
 
   // Read to the end, since it can't end while the terminal's buffer is full.
-  while tasks.limit_waits(10s, () => terminal.next()) is not none {}
+  while tasks.limit_waits(60s, () => terminal.next()) is not none {}
   if not exec.wait_for_end(child) is :exited(0) { panic("it didn't end cleanly") }
+}
+
+fn check_saved(expected: Str) {
+  if io.read_text("plan.json") != json.pretty(expected) + "\n" { panic("it saved something else") }
+}
+
+fn readme_example() {
+  io.save("plant.json", sample_plant)
+  edit_plan([
+    ("maple\r", "› N101 Maple Street"),
+    ("nstd\r", "0 of 96 MHz"),
+    ("\r561\r\r\r", "18 of 96 MHz"),
+    ("ofdm\r", "Can't add OFDM-A"),
+    (ctrl_s, "Checked and saved."),
+  ])
+  check_saved(
+    `{"nodes":{"N101 Maple Street":[{"name":"BG1","modem":"Standard 8x4","channels":["DS02","DS03","DS04"]}]}}`
+  )
+  edit_plan([("maple\r", "18 of 96 MHz")])
+}
+
+const node_count = 2_000
+
+// Every node has four groups of 32 channels, except that the last node's last group has this many.
+fn large_plan(last_size: Size) -> Text {
+  nodes = List.filled_by(node_count, node => {
+    groups = List.filled_by(4, group => {
+      size = if node == node_count - 1 and group == 3 { last_size } else { 32 }
+      labels = List.filled_by(size, n => "DS{group * 32 + n + 1}")
+      "\{\"name\":\"BG{group + 1}\",\"modem\":\"M32\",\"channels\":{json.encode(labels)}}"
+    })
+
+    "\"Node {node + 1}\":[{groups.join(",")}]"
+  })
+
+  "\{\"nodes\":\{{nodes.join(",")}}}"
+}
+
+// Every node carries all 158 channels from 54 to 1002 MHz.
+fn large_plant() {
+  lineup = List
+    .filled_by(158, n => {
+      "\{\"label\":\"DS{n + 1}\",\"center_khz\":{57_000 + 6_000 * n},\"width_khz\":6000}"
+    })
+    .join(",")
+  nodes = List.filled_by(node_count, n => "\{\"name\":\"Node {n + 1}\",\"channels\":[{lineup}]}")
+  modem = `{"name":"M32","window_khz":192000,"max_channels":32}`
+  io.save("plant.json", "\{\"modems\":[{modem}],\"nodes\":[{nodes.join(",")}]}")
+  io.save("plan.json", large_plan(31))
+
+  edit_plan([
+    ("{node_count}\r", "› Node {node_count}"),
+    ("\x1b[F\rds129\r", "a span of 198 MHz is over the 192 MHz window"),
+    ("\x7f8\r", "Added DS128 to BG4."),
+    (ctrl_s, "Checked and saved."),
+  ])
+  check_saved(large_plan(32))
+}
+
+fn main() {
+  readme_example()
+  large_plant()
 }
