@@ -19,3 +19,21 @@
 4. A group only holds channels that its node carries.
 5. Editing one node's groups never changes another node's groups.
 6. What I saved is what I get back, and a save that fails never damages the plan file.
+
+## Other rules
+- A channel of odd width has its edges on half kilohertz. They're rounded outward.
+- The plant needs at least one modem model. Node names, model names and the labels within a node
+  can't be blank or repeated, and the plan file has to spell them exactly as the plant does.
+- The plant is read once, at the start, and groups are checked against that.
+- A group's name is unique on its node, ignoring case and the spaces around it. A new group gets the
+  first free name of BG1, BG2 and so on. Groups are listed by name, and channels by frequency.
+- A group with no channels can be saved.
+- A search ignores case. A name or a frequency that's typed in full is ranked first.
+- A save checks every node, and saves all of them or none. It goes to a group that's too wide.
+- A save keeps, and takes in, what somebody else has saved for other nodes. If they've changed a
+  node that was also edited here, it asks before replacing their groups for that node.
+- A plan file that can't be loaded is never overwritten. That includes one with an unknown field.
+- Deleting a group asks first. So do loading, Ctrl-Q and Ctrl-C if there are unsaved edits, and a
+  second Ctrl-C then quits. A signal or a hangup drops unsaved edits, and says so.
+- The exit code is 0 after quitting, 1 if a file or the terminal can't be used, 2 for a wrong
+  command line, and 130 when Ctrl-C ends it.
