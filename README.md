@@ -21,7 +21,8 @@ channels. Then `ofdm` and Enter is refused as too far away. Ctrl-S saves, and Ct
 | Any ranked list | Type to search, Up and Down to choose, Enter to pick |
 | A node's groups | `n` new, `r` rename, `m` change the modem model, `d` delete, Enter to add channels |
 | A group's channels, after Tab | `d` or Delete removes one |
-| Everywhere | Escape goes back, Ctrl-S saves, Ctrl-O loads the plan file again, Ctrl-Q quits |
+| Everywhere | Escape goes back or cancels, Ctrl-Q quits |
+| Outside a dialog | Ctrl-S saves, Ctrl-O loads the plan file again |
 
 ## The files
 
