@@ -85,11 +85,11 @@ pub fn show_spectrum(plan: Plan, id: Id<Group>) {
     columns = Size.of(frame.columns - low.size - high.size) else return
     axis = Axis { band: whole, first_column: low.size, columns }
     for each in lineup {
-      axis.fill(edit frame, 0, plant.channel(each).band, "▂", muted)
+      axis.fill(edit frame, 0, plant.channel(each).band(), "▂", muted)
     }
 
     for each in plan.group(id).channels {
-      axis.fill(edit frame, 0, plant.channel(each).band, "▇", reading.style())
+      axis.fill(edit frame, 0, plant.channel(each).band(), "▇", reading.style())
     }
 
     frame.put(0, 0, low, muted)

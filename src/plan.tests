@@ -1,4 +1,4 @@
-import ./fixtures { add_group, channel, describe, modem, node, small_plant }
+import ./fixtures { add_group, channel, describe, modem, node, plant_json, small_plant }
 
 // Returns a plan with one group, BG1 on North.
 fn plan_with(modem_name: Text, labels: Str) -> (Plan, Id<Group>) {
@@ -10,6 +10,13 @@ fn plan_with(modem_name: Text, labels: Str) -> (Plan, Id<Group>) {
 test "a span may fill the window, but not pass it by a kilohertz" {
   expect describe(plan_with("Small", "D A").0, "North") == ["BG1 Small: A D"]
   expect plan_with("Small", each("A E", "E A")) fails Refusal.too_wide(24_001, 24_000)
+}
+
+test "half a kilohertz over the window is too wide" {
+  var plan = Plan.new(
+    small_plant(plant_json.replace(`573000, "width_khz": 6000`, `573000, "width_khz": 6001`))
+  )
+  expect add_group(edit plan, "North", "BG1", "Small", "A D") fails Refusal.too_wide(24_001, 24_000)
 }
 
 test "one channel can be too wide by itself" {

@@ -2,14 +2,27 @@
 // in use. It doesn't change once it has been read.
 import idmap { Groups, Id, NamedIdMap }
 import unicode
-import ./spectrum { Band, Khz, Width }
+import ./spectrum { Band, Khz, Width, has_band }
 
 pub type Name = Text where not unicode.trim(it).is_empty(), "can't be blank"
 pub type ChannelLimit = Int where it > 0, "has to be above 0"
 
 pub data Modem { name: Name, window_khz: Width, max_channels: ChannelLimit }
 pub data Node { name: Name }
-pub data Channel { label: Name, center_khz: Khz, band: Band }
+
+// A channel has just what the plant file gives, so its band can't disagree with that.
+pub data Channel { label: Name, center_khz: Khz, width_khz: Width }
+  where has_band(center_khz, width_khz)
+
+// A channel's edges are half its width from its center, rounded outward to whole kilohertz.
+pub spec fn Channel.lower_edge(self) -> Int { @center_khz - (@width_khz + 1) / 2 }
+pub spec fn Channel.upper_edge(self) -> Int { @center_khz + (@width_khz + 1) / 2 }
+
+pub fn Channel.band(self) -> Band {
+  claim result.lower == @lower_edge() and result.upper == @upper_edge()
+
+  Band.around(@center_khz, @width_khz) else panic("a channel has a band")
+}
 
 pub type Plant {
   modems: NamedIdMap<Text, Modem> = NamedIdMap.new(),
@@ -88,13 +101,13 @@ pub fn Plant.span(self, channels: [Id<Channel>]) -> Band? {
   claim (result is none) == channels.is_empty()
   claim if result is some(span) {
     (every id in channels {
-      span.lower <= @channel(id).band.lower and @channel(id).band.upper <= span.upper
+      span.lower <= @channel(id).lower_edge() and @channel(id).upper_edge() <= span.upper
     })
-      and (any id in channels { @channel(id).band.lower == span.lower })
-      and (any id in channels { @channel(id).band.upper == span.upper })
+      and (any id in channels { @channel(id).lower_edge() == span.lower })
+      and (any id in channels { @channel(id).upper_edge() == span.upper })
   }
 
-  var span = @channel(try channels.first()).band
-  for id in channels { span = span.joined_with(@channel(id).band) }
+  var span = @channel(try channels.first()).band()
+  for id in channels { span = span.joined_with(@channel(id).band()) }
   span
 }

@@ -3,9 +3,9 @@ fn add(
   node: Id<Node>,
   label: Name,
   center_khz: Khz,
-  width: Width,
+  width_khz: Width,
 ) -> Id<Channel>? {
-  plant.add_channel(node, Channel { label, center_khz, band: try Band.around(center_khz, width) })
+  plant.add_channel(node, Channel { label, center_khz, width_khz })
 }
 
 test "each node has channels of its own, even under the same label" {

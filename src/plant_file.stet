@@ -1,7 +1,7 @@
 // Reads the plant from its JSON file.
 import json { Json }
 import ./plant { Channel, Modem, Name, Node, Plant, ChannelLimit }
-import ./spectrum { Band, Khz, Width }
+import ./spectrum { Khz, Width, has_band }
 
 data PlantFile is Json { modems: List<ModemEntry>, nodes: List<NodeEntry> }
 data ModemEntry is Json { name: Name, window_khz: Width, max_channels: ChannelLimit }
@@ -29,9 +29,11 @@ fn add_node(edit plant: Plant, entry: NodeEntry) {
     else fail BadPlant { reason: "two nodes are called {entry.name}" }
 
   for ChannelEntry { label, center_khz, width_khz } in entry.channels {
-    band = Band.around(center_khz, width_khz)
-      else fail BadPlant { reason: "node {entry.name}: an edge of {label} is out of range" }
-    _ = plant.add_channel(node, Channel { label, center_khz, band })
+    if not has_band(center_khz, width_khz) {
+      fail BadPlant { reason: "node {entry.name}: an edge of {label} is out of range" }
+    }
+
+    _ = plant.add_channel(node, Channel { label, center_khz, width_khz })
       else fail BadPlant { reason: "node {entry.name}: two channels are labeled {label}" }
   }
 }

@@ -1,3 +1,5 @@
+import ./spectrum { Band }
+
 const modem = `{"name": "M", "window_khz": 60000, "max_channels": 8}`
 const channel = `{"label": "DS1", "center_khz": 555000, "width_khz": 6000}`
 
@@ -17,9 +19,9 @@ test "a plant has what its file lists" {
   node = plant.find_node("North") else panic("it's listed")
   expect plant.modem_ids().map(id => plant.modem(id))
     == [Modem { name: "M", window_khz: 60_000, max_channels: 8 }]
-  expect plant.lineup(node).map(id => plant.channel(id)) == [
-    Channel { label: "DS1", center_khz: 555_000, band: Band { lower: 552_000, upper: 558_000 } },
-  ]
+  expect plant.lineup(node).map(id => plant.channel(id))
+    == [Channel { label: "DS1", center_khz: 555_000, width_khz: 6_000 }]
+  expect plant.span(plant.lineup(node)) == Band { lower: 552_000, upper: 558_000 }
 }
 
 test "the sample plant can be read" { expect decode(sample).node_ids().size == 4 }

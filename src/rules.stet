@@ -24,7 +24,7 @@ pub spec fn are_captured(plant: Plant, modem: Id<Modem>, channels: [Id<Channel>]
       plant.has_modem(modem)
         and plant.has_channel(low)
         and plant.has_channel(high)
-        and plant.channel(high).band.upper - plant.channel(low).band.lower
+        and plant.channel(high).upper_edge() - plant.channel(low).lower_edge()
           <= plant.modem(modem).window_khz
     }
   }

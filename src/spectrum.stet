@@ -19,6 +19,8 @@ pub fn Band.around(center: Khz, width: Width) -> Band? {
   Band { lower: try Khz.of(center - half), upper: try center.checked_add(half) }
 }
 
+pub fn has_band(center: Khz, width: Width) -> Bool { Band.around(center, width) is not none }
+
 pub fn Band.width(self) -> Width { @upper - @lower }
 
 // Returns the narrowest band that covers both.
