@@ -32,6 +32,27 @@ pub type Plant {
   lineups: Groups<Node, Channel> = Groups.new(),
 }
   claim @lineups.joins(@nodes.by_id, @channels.by_id)
+  // The files go by names, so each name finds the one thing that has it, and nothing else.
+  claim every name: Text {
+    every id: Id<Modem> {
+      (@modems.find(name) == id) == (@modems.has(id) and @modems.at(id).name == name)
+    }
+  }
+  claim every name: Text {
+    every id: Id<Node> {
+      (@nodes.find(name) == id) == (@nodes.has(id) and @nodes.at(id).name == name)
+    }
+  }
+  claim every key: (Id<Node>, Text) {
+    every id: Id<Channel> {
+      (@channels.find(key) == id)
+        == (@channels.has(id)
+          and @lineups.owner_of(id) == key.0
+          and @channels.at(id).label == key.1)
+    }
+  }
+
+pub spec fn Plant.has_same_modems(self, before: Plant) -> Bool { identical(@modems, before.modems) }
 
 pub fn Plant.new() -> Plant { Plant {} }
 
