@@ -2,7 +2,7 @@
 import idmap { Groups, Id, IdMap }
 import unicode
 import ./plant { Channel, ChannelLimit, Modem, Name, Node, Plant }
-import ./rules { are_captured, are_carried, has_no_repeats, is_within_limit }
+import ./rules { are_captured, are_carried, has_no_repeats, is_same_name, is_within_limit }
 import ./spectrum { Width, mhz }
 
 pub data Group { name: Name, modem: Id<Modem>, channels: List<Id<Channel>> = [] }
@@ -42,6 +42,17 @@ pub type Plan {
         and is_within_limit(@plant, @groups.at(id).modem, @groups.at(id).channels.size)
     }
   }
+  // Each group has a name that loading would accept, and would leave as it is.
+  claim every id: Id<Group> {
+    if @groups.has(id) { unicode.trim(@groups.at(id).name) == @groups.at(id).name }
+  }
+  claim every a: Id<Group> {
+    every b: Id<Group> {
+      if a != b and @groups.has(a) and @groups.has(b) and @homes.owner_of(a) == @homes.owner_of(b) {
+        not is_same_name(@groups.at(a).name, @groups.at(b).name)
+      }
+    }
+  }
   // No edit reaches the groups of two nodes.
   claim every method {
     every a: Id<Group> {
@@ -75,6 +86,16 @@ spec fn Plan.differs_only_in(self, before: Plan, edited: Id<Group>) -> Bool {
     })
 }
 
+pub spec fn Plan.is_on(self, node: Id<Node>, id: Id<Group>) -> Bool { @homes.owner_of(id) == node }
+
+// True if the name isn't blank, and no group of this node has it but the one that's being
+// `renamed`.
+pub spec fn Plan.is_name_free(self, node: Id<Node>, typed: Str, renamed: Id<Group>?) -> Bool {
+  not unicode.trim(typed).is_empty() and every id: Id<Group> {
+    if id != renamed and @is_on(node, id) { not is_same_name(@group(id).name, unicode.trim(typed)) }
+  }
+}
+
 pub fn Plan.new(take plant: Frozen<Plant>) -> Plan { Plan { plant } }
 
 pub fn Plan.has(self, id: Id<Group>) -> Bool { @groups.has(id) }
@@ -93,12 +114,20 @@ pub fn Plan.node_of(self, id: Id<Group>) -> Id<Node> {
 
 // Returns a node's groups in the order of their names.
 pub fn Plan.groups_of(self, node: Id<Node>) -> List<Id<Group>> {
+  claim every id: Id<Group> { result.has(id) == @is_on(node, id) }
+  claim has_no_repeats(result)
+
   @homes.members_of(node).sorted_by(id => unicode.name_key(@group(id).name))
 }
 
 // Returns the name without the spaces around it, or fails if it can't be used on this node. A group
 // that's being `renamed` doesn't stand in its own way.
 fn Plan.free_name(self, node: Id<Node>, typed: Str, renamed: Id<Group>? = none) -> Name {
+  claim succeeds == @is_name_free(node, typed, renamed)
+  claim if succeeds {
+    result == unicode.trim(typed) and unicode.trim(result) == result
+  }
+
   name = Name.of(unicode.trim(typed)) else fail Refusal.blank_name
   key = unicode.name_key(name)
   if @homes.members_of(node).any(id => id != renamed and unicode.name_key(@group(id).name) == key) {
@@ -110,7 +139,14 @@ fn Plan.free_name(self, node: Id<Node>, typed: Str, renamed: Id<Group>? = none) 
 
 pub fn Plan.add_group(edit self, node: Id<Node>, name: Str, modem: Id<Modem>) -> Id<Group> {
   require @plant.has_node(node), @plant.has_modem(modem)
+  claim succeeds == (old self).is_name_free(node, name, none)
   claim if fails { identical(self, old self) }
+  claim if succeeds {
+    @group(result).name == unicode.trim(name)
+      and @group(result).modem == modem
+      and @group(result).channels.is_empty()
+  }
+
   claim if succeeds {
     not (old self).has(result)
       and @has(result)
@@ -125,6 +161,8 @@ pub fn Plan.add_group(edit self, node: Id<Node>, name: Str, modem: Id<Modem>) ->
 
 pub fn Plan.rename_group(edit self, id: Id<Group>, name: Str) {
   require @has(id)
+  claim succeeds == (old self).is_name_free((old self).node_of(id), name, id)
+  claim if succeeds { @group(id).name == unicode.trim(name) } else { identical(self, old self) }
   claim @group(id).channels == old @group(id).channels and @group(id).modem == old @group(id).modem
   claim @differs_only_in(old self, id)
 
@@ -179,6 +217,7 @@ pub fn Plan.add_channel(edit self, id: Id<Group>, channel: Id<Channel>) {
       and is_within_limit(@plant, before.modem, wanted.size)
       and are_captured(@plant, before.modem, wanted))
   claim if succeeds { @group(id).channels == wanted } else { identical(self, old self) }
+  claim @group(id).name == before.name and @group(id).modem == before.modem
   claim @differs_only_in(old self, id)
 
   if @refusal(id, channel) is some(refusal) { fail refusal }
@@ -189,6 +228,16 @@ pub fn Plan.add_channel(edit self, id: Id<Group>, channel: Id<Channel>) {
 // saved, if a channel has moved, and it has to be shown before it can be mended.
 pub fn Plan.restore_channel(edit self, id: Id<Group>, channel: Id<Channel>) {
   require @has(id)
+  spec before = old @group(id)
+  spec wanted = before.channels + [channel]
+
+  claim succeeds
+    == (are_carried(@plant, (old self).node_of(id), wanted)
+      and not before.channels.has(channel)
+      and is_within_limit(@plant, before.modem, wanted.size))
+  claim if succeeds { @group(id).channels == wanted } else { identical(self, old self) }
+  claim @group(id).name == before.name and @group(id).modem == before.modem
+  claim @differs_only_in(old self, id)
 
   if @membership_refusal(id, channel) is some(refusal) { fail refusal }
   @groups.at(id).channels.push(channel)
@@ -200,6 +249,7 @@ pub fn Plan.remove_channel(edit self, id: Id<Group>, channel: Id<Channel>) {
     @group(id).channels.has(other) == (other != channel and (old @group(id)).channels.has(other))
   }
 
+  claim @group(id).name == old @group(id).name and @group(id).modem == old @group(id).modem
   claim @differs_only_in(old self, id)
 
   edit channels = @groups.at(id).channels
@@ -221,7 +271,8 @@ pub fn Plan.set_modem(edit self, id: Id<Group>, modem: Id<Modem>) {
   claim succeeds
     == (is_within_limit(@plant, modem, channels.size) and are_captured(@plant, modem, channels))
   claim if succeeds { @group(id).modem == modem } else { identical(self, old self) }
-  claim @group(id).channels == channels and @differs_only_in(old self, id)
+  claim @group(id).name == old @group(id).name and @group(id).channels == channels
+  claim @differs_only_in(old self, id)
 
   if @modem_refusal(id, modem) is some(refusal) { fail refusal }
   @groups.at(id).modem = modem

@@ -1,11 +1,12 @@
 // The rules of a bonding group, as the claims state them. Nothing here runs, and none of it calls
 // the code that it judges.
 import idmap { Id }
+import unicode
 import ./plant { Channel, Modem, Node, Plant }
 
-pub spec fn has_no_repeats(channels: [Id<Channel>]) -> Bool {
-  every later in 0..channels.size {
-    every earlier in 0..later { channels[earlier] != channels[later] }
+pub spec fn has_no_repeats<T: Exact>(items: [T]) -> Bool {
+  every later in 0..items.size {
+    every earlier in 0..later { not identical(items[earlier], items[later]) }
   }
 }
 
@@ -29,3 +30,5 @@ pub spec fn are_captured(plant: Plant, modem: Id<Modem>, channels: [Id<Channel>]
     }
   }
 }
+
+pub spec fn is_same_name(a: Str, b: Str) -> Bool { unicode.name_key(a) == unicode.name_key(b) }
