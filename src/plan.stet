@@ -76,7 +76,7 @@ spec fn Plan.home_now_or(self, before: Plan, id: Id<Group>) -> Id<Node>? {
 
 // True if every group but this one is as it was, under the same node, and this one hasn't moved to
 // another node.
-spec fn Plan.differs_only_in(self, before: Plan, edited: Id<Group>) -> Bool {
+pub spec fn Plan.differs_only_in(self, before: Plan, edited: Id<Group>) -> Bool {
   identical(@plant, before.plant)
     and (every id: Id<Group> {
       id == edited or identical(@groups.get(id), before.groups.get(id))
@@ -84,6 +84,17 @@ spec fn Plan.differs_only_in(self, before: Plan, edited: Id<Group>) -> Bool {
     and (every id: Id<Group> {
       if @has(id) and before.has(id) { @homes.owner_of(id) == before.homes.owner_of(id) }
     })
+}
+
+// True if every other node has just the groups that it had, each as it was.
+pub spec fn Plan.differs_only_at(self, before: Plan, edited: Id<Node>?) -> Bool {
+  identical(@plant, before.plant) and every node: Id<Node> {
+    every id: Id<Group> {
+      if node != edited and (@is_on(node, id) or before.is_on(node, id)) {
+        @is_on(node, id) and before.is_on(node, id) and identical(@group(id), before.group(id))
+      }
+    }
+  }
 }
 
 pub spec fn Plan.is_on(self, node: Id<Node>, id: Id<Group>) -> Bool { @homes.owner_of(id) == node }

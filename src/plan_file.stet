@@ -1,8 +1,13 @@
 // The plan as its JSON file has it. Ids only last for one run, so the file goes by names.
 import idmap { Id }
 import json { Json }
+import unicode
+import ./file_rules {
+  are_entries_for, are_valid_entries, is_entry_for, is_file_for, is_valid_entry, is_valid_file,
+}
 import ./plan { Group, Plan }
 import ./plant { Node, Plant }
+import ./rules { has_no_repeats }
 
 // Each node's groups, by the node's name.
 pub data PlanFile { nodes: Map<Text, List<GroupEntry>> }
@@ -48,31 +53,89 @@ fn entry_for(plant: Plant, group: Group) -> GroupEntry {
 
 // Fails, rather than leave anything out, since the next save would then lose it for good.
 pub fn PlanFile.to_plan(self, plant: Frozen<Plant>) -> Plan {
+  claim succeeds == is_valid_file(plant, self)
+  claim if succeeds { identical(result.plant, plant) and is_file_for(result, self) }
+
   var plan = Plan.new(plant)
   for name, entries in @nodes {
-    node = plant.find_node(name) else fail BadPlan { reason: "the plant has no node {name}" }
-    for entry in entries {
-      restore_group(edit plan, node, entry) catch e {
-        fail BadPlan { reason: "node {name}, group {entry.name}: {e.reason}" }
+    invariant identical(plan.plant, plant)
+    invariant every done, groups in @nodes {
+      if not _rest.has(done) {
+        plant.find_node(done) is some(each)
+          and are_valid_entries(plant, each, groups)
+          and are_entries_for(plan, each, groups)
       }
+    }
+
+    invariant every each: Id<Node> {
+      every id: Id<Group> {
+        if plan.is_on(each, id) {
+          @nodes.has(plant.node(each).name) and not _rest.has(plant.node(each).name)
+        }
+      }
+    }
+
+    node = plant.find_node(name) else fail BadPlan { reason: "the plant has no node {name}" }
+    restore_node(edit plan, node, entries) catch e {
+      fail BadPlan { reason: "node {name}, {e.reason}" }
     }
   }
 
   plan
 }
 
-fn restore_group(edit plan: Plan, node: Id<Node>, entry: GroupEntry) {
+fn restore_node(edit plan: Plan, node: Id<Node>, entries: [GroupEntry]) {
+  require plan.plant.has_node(node)
+  proved require every id: Id<Group> { not plan.is_on(node, id) }
+  claim succeeds == are_valid_entries((old plan).plant, node, entries)
+  claim if succeeds {
+    are_entries_for(plan, node, entries) and plan.differs_only_at(old plan, node)
+  }
+
+  for at, entry in entries {
+    invariant plan.differs_only_at(old plan, node)
+    invariant are_valid_entries(plan.plant, node, entries[..at])
+    invariant are_entries_for(plan, node, entries[..at])
+
+    _ = restore_group(edit plan, node, entry) catch e {
+      fail BadPlan { reason: "group {entry.name}: {e.reason}" }
+    }
+  }
+}
+
+fn restore_group(edit plan: Plan, node: Id<Node>, entry: GroupEntry) -> Id<Group> {
+  require plan.plant.has_node(node)
+  claim succeeds
+    == (is_valid_entry((old plan).plant, node, entry)
+      and (old plan).is_name_free(node, entry.name, none))
+  claim if succeeds {
+    not (old plan).has(result)
+      and plan.is_on(node, result)
+      and plan.differs_only_in(old plan, result)
+  }
+
+  claim if succeeds { is_entry_for(plan.plant, node, entry, plan.group(result)) }
+
   modem = plan.plant.find_modem(entry.modem)
     else fail BadPlan { reason: "the plant has no modem model {entry.modem}" }
   id = plan.add_group(node, entry.name, modem) catch refusal {
     fail BadPlan { reason: refusal.reason() }
   }
 
-  for label in entry.channels {
+  for at, label in entry.channels {
+    invariant plan.is_on(node, id) and plan.differs_only_in(old plan, id)
+    invariant plan.group(id).name == unicode.trim(entry.name) and plan.group(id).modem == modem
+    invariant plan.group(id).channels.size == at and has_no_repeats(entry.channels[..at])
+    invariant every i in 0..at {
+      plan.plant.find_channel(node, entry.channels[i]) == plan.group(id).channels[i]
+    }
+
     channel = plan.plant.find_channel(node, label)
       else fail BadPlan { reason: "the node doesn't carry {label}" }
     plan.restore_channel(id, channel) catch refusal {
       fail BadPlan { reason: "can't add {label}: {refusal.reason()}" }
     }
   }
+
+  id
 }

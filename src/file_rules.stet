@@ -1,0 +1,72 @@
+// What a plan file's names and labels mean, as the claims about saving and loading state it.
+// Nothing here runs, and none of it calls the code that reads or writes a file.
+import idmap { Id }
+import unicode
+import ./plan { Group, Plan }
+import ./plan_file { GroupEntry, PlanFile }
+import ./plant { Node, Plant }
+import ./rules { has_no_repeats, is_same_name, is_within_limit }
+
+// The entry has a name, and lists only channels that the node carries, each once, and no more of
+// them than its modem allows.
+pub spec fn is_valid_entry(plant: Plant, node: Id<Node>, entry: GroupEntry) -> Bool {
+  not unicode.trim(entry.name).is_empty()
+    and plant.find_modem(entry.modem) is some(modem)
+    and is_within_limit(plant, modem, entry.channels.size)
+    and has_no_repeats(entry.channels)
+    and every label in entry.channels { plant.find_channel(node, label) is not none }
+}
+
+pub spec fn are_valid_entries(plant: Plant, node: Id<Node>, entries: [GroupEntry]) -> Bool {
+  (every entry in entries { is_valid_entry(plant, node, entry) })
+    and every later in 0..entries.size {
+      every earlier in 0..later {
+        not is_same_name(unicode.trim(entries[earlier].name), unicode.trim(entries[later].name))
+      }
+    }
+}
+
+// The file keeps every rule but the window's.
+pub spec fn is_valid_file(plant: Plant, file: PlanFile) -> Bool {
+  every name, entries in file.nodes {
+    plant.find_node(name) is some(node) and are_valid_entries(plant, node, entries)
+  }
+}
+
+// The entry has the group's name, its modem's name, and the labels of its channels and no others.
+pub spec fn is_entry_for(plant: Plant, node: Id<Node>, entry: GroupEntry, group: Group) -> Bool {
+  unicode.trim(entry.name) == group.name
+    and plant.find_modem(entry.modem) == group.modem
+    and (every label in entry.channels {
+      plant.find_channel(node, label) is some(channel) and group.channels.has(channel)
+    })
+    and every channel in group.channels {
+      any label in entry.channels { plant.find_channel(node, label) == channel }
+    }
+}
+
+// Each entry is one of the node's groups, and each of its groups has an entry.
+pub spec fn are_entries_for(plan: Plan, node: Id<Node>, entries: [GroupEntry]) -> Bool {
+  (every entry in entries {
+    any id: Id<Group> {
+      plan.is_on(node, id) and is_entry_for(plan.plant, node, entry, plan.group(id))
+    }
+  })
+    and every id: Id<Group> {
+      if plan.is_on(node, id) {
+        any entry in entries { is_entry_for(plan.plant, node, entry, plan.group(id)) }
+      }
+    }
+}
+
+// The file lists each of the plan's groups under the name of its own node, and nothing else.
+pub spec fn is_file_for(plan: Plan, file: PlanFile) -> Bool {
+  (every name, entries in file.nodes {
+    plan.plant.find_node(name) is some(node) and are_entries_for(plan, node, entries)
+  })
+    and every node: Id<Node> {
+      every id: Id<Group> {
+        if plan.is_on(node, id) { file.nodes.has(plan.plant.node(node).name) }
+      }
+    }
+}
