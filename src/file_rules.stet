@@ -1,6 +1,7 @@
 // What a plan file's names and labels mean, as the claims about saving and loading state it.
 // Nothing here runs, and none of it calls the code that reads or writes a file.
 import idmap { Id }
+import json
 import unicode
 import ./plan { Group, Plan }
 import ./plan_file { GroupEntry, PlanFile }
@@ -69,4 +70,59 @@ pub spec fn is_file_for(plan: Plan, file: PlanFile) -> Bool {
         if plan.is_on(node, id) { file.nodes.has(plan.plant.node(node).name) }
       }
     }
+}
+
+pub spec fn is_text_for(plan: Plan, text: [u8]) -> Bool {
+  any file: PlanFile {
+    json.means_as_saved(json.unmarked(text), file) and is_file_for(plan, file)
+  }
+}
+
+// The harm that the editor is there to prevent: a modem is told to bond two channels that its tuner
+// can't capture at once. This goes by the entry's names and the plant's own numbers, with no
+// rounding, so everything is doubled.
+pub spec fn can_be_tuned(plant: Plant, node: Id<Node>, entry: GroupEntry) -> Bool {
+  every low_label in entry.channels {
+    every high_label in entry.channels {
+      plant.find_modem(entry.modem) is some(modem)
+        and plant.find_channel(node, low_label) is some(low)
+        and plant.find_channel(node, high_label) is some(high)
+        and (2 * plant.channel(high).center_khz + plant.channel(high).width_khz)
+            - (2 * plant.channel(low).center_khz - plant.channel(low).width_khz)
+          <= 2 * plant.modem(modem).window_khz
+    }
+  }
+}
+
+pub spec fn keeps_every_rule(plant: Plant, file: PlanFile) -> Bool {
+  is_valid_file(plant, file) and every name, entries in file.nodes {
+    plant.find_node(name) is some(node)
+      and every entry in entries { can_be_tuned(plant, node, entry) }
+  }
+}
+
+pub spec fn is_safe_text(plant: Plant, text: [u8]) -> Bool {
+  any file: PlanFile {
+    json.means_as_saved(json.unmarked(text), file) and keeps_every_rule(plant, file)
+  }
+}
+
+// Each of `a`'s groups is in `b`, on the same node, with the same name, modem and channels.
+pub spec fn are_groups_in(a: Plan, b: Plan) -> Bool {
+  every node: Id<Node> {
+    every id: Id<Group> {
+      if a.is_on(node, id) {
+        any twin: Id<Group> {
+          b.is_on(node, twin) and are_alike(a.group(id), b.group(twin))
+        }
+      }
+    }
+  }
+}
+
+spec fn are_alike(a: Group, b: Group) -> Bool {
+  a.name == b.name
+    and a.modem == b.modem
+    and (every channel in a.channels { b.channels.has(channel) })
+    and (every channel in b.channels { a.channels.has(channel) })
 }

@@ -3,11 +3,12 @@ import idmap { Id }
 import json { Json }
 import unicode
 import ./file_rules {
-  are_entries_for, are_valid_entries, is_entry_for, is_file_for, is_valid_entry, is_valid_file,
+  are_groups_in, can_be_tuned, is_safe_text, is_text_for, keeps_every_rule, are_entries_for,
+  are_valid_entries, is_entry_for, is_file_for, is_valid_entry, is_valid_file,
 }
 import ./plan { Group, Plan }
 import ./plant { Node, Plant }
-import ./rules { has_no_repeats }
+import ./rules { are_captured, are_carried, has_no_repeats, is_within_limit }
 
 // Each node's groups, by the node's name.
 pub data PlanFile { nodes: Map<Text, List<GroupEntry>> }
@@ -23,15 +24,57 @@ pub fn decode(source: [u8]) -> PlanFile {
 
 pub fn encode(plan: Plan) -> Text {
   proved require plan.is_all_captured()
+  claim is_text_for(plan, result.bytes) and is_safe_text(plan.plant, result.bytes)
 
   json.pretty(json.encode(PlanFile.of_plan(plan))) + "\n"
 }
 
+// What's saved can always be loaded, and gives the same groups.
+pub proof fn saved_plan_loads(plan: Plan) {
+  require plan.is_all_captured()
+  claim if encode(plan) returns text {
+    decode(text.bytes).to_plan(plan.plant) returns loaded
+      and are_groups_in(plan, loaded)
+      and are_groups_in(loaded, plan)
+  }
+
+  if encode(plan) returns text {
+    prove decode(text.bytes) succeeds
+    file = decode(text.bytes)
+    prove is_valid_file(plan.plant, file)
+    prove is_file_for(plan, file)
+    loaded = file.to_plan(plan.plant)
+    one_file_one_plan(file, plan, loaded)
+    one_file_one_plan(file, loaded, plan)
+  }
+}
+
+proof fn one_file_one_plan(file: PlanFile, a: Plan, b: Plan) {
+  require identical(a.plant, b.plant), is_file_for(a, file), is_file_for(b, file)
+  claim are_groups_in(a, b)
+}
+
 // Plans with the same groups give the same file, in whatever order they were put together.
 pub fn PlanFile.of_plan(plan: Plan) -> PlanFile {
+  claim is_file_for(plan, result) and is_valid_file(plan.plant, result)
+  claim if plan.is_all_captured() { keeps_every_rule(plan.plant, result) }
+
   var nodes = Map<Text, List<GroupEntry>>()
-  for node in plan.plant.node_ids() {
-    entries = plan.groups_of(node).map(id => entry_for(plan.plant, plan.group(id)))
+  node_ids = plan.plant.node_ids()
+  for at, node in node_ids {
+    invariant every name, listed in nodes {
+      plan.plant.find_node(name) is some(each)
+        and are_entries_for(plan, each, listed)
+        and are_valid_entries(plan.plant, each, listed)
+    }
+
+    invariant every each in node_ids[..at] {
+      every id: Id<Group> {
+        if plan.is_on(each, id) { nodes.has(plan.plant.node(each).name) }
+      }
+    }
+
+    entries = entries_for(plan, node)
     if not entries.is_empty() { nodes[plan.plant.node(node).name] = entries }
   }
 
@@ -43,11 +86,23 @@ pub fn PlanFile.set_groups(edit self, node: Str, groups: read List<GroupEntry>?)
   if groups is some(entries) { @nodes[node] = entries } else { _ = @nodes.swap_remove(node) }
 }
 
-fn entry_for(plant: Plant, group: Group) -> GroupEntry {
+fn entries_for(plan: Plan, node: Id<Node>) -> List<GroupEntry> {
+  claim are_entries_for(plan, node, result) and are_valid_entries(plan.plant, node, result)
+
+  plan.groups_of(node).map(id => entry_for(plan, id))
+}
+
+fn entry_for(plan: Plan, id: Id<Group>) -> GroupEntry {
+  require plan.has(id)
+  claim is_entry_for(plan.plant, plan.node_of(id), result, plan.group(id))
+  claim is_valid_entry(plan.plant, plan.node_of(id), result)
+
+  plant = plan.plant
+  group = plan.group(id)
   GroupEntry {
     name: group.name,
     modem: plant.modem(group.modem).name,
-    channels: plant.by_frequency(group.channels).map(id => plant.channel(id).label),
+    channels: plant.by_frequency(group.channels).map(each => plant.channel(each).label),
   }
 }
 

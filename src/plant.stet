@@ -112,6 +112,8 @@ pub fn Plant.lineup(self, node: Id<Node>) -> List<Id<Channel>> {
 }
 
 pub fn Plant.by_frequency(self, channels: [Id<Channel>]) -> List<Id<Channel>> {
+  claim is_permutation(result, channels)
+
   channels.sorted_by(id => (@channel(id).center_khz, @channel(id).label[..]))
 }
 
