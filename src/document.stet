@@ -1,6 +1,7 @@
 // A plan and the file that it's kept in. This is the only module that writes anything.
 import file_changes { Snapshot }
 import idmap { Id }
+import ./file_rules { is_safe_text, is_text_for }
 import ./merge { Conflict }
 import ./plan { Group, Plan, Refusal }
 import ./plan_file { PlanFile }
@@ -15,6 +16,9 @@ pub type Document {
   base: Frozen<PlanFile>,
   pub readonly has_unsaved_edits: Bool = false,
 }
+  claim every method except [change] {
+    @path == old @path and identical(@plan.plant, old @plan.plant)
+  }
 
 // The file can't be read or written, or doesn't hold a plan for this plant.
 pub data FileProblem { reason: Text }
@@ -26,15 +30,30 @@ fn Document.new(path: Path, take plan: Plan) -> Document {
   Document { path, base: Frozen.of(PlanFile.of_plan(plan)), plan: Frozen.of(plan) }
 }
 
+// The plan has just the groups that the file lists, or none if there's no file.
+spec fn Document.is_what_was_read(self) -> Bool {
+  last file_changes.snapshot(path, _) returned seen
+    and path == @path
+    and if seen.bytes is some(source) {
+      is_text_for(@plan, source)
+    } else {
+      every id: Id<Group> { not @plan.has(id) }
+    }
+}
+
 // A missing file is an empty plan, and isn't created until that's saved.
 pub fn Document.open(path: Path, plant: Frozen<Plant>) -> Document {
+  claim if succeeds {
+    identical(result.plan.plant, plant) and result.path == path and result.is_what_was_read()
+  }
+
   source = read_file(path).bytes else return Document(path, Plan.new(plant))
   Document(path, parse(source, plant))
 }
 
 // Drops the edits, unless the file can't be loaded.
 pub fn Document.reload(edit self) {
-  claim if fails { identical(self, old self) }
+  claim if succeeds { @is_what_was_read() } else { identical(self, old self) }
 
   source = read_file(@path).bytes else fail FileProblem { reason: "there's no plan file yet" }
   self = Document(@path, parse(source, @plan.plant))
@@ -45,6 +64,10 @@ fn read_file(path: Path) -> Snapshot {
 }
 
 fn parse(source: [u8], plant: Frozen<Plant>) -> Plan {
+  claim if succeeds {
+    identical(result.plant, plant) and is_text_for(result, source)
+  }
+
   plan_file.decode(source).to_plan(plant) catch e { fail FileProblem { reason: e.reason } }
 }
 
@@ -63,8 +86,18 @@ pub fn Document.save(edit self) {
     last plan_file.encode returned text and contents == text.bytes
   }
 
+  // Read by its own names and labels, what's written keeps every rule.
+  claim before Snapshot.replace_if_unchanged(_, path, contents, _) {
+    path == old @path and is_safe_text(old @plan.plant, contents)
+  }
+
   claim never uses files except [files.read, Snapshot.replace_if_unchanged]
-  claim if succeeds { Snapshot.replace_if_unchanged returned _ }
+
+  // A save that's reported as done has written just the groups that are now on the screen.
+  claim if succeeds {
+    last Snapshot.replace_if_unchanged(_, _, contents, _) returned _
+      and is_text_for(@plan, contents)
+  }
 
   seen = read_file(@path)
   if seen.bytes is some(source) { @take_in(PlanFile.of_plan(parse(source, @plan.plant))) }
