@@ -7,29 +7,44 @@ import ./picker { Picker }
 import ./plan { Group, Plan }
 import ./plant { Channel, Modem, Node }
 
+// One that's about a group is about the selected one, so it can't hold on to another node's.
 pub type Dialog =
   | new_group(Picker)
-  | change_modem(Id<Group>, Picker)
-  | rename(Id<Group>, typed: Text)
-  | delete(Id<Group>)
+  | change_modem(Picker)
+  | rename(typed: Text)
+  | delete
   | load
   | quit
   | overrule(Conflict)
 
 pub data Notice { text: Text, is_refusal: Bool = false }
 
-pub data App {
-  document: Document,
-  node_picker: Picker = Picker {},
+pub type App {
+  pub readonly document: Document,
+  pub node_picker: Picker = Picker {},
   // The node that's open, or none while one is being picked.
-  node: Id<Node>? = none,
-  group_row: Size = 0,
+  pub readonly node: Id<Node>? = none,
+  pub group_row: Size = 0,
   // The selected row among the group's own channels.
-  member_row: Size = 0,
-  channel_picker: Picker = Picker {},
-  dialog: Dialog? = none,
+  pub member_row: Size = 0,
+  pub channel_picker: Picker = Picker {},
+  pub dialog: Dialog? = none,
   // What came of the last key.
-  notice: Notice? = none,
+  pub notice: Notice? = none,
+}
+  // Only the groups of the node that's open can change, and none can while no node is. The
+  // exceptions are saving and loading, which take in what the file has for other nodes.
+  claim every method except [save, overrule, ask_to_load, load] {
+    @document.plan.differs_only_at(old @document.plan, old @node)
+  }
+  // An edit never opens another node.
+  claim every pub method except [open_node, close_node, save, overrule] { @node == old @node }
+
+// True if the node that was open still is, unless it has been closed, and no other node has
+// changed.
+pub spec fn App.has_kept_to_node(self, before: App) -> Bool {
+  @document.plan.differs_only_at(before.document.plan, before.node)
+    and (@node == before.node or @node is none)
 }
 
 pub fn App.new(take document: Document) -> App {
@@ -60,6 +75,13 @@ pub fn App.groups(self) -> List<Id<Group>> {
 }
 
 pub fn App.selected_group(self) -> Id<Group>? { @groups().get(@group_row) }
+
+// Every edit to a group finds it here.
+fn App.edited_group(self) -> Id<Group> {
+  claim @node is some(node) and @plan().is_on(node, result)
+
+  @selected_group() else panic("a group is selected while it's edited")
+}
 
 fn App.select_group(edit self, id: Id<Group>) {
   @node = @plan().node_of(id)
@@ -96,7 +118,8 @@ pub fn App.add_group(edit self, modem: Id<Modem>) {
 }
 
 // After a refusal the dialog stays open, for another try.
-pub fn App.rename_group(edit self, id: Id<Group>, name: Str) {
+pub fn App.rename_group(edit self, name: Str) {
+  id = @edited_group()
   @document.change(plan => plan.rename_group(id, name)) catch refusal {
     return @refuse("Not renamed: {refusal.reason()}.")
   }
@@ -105,7 +128,8 @@ pub fn App.rename_group(edit self, id: Id<Group>, name: Str) {
   @dialog = none
 }
 
-pub fn App.set_modem(edit self, id: Id<Group>, modem: Id<Modem>) {
+pub fn App.set_modem(edit self, modem: Id<Modem>) {
+  id = @edited_group()
   @document.change(plan => plan.set_modem(id, modem)) catch refusal {
     return @refuse("Not changed: {refusal.reason()}.")
   }
@@ -113,7 +137,8 @@ pub fn App.set_modem(edit self, id: Id<Group>, modem: Id<Modem>) {
   @dialog = none
 }
 
-pub fn App.delete_group(edit self, id: Id<Group>) {
+pub fn App.delete_group(edit self) {
+  id = @edited_group()
   @tell("Deleted {@plan().group(id).name}.")
   @document.change(plan => plan.remove_group(id))
   @dialog = none
@@ -121,7 +146,8 @@ pub fn App.delete_group(edit self, id: Id<Group>) {
 
 // Afterward the whole lineup is listed again with the next channel up selected, so that Enter alone
 // adds a run of neighbors.
-pub fn App.add_channel(edit self, id: Id<Group>, channel: Id<Channel>) {
+pub fn App.add_channel(edit self, channel: Id<Channel>) {
+  id = @edited_group()
   label = @plan().plant.channel(channel).label
   @document.change(plan => plan.add_channel(id, channel)) catch refusal {
     return @refuse("Can't add {label}: {refusal.reason()}.")
@@ -133,7 +159,8 @@ pub fn App.add_channel(edit self, id: Id<Group>, channel: Id<Channel>) {
   @tell("Added {label} to {@plan().group(id).name}.")
 }
 
-pub fn App.remove_channel(edit self, id: Id<Group>, channel: Id<Channel>) {
+pub fn App.remove_channel(edit self, channel: Id<Channel>) {
+  id = @edited_group()
   @document.change(plan => plan.remove_channel(id, channel))
   @tell("Removed {@plan().plant.channel(channel).label} from {@plan().group(id).name}.")
 }

@@ -10,14 +10,17 @@ import ./search { Choice }
 import ./spectrum { mhz }
 
 pub fn show(edit app: App) {
+  claim if App.save never called and App.load never called {
+    app.has_kept_to_node(old app) and app.node == old app.node
+  }
+
   dialog = app.dialog else return
   match dialog {
     :new_group(_) => box(edit app, "Modem model for the new group", new_group)
-    :change_modem(id, _) =>
-      box(edit app, "Modem model for {app.document.plan.group(id).name}", change_modem)
-    :rename(id, _) => box(edit app, "Rename {app.document.plan.group(id).name}", rename)
-    :delete(id) => box(edit app, "Delete {app.document.plan.group(id).name}?", current => {
-      if ui.is_pressed(:char('y'), help: "delete") { current.delete_group(id) }
+    :change_modem(_) => box(edit app, "Modem model for {selected_name(app)}", change_modem)
+    :rename(_) => box(edit app, "Rename {selected_name(app)}", rename)
+    :delete => box(edit app, "Delete {selected_name(app)}?", current => {
+      if ui.is_pressed(:char('y'), help: "delete") { current.delete_group() }
     })
     :load => box(edit app, "Drop your unsaved edits and load the plan file?", current => {
       if ui.is_pressed(:char('y'), help: "load") { current.load() }
@@ -31,6 +34,10 @@ pub fn show(edit app: App) {
       if ui.is_pressed(:char('x'), help: "quit without saving") { ui.quit() }
     })
   }
+}
+
+fn selected_name(app: App) -> Text {
+  app.document.plan.group(app.selected_group() else panic("the dialog is about a group")).name
 }
 
 // What came of the last key, and the keys that work now. It ends the screen, or else the dialog.
@@ -59,6 +66,8 @@ fn box(edit app: App, title: Str, contents: fn(edit App)) {
 }
 
 fn new_group(edit app: App) {
+  claim app.has_kept_to_node(old app) and app.node == old app.node
+
   if edit app.dialog is some(:new_group(picker))
       and pick_modem(app.document.plan, edit picker, none) is some(modem) {
     app.add_group(modem)
@@ -66,15 +75,20 @@ fn new_group(edit app: App) {
 }
 
 fn change_modem(edit app: App) {
-  if edit app.dialog is some(:change_modem(id, picker))
-      and pick_modem(app.document.plan, edit picker, id) is some(modem) {
-    app.set_modem(id, modem)
+  claim app.has_kept_to_node(old app) and app.node == old app.node
+
+  group = app.selected_group()
+  if edit app.dialog is some(:change_modem(picker))
+      and pick_modem(app.document.plan, edit picker, group) is some(modem) {
+    app.set_modem(modem)
   }
 }
 
 fn rename(edit app: App) {
-  if edit app.dialog is some(:rename(id, typed)) and ui.text_input("name", edit typed) {
-    app.rename_group(id, typed)
+  claim app.has_kept_to_node(old app) and app.node == old app.node
+
+  if edit app.dialog is some(:rename(typed)) and ui.text_input("name", edit typed) {
+    app.rename_group(typed)
   }
 }
 

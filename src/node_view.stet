@@ -26,6 +26,8 @@ const member_columns = [
 const max_group_rows = 5
 
 pub fn show(edit app: App) {
+  claim app.has_kept_to_node(old app)
+
   // The panel also has two borders and a heading.
   height = min(app.groups().size, max_group_rows) + 3
   ui.panel("Groups", height: :fixed(height), () => group_list(edit app))
@@ -39,6 +41,8 @@ pub fn show(edit app: App) {
 }
 
 fn group_list(edit app: App) {
+  claim app.has_kept_to_node(old app)
+
   groups = app.groups()
   if groups.is_empty() {
     hint("groups", "This node has no groups yet. Press n to start one.")
@@ -58,11 +62,11 @@ fn group_list(edit app: App) {
   id = app.selected_group() else return
   if ui.is_pressed(:enter, help: "add channels") { ui.focus("channel") }
   if ui.is_pressed(:char('r'), help: "rename") {
-    app.dialog = :rename(id, app.document.plan.group(id).name)
+    app.dialog = :rename(app.document.plan.group(id).name)
   }
 
-  if ui.is_pressed(:char('m'), help: "modem") { app.dialog = :change_modem(id, Picker {}) }
-  if ui.is_pressed(:char('d'), help: "delete") { app.dialog = :delete(id) }
+  if ui.is_pressed(:char('m'), help: "modem") { app.dialog = :change_modem(Picker {}) }
+  if ui.is_pressed(:char('d'), help: "delete") { app.dialog = :delete }
 }
 
 fn group_cell(plan: Plan, id: Id<Group>, column: Size) {
@@ -97,7 +101,7 @@ fn channel_picker(edit app: App, id: Id<Group>) {
     at => { prospect(plan, id, lineup[at]) },
   )
 
-  if picked is some(at) { app.add_channel(id, lineup[at]) }
+  if picked is some(at) { app.add_channel(lineup[at]) }
   if ui.is_pressed(:escape, help: "groups") {
     app.channel_picker = Picker {}
     ui.focus("groups")
@@ -147,6 +151,6 @@ fn member_list(edit app: App, id: Id<Group>) {
   )
 
   if ui.is_pressed(:char('d'), help: "remove") or ui.is_pressed(:delete) {
-    app.remove_channel(id, members[app.member_row])
+    app.remove_channel(members[app.member_row])
   }
 }

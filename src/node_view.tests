@@ -6,12 +6,13 @@ with Fs, Disk, FileInfo, FileControl = FakeDisk.new()
 
 // North is open, with a group of each modem model.
 fn editor_with_groups() -> Driver {
-  var editor = Driver()
-  editor.app.document.change(plan => {
+  var document = Driver().app.document
+  document.change(plan => {
     _ = add_group(edit plan, "North", "BG1", "Small", "A B")
     _ = add_group(edit plan, "North", "BG3", "Large", "A Far")
   })
 
+  var editor = Driver { app: App(document) }
   _ = editor.press("north\r")
   editor
 }
@@ -63,6 +64,19 @@ test "d deletes a group only after y" {
   expect editor.press("{down}dy").contains("Deleted BG3.")
   expect editor.selection().starts_with("BG1")
   expect editor.press("dy").contains("no groups yet")
+}
+
+test "a dialog stays with its group, whatever is pressed or clicked behind it" {
+  var editor = editor_with_groups()
+  _ = editor.press(each("d", "r", "m"))
+  click_on_second_group = "\x1b[<0;3;5M\x1b[<0;3;5m"
+  move = each(down, "\x1b[F", "\t{down}", click_on_second_group)
+  _ = editor.press(move)
+  expect editor.app.dialog is not none and editor.app.group_row == 0
+
+  // With the dialog closed, the same move does select the other group.
+  _ = editor.press("{escape}{move.trim_prefix("\t")}")
+  expect editor.app.group_row == 1
 }
 
 test "a channel is picked by its label or its frequency, with the typed letters marked" {

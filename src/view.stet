@@ -12,6 +12,11 @@ import ./search { Choice }
 
 // This runs again after every key, so the state only changes inside a handler.
 pub fn show(edit app: App) {
+  // Unless it saves or loads, a key only changes the groups of the node that's open.
+  claim if App.save never called and App.load never called {
+    app.document.plan.differs_only_at(old app.document.plan, old app.node else app.node)
+  }
+
   ui.intercept_keys(event => {
     app.notice = none
     handle_quit_key(edit app, event)
