@@ -32,6 +32,8 @@
 - A save checks every node, and saves all of them or none. It goes to a group that's too wide.
 - A save keeps, and takes in, what somebody else has saved for other nodes. If they've changed a
   node that was also edited here, it asks before replacing their groups for that node.
+- Saves take turns. One that has waited 5 seconds for its turn, or that finds the file changed since
+  it began, isn't made. It says so and keeps the edits, and can be tried again.
 - A plan file that can't be loaded is never overwritten. That includes one with an unknown field.
 - Deleting a group asks first. So do loading, Ctrl-Q and Ctrl-C if there are unsaved edits, and a
   second Ctrl-C then quits. A signal or a hangup drops unsaved edits, and says so.

@@ -1,6 +1,7 @@
 // A plan and the file that it's kept in. This is the only module that writes anything.
 import file_changes { Snapshot }
 import idmap { Id }
+import io
 import ./file_rules { is_safe_text, is_text_for }
 import ./merge { Conflict }
 import ./plan { Group, Plan, Refusal }
@@ -63,6 +64,26 @@ fn read_file(path: Path) -> Snapshot {
   file_changes.snapshot(path) catch e { fail FileProblem { reason: e.unquoted() } }
 }
 
+// Saves take turns. The screen is frozen during the wait, and can't even take Ctrl-C, so it mustn't
+// last as long as an editor that has stalled in the middle of its save.
+const max_wait_for_turn = 5s
+
+// Fails, and leaves the file alone, unless that still holds what was `seen`.
+fn write_file(path: Path, seen: Snapshot, contents: [u8]) {
+  claim never uses files except [io.update]
+  claim before io.update(target, _, _, _) { target == path }
+  claim if succeeds { io.update returned _ }
+
+  io.update(path, wait: max_wait_for_turn, current => {
+    claim if succeeds { current == seen.bytes and result == contents }
+
+    if current != seen.bytes { fail io.error(path, :changed) }
+    copy contents
+  }) catch e {
+    fail FileProblem { reason: e.unquoted() }
+  }
+}
+
 fn parse(source: [u8], plant: Frozen<Plant>) -> Plan {
   claim if succeeds {
     identical(result.plant, plant) and is_text_for(result, source)
@@ -82,31 +103,27 @@ pub fn Document.change<E>(edit self, apply: fn(edit Plan) fails E) {
 pub fn Document.save(edit self) {
   // All that's written is a plan from `encode`, whose callers have to prove that every group in it
   // fits its window.
-  claim before Snapshot.replace_if_unchanged(_, _, contents, _) {
+  claim before write_file(_, _, contents) {
     last plan_file.encode returned text and contents == text.bytes
   }
 
   // Read by its own names and labels, what's written keeps every rule.
-  claim before Snapshot.replace_if_unchanged(_, path, contents, _) {
+  claim before write_file(path, _, contents) {
     path == old @path and is_safe_text(old @plan.plant, contents)
   }
 
-  claim never uses files except [files.read, Snapshot.replace_if_unchanged]
+  claim never uses files except [files.read, write_file]
 
   // A save that's reported as done has written just the groups that are now on the screen.
   claim if succeeds {
-    last Snapshot.replace_if_unchanged(_, _, contents, _) returned _
-      and is_text_for(@plan, contents)
+    last write_file(_, _, contents) returned _ and is_text_for(@plan, contents)
   }
 
   seen = read_file(@path)
   if seen.bytes is some(source) { @take_in(PlanFile.of_plan(parse(source, @plan.plant))) }
   if @plan.first_fault() is some((group, refusal)) { fail Fault { group, refusal } }
 
-  seen.replace_if_unchanged(@path, plan_file.encode(@plan)) catch e {
-    fail FileProblem { reason: e.unquoted() }
-  }
-
+  write_file(@path, seen, plan_file.encode(@plan))
   @base = Frozen.of(PlanFile.of_plan(@plan))
   @has_unsaved_edits = false
 }

@@ -119,3 +119,24 @@ test "no group that was reported as saved is lost, when two save at once and the
     if were_saved[at] { expect groups.has("{node} BG2 Small: B") }
   }
 }
+
+test "a save doesn't wait long for an editor that has stalled anywhere in its own" {
+  _ = saved_with("A")
+  last_operation = 20
+  operation = each(1..=last_operation)
+  (theirs, ours) = sim.pause_at_file_operation(
+    operation,
+    1h,
+    () => sim.process(() => u8(Int(add_and_save("North")))),
+    _ => {
+      start = Clock.monotonic()
+      (add_and_save("South"), Clock.monotonic() - start)
+    },
+  )
+
+  if operation == last_operation { expect ours is none }  // So no operation was left out.
+  (was_saved, waited) = ours else return
+  expect waited < 6s and (was_saved or theirs == 1)
+  expect open().groups().has("South BG2 Small: B") == was_saved
+  expect open().groups().has("North BG2 Small: B") == (theirs == 1)
+}
