@@ -34,6 +34,8 @@
   node that was also edited here, it asks before replacing their groups for that node.
 - Saves take turns. One that has waited 5 seconds for its turn, or that finds the file changed since
   it began, isn't made. It says so and keeps the edits, and can be tried again.
+- A save that's reported as failed may have reached the file. The next save doesn't take those groups
+  for somebody else's.
 - A plan file that can't be loaded is never overwritten. That includes one with an unknown field.
 - Deleting a group asks first. So do loading, Ctrl-Q and Ctrl-C if there are unsaved edits, and a
   second Ctrl-C then quits. A signal or a hangup drops unsaved edits, and says so.

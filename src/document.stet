@@ -15,6 +15,8 @@ pub type Document {
   pub readonly plan: Frozen<Plan>,
   // What the file held when it was last read or written.
   base: Frozen<PlanFile>,
+  // What a save tried to write, if that failed and the file hasn't been read since.
+  attempt: Frozen<PlanFile>? = none,
   pub readonly has_unsaved_edits: Bool = false,
 }
   claim every method except [change] {
@@ -123,12 +125,21 @@ pub fn Document.save(edit self) {
   if seen.bytes is some(source) { @take_in(PlanFile.of_plan(parse(source, @plan.plant))) }
   if @plan.first_fault() is some((group, refusal)) { fail Fault { group, refusal } }
 
-  write_file(@path, seen, plan_file.encode(@plan))
+  write_file(@path, seen, plan_file.encode(@plan)) catch problem {
+    @attempt = Frozen.of(PlanFile.of_plan(@plan))
+    fail problem
+  }
+
   @base = Frozen.of(PlanFile.of_plan(@plan))
+  @attempt = none
   @has_unsaved_edits = false
 }
 
 fn Document.take_in(edit self, take theirs: PlanFile) {
+  if @attempt.take() is some(attempt) {
+    @base.edit_value(base => merge.settle(edit base, attempt, theirs))
+  }
+
   if theirs == @base.value { return }
 
   merged = merge.merge(@base, PlanFile.of_plan(@plan), theirs)

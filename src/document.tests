@@ -12,6 +12,12 @@ fn Document.add(edit self, node: Text, name: Str, labels: Str) {
   @change(plan => _ = add_group(edit plan, node, name, "Small", labels))
 }
 
+// Replaces North's only group.
+fn Document.set_channels(edit self, labels: Str) {
+  @change(plan => plan.remove_group(plan.groups_of(fixtures.node(plan, "North"))[0]))
+  @add("North", "BG1", labels)
+}
+
 fn Document.groups(self) -> List<Text> {
   ["North", "South"].flat_map(node => describe(@plan, node).map(group => "{node} {group}"))
 }
@@ -65,6 +71,31 @@ test "a full disk leaves the file as it was, and the edits unsaved" {
   Fs.free_bytes = 0
   expect document.save() fails FileProblem { .. }
   expect document.has_unsaved_edits and open().groups() == ["North BG1 Small: A"]
+}
+
+test "after a save that may have failed, the next one writes what's on the screen" {
+  var document = saved_with("A")
+  document.set_channels("A B")
+  simulate(() => document.save() catch _ {})
+
+  // Going back to the earlier groups is an edit like any other, and isn't taken for no edit at all.
+  labels = each("A", "A B", "A C")
+  document.set_channels(labels)
+  document.save()
+  Disk.restart(Sim.below(9))
+  expect open().groups() == ["North BG1 Small: {labels}"]
+}
+
+test "a failed save doesn't hide what somebody else saves for that node afterward" {
+  var ours = saved_with("A"), theirs = open()
+  ours.set_channels("A B")
+  room = replace(edit Fs.free_bytes, 0)
+  expect ours.save() fails FileProblem { .. }
+  Fs.free_bytes = room
+
+  theirs.set_channels("A C")
+  theirs.save()
+  expect ours.save() fails Conflict { node: "North", .. }
 }
 
 test "a save keeps what somebody else has saved for another node" {

@@ -9,6 +9,23 @@ spec fn agree(a: PlanFile, b: PlanFile, node: Text) -> Bool {
   a.nodes.get(node) == b.nodes.get(node)
 }
 
+// A save that failed may have reached the file all the same. Where the file has what that `attempt`
+// wrote for a node, it's our own work, so it becomes the base and isn't taken for somebody else's.
+pub fn settle(edit base: PlanFile, attempt: PlanFile, theirs: PlanFile) {
+  claim every node: Text {
+    if agree(attempt, theirs, node) {
+      agree(base, theirs, node)
+    } else {
+      agree(base, old base, node)
+    }
+  }
+
+  for node in Set.of(base.nodes.keys() + attempt.nodes.keys()) {
+    written: read List<GroupEntry>? = attempt.nodes.get(node)
+    if written == theirs.nodes.get(node) { base.set_groups(node, written) }
+  }
+}
+
 // `base` is what the file held when we last read or wrote it, and `theirs` is what it holds now.
 pub fn merge(base: PlanFile, ours: PlanFile, theirs: PlanFile) -> PlanFile {
   // A node is as they left it unless we've edited it, and then it's as we left it.
