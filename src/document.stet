@@ -71,12 +71,12 @@ fn read_file(path: Path) -> Snapshot {
 const max_wait_for_turn = 5s
 
 // Fails, and leaves the file alone, unless that still holds what was `seen`.
-fn write_file(path: Path, seen: Snapshot, contents: [u8]) {
+fn write_file(path: Path, seen: Snapshot, contents: [u8], max_wait: Duration) {
   claim never uses files except [io.update]
   claim before io.update(target, _, _, _) { target == path }
   claim if succeeds { io.update returned _ }
 
-  io.update(path, wait: max_wait_for_turn, current => {
+  io.update(path, wait: max_wait, current => {
     claim if succeeds { current == seen.bytes and result == contents }
 
     if current != seen.bytes { fail io.error(path, :changed) }
@@ -102,15 +102,15 @@ pub fn Document.change<E>(edit self, apply: fn(edit Plan) fails E) {
 
 // Checks every node's groups, and saves all of them or none. Nodes that somebody else has saved in
 // the meantime are taken in first, so ids of groups from before this call no longer count.
-pub fn Document.save(edit self) {
+pub fn Document.save(edit self, max_wait: Duration = max_wait_for_turn) {
   // All that's written is a plan from `encode`, whose callers have to prove that every group in it
   // fits its window.
-  claim before write_file(_, _, contents) {
+  claim before write_file(_, _, contents, _) {
     last plan_file.encode returned text and contents == text.bytes
   }
 
   // Read by its own names and labels, what's written keeps every rule.
-  claim before write_file(path, _, contents) {
+  claim before write_file(path, _, contents, _) {
     path == old @path and is_safe_text(old @plan.plant, contents)
   }
 
@@ -118,14 +118,14 @@ pub fn Document.save(edit self) {
 
   // A save that's reported as done has written just the groups that are now on the screen.
   claim if succeeds {
-    last write_file(_, _, contents) returned _ and is_text_for(@plan, contents)
+    last write_file(_, _, contents, _) returned _ and is_text_for(@plan, contents)
   }
 
   seen = read_file(@path)
   if seen.bytes is some(source) { @take_in(PlanFile.of_plan(parse(source, @plan.plant))) }
   if @plan.first_fault() is some((group, refusal)) { fail Fault { group, refusal } }
 
-  write_file(@path, seen, plan_file.encode(@plan)) catch problem {
+  write_file(@path, seen, plan_file.encode(@plan), max_wait) catch problem {
     @attempt = Frozen.of(PlanFile.of_plan(@plan))
     fail problem
   }

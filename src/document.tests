@@ -130,25 +130,30 @@ test "somebody else's group is checked against this plant before it's saved agai
 }
 
 // Returns whether the save was reported as done.
-fn add_and_save(node: Text) -> Bool {
+fn add_and_save(node: Text, max_wait: Duration = max_wait_for_turn) -> Bool {
   var document = open() catch _ { return false }
   document.add(node, "BG2", "B")
-  document.save() catch _ { return false }
+  document.save(max_wait) catch _ { return false }
   true
 }
 
 test "no group that was reported as saved is lost, when two save at once and the disk fails" {
   _ = saved_with("A")
   nodes: List<Text> = ["North", "South"]
-  var were_saved = List<Bool>()
-  simulate(() => were_saved = tasks.map(nodes, node => add_and_save(node)))
+
+  // A save polls for its turn, and the full wait would use up the steps before every fault is
+  // tried.
+  were_saved = simulate(() => tasks.map(nodes, node => add_and_save(node, max_wait: 50ms)))
+  if not Sim.has_faults() { expect were_saved.has(true) }
   Disk.restart(Sim.below(9))
 
+  // Whatever is missing wasn't reported as saved, and can be saved now.
   groups = open().groups()
-  expect groups.has("North BG1 Small: A")
   for at, node in nodes {
-    if were_saved[at] { expect groups.has("{node} BG2 Small: B") }
+    if not groups.has("{node} BG2 Small: B") { expect not were_saved[at] and add_and_save(node) }
   }
+
+  expect open().groups() == ["North BG1 Small: A", "North BG2 Small: B", "South BG2 Small: B"]
 }
 
 test "a save doesn't wait long for an editor that has stalled anywhere in its own" {
