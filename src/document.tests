@@ -108,6 +108,31 @@ test "a save keeps what somebody else has saved for another node" {
   expect ours.groups() == open().groups()
 }
 
+test "groups that a failed save took in don't count as edits made here" {
+  var theirs = saved_with("A"), ours = open()
+  theirs.set_channels("A B")
+  theirs.save()
+  ours.add("South", "BG1", "B")
+  room = replace(edit Fs.free_bytes, 0)
+  expect ours.save() fails FileProblem { .. }
+  Fs.free_bytes = room
+
+  labels = each("A", "A C")
+  theirs.set_channels(labels)
+  theirs.save()
+  ours.save()
+  expect open().groups() == ["North BG1 Small: {labels}", "South BG1 Small: B"]
+}
+
+test "somebody else's group that stopped a save can be mended by them" {
+  var ours = open(plant_json.replace("573000", "579000")), theirs = saved_with("A D")
+  expect ours.save() fails Fault { .. }
+  theirs.set_channels("A B")
+  theirs.save()
+  ours.save()
+  expect open().groups() == ["North BG1 Small: A B"]
+}
+
 test "a save doesn't replace a file that has stopped being a plan" {
   var document = saved_with("A")
   io.save("plan.json", "half edited")
