@@ -41,17 +41,36 @@ A plan file refers to the plant by names and labels:
 
 ## What's proved
 
+- The plant has just the modem models and channels that its file lists, with the file's own windows,
+  limits, centers and widths. A span is worked out from those.
 - No group, whether it was edited or loaded, holds a channel twice, more channels than its modem
-  allows, or a channel that its node doesn't carry.
+  allows, or a channel that its node doesn't carry. No two groups of a node have the same name.
 - Adding a channel or changing a modem model is refused exactly when the group would break one of
   those rules or be wider than the window. A refusal changes nothing.
-- Nothing is written except by a save, and a save only writes a plan in which every group fits its
-  window. Turning that plan into names and JSON is only tested.
-- No edit changes the groups of more than one node. That the keys edit the node that's open is only
-  tested.
+- Nothing is written except by a save. Looked up in the plant by its names and labels, every group
+  in the JSON that's written keeps those rules and fits its window.
+- A save that succeeds has written just the groups that the editor then holds. That text can always
+  be loaded with the same plant, and gives the same groups.
+- Loading gives just the groups and channels that the file lists. Once its JSON has been read, a file
+  is refused exactly when it names something that the plant lacks, has a blank group name, or breaks
+  a rule other than the window's.
+- Unless it saves or loads, a key changes no groups but those of the node that's open.
 - When a save is merged with one that somebody else has made, it keeps what either side changed, or
-  else it stops. Working out which nodes each side changed, from the files, is only tested.
+  else it stops.
 
-The proofs take the plant as it was read. Reading it is only tested, and so are the ranking, the
-highlighting, the screen, getting back what was saved, and surviving a crash or a failing disk during
-a save. The built program is tested on 2,000 nodes of 158 channels each.
+The proofs take Stet's libraries as given, and say nothing of a call that panics or runs out of
+memory. A panic while a key is handled puts the editor back as it was before that key. That a group
+is selected when one is edited is checked at run time, in that way.
+
+## What's only tested
+
+- That a good plant file is accepted and a good plan does get saved, and that the two files on the
+  command line are the ones that are used.
+- Which key does what, including which keys save and load, and which of the open node's groups is
+  edited. The ranking, the highlighting and the rest of the screen.
+- What a save gives the merge and does with its answer, so which nodes count as changed by each
+  side. Two editors on one file are compared with a plain model, under random keys.
+- That the disk keeps what a save wrote. One save is tested against kills, power losses and a failing
+  disk. Two at once are tested against each single disk fault that the simulator has, and with one
+  of them stalled at each of its file operations.
+- The built program, on 2,000 nodes of 158 channels each.

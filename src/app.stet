@@ -7,7 +7,7 @@ import ./picker { Picker }
 import ./plan { Group, Plan }
 import ./plant { Channel, Modem, Node }
 
-// One that's about a group is about the selected one, so it can't hold on to another node's.
+// A dialog about a group acts on the selected one. It holds no id, which could be another node's.
 pub type Dialog =
   | new_group(Picker)
   | change_modem(Picker)

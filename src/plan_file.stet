@@ -3,12 +3,12 @@ import idmap { Id }
 import json { Json }
 import unicode
 import ./file_rules {
-  are_groups_in, can_be_tuned, is_safe_text, is_text_for, keeps_every_rule, are_entries_for,
-  are_valid_entries, is_entry_for, is_file_for, is_valid_entry, is_valid_file,
+  are_entries_for, are_groups_in, are_valid_entries, is_entry_for, is_file_for, is_safe_text,
+  is_text_for, is_valid_entry, is_valid_file, keeps_every_rule,
 }
 import ./plan { Group, Plan }
 import ./plant { Node, Plant }
-import ./rules { are_captured, are_carried, has_no_repeats, is_within_limit }
+import ./rules { has_no_repeats }
 
 // Each node's groups, by the node's name.
 pub data PlanFile { nodes: Map<Text, List<GroupEntry>> }
@@ -158,6 +158,7 @@ fn restore_node(edit plan: Plan, node: Id<Node>, entries: [GroupEntry]) {
   }
 }
 
+// Returns the new group's id, so that the claims can name it.
 fn restore_group(edit plan: Plan, node: Id<Node>, entry: GroupEntry) -> Id<Group> {
   require plan.plant.has_node(node)
   claim succeeds
