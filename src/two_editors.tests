@@ -162,6 +162,7 @@ test "whatever two editors type, each changes only its open node, and no save is
 }
 
 test "any two edits are both kept, or else the second to save is asked" {
+  set_time_limit(120s)
   var seats = two_seats()
   site = each(Site.all)
   seats[0].take_step(:change(:north, each(Edit.all)))
