@@ -104,6 +104,13 @@ test "replacing somebody else's groups for a node takes a y, and leaves their ot
   expect later.north() == ["BG1 Small: A D"] and later.press("").contains("2 channels, 1 group")
 }
 
+test "a node's name that's typed straight after Ctrl-S doesn't replace somebody else's groups" {
+  var ours = Driver(), theirs = Driver()
+  _ = theirs.press("north\rnlarge\r{ctrl_s}")
+  _ = ours.press("{make_group}{escape}{escape}{ctrl_s}valley\r")
+  expect Driver().north() == ["BG1 Large: "]
+}
+
 test "whatever keys are pressed, other nodes are left alone and a save can be loaded" (
   choices: List<u8>,
   size: (u8, u8),
