@@ -111,6 +111,35 @@ test "a node's name that's typed straight after Ctrl-S doesn't replace somebody 
   expect Driver().north() == ["BG1 Large: "]
 }
 
+// Returns every key that's typed as text, or that anything but the question about somebody else's
+// groups listens for.
+fn everyday_keys() -> List<Event> {
+  var keys: List<Event> = [:paste("y")]
+  for letter in u8(' ')..=u8('~') { keys.push(:key(:char(Char(letter)), :plain)) }
+  for letter in "abefhkuwy_".chars { keys.push(:key(:char(letter), :ctrl)) }  // an input's own
+  for way in ["", "\t", ctrl_o, ctrl_q, escape, "{escape}d", "{escape}m", "{escape}{escape}"] {
+    var editor = Driver()
+    _ = editor.press("{make_group}{way}")
+    for key in editor.session.active_events() { keys.push_unique(key) }
+  }
+
+  keys
+}
+
+test "no key that could be meant for something else replaces somebody else's groups" {
+  keys = everyday_keys()
+  var ours = Driver(), theirs = Driver()
+  _ = ours.press(make_group)
+  _ = theirs.press("north\rnlarge\r{ctrl_s}")
+  for key in keys {
+    _ = ours.press(ctrl_s)
+    expect ours.app.dialog is some(:overrule(_))
+    ours.session.send_event(key)
+    _ = ours.frame()
+    expect Driver().north() == ["BG1 Large: "]
+  }
+}
+
 test "whatever keys are pressed, other nodes are left alone and a save can be loaded" (
   choices: List<u8>,
   size: (u8, u8),
