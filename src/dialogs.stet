@@ -27,7 +27,12 @@ pub fn show(edit app: App) {
     })
     :overrule(conflict) => box(edit app, "Not saved", current => {
       ui.text("Somebody else has saved different groups for {conflict.node}.")
-      if ui.is_pressed(:char('y'), help: "replace theirs with yours") { current.overrule(conflict) }
+
+      // Nobody expects this question, so its key is one that can't have been typed for anything
+      // else.
+      if ui.is_pressed(:char('r'), mods: :ctrl, help: "replace theirs with yours") {
+        current.overrule(conflict)
+      }
     })
     :quit => box(edit app, "Save your edits before quitting?", current => {
       if ui.is_pressed(:char('s'), help: "save and quit") and current.save() { ui.quit() }

@@ -10,6 +10,7 @@ pub const down = "\x1b[B"
 pub const escape = "\x1b"
 pub const ctrl_c = "\x03"
 pub const ctrl_o = "\x0f"
+pub const ctrl_r = "\x12"
 pub const ctrl_s = "\x13"
 pub const ctrl_q = "\x11"
 

@@ -3,7 +3,7 @@
 import io
 import system { FakeDisk }
 import extra/tui { Event }
-import ./driver { Driver, ctrl_o, ctrl_s, escape }
+import ./driver { Driver, ctrl_o, ctrl_r, ctrl_s, escape }
 import ./fixtures { describe }
 
 with Fs, Disk, FileInfo, FileControl = FakeDisk.new()
@@ -54,8 +54,8 @@ fn Seat.send(edit self, event: Event) {
 
   match (dialog, event) {
     (none, :key(:char('s'), :ctrl)) => @check_save(mine, file)
-    (some(:overrule(conflict)), :key(:char('y'), :plain)) => {
-      // The y is for the version that was asked about, and not for one that was saved since.
+    (some(:overrule(conflict)), :key(:char('r'), :ctrl)) => {
+      // The answer is for the version that was asked about, and not for one that was saved since.
       at = Site.all.find_where(site => site.title == conflict.node) else panic("it's a node")
       entries = conflict.theirs else []
       @base[at] = entries.map(entry => "{entry.name} {entry.modem}: {entry.channels.join(" ")}")
@@ -104,6 +104,7 @@ fn Seat.press(edit self, keys: Str) {
       '\t' => :key(:tab, :plain)
       '\x1b' => :key(:escape, :plain)
       '\x0f' => :key(:char('o'), :ctrl)
+      '\x12' => :key(:char('r'), :ctrl)
       '\x13' => :key(:char('s'), :ctrl)
       '\x15' => :key(:char('u'), :ctrl)
       else => :key(:char(letter), :plain)
@@ -130,7 +131,7 @@ fn Seat.take_step(edit self, step: Step) {
     }
     :save_and_confirm => {
       if @editor.app.dialog is not some(:overrule(_)) { @take_step(:save) }
-      while @editor.app.dialog is some(:overrule(_)) { @press("y") }
+      while @editor.app.dialog is some(:overrule(_)) { @press(ctrl_r) }
     }
     :load => {
       @close_dialog()
@@ -171,7 +172,7 @@ test "any two edits are both kept, or else the second to save is asked" {
   for edit seat in seats { seat.take_step(:save_and_confirm) }
 }
 
-test "a y doesn't replace groups that were saved while the question was on the screen" {
+test "Ctrl-R doesn't replace groups that were saved while the question was on the screen" {
   var seats = two_seats()
   seats[0].take_step(:change(:north, :rename))
   seats[1].take_step(:change(:north, :add_channel))
@@ -180,8 +181,8 @@ test "a y doesn't replace groups that were saved while the question was on the s
   seats[1].take_step(:change(:north, :retune))
   seats[1].take_step(:save)
 
-  seats[0].press("y")
+  seats[0].press(ctrl_r)
   expect in_file()[0] == ["BG1 Large: A B"]
-  seats[0].press("y")
+  seats[0].press(ctrl_r)
   expect in_file()[0] == ["BG1x Small: A"]
 }

@@ -1,5 +1,5 @@
 import system { FakeDisk }
-import ./driver { Driver, ctrl_c, ctrl_o, ctrl_q, ctrl_s, down, escape }
+import ./driver { Driver, ctrl_c, ctrl_o, ctrl_q, ctrl_r, ctrl_s, down, escape }
 import ./fixtures { describe, node, plant_json }
 
 with Fs, Disk, FileInfo, FileControl = FakeDisk.new()
@@ -92,14 +92,14 @@ test "a group that has become too wide is pointed out, and a save goes to it" {
   expect editor.press("mlarge\r{ctrl_s}").contains("Checked and saved.")
 }
 
-test "replacing somebody else's groups for a node takes a y, and leaves their other nodes" {
+test "replacing somebody else's groups for a node takes Ctrl-R, and leaves their other nodes" {
   var ours = Driver(), theirs = Driver()
   _ = theirs.press("north\rnlarge\r{escape}south\rn\r{ctrl_s}")
   expect ours.press("{make_group}{ctrl_s}")
     .contains("Somebody else has saved different groups for North.")
   expect ours.press(escape).contains("[unsaved]") and Driver().north() == ["BG1 Large: "]
 
-  expect ours.press("{ctrl_s}y").contains("Checked and saved.")
+  expect ours.press("{ctrl_s}{ctrl_r}").contains("Checked and saved.")
   var later = Driver()
   expect later.north() == ["BG1 Small: A D"] and later.press("").contains("2 channels, 1 group")
 }
