@@ -92,6 +92,15 @@ test "a group that has become too wide is pointed out, and a save goes to it" {
   expect editor.press("mlarge\r{ctrl_s}").contains("Checked and saved.")
 }
 
+test "keys typed straight after a refused save don't delete another node's group" {
+  var earlier = Driver()
+  _ = earlier.press("{make_group}{ctrl_s}")
+
+  var editor = Driver(plant_json.replace("573000", "579000"))
+  _ = editor.press("south\rn\r{ctrl_s}dy{ctrl_s}")
+  expect Driver().north() == ["BG1 Small: A D"]
+}
+
 test "replacing somebody else's groups for a node takes Ctrl-R, and leaves their other nodes" {
   var ours = Driver(), theirs = Driver()
   _ = theirs.press("north\rnlarge\r{escape}south\rn\r{ctrl_s}")
