@@ -37,8 +37,8 @@ pub type App {
   claim every method except [save, overrule, ask_to_load, load] {
     @document.plan.differs_only_at(old @document.plan, old @node)
   }
-  // An edit never opens another node.
-  claim every pub method except [open_node, close_node, save, overrule] { @node == old @node }
+  // Only the technician chooses the node, so keys that are typed ahead can't land on another one.
+  claim every pub method except [open_node, close_node] { @node == old @node }
 
 // True if the node that was open still is, unless it has been closed, and no other node has
 // changed.
