@@ -29,7 +29,8 @@
   first free name of BG1, BG2 and so on. Groups are listed by name, and channels by frequency.
 - A group with no channels can be saved.
 - A search ignores case. A name or a frequency that's typed in full is ranked first.
-- A save checks every node, and saves all of them or none. It goes to a group that's too wide.
+- A save checks every node, and saves all of them or none. It names a group that's too wide,
+  and that group's node, but never opens another node.
 - A save keeps, and takes in, what somebody else has saved for other nodes. If they've changed a
   node that was also edited here, it asks before replacing their groups for that node. The answer
   is Ctrl-R, which does nothing elsewhere, so that keys typed ahead can't give it.

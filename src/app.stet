@@ -84,8 +84,7 @@ fn App.edited_group(self) -> Id<Group> {
 }
 
 fn App.select_group(edit self, id: Id<Group>) {
-  @node = @plan().node_of(id)
-  @group_row = @groups().find(id) else panic("a group is among its node's")
+  @group_row = @groups().find(id) else panic("the group is on the open node")
   @channel_picker = Picker {}
 }
 
@@ -165,7 +164,7 @@ pub fn App.remove_channel(edit self, channel: Id<Channel>) {
   @tell("Removed {@plan().plant.channel(channel).label} from {@plan().group(id).name}.")
 }
 
-// Returns whether it was saved. If a group is in the way, that group is shown.
+// Returns whether it was saved.
 pub fn App.save(edit self) -> Bool {
   @dialog = none
   @document.save() catch e {
@@ -173,10 +172,7 @@ pub fn App.save(edit self) -> Bool {
       FileProblem(problem) => @refuse("Not saved: {problem.reason}.")
       Conflict(conflict) => @dialog = :overrule(conflict)
       Fault(fault) => {
-        @select_group(fault.group)
-        @refuse(
-          "Not saved. Mend {@plan().group(fault.group).name} first: {fault.refusal.reason()}."
-        )
+        @refuse("Not saved. Mend {@full_name(fault.group)} first: {fault.refusal.reason()}.")
       }
     }
 
@@ -205,6 +201,9 @@ pub fn App.load(edit self) {
 
 fn App.warn_of_fault(edit self) {
   (id, refusal) = @plan().first_fault() else return
-  node = @plan().plant.node(@plan().node_of(id))
-  @refuse("{node.name}, {@plan().group(id).name}: {refusal.reason()}.")
+  @refuse("{@full_name(id)}: {refusal.reason()}.")
+}
+
+fn App.full_name(self, id: Id<Group>) -> Text {
+  "{@plan().plant.node(@plan().node_of(id)).name}, {@plan().group(id).name}"
 }

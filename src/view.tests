@@ -78,7 +78,7 @@ test "it doesn't quit if the save fails" {
   expect not editor.session.has_quit()
 }
 
-test "a group that has become too wide is pointed out, and a save goes to it" {
+test "a group that has become too wide is pointed out, and a save names it" {
   var earlier = Driver()
   _ = earlier.press("{make_group}{ctrl_s}")
 
@@ -88,8 +88,8 @@ test "a group that has become too wide is pointed out, and a save goes to it" {
   expect opening.contains("1 group, 1 too wide")
 
   refused = editor.press("south\r{ctrl_s}")
-  expect refused.contains("Not saved. Mend BG1 first") and refused.contains("› North")
-  expect editor.press("mlarge\r{ctrl_s}").contains("Checked and saved.")
+  expect refused.contains("Not saved. Mend North, BG1 first") and refused.contains("› South")
+  expect editor.press("{escape}north\rmlarge\r{ctrl_s}").contains("Checked and saved.")
 }
 
 test "keys typed straight after a refused save don't delete another node's group" {
