@@ -1,5 +1,5 @@
 import system { FakeDisk }
-import ./driver { Driver, down, escape }
+import ./driver { Driver, ctrl_s, down, escape }
 import ./fixtures { add_group, plant_json }
 
 with Fs, Disk, FileInfo, FileControl = FakeDisk.new()
@@ -64,6 +64,16 @@ test "d deletes a group only after y" {
   expect editor.press("{down}dy").contains("Deleted BG3.")
   expect editor.selection().starts_with("BG1")
   expect editor.press("dy").contains("no groups yet")
+}
+
+test "a channel goes to the selected group, though a save has taken in another above it" {
+  var ours = editor_with_groups()
+  _ = ours.press("{down}\r{ctrl_s}")
+  var theirs = Driver()
+  _ = theirs.press("north\rn\r{ctrl_s}")
+
+  _ = ours.press("{ctrl_s}567\r")
+  expect ours.north() == ["BG1 Small: A B", "BG2 Small: ", "BG3 Large: A C Far"]
 }
 
 test "a dialog stays with its group, whatever is pressed or clicked behind it" {
