@@ -1,6 +1,9 @@
+import io
+import json
 import system { FakeDisk }
-import ./driver { Driver, ctrl_s, down, escape }
+import ./driver { Driver, ctrl_o, ctrl_s, down, escape }
 import ./fixtures { add_group, plant_json }
+import ./plan_file { GroupEntry, PlanFile }
 
 with Fs, Disk, FileInfo, FileControl = FakeDisk.new()
 
@@ -74,6 +77,51 @@ test "a channel goes to the selected group, though a save has taken in another a
 
   _ = ours.press("{ctrl_s}567\r")
   expect ours.north() == ["BG1 Small: A B", "BG2 Small: ", "BG3 Large: A C Far"]
+}
+
+type Letter = a | b | c
+type Row = Int where 0 <= it < 3
+
+// Puts these groups on North in the plan file. Each is named by its letter.
+fn save_north(groups: Map<Letter, Set<Letter>>) {
+  entries = groups.map((name, channels) => GroupEntry {
+    name: name.name,
+    modem: "Small",
+    channels: channels.map(channel => channel.name.upper_ascii()),
+  })
+
+  io.save("plan.json", json.encode(PlanFile { nodes: Map.of_pairs([("North", entries)]) }))
+}
+
+// Returns the selected group's name, and the label of the channel that d would remove from it.
+fn selected_names(app: App) -> (Text, Text?)? {
+  plant = app.document.plan.plant
+  group = app.document.plan.group(try app.selected_group())
+  member = plant.by_frequency(group.channels).get(app.member_row)
+  (group.name, member.map(id => plant.channel(id).label))
+}
+
+test "whatever a save or a load takes in, the same group and channel stay selected" (
+  before: Map<Letter, Set<Letter>>,
+  after: Map<Letter, Set<Letter>>,
+  rows: (Row, Row),
+  is_save: Bool,
+) {
+  save_north(before)
+  var editor = Driver()
+  _ = editor.press("north\r{down.repeat(rows.0)}\r\t{down.repeat(rows.1)}")
+  (name, label) = selected_names(editor.app) else return
+
+  save_north(after)
+  _ = editor.press(if is_save { ctrl_s } else { ctrl_o })
+  channels = after.get(Letter.from_name(name) else panic("it's a letter"))
+  is_still_there = channels is some(held)
+    and (label is none or held.any(channel => channel.name.upper_ascii() == label))
+  if channels is not none { expect selected_names(editor.app)?.0 == name }
+  if is_still_there and label is not none { expect selected_names(editor.app) == (name, label) }
+
+  // Nobody expects a save to take away what's selected, so a dialog has to stop the next keys.
+  expect (editor.app.dialog is not none) == (is_save and not is_still_there)
 }
 
 test "a dialog stays with its group, whatever is pressed or clicked behind it" {
