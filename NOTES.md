@@ -34,6 +34,8 @@
 - A save keeps, and takes in, what somebody else has saved for other nodes. If they've changed a
   node that was also edited here, it asks before replacing their groups for that node. The answer
   is Ctrl-R, which does nothing elsewhere, so that keys typed ahead can't give it.
+- The same group and channel stay selected through a save or a load, if they're still there. If a
+  save takes either away, it says so and waits for Escape.
 - Saves take turns. One that has waited 5 seconds for its turn, or that finds the file changed since
   it began, isn't made. It says so and keeps the edits, and can be tried again.
 - A save that's reported as failed may have reached the file. The next save doesn't take those groups

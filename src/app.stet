@@ -16,8 +16,12 @@ pub type Dialog =
   | load
   | quit
   | overrule(Conflict)
+  | selection_lost(group: Text)
 
 pub data Notice { text: Text, is_refusal: Bool = false }
+
+// What's selected, in terms that outlast a save or a load, as rows and ids of groups don't.
+type Selection { group: Text, member: Id<Channel>? }
 
 pub type App {
   pub readonly document: Document,
@@ -34,7 +38,7 @@ pub type App {
 }
   // Only the groups of the node that's open can change, and none can while no node is. The
   // exceptions are saving and loading, which take in what the file has for other nodes.
-  claim every method except [save, overrule, ask_to_load, load] {
+  claim every method except [save, save_and_report, overrule, ask_to_load, load] {
     @document.plan.differs_only_at(old @document.plan, old @node)
   }
   // Only the technician chooses the node, so keys that are typed ahead can't land on another one.
@@ -75,6 +79,28 @@ pub fn App.groups(self) -> List<Id<Group>> {
 }
 
 pub fn App.selected_group(self) -> Id<Group>? { @groups().get(@group_row) }
+
+// Returns the selected group's channels, as they're listed.
+pub fn App.members(self) -> List<Id<Channel>> {
+  id = @selected_group() else return []
+  @plan().plant.by_frequency(@plan().group(id).channels)
+}
+
+fn App.selection(self) -> Selection? {
+  Selection {
+    group: @plan().group(try @selected_group()).name,
+    member: @members().get(@member_row),
+  }
+}
+
+// Returns false if the group or its channel has gone.
+fn App.reselect(edit self, selection: Selection) -> Bool {
+  @group_row =
+    @groups().find_where(id => @plan().group(id).name == selection.group) else return false
+  member = selection.member else return true
+  @member_row = @members().find(member) else return false
+  true
+}
 
 // Every edit to a group finds it here.
 fn App.edited_group(self) -> Id<Group> {
@@ -167,6 +193,18 @@ pub fn App.remove_channel(edit self, channel: Id<Channel>) {
 // Returns whether it was saved.
 pub fn App.save(edit self) -> Bool {
   @dialog = none
+  before = @selection()
+  is_saved = @save_and_report()
+
+  // Even a save that fails may have taken in somebody else's groups.
+  if before is some(selection) and not @reselect(selection) {
+    @dialog = :selection_lost(selection.group)
+  }
+
+  is_saved
+}
+
+fn App.save_and_report(edit self) -> Bool {
   @document.save() catch e {
     match e {
       FileProblem(problem) => @refuse("Not saved: {problem.reason}.")
@@ -194,7 +232,9 @@ pub fn App.ask_to_load(edit self) {
 
 pub fn App.load(edit self) {
   @dialog = none
+  before = @selection()
   @document.reload() catch problem { return @refuse("Not loaded: {problem.reason}.") }
+  if before is some(selection) { _ = @reselect(selection) }
   @tell("Loaded.")
   @warn_of_fault()
 }

@@ -36,7 +36,7 @@ pub fn show(edit app: App) {
   gauge.show_spectrum(app.document.plan, id)
   ui.row(height: :fill, () => {
     ui.panel("Add a channel", width: :weighted(2), () => channel_picker(edit app, id))
-    ui.panel("In {app.document.plan.group(id).name}", width: :fill, () => member_list(edit app, id))
+    ui.panel("In {app.document.plan.group(id).name}", width: :fill, () => member_list(edit app))
   })
 }
 
@@ -128,11 +128,11 @@ fn prospect(plan: Plan, id: Id<Group>, channel: Id<Channel>) -> Remark {
   }
 }
 
-fn member_list(edit app: App, id: Id<Group>) {
+fn member_list(edit app: App) {
   if ui.is_pressed(:escape, help: "groups") { ui.focus("groups") }
 
   plant = app.document.plan.plant
-  members = plant.by_frequency(app.document.plan.group(id).channels)
+  members = app.members()
   if members.is_empty() { return hint("members", "No channels yet.") }
 
   app.member_row = ui.table_list(
