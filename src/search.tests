@@ -31,6 +31,11 @@ test "a whole label or frequency comes first, even where a shorter text scores a
   expect ranked("57", [channel("A", 573_000), channel("Lowest", 57_000)]) == ["Lowest", "A"]
 }
 
+test "a frequency comes first when it's typed with its unit, or in kilohertz" {
+  choices = [channel("DS1", 570_000), channel("Pilot", 57_000)]
+  expect ranked(each("57 MHz", "57000"), choices) == ["Pilot", "DS1"]
+}
+
 test "every channel of a full lineup comes first for its own label and frequency" {
   lineup = List.filled_by(158, n => channel("DS{n + 1}", 57_000 + 6_000 * n))
   for choice in lineup {
