@@ -1,3 +1,5 @@
+import ./plant { Name }
+
 fn channel(name: Str, khz: Khz) -> Choice { Choice { name, khz } }
 
 fn ranked(typed: Str, choices: [Choice]) -> List<Text> {
@@ -42,6 +44,31 @@ test "every channel of a full lineup comes first for its own label and frequency
     expect ranked(choice.name, lineup)[0] == choice.name
     expect ranked(mhz(choice.khz else panic("it's a channel")), lineup)[0] == choice.name
   }
+}
+
+type Carrier = Int where 1_000 <= it <= 2_000_000
+
+// The rivals have the same digits, or more of them, and shorter labels.
+test "a frequency comes first however it's written out" (khz: Carrier, is_whole: Bool) {
+  wanted = if is_whole { khz - khz % 1000 } else { khz }
+  rivals = [wanted * 10, wanted * 1000, wanted + 1, wanted + 1_000_000]
+  choices = rivals.map(rival => channel("R", rival)) + [channel("Wanted channel", wanted)]
+
+  var number = exact_mhz(wanted)
+  loop {
+    for unit in ["", " MHz", "mhz"] { expect ranked(number + unit, choices)[0] == "Wanted channel" }
+    if not number.contains(".") or number.pop() is not some('0' | '.') { break }
+  }
+
+  // Bare digits are megahertz if a channel has that many, as one of these rivals does.
+  choices_below = choices.filter(choice => choice.khz != wanted * 1000)
+  expect ranked("{wanted}", choices_below)[0] == "Wanted channel"
+}
+
+test "a name comes first however the plant file spaces it or writes its accents" (name: Name) {
+  typed = unicode.trim(name)
+  listed = each(Text(name), " {name}  ", unicode.nfd(name))
+  expect ranked(typed, [Choice { name: "{typed}2" }, Choice { name: listed }]).first() == listed
 }
 
 test "the typed letters are marked in the name and in the frequency" {
