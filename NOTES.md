@@ -28,7 +28,8 @@
 - A group's name is unique on its node, ignoring case and the spaces around it. A new group gets the
   first free name of BG1, BG2 and so on. Groups are listed by name, and channels by frequency.
 - A group with no channels can be saved.
-- A search ignores case. A name or a frequency that's typed in full is ranked first.
+- A search ignores case. A name or a frequency that's typed in full is ranked first. The
+  frequency may be in megahertz, with or without `MHz`, or in kilohertz with no unit.
 - A save checks every node, and saves all of them or none. It names a group that's too wide,
   and that group's node, but never opens another node.
 - A save keeps, and takes in, what somebody else has saved for other nodes. If they've changed a

@@ -9,12 +9,12 @@ pub data Choice { name: Text, khz: Khz? = none }
 // A stretch of a name or a frequency, in which either every letter matched or none did.
 pub data Piece { text: Text, is_match: Bool }
 
-pub type Search { typed: Text, query: fuzzy.Query }
+// `key` is the typed text, in the form that names are compared in.
+pub type Search { key: Text, query: fuzzy.Query }
 
 // The text is put in lower case, since a capital would make the query case-sensitive.
 pub fn Search.new(typed: Str) -> Search {
-  lowered = unicode.lower(unicode.trim(typed))
-  Search { typed: lowered, query: fuzzy.query(lowered) }
+  Search { key: unicode.name_key(typed), query: fuzzy.query(unicode.lower(unicode.trim(typed))) }
 }
 
 fn Choice.searched_text(self) -> Text {
@@ -31,8 +31,17 @@ pub fn Search.rank(self, choices: [Choice]) -> List<Size> {
 // Enter takes the first choice, so one that was typed in full has to come before any that only
 // begins the same way. Their fuzzy scores can be equal.
 fn Search.tier(self, choice: Choice) -> Int {
-  if unicode.lower(choice.name) == @typed { return 0 }
-  if choice.khz is some(khz) and mhz(khz) == @typed { 1 } else { 2 }
+  if unicode.name_key(choice.name) == @key { return 0 }
+
+  khz = choice.khz else return 3
+  if is_in_mhz(@key, khz) { 1 } else if @key == "{khz}" { 2 } else { 3 }
+}
+
+// True if `typed` is this frequency in megahertz, with or without its unit and the zeros at its
+// end.
+fn is_in_mhz(typed: Str, khz: Khz) -> Bool {
+  number = typed.trim_suffix("mhz").trim_end()
+  number.starts_with(mhz(khz)) and exact_mhz(khz).starts_with(number)
 }
 
 // Returns the choice's name and its frequency, each cut into pieces where the matches begin and

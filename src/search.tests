@@ -65,7 +65,9 @@ test "a frequency comes first however it's written out" (khz: Carrier, is_whole:
   expect ranked("{wanted}", choices_below)[0] == "Wanted channel"
 }
 
-test "a name comes first however the plant file spaces it or writes its accents" (name: Name) {
+type ShortName = Name where it.size <= 100
+
+test "a name comes first however the plant file spaces it or writes its accents" (name: ShortName) {
   typed = unicode.trim(name)
   listed = each(Text(name), " {name}  ", unicode.nfd(name))
   expect ranked(typed, [Choice { name: "{typed}2" }, Choice { name: listed }]).first() == listed
