@@ -148,6 +148,12 @@ test "a channel is picked by its label or its frequency, with the typed letters 
   expect editor.north() == ["BG1 Small: A B", "BG3 Large: A C Wide Far"]
 }
 
+test "the end of a long label is shown, with the typed letters marked" {
+  var editor = Driver(plant_json.replace("Far", "Integrated-Cable1/0/0:12"))
+  _ = editor.press("north\rn\r\r:12")
+  expect editor.matched_letters() == [":12"]
+}
+
 test "the list says what each channel would do to the group" {
   var editor = editor_with_groups()
   _ = editor.press("\r")
