@@ -20,6 +20,18 @@ test "typing narrows the nodes and marks the letters, and Enter opens the best" 
   expect editor.press("\r").contains("Nodes › South")
 }
 
+type Padding = Int where 0 <= it <= 60
+
+test "every ranked list shows the whole name and the typed letters, wherever they are" (
+  before: Padding,
+  after: Padding,
+) {
+  (replaced, way) = each(("South", ""), ("Large", "north\rn"), ("Far", "north\rn\r\r"))
+  var editor = Driver(plant_json.replace(replaced, "{"#".repeat(before)}jq{"#".repeat(after)}"))
+  screen = editor.press("{way}jq")
+  expect editor.matched_letters().join("") == "jq" and screen.count("#") == before + after
+}
+
 test "typing goes back to the top of the list" {
   var editor = Driver()
   expect editor.press("{down}th\r").contains("› North")
