@@ -100,12 +100,14 @@ fn rename(edit app: App) {
   }
 }
 
+const modem_picker_rows = 10
+
 // Models that can't bond `group` are marked.
 fn pick_modem(plan: Plan, edit picker: Picker, group: Id<Group>?) -> Id<Modem>? {
   modems = plan.plant.modem_ids()
   choices = modems.map(id => Choice { name: plan.plant.modem(id).name })
   var picked: Size? = none
-  ui.column(height: :fixed(min(modems.size, 8) + 2), () => {
+  ui.column(height: :fixed(modem_picker_rows), () => {
     picked = picker.show("modem", "Type part of a name, then Enter", choices, at => {
       modem = plan.plant.modem(modems[at])
       limits =

@@ -43,7 +43,7 @@ pub fn Picker.show(
       at = ranked[row]
       (name_pieces, frequency_pieces) = search.highlight(choices[at])
       if column == 0 {
-        ui.styled_text(runs_of(name_pieces), wraps: false)
+        ui.styled_text(runs_of(name_pieces))
       } else if column == 1 and choices[at].khz is not none {
         ui.styled_text(runs_of(frequency_pieces), wraps: false, align: :right)
       } else {
