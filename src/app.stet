@@ -192,6 +192,8 @@ pub fn App.remove_channel(edit self, channel: Id<Channel>) {
 
 // Returns whether it was saved.
 pub fn App.save(edit self) -> Bool {
+  claim result == (Document.save returned _)
+
   @dialog = none
   before = @selection()
   is_saved = @save_and_report()
@@ -205,6 +207,8 @@ pub fn App.save(edit self) -> Bool {
 }
 
 fn App.save_and_report(edit self) -> Bool {
+  claim result == (Document.save returned _)
+
   @document.save() catch e {
     match e {
       FileProblem(problem) => @refuse("Not saved: {problem.reason}.")

@@ -2,7 +2,7 @@
 import file_changes { Snapshot }
 import idmap { Id }
 import io
-import ./file_rules { is_safe_text, is_text_for }
+import ./file_rules { is_safe_text, is_text_for, is_valid_file }
 import ./merge { Conflict }
 import ./plan { Group, Plan, Refusal }
 import ./plan_file { PlanFile }
@@ -91,11 +91,15 @@ fn parse(source: [u8], plant: Frozen<Plant>) -> Plan {
     identical(result.plant, plant) and is_text_for(result, source)
   }
 
+  claim if plan_file.decode(source) returns file { succeeds == is_valid_file(plant, file) }
+
   plan_file.decode(source).to_plan(plant) catch e { fail FileProblem { reason: e.reason } }
 }
 
 // An edit that's refused doesn't count as one.
 pub fn Document.change<E>(edit self, apply: fn(edit Plan) fails E) {
+  claim @has_unsaved_edits == (succeeds or old @has_unsaved_edits)
+
   @plan.edit_value(apply)
   @has_unsaved_edits = true
 }
@@ -120,6 +124,8 @@ pub fn Document.save(edit self, max_wait: Duration = max_wait_for_turn) {
   claim if succeeds {
     last write_file(_, _, contents, _) returned _ and is_text_for(@plan, contents)
   }
+
+  claim if fails { @has_unsaved_edits == old @has_unsaved_edits }
 
   seen = read_file(@path)
   if seen.bytes is some(source) { @take_in(PlanFile.of_plan(parse(source, @plan.plant))) }

@@ -40,6 +40,15 @@ pub fn merge(base: PlanFile, ours: PlanFile, theirs: PlanFile) -> PlanFile {
     every node: Text { agree(theirs, base, node) or agree(result, theirs, node) }
   }
 
+  // It only stops for a node that both sides have changed, in different ways.
+  claim if fails {
+    any node: Text {
+      not agree(ours, base, node)
+        and not agree(theirs, base, node)
+        and not agree(ours, theirs, node)
+    }
+  }
+
   var merged = theirs
   for node in Set.of(base.nodes.keys() + ours.nodes.keys()) {
     before = base.nodes.get(node)
