@@ -2,8 +2,8 @@
 import file_changes { Snapshot }
 import idmap { Id }
 import io
-import ./file_rules { is_safe_text, is_text_for, is_valid_file }
-import ./merge { Conflict }
+import ./file_rules { has_listed_groups, is_file_for, is_safe_text, is_text_for, is_valid_file }
+import ./merge { Conflict, agree }
 import ./plan { Group, Plan, Refusal }
 import ./plan_file { PlanFile }
 import ./plant { Plant }
@@ -125,6 +125,18 @@ pub fn Document.save(edit self, max_wait: Duration = max_wait_for_turn) {
     last write_file(_, _, contents, _) returned _ and is_text_for(@plan, contents)
   }
 
+  // It keeps each node that was edited here as it is, and gives the others what the file had.
+  claim if succeeds and PlanFile.of_plan(old @plan) returns ours {
+    last write_file(_, replaced, _, _) returned _
+      and if replaced.bytes is some(bytes) {
+        if PlanFile.of_plan(parse(bytes, old @plan.plant)) returns theirs {
+          is_merged(@plan, old self, ours, theirs)
+        }
+      } else {
+        is_file_for(@plan, ours)
+      }
+  }
+
   claim if fails { @has_unsaved_edits == old @has_unsaved_edits }
 
   seen = read_file(@path)
@@ -141,7 +153,24 @@ pub fn Document.save(edit self, max_wait: Duration = max_wait_for_turn) {
   @has_unsaved_edits = false
 }
 
+// A node that was edited here has our groups, and any other has theirs. If the file has what a
+// failed save of ours wrote for a node, those aren't theirs.
+spec fn is_merged(plan: Plan, before: Document, ours: PlanFile, theirs: PlanFile) -> Bool {
+  every node: Text {
+    is_our_own = before.attempt is some(attempt) and agree(attempt, theirs, node)
+    if agree(ours, before.base, node) and not is_our_own {
+      has_listed_groups(plan, theirs, node)
+    } else {
+      has_listed_groups(plan, ours, node)
+    }
+  }
+}
+
 fn Document.take_in(edit self, take theirs: PlanFile) {
+  claim if succeeds and PlanFile.of_plan(old @plan) returns ours {
+    is_merged(@plan, old self, ours, theirs)
+  }
+
   if @attempt.take() is some(attempt) {
     @base.edit_value(base => merge.settle(edit base, attempt, theirs))
   }

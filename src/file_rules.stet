@@ -72,6 +72,17 @@ pub spec fn is_file_for(plan: Plan, file: PlanFile) -> Bool {
     }
 }
 
+// The plan has just the groups that the file lists for this node, or none if it isn't listed.
+pub spec fn has_listed_groups(plan: Plan, file: PlanFile, name: Text) -> Bool {
+  if plan.plant.find_node(name) is some(node) {
+    if file.nodes.get(name) is some(entries) {
+      are_entries_for(plan, node, entries)
+    } else {
+      every id: Id<Group> { not plan.is_on(node, id) }
+    }
+  }
+}
+
 pub spec fn is_text_for(plan: Plan, text: [u8]) -> Bool {
   any file: PlanFile {
     json.means_as_saved(json.unmarked(text), file) and is_file_for(plan, file)

@@ -5,7 +5,7 @@ import ./plan_file { GroupEntry, PlanFile }
 // Both sides have changed this node, in different ways. `theirs` is what the file has for it now.
 pub data Conflict { node: Text, theirs: List<GroupEntry>? }
 
-spec fn agree(a: PlanFile, b: PlanFile, node: Text) -> Bool {
+pub spec fn agree(a: PlanFile, b: PlanFile, node: Text) -> Bool {
   a.nodes.get(node) == b.nodes.get(node)
 }
 
