@@ -68,7 +68,8 @@ pub fn footer(app: App) {
 fn box(edit app: App, title: Str, contents: fn(edit App)) {
   ui.dialog("dialog", title, width: :fixed(74), () => {
     contents(edit app)
-    if ui.is_pressed(:escape, help: "cancel") { app.dialog = none }
+    help = if app.dialog is some(:selection_lost(_)) { "close" } else { "cancel" }
+    if ui.is_pressed(:escape, help: help) { app.dialog = none }
     footer(app)
   })
 }

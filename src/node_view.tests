@@ -79,6 +79,17 @@ test "a channel goes to the selected group, though a save has taken in another a
   expect ours.north() == ["BG1 Small: A B", "BG2 Small: ", "BG3 Large: A C Far"]
 }
 
+test "a save that takes away the selected group says so, and the next keys don't reach another" {
+  var ours = editor_with_groups()
+  _ = ours.press(ctrl_s)
+  var theirs = Driver()
+  _ = theirs.press("north\rdy{ctrl_s}")
+
+  screen = ours.press("{ctrl_s}dy")
+  expect screen.contains("changed or deleted BG1.") and screen.contains("escape close")
+  expect not ours.press(escape).contains("BG1") and ours.north() == ["BG3 Large: A Far"]
+}
+
 type Letter = a | b | c
 type Row = Int where 0 <= it < 3
 
