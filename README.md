@@ -23,6 +23,7 @@ channels. Then `ofdm` and Enter is refused as too far away. Ctrl-S saves, and Ct
 | A group's channels, after Tab | `d` or Delete removes one |
 | Everywhere | Escape goes back or cancels, Ctrl-Q quits |
 | Outside a dialog | Ctrl-S saves, Ctrl-O loads the plan file again |
+| When a colleague has saved a node that you edited | Ctrl-R replaces their groups with yours |
 
 ## The files
 
@@ -46,7 +47,8 @@ A plan file refers to the plant by names and labels:
 - No group, whether it was edited or loaded, holds a channel twice, more channels than its modem
   allows, or a channel that its node doesn't carry. No two groups of a node have the same name.
 - Adding a channel or changing a modem model is refused exactly when the group would break one of
-  those rules or be wider than the window. A refusal changes nothing.
+  those rules or be wider than the window, with edges rounded outward to whole kilohertz. A refusal
+  changes nothing.
 - Nothing is written except by a save. Looked up in the plant by its names and labels, every group
   in the JSON that's written keeps those rules and fits its window.
 - A save that succeeds has written just the groups that the editor then holds. That text can always
@@ -54,9 +56,12 @@ A plan file refers to the plant by names and labels:
 - Loading gives just the groups and channels that the file lists. Once its JSON has been read, a file
   is refused exactly when it names something that the plant lacks, has a blank group name, or breaks
   a rule other than the window's.
-- Unless it saves or loads, a key changes no groups but those of the node that's open.
-- When a save is merged with one that somebody else has made, it keeps what either side changed, or
-  else it stops.
+- Unless it saves or loads, a key changes no groups but those of the node that's open. An edit, a
+  save or a load never changes which node that is.
+- A save that succeeds keeps each node whose groups differ from the editor's record of the file, and
+  gives every other node what the file had. If both sides have changed a node in different ways, the
+  merge stops, and it stops for nothing else.
+- An edit marks the plan as unsaved, and a save that fails leaves that mark as it was.
 
 The proofs take Stet's libraries as given, and say nothing of a call that panics or runs out of
 memory. A panic while a key is handled puts the editor back as it was before that key. That a group
@@ -68,8 +73,10 @@ is selected when one is edited is checked at run time, in that way.
   command line are the ones that are used.
 - Which key does what, including which keys save and load, and which of the open node's groups is
   edited. The ranking, the highlighting and the rest of the screen.
-- What a save gives the merge and does with its answer, so which nodes count as changed by each
-  side. Two editors on one file are compared with a plain model, under random keys.
+- That the same group stays selected through a save or a load, and that no everyday key replaces a
+  colleague's groups.
+- That the editor's record of the file is kept up to date, and that a save asks when the merge stops.
+  Two editors on one file are compared with a plain model, under random keys.
 - That the disk keeps what a save wrote. One save is tested against kills, power losses and a failing
   disk. Two at once are tested against each single disk fault that the simulator has, and with one
   of them stalled at each of its file operations.
