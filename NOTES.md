@@ -47,9 +47,9 @@
   and that group's node, but never opens another node.
 - A save keeps, and takes in, what somebody else has saved for other nodes. If they've changed a
   node that was also edited here, it asks before replacing their groups for that node. The answer
-  is Ctrl-R, which does nothing elsewhere, so that keys typed ahead can't give it. It stands for that
-  version of that node, even if the save then fails or is canceled at another node. After any such
-  question, "save and quit" only saves.
+  is Ctrl-R, which does nothing elsewhere, so that keys typed ahead can't give it.
+- That answer stands for that version of that node, even if the save then fails or is canceled at
+  another node. If the question came from "save and quit", answering it only saves.
 - The same group and channel stay selected through a save or a load, if they're still there. If a
   save takes either away, it says so and waits for Escape.
 - Saves take turns. One that has waited 5 seconds for its turn, or that finds the file changed since

@@ -59,8 +59,8 @@ A plan file refers to the plant by names and labels:
 - Unless it saves or loads, a key changes no groups but those of the node that's open. An edit, a
   save or a load never changes which node that is.
 - A save that succeeds keeps each node whose groups differ from the editor's record of the file, and
-  gives every other node what the file had. If both sides have changed a node in different ways, the
-  merge stops, and it stops for nothing else.
+  gives every other node what the file had, unless the file has gone or a failed save of its own put
+  that there. The merge stops exactly when both sides have changed a node in different ways.
 - An edit marks the plan as unsaved, and a save that fails leaves that mark as it was.
 
 The proofs take Stet's libraries as given, and say nothing of a call that panics or runs out of
