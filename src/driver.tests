@@ -9,6 +9,7 @@ import ./view
 pub const down = "\x1b[B"
 pub const escape = "\x1b"
 pub const ctrl_c = "\x03"
+pub const ctrl_g = "\x07"
 pub const ctrl_o = "\x0f"
 pub const ctrl_r = "\x12"
 pub const ctrl_s = "\x13"
@@ -22,6 +23,9 @@ pub fn Driver.new(plant_source: Str = plant_json) -> Driver {
 }
 
 pub fn Driver.north(self) -> List<Text> { describe(@app.document.plan, "North") }
+
+// Like `north`, for the first node of the sample plant.
+pub fn Driver.maple(self) -> List<Text> { describe(@app.document.plan, "N101 Maple Street") }
 
 pub fn Driver.frame(edit self) -> Frame {
   @session.render((edit provider) => with ui.View = edit provider { view.show(edit @app) })

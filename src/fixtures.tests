@@ -29,6 +29,8 @@ pub const plant_json = `
   }
   `
 
+pub const sample_json: Str = embed "../examples/plant.json"
+
 pub fn small_plant(source: Str = plant_json) -> Frozen<Plant> {
   Frozen.of(plant_file.decode(source) catch e { panic("{e.reason}") })
 }

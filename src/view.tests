@@ -1,6 +1,6 @@
 import system { FakeDisk }
-import ./driver { Driver, ctrl_c, ctrl_o, ctrl_q, ctrl_r, ctrl_s, down, escape }
-import ./fixtures { describe, node, plant_json }
+import ./driver { Driver, ctrl_c, ctrl_g, ctrl_o, ctrl_q, ctrl_r, ctrl_s, down, escape }
+import ./fixtures { describe, node, plant_json, sample_json }
 
 with Fs, Disk, FileInfo, FileControl = FakeDisk.new()
 
@@ -130,6 +130,23 @@ test "a node's name that's typed straight after Ctrl-S doesn't replace somebody 
   _ = theirs.press("north\rnlarge\r{ctrl_s}")
   _ = ours.press("{make_group}{escape}{escape}{ctrl_s}valley\r")
   expect Driver().north() == ["BG1 Large: "]
+}
+
+test "an Escape that's typed straight after Ctrl-S doesn't close the question, or rename a group" {
+  var earlier = Driver(sample_json)
+  _ = earlier.press("maple\rnstd\r\rds01\r{ctrl_s}")
+  var ours = Driver(sample_json), theirs = Driver(sample_json)
+  _ = ours.press("maple\r\rds02\r{escape}")
+  _ = theirs.press("maple\r\rds03\r{ctrl_s}")
+
+  asked = ours.press("{ctrl_s}{escape}harbor\r{escape}dy")
+  expect ours.maple() == ["BG1 Standard 8x4: DS01 DS02"]
+  expect asked.contains("Somebody else has saved different groups for N101 Maple Street.")
+  expect Driver(sample_json).maple() == ["BG1 Standard 8x4: DS01 DS03"]
+
+  closed = ours.press(ctrl_g)
+  expect closed.contains("› N101 Maple Street") and closed.contains("[unsaved]")
+  expect ours.app.dialog is none and ours.maple() == ["BG1 Standard 8x4: DS01 DS02"]
 }
 
 // Returns every key that's typed as text, or that anything but the question about somebody else's
