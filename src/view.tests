@@ -1,3 +1,4 @@
+import io
 import system { FakeDisk }
 import ./driver { Driver, ctrl_c, ctrl_g, ctrl_o, ctrl_q, ctrl_r, ctrl_s, down, escape }
 import ./fixtures { describe, node, plant_json, sample_json }
@@ -149,8 +150,8 @@ test "an Escape that's typed straight after Ctrl-S doesn't close the question, o
   expect ours.app.dialog is none and ours.maple() == ["BG1 Standard 8x4: DS01 DS02"]
 }
 
-// Returns every key that's typed as text, or that anything but the question about somebody else's
-// groups listens for.
+// Returns every key that's typed as text, or that anything but a box that opens unasked listens
+// for.
 fn everyday_keys() -> List<Event> {
   var keys: List<Event> = [:paste("y")]
   for letter in u8(' ')..=u8('~') { keys.push(:key(:char(Char(letter)), :plain)) }
@@ -176,6 +177,55 @@ test "no key that could be meant for something else replaces somebody else's gro
     _ = ours.frame()
     expect Driver().north() == ["BG1 Large: "]
   }
+}
+
+// What can make a box open unasked.
+type Surprise = their_groups | group_gone | channel_gone
+
+// Returns an editor that had North open, with a box that has just opened.
+fn surprised_editor(surprise: Surprise) -> Driver {
+  var ours = Driver()
+  _ = ours.press("{make_group}{escape}n\r\x1b[A{ctrl_s}{each("", "\r", "\r\t")}")
+  var theirs = Driver()
+  _ = theirs.press(match surprise {
+    :their_groups | :group_gone => "north\rdy{ctrl_s}"
+    :channel_gone => "north\r\r\td{ctrl_s}"
+  })
+
+  if surprise is :their_groups { ours.app.rename_group("BG0") }
+  _ = ours.press(ctrl_s)
+  expect ours.app.dialog is not none
+  ours
+}
+
+test "no everyday key closes a box that opened unasked, or does anything while it's open" {
+  keys = everyday_keys()
+  var editor = surprised_editor(each(Surprise.all))
+  (screen, groups, file) = (editor.press(""), editor.north(), io.read("plan.json"))
+  for key in keys {
+    editor.session.send_event(key)
+    expect editor.frame().text() == screen
+  }
+
+  expect screen.contains("ctrl+g close") and not screen.contains("escape")
+  _ = editor.press(ctrl_g)
+  expect editor.app.dialog is none and not editor.session.has_quit()
+  expect editor.north() == groups and io.read("plan.json") == file
+}
+
+test "Ctrl-Q and Ctrl-C work in a box that opened unasked" {
+  var editor = surprised_editor(each(Surprise.all))
+  screen = editor.press(each(ctrl_q, ctrl_c))
+  has_edits = editor.app.document.has_unsaved_edits
+  expect screen.contains("Save your edits before quitting?") == has_edits
+  expect editor.session.has_quit() == not has_edits
+}
+
+test "Ctrl-G does nothing anywhere else" {
+  var editor = Driver()
+  way = each("", "\t", ctrl_o, ctrl_q, escape, "{escape}r", "{escape}m", "{escape}{escape}nor")
+  screen = editor.press("{make_group}{way}")
+  expect editor.press(ctrl_g) == screen
 }
 
 test "whatever keys are pressed, other nodes are left alone and a save can be loaded" (
