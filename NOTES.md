@@ -32,6 +32,7 @@
 4. A group only holds channels that its node carries.
 5. Editing one node's groups never changes another node's groups.
 6. What I saved is what I get back, and a save that fails never damages the plan file.
+7. No everyday key closes a box that I didn't ask for, or changes a group while one is open.
 
 ## Other rules
 - The plant needs at least one modem model. Node names, model names and the labels within a node
@@ -51,7 +52,9 @@
 - That answer stands for that version of that node, even if the save then fails or is canceled at
   another node. If the question came from "save and quit", answering it only saves.
 - The same group and channel stay selected through a save or a load, if they're still there. If a
-  save takes either away, it says so and waits for Escape.
+  save takes either away, a box says so.
+- A box that a save or a load opens unasked closes on Ctrl-G, which does nothing elsewhere. It drops
+  every key but that, Ctrl-R, Ctrl-Q and Ctrl-C, so even Ctrl-Z. A dialog that I open closes on Escape.
 - Saves take turns. One that has waited 5 seconds for its turn, or that finds the file changed since
   it began, isn't made. It says so and keeps the edits, and can be tried again.
 - A save that's reported as failed may have reached the file. The next save doesn't take those groups

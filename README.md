@@ -23,6 +23,7 @@ channels. Then `ofdm` and Enter is refused as too far away. Ctrl-S saves, and Ct
 | A group's channels, after Tab | `d` or Delete removes one |
 | Everywhere | Escape goes back or cancels, Ctrl-Q quits |
 | Outside a dialog | Ctrl-S saves, Ctrl-O loads the plan file again |
+| In a box that a save or a load opened unasked | Ctrl-G closes it, and Escape doesn't |
 | When a colleague has saved a node that you edited | Ctrl-R replaces their groups with yours |
 
 ## The files
@@ -74,7 +75,7 @@ is selected when one is edited is checked at run time, in that way.
 - Which key does what, including which keys save and load, and which of the open node's groups is
   edited. The ranking, the highlighting and the rest of the screen.
 - That the same group stays selected through a save or a load, and that no everyday key replaces a
-  colleague's groups.
+  colleague's groups, or does anything in a box that opened unasked.
 - That the editor's record of the file is kept up to date, and that a save asks when the merge stops.
   Two editors on one file are compared with a plain model, under random keys.
 - That the disk keeps what a save wrote. One save is tested against kills, power losses and a failing

@@ -18,6 +18,15 @@ pub type Dialog =
   | overrule(Conflict)
   | selection_lost(group: Text)
 
+// True for a box that a save or a load opens by itself. Keys that were typed ahead arrive before
+// anybody has seen it, so it only takes keys that can't have been meant for anything else.
+pub fn Dialog.is_unasked(self) -> Bool {
+  match self {
+    :overrule(_) | :selection_lost(_) => true
+    :new_group(_) | :change_modem(_) | :rename(_) | :delete | :load | :quit => false
+  }
+}
+
 pub data Notice { text: Text, is_refusal: Bool = false }
 
 // What's selected, in terms that outlast a save or a load, as rows and ids of groups don't.
@@ -56,6 +65,8 @@ pub fn App.new(take document: Document) -> App {
   app.warn_of_fault()
   app
 }
+
+pub fn App.has_unasked_box(self) -> Bool { @dialog is some(dialog) and dialog.is_unasked() }
 
 fn App.plan(self) -> read Plan { @document.plan }
 

@@ -27,9 +27,6 @@ pub fn show(edit app: App) {
     })
     :overrule(conflict) => box(edit app, "Not saved", current => {
       ui.text("Somebody else has saved different groups for {conflict.node}.")
-
-      // Nobody expects this question, so its key is one that can't have been typed for anything
-      // else.
       if ui.is_pressed(:char('r'), mods: :ctrl, help: "replace theirs with yours") {
         current.overrule(conflict)
       }
@@ -68,8 +65,13 @@ pub fn footer(app: App) {
 fn box(edit app: App, title: Str, contents: fn(edit App)) {
   ui.dialog("dialog", title, width: :fixed(74), () => {
     contents(edit app)
-    help = if app.dialog is some(:selection_lost(_)) { "close" } else { "cancel" }
-    if ui.is_pressed(:escape, help: help) { app.dialog = none }
+    is_closed = if app.has_unasked_box() {
+      ui.is_pressed(:char('g'), mods: :ctrl, help: "close")
+    } else {
+      ui.is_pressed(:escape, help: "cancel")
+    }
+
+    if is_closed { app.dialog = none }
     footer(app)
   })
 }

@@ -1,7 +1,7 @@
 import io
 import json
 import system { FakeDisk }
-import ./driver { Driver, ctrl_o, ctrl_s, down, escape }
+import ./driver { Driver, ctrl_g, ctrl_o, ctrl_s, down, escape }
 import ./fixtures { add_group, plant_json }
 import ./plan_file { GroupEntry, PlanFile }
 
@@ -86,8 +86,8 @@ test "a save that takes away the selected group says so, and the next keys don't
   _ = theirs.press("north\rdy{ctrl_s}")
 
   screen = ours.press("{ctrl_s}dy")
-  expect screen.contains("changed or deleted BG1.") and screen.contains("escape close")
-  expect not ours.press(escape).contains("BG1") and ours.north() == ["BG3 Large: A Far"]
+  expect screen.contains("changed or deleted BG1.") and screen.contains("ctrl+g close")
+  expect not ours.press(ctrl_g).contains("BG1") and ours.north() == ["BG3 Large: A Far"]
 }
 
 type Letter = a | b | c

@@ -3,7 +3,7 @@
 import io
 import system { FakeDisk }
 import extra/tui { Event }
-import ./driver { Driver, ctrl_o, ctrl_r, ctrl_s, escape }
+import ./driver { Driver, ctrl_g, ctrl_o, ctrl_r, ctrl_s, escape }
 import ./fixtures { describe }
 
 with Fs, Disk, FileInfo, FileControl = FakeDisk.new()
@@ -103,6 +103,7 @@ fn Seat.press(edit self, keys: Str) {
       '\r' => :key(:enter, :plain)
       '\t' => :key(:tab, :plain)
       '\x1b' => :key(:escape, :plain)
+      '\x07' => :key(:char('g'), :ctrl)
       '\x0f' => :key(:char('o'), :ctrl)
       '\x12' => :key(:char('r'), :ctrl)
       '\x13' => :key(:char('s'), :ctrl)
@@ -113,7 +114,9 @@ fn Seat.press(edit self, keys: Str) {
 }
 
 fn Seat.close_dialog(edit self) {
-  if @editor.app.dialog is not none { @press(escape) }
+  if @editor.app.dialog is not none {
+    @press(if @editor.app.has_unasked_box() { ctrl_g } else { escape })
+  }
 }
 
 fn Seat.take_step(edit self, step: Step) {

@@ -18,6 +18,8 @@ pub fn show(edit app: App) {
   }
 
   ui.intercept_keys(event => {
+    if is_dropped(app, event) { return true }
+
     app.notice = none
     handle_quit_key(edit app, event)
   })
@@ -28,6 +30,16 @@ pub fn show(edit app: App) {
   if ui.is_pressed(:char('s'), mods: :ctrl) { _ = app.save() }
   if ui.is_pressed(:char('o'), mods: :ctrl) { app.ask_to_load() }
   dialogs.show(edit app)
+}
+
+// A key that's dropped doesn't even clear the notice, which may say what became of a save.
+fn is_dropped(app: App, event: Event) -> Bool {
+  match event {
+    :key(:char('q' | 'c'), :ctrl) => false
+    :key(:char('g'), :ctrl) => not app.has_unasked_box()
+    :key(:char('r'), :ctrl) if app.dialog is some(:overrule(_)) => false
+    else => app.has_unasked_box()
+  }
 }
 
 // Returns whether it took the key. This comes before any dialog, where Ctrl-C would otherwise drop

@@ -119,7 +119,7 @@ test "replacing somebody else's groups for a node takes Ctrl-R, and leaves their
   _ = theirs.press("north\rnlarge\r{escape}south\rn\r{ctrl_s}")
   expect ours.press("{make_group}{ctrl_s}")
     .contains("Somebody else has saved different groups for North.")
-  expect ours.press(escape).contains("[unsaved]") and Driver().north() == ["BG1 Large: "]
+  expect ours.press(ctrl_g).contains("[unsaved]") and Driver().north() == ["BG1 Large: "]
 
   expect ours.press("{ctrl_s}{ctrl_r}").contains("Checked and saved.")
   var later = Driver()
