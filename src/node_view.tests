@@ -2,7 +2,7 @@ import io
 import json
 import system { FakeDisk }
 import ./driver { Driver, ctrl_g, ctrl_o, ctrl_s, down, escape }
-import ./fixtures { add_group, plant_json }
+import ./fixtures { add_group, plant_json, sample_json }
 import ./plan_file { GroupEntry, PlanFile }
 
 with Fs, Disk, FileInfo, FileControl = FakeDisk.new()
@@ -163,6 +163,26 @@ test "the end of a long label is shown, with the typed letters marked" {
   var editor = Driver(plant_json.replace("Far", "Integrated-Cable1/0/0:12"))
   _ = editor.press("north\rn\r\r:12")
   expect editor.matched_letters() == [":12"]
+}
+
+test "groups and channels whose long names only differ at the end can be told apart" {
+  (first, second) = ("Integrated-Cable1/0/0:11", "Integrated-Cable1/0/0:12")
+  (modem, node) = ("Standard 8x4", "N101 Maple Street")
+  groups = [
+    GroupEntry { name: "Wideband-Cable1/0/0:1", modem, channels: [first, second] },
+    GroupEntry { name: "Wideband-Cable1/0/0:2", modem, channels: ["DS03"] },
+  ]
+
+  io.save("plan.json", json.encode(PlanFile { nodes: Map.of_pairs([(node, groups)]) }))
+  var editor = Driver(sample_json.replace("DS01", first).replace("DS02", second))
+  lines = editor.press("maple\r").lines()
+  expect lines.any(line => line.contains("Wideband-Cable1/0/0:1") and line.contains("12 of 96 MHz"))
+  expect lines.any(line => line.contains("Wideband-Cable1/0/0:2") and line.contains(" 6 of 96 MHz"))
+
+  _ = editor.press("\r\t")
+  expect editor.selection() == "{first} 555.000 MHz"
+  _ = editor.press(down)
+  expect editor.selection() == "{second} 561.000 MHz"
 }
 
 test "the list says what each channel would do to the group" {
