@@ -185,6 +185,30 @@ test "groups and channels whose long names only differ at the end can be told ap
   expect editor.selection() == "{second} 561.000 MHz"
 }
 
+type Length = Int where 0 <= it <= 120
+type Columns = Int where 80 <= it <= 160
+
+test "the lists of groups and of a group's channels show the whole of any name" (
+  length: Length,
+  columns: Columns,
+) {
+  (replaced, way) = each(("BG1", ""), ("Small", ""), ("Far", "\r\t{down}"))
+  name = "{"#".repeat(length)}$"
+  plan = `{"nodes":{"North":[{"name":"BG1","modem":"Small","channels":["A","Far"]}]}}`
+  io.save("plan.json", plan.replace(replaced, name))
+  var editor = Driver(plant_json.replace(replaced, name))
+  editor.session.resize((columns, 24))
+  _ = editor.press("north\r{way}")
+  row = editor.selection()
+  expect row.count("#") == length and row.contains("$")
+
+  // What's shown beside the name mustn't be cut to make room for it.
+  expect not row.contains("…")
+  expect row.contains(
+    if replaced == "Far" { "603.000 MHz" } else { "2 of 3 54 of 24 MHz too wide" }
+  )
+}
+
 test "the list says what each channel would do to the group" {
   var editor = editor_with_groups()
   _ = editor.press("\r")
