@@ -40,7 +40,8 @@
 - A group's name is unique on its node, ignoring case and the spaces around it. A new group gets the
   first free name of BG1, BG2 and so on. Groups are listed by name, and channels by frequency.
   A save puts every node in the file in that order.
-- A ranked list wraps a long name. The lists of groups and of a group's channels cut it short.
+- Every list wraps a long name. Among a group's channels, a long label has its frequency below it.
+  A title is one line, and is cut short.
 - A group with no channels can be saved.
 - A search ignores case. A name or a frequency that's typed in full is ranked first. The
   frequency may be in megahertz, with or without `MHz`, or in kilohertz with no unit.

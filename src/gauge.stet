@@ -31,7 +31,7 @@ pub fn Reading.figures(self) -> Text { "{mhz(@span())} of {mhz(@window)} MHz" }
 // Solid blocks wouldn't do, since they look empty in the reverse video of the selected row.
 pub fn Reading.show_bar(self) {
   if @is_over() {
-    return ui.label("too wide by {mhz(@span() - @window)} MHz", style: @style())
+    return ui.text("too wide by {mhz(@span() - @window)} MHz", style: @style())
   }
 
   ui.canvas(height: :fixed(1), (edit frame) => {

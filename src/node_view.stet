@@ -1,7 +1,7 @@
 // The screen for one node: its groups, the channels of the selected one, and the channels to add.
 import idmap { Id }
 import extra/term_ui as ui
-import extra/tui { Style }
+import extra/tui { Run, Style, display_width }
 import ./app { App }
 import ./gauge { Reading }
 import ./picker { Picker, Remark }
@@ -10,9 +10,13 @@ import ./plant { Channel }
 import ./search { Choice }
 import ./spectrum { exact_mhz, mhz }
 
+// A name that's longer than its column wraps.
+const name_width = 24
+const modem_width = 16
+
 const group_columns = [
-  ui.TableColumn { title: "Group", width: :at_most(16) },
-  ui.TableColumn { title: "Modem", width: :at_most(16) },
+  ui.TableColumn { title: "Group", width: :at_most(name_width) },
+  ui.TableColumn { title: "Modem", width: :at_most(modem_width) },
   ui.TableColumn { title: "Channels", width: :fit, align: :right },
   ui.TableColumn { title: "Span of window", width: :fit, align: :right },
   ui.TableColumn { title: "" },
@@ -29,15 +33,35 @@ pub fn show(edit app: App) {
   claim app.has_kept_to_node(old app)
 
   // The panel also has two borders and a heading.
-  height = min(app.groups().size, max_group_rows) + 3
-  ui.panel("Groups", height: :fixed(height), () => group_list(edit app))
+  max_height = max(max_group_rows, selected_height(app)) + 3
+  ui.panel("Groups", height: :at_most(max_height), () => group_list(edit app))
 
   id = app.selected_group() else return ui.spacer()
   gauge.show_spectrum(app.document.plan, id)
   ui.row(height: :fill, () => {
     ui.panel("Add a channel", width: :weighted(2), () => channel_picker(edit app, id))
-    ui.panel("In {app.document.plan.group(id).name}", width: :fill, () => member_list(edit app))
+    ui.with_size((width, _) => {
+      title = member_title(app.document.plan.group(id).name, width)
+      ui.panel(title, height: :fill, () => member_list(edit app, width))
+    })
   })
+}
+
+// Returns how many rows the selected group's names take.
+fn selected_height(app: App) -> Size {
+  group = app.document.plan.group(app.selected_group() else return 0)
+  modem = app.document.plan.plant.modem(group.modem)
+  max(wrapped_height(group.name, name_width), wrapped_height(modem.name, modem_width))
+}
+
+fn wrapped_height(text: Str, width: Size) -> Size {
+  tui.wrap([Run { text, style: Style {} }], width).size
+}
+
+// A title can't wrap, so a long name gets all the room between the corners and their spaces.
+fn member_title(name: Str, panel_width: Size) -> Text {
+  title = "In {name}"
+  if display_width(title) <= panel_width - 4 { title } else { name }
 }
 
 fn group_list(edit app: App) {
@@ -73,8 +97,8 @@ fn group_cell(plan: Plan, id: Id<Group>, column: Size) {
   group = plan.group(id)
   modem = plan.plant.modem(group.modem)
   match column {
-    0 => ui.label(group.name)
-    1 => ui.label(modem.name)
+    0 => ui.text(group.name)
+    1 => ui.text(modem.name)
     2 => ui.label("{group.channels.size} of {modem.max_channels}", align: :right)
     3 => ui.label(Reading.of_group(plan, id).figures(), align: :right)
     else => Reading.of_group(plan, id).show_bar()
@@ -128,23 +152,28 @@ fn prospect(plan: Plan, id: Id<Group>, channel: Id<Channel>) -> Remark {
   }
 }
 
-fn member_list(edit app: App) {
+// The borders, the scroll bar, and a frequency with the space before it.
+const room_beside_label = 15
+
+fn member_list(edit app: App, panel_width: Size) {
   if ui.is_pressed(:escape, help: "groups") { ui.focus("groups") }
 
   plant = app.document.plan.plant
   members = app.members()
   if members.is_empty() { return hint("members", "No channels yet.") }
 
+  // The panel is narrow, so a long label gets its whole width, with the frequency below.
+  is_stacked =
+    members.any(id => display_width(plant.channel(id).label) > panel_width - room_beside_label)
   app.member_row = ui.table_list(
     "members",
-    member_columns,
+    if is_stacked { member_columns[..1] } else { member_columns[..] },
     members.size,
     app.member_row,
     (row, column) => {
       channel = plant.channel(members[row])
-      if column == 0 {
-        ui.label(channel.label)
-      } else {
+      if column == 0 { ui.text(channel.label) }
+      if column == 1 or is_stacked {
         ui.label("{exact_mhz(channel.center_khz)} MHz", align: :right)
       }
     },
