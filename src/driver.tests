@@ -1,4 +1,5 @@
 // Types into the editor with no terminal, for the tests of each screen.
+import io
 import extra/term_ui as ui
 import extra/tui { Frame }
 import ./app { App }
@@ -17,9 +18,18 @@ pub const ctrl_q = "\x11"
 
 pub data Driver { app: App, session: ui.Session = ui.Session.new((80, 24)) }
 
-// Opens plan.json on the test's disk.
-pub fn Driver.new(plant_source: Str = plant_json) -> Driver {
-  Driver { app: App(Document.open("plan.json", small_plant(plant_source))) }
+pub fn Driver.new(plant_source: Str? = none) -> Driver {
+  Driver { app: App(open_document(plant_source)) }
+}
+
+// Opens plan.json and plant.json on the test's disk. `plant_source` replaces the plant file, and
+// the small plant stands in for one that's missing.
+pub fn open_document(plant_source: Str? = none) -> Document {
+  if plant_source is not none or not io.exists("plant.json") {
+    io.save("plant.json", plant_source else plant_json)
+  }
+
+  Document.open("plan.json", small_plant(io.read_text("plant.json")))
 }
 
 pub fn Driver.north(self) -> List<Text> { describe(@app.document.plan, "North") }

@@ -1,0 +1,109 @@
+// The plant file changes while an editor is open.
+import io
+import system { FakeDisk }
+import ./driver { Driver, ctrl_g, ctrl_o, ctrl_s, down, escape }
+import ./fixtures { describe, sample_json }
+import ./listing { change_plant }
+
+with Fs, Disk, FileInfo, FileControl = FakeDisk.new()
+
+const maple = "N101 Maple Street"
+const harbor = "N102 Harbor View"
+
+// On the sample plant, N101 has an unsaved BG1 with these channels, and the keys add more.
+fn editor_with(labels: Str) -> Driver {
+  var editor = Driver(sample_json)
+  _ = editor.press("maple\rnstd\r\r")
+  for label in labels.words() { _ = editor.press("{label}\r") }
+  editor
+}
+
+// True if the screen has this text, even if it has wrapped.
+fn says(screen: Str, text: Str) -> Bool { screen.words().list().join(" ").contains(text) }
+
+test "a group that the plant has made too wide is marked, and stops the save" {
+  var editor = editor_with("DS01 DS02")
+  change_plant(plant => plant.put_channel(maple, "DS02", 651_000))
+  screen = editor.press(ctrl_s)
+  expect not io.exists("plan.json")
+  expect says(screen, "Mend {maple}, BG1 first: a span of 102 MHz is over the 96 MHz window.")
+  expect screen.contains("too wide by 6 MHz")
+
+  _ = editor.press("\t{down}")
+  expect editor.selection() == "DS02 651.000 MHz"
+  expect editor.press("d{ctrl_s}").contains("Checked and saved.")
+  expect Driver().maple() == ["BG1 Standard 8x4: DS01"]
+}
+
+test "a plant that's listed in another order leaves the groups and the selection as they were" {
+  var editor = editor_with("DS01 DS02")
+  _ = editor.press(escape)
+  change_plant(plant => {
+    plant.put_channel(maple, "DS02", 645_000)
+    plant.reverse()
+  })
+
+  screen = editor.press(ctrl_s)
+  expect screen.contains("Checked and saved.") and screen.contains("› {maple}")
+  expect editor.selection().starts_with("BG1 Standard 8x4 2 of 8 96 of 96 MHz")
+  expect Driver().maple() == ["BG1 Standard 8x4: DS01 DS02"]
+}
+
+test "a save or a load takes in a colleague's group with a channel that's new to the plant" {
+  var ours = editor_with("DS01")
+  change_plant(plant => plant.put_channel(harbor, "DS13", 555_000))
+  var theirs = Driver()
+  _ = theirs.press("harbor\rnstd\r\rds13\r{ctrl_s}")
+
+  is_save = each(true, false)
+  _ = ours.press(if is_save { ctrl_s } else { "{ctrl_o}y" })
+  for editor in [ours, Driver()] {
+    expect describe(editor.app.document.plan, harbor) == ["BG1 Standard 8x4: DS13"]
+    expect editor.maple() == if is_save { ["BG1 Standard 8x4: DS01"] } else { [] }
+  }
+
+  expect says(ours.press(escape.repeat(2)), "{harbor} 13 channels, 1 group")
+}
+
+test "a group with a retired channel isn't saved, and can be mended though the file holds it" {
+  var editor = editor_with("DS01 DS02")
+  _ = editor.press("{ctrl_s}ds03\r")
+  before = io.read("plan.json")
+  change_plant(plant => plant.retire_channel(maple, "DS02"))
+  screen = editor.press(ctrl_s)
+  expect io.read("plan.json") == before
+  expect says(screen, "Mend {maple}, BG1 first: the node doesn't carry DS02.")
+  expect editor.maple() == ["BG1 Standard 8x4: DS01 DS02 DS03"]
+
+  expect editor.press("\t{down}d{ctrl_s}").contains("Checked and saved.")
+  expect says(editor.press(escape.repeat(2)), "{maple} 24 channels")
+  expect Driver().maple() == ["BG1 Standard 8x4: DS01 DS03"]
+}
+
+test "a plant file that's cut off or missing stops a save until it's put back" {
+  var editor = editor_with("DS01")
+  if each(true, false) {
+    io.save("plant.json", sample_json[..sample_json.size / 2])
+  } else {
+    io.remove("plant.json")
+  }
+
+  screen = editor.press(ctrl_s)
+  expect not io.exists("plan.json")
+  expect screen.contains("Not saved: the plant file is at fault") and screen.contains("[unsaved]")
+
+  io.save("plant.json", sample_json)
+  expect editor.press(ctrl_s).contains("Checked and saved.")
+  expect Driver().maple() == ["BG1 Standard 8x4: DS01"]
+}
+
+test "if the open node has gone, a box says so above the list of nodes" {
+  var editor = editor_with("DS01")
+  _ = editor.press("{escape}{escape}old\r")
+  change_plant(plant => plant.drop_node("N305 Old Town"))
+  expect editor.press("{ctrl_s}{escape}").contains("N305 Old Town has gone")
+  expect Driver().maple() == ["BG1 Standard 8x4: DS01"]
+
+  screen = editor.press(ctrl_g)
+  expect screen.count(" channels, ") == 3 and not screen.contains("N305")
+}
