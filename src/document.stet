@@ -7,6 +7,7 @@ import ./merge { Conflict, agree }
 import ./plan { Group, Plan, Refusal }
 import ./plan_file { PlanFile }
 import ./plant { Plant }
+import ./plant_file
 
 // The whole of the editor's state is copied at each key, so a large plan is shared until it's
 // edited.
@@ -116,6 +117,11 @@ pub fn Document.save(edit self, max_wait: Duration = max_wait_for_turn) {
   // Read by its own names and labels, what's written keeps every rule.
   claim before write_file(path, _, contents, _) {
     path == old @path and is_safe_text(old @plan.plant, contents)
+  }
+
+  // Those are the rules of a plant that this save has read.
+  claim before write_file(_, _, contents, _) {
+    last plant_file.decode returned plant and is_safe_text(plant, contents)
   }
 
   claim never uses files except [files.read, write_file]

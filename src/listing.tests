@@ -1,6 +1,7 @@
 // The plant file on the test's disk, as plain lists that a test can change while an editor is open.
 import io
 import json { Json }
+import ./plan_file { GroupEntry }
 
 pub data Listing { modems: List<ListedModem>, nodes: List<ListedNode> }
 pub data ListedModem { name: Text, window_khz: Int, max_channels: Int }
@@ -37,4 +38,27 @@ pub fn Listing.reverse(edit self) {
   @modems.reverse()
   @nodes.reverse()
   for edit node in @nodes { node.channels.reverse() }
+}
+
+fn Listing.modem(self, name: Str) -> read ListedModem? { @modems.first_where(modem => modem.name == name) }
+
+fn Listing.channels(self, node_name: Str, group: GroupEntry) -> List<ListedChannel>? {
+  node = try @nodes.first_where(each => each.name == node_name)
+  node.channels.filter(channel => group.channels.has(channel.label))
+}
+
+// True if the plant has the group's node, model and channels, and the model can bond that many.
+pub fn Listing.allows(self, node_name: Str, group: GroupEntry) -> Bool {
+  @channels(node_name, group)?.size == group.channels.size
+    and @modem(group.modem) is some(modem)
+    and group.channels.size <= modem.max_channels
+}
+
+// The group has to be one that the plant allows.
+pub fn Listing.is_too_wide(self, node_name: Str, group: GroupEntry) -> Bool {
+  channels = @channels(node_name, group) else panic("it has the node")
+  window = @modem(group.modem)?.window_khz else panic("it has the model")
+  channels.any(low => channels.any(high => {
+    high.center_khz + high.width_khz / 2 - (low.center_khz - low.width_khz / 2) > window
+  }))
 }

@@ -1,10 +1,13 @@
-// Two technicians type into two editors on one plan file, and a plain model says what each screen
-// and the file should then hold. Saves that overlap in time are in document.tests.
+// Two technicians type into two editors on one plan file while the plant changes, and a plain model
+// says what each screen and the file should then hold. Saves that overlap in time are in
+// document.tests.
 import io
 import system { FakeDisk }
 import extra/tui { Event }
 import ./driver { Driver, ctrl_g, ctrl_o, ctrl_r, ctrl_s, escape }
-import ./fixtures { describe }
+import ./fixtures { plant_json }
+import ./listing { Listing, change_plant, read_listing }
+import ./plan_file { GroupEntry }
 
 with Fs, Disk, FileInfo, FileControl = FakeDisk.new()
 
@@ -23,22 +26,86 @@ table Edit       | keys: Str {
   delete         | "dy"
 }
 
-type Step = change(Site, Edit) | save | save_and_confirm | load | any_key(u8)
-type Steps = List<(Bool, Step)> where it.size <= 24
+type PlantChange =
+  | reverse_lists
+  | move_below
+  | move_away
+  | retire
+  | drop_node
+  | drop_model
+  | lower_limit
+  | cut_off
+  | put_back
 
-// Each node's groups, in the order of `Site.all`.
-type Groups = List<List<Text>>
-
-// `base` is what the file held when this editor last took it in.
-type Seat { editor: Driver, base: Groups }
-
-fn on_screen(editor: Driver) -> Groups {
-  Site.all.map(site => describe(editor.app.document.plan, site.title))
+fn PlantChange.apply(self) {
+  if self is :cut_off { return io.save("plant.json", plant_json[..100]) }
+  if self is :put_back or plant_in_file() is none { io.save("plant.json", plant_json) }
+  change_plant(plant => match self {
+    :reverse_lists => plant.reverse()
+    :move_below => plant.put_channel("North", "B", 549_000)
+    :move_away => plant.put_channel("North", "B", 591_000)
+    :retire => plant.retire_channel("North", "B")
+    :drop_node => plant.drop_node("South")
+    :drop_model => plant.modems.retain(modem => modem.name != "Large")
+    :lower_limit => for edit modem in plant.modems { modem.max_channels = 1 }
+    :cut_off | :put_back => {}
+  })
 }
 
-fn in_file() -> Groups { on_screen(Driver()) }
+type Step = change(Site, Edit) | plant(PlantChange) | save | save_and_confirm | load | any_key(u8)
+type Steps = List<(Bool, Step)> where it.size <= 24
 
-fn Seat.new() -> Seat { Seat { editor: Driver(), base: in_file() } }
+// Each node's groups, in the order of `Site.all`. Labels are sorted, since a channel may move.
+type Groups = List<List<GroupEntry>>
+
+// `base` and `plant` are what the files held when this editor last took them in.
+type Seat { editor: Driver, base: Groups, plant: Listing }
+
+fn on_screen(editor: Driver) -> Groups {
+  plan = editor.app.document.plan
+  Site.all.map(site => {
+    node = plan.plant.find_node(site.title) else return []
+    plan.groups_of(node).map(id => GroupEntry {
+      name: plan.group(id).name,
+      modem: plan.plant.modem(plan.group(id).modem).name,
+      channels: plan.group(id).channels.map(each => plan.plant.channel(each).label).sorted(),
+    })
+  })
+}
+
+fn in_file() -> Groups {
+  file = plan_file.decode(io.read("plan.json"))
+  Site.all.map(site => {
+    groups = file.nodes.get(site.title) else return []
+    groups.map(group => GroupEntry { ..group, channels: group.channels.sorted() })
+  })
+}
+
+fn plant_in_file() -> Listing? {
+  read_listing() catch _ { none }
+}
+
+fn any_group(groups: Groups, is_wanted: fn(Site, GroupEntry) -> Bool) -> Bool {
+  Site.all.any(site => groups[Int(site)].any(group => is_wanted(site, group)))
+}
+
+fn Seat.new() -> Seat {
+  Seat { editor: Driver(), base: in_file(), plant: read_listing() }
+}
+
+fn Seat.notice(self) -> Text { @editor.app.notice?.text else "" }
+
+// The editor has the plant that the model says it took in.
+fn Seat.check_plant(self) {
+  plant = @editor.app.document.plan.plant
+  expect plant.modem_ids().map(id => "{plant.modem(id).name} {plant.modem(id).max_channels}")
+    == @plant.modems.map(modem => "{modem.name} {modem.max_channels}")
+  expect plant.node_ids().map(id => "{plant.node(id).name}") == @plant.nodes.map(node => node.name)
+  for at, node in plant.node_ids() {
+    expect plant.lineup(node).map(id => "{plant.channel(id).center_khz} {plant.channel(id).label}")
+      == @plant.nodes[at].channels.map(channel => "{channel.center_khz} {channel.label}").sorted()
+  }
+}
 
 fn Seat.open_name(self) -> Text? {
   @editor.app.document.plan.plant.node(try @editor.app.node).name
@@ -57,12 +124,11 @@ fn Seat.send(edit self, event: Event) {
     (some(:overrule(conflict)), :key(:char('r'), :ctrl)) => {
       // The answer is for the version that was asked about, and not for one that was saved since.
       at = Site.all.find_where(site => site.title == conflict.node) else panic("it's a node")
-      entries = conflict.theirs else []
-      @base[at] = entries.map(entry => "{entry.name} {entry.modem}: {entry.channels.join(" ")}")
+      @base[at] = conflict.theirs else []
       @check_save(mine, file)
     }
-    (none, :key(:char('o'), :ctrl)) if not has_edits => @check_load(file)
-    (some(:load), :key(:char('y'), :plain)) => @check_load(file)
+    (none, :key(:char('o'), :ctrl)) if not has_edits => @check_load(mine, file)
+    (some(:load), :key(:char('y'), :plain)) => @check_load(mine, file)
     else => {
       expect io.read("plan.json") == bytes
       for at, site in Site.all {
@@ -71,15 +137,43 @@ fn Seat.send(edit self, event: Event) {
     }
   }
 
+  @check_plant()
+  if open_name is some(name) and event is not :key(:escape, _) {
+    has_gone = not @plant.nodes.any(node => node.name == name)
+    expect if has_gone {
+      @open_name() is none and @editor.app.has_unasked_box()
+    } else {
+      @open_name() == name
+    }
+  }
+
   if on_screen(@editor) != @base { expect @editor.app.document.has_unsaved_edits }
 }
 
-fn Seat.check_load(edit self, file: Groups) {
+fn Seat.check_refused(self, mine: Groups, file: Groups, message: Str) {
+  expect on_screen(@editor) == mine and in_file() == file and @notice().starts_with(message)
+}
+
+fn Seat.check_load(edit self, mine: Groups, file: Groups) {
+  plant = plant_in_file() else return @check_refused(mine, file, "Not loaded: the plant file")
+  if any_group(file, (site, group) => not plant.allows(site.title, group)) {
+    return @check_refused(mine, file, "Not loaded: ")
+  }
+
   expect on_screen(@editor) == file and in_file() == file
-  @base = file
+  (@base, @plant) = (file, plant)
 }
 
 fn Seat.check_save(edit self, mine: Groups, file: Groups) {
+  plant = plant_in_file() else return @check_refused(mine, file, "Not saved: the plant file")
+  is_damaged = any_group(file, (site, group) => {
+    not (plant.allows(site.title, group)
+      or @plant.allows(site.title, group)
+      or @base[Int(site)].has(group))
+  })
+
+  if is_damaged { return @check_refused(mine, file, "Not saved: ") }
+
   disputed = Site.all.filter(site => {
     at = Int(site)
     mine[at] != @base[at] and file[at] != @base[at] and file[at] != mine[at]
@@ -92,9 +186,39 @@ fn Seat.check_save(edit self, mine: Groups, file: Groups) {
     return
   }
 
-  @base = List.filled_by(mine.size, at => if mine[at] == @base[at] { file[at] } else { mine[at] })
+  merged = List.filled_by(mine.size, at => if mine[at] == @base[at] { file[at] } else { mine[at] })
+  if any_group(merged, (site, group) => not plant.allows(site.title, group)) {
+    // The editor keeps its plant, and shows the node that's to be mended if that plant can.
+    named = @named_site(merged, (site, group) => not plant.allows(site.title, group))
+    var shown = copy mine
+    at = Int(named)
+    if mine[at] == @base[at] and file[at].all(group => @plant.allows(named.title, group)) {
+      (shown[at], @base[at]) = (file[at], file[at])
+    }
+
+    return @check_refused(shown, file, "Not saved. ")
+  }
+
+  @plant = plant
+  if any_group(merged, (site, group) => plant.is_too_wide(site.title, group)) {
+    _ = @named_site(merged, (site, group) => plant.is_too_wide(site.title, group))
+    @base = file
+    return @check_refused(merged, file, "Not saved. ")
+  }
+
+  @base = merged
   expect in_file() == @base and on_screen(@editor) == @base
   expect not @editor.app.document.has_unsaved_edits
+}
+
+// The notice has to name a group that's at fault. Returns that group's node.
+fn Seat.named_site(self, groups: Groups, is_at_fault: fn(Site, GroupEntry) -> Bool) -> Site {
+  named = Site.all.filter(site => groups[Int(site)].any(group => {
+    is_at_fault(site, group) and @notice().contains("Mend {site.title}, {group.name} first")
+  }))
+
+  expect named.size == 1
+  named[0]
 }
 
 fn Seat.press(edit self, keys: Str) {
@@ -121,7 +245,10 @@ fn Seat.close_dialog(edit self) {
 
 fn Seat.take_step(edit self, step: Step) {
   match step {
+    :plant(change) => change.apply()
     :change(site, change) => {
+      if not @plant.nodes.any(node => node.name == site.title) { return }
+
       @close_dialog()
       while @editor.app.node is not none { @press(escape) }
       @press("\x15{site.title[..1]}\r")
@@ -175,6 +302,25 @@ test "any two edits are both kept, or else the second to save is asked" {
   for edit seat in seats { seat.take_step(:save_and_confirm) }
 }
 
+test "whenever the plant changes, a save goes by it, and the edits are kept" {
+  set_time_limit(120s)
+  var seats = two_seats()
+  var turns: List<(Size, Step)> = [
+    (0, :change(:north, :add_channel)),
+    (0, :save),
+    (1, :change(:south, :retune)),
+    (1, :save),
+    (0, :change(:north, :remove_channel)),
+    (0, :save_and_confirm),
+    (1, :change(:north, :delete)),
+    (1, :save_and_confirm),
+    (0, :load),
+  ]
+
+  turns.insert(each(0..turns.size), (0, :plant(each(PlantChange.all))))
+  for (at, step) in turns { seats[at].take_step(step) }
+}
+
 test "Ctrl-R doesn't replace groups that were saved while the question was on the screen" {
   var seats = two_seats()
   seats[0].take_step(:change(:north, :rename))
@@ -185,7 +331,7 @@ test "Ctrl-R doesn't replace groups that were saved while the question was on th
   seats[1].take_step(:save)
 
   seats[0].press(ctrl_r)
-  expect in_file()[0] == ["BG1 Large: A B"]
+  expect Driver().north() == ["BG1 Large: A B"]
   seats[0].press(ctrl_r)
-  expect in_file()[0] == ["BG1x Small: A"]
+  expect Driver().north() == ["BG1x Small: A"]
 }
