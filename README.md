@@ -9,8 +9,9 @@ capture window, and refuses a channel that wouldn't fit.
     stet build
     tmp/main examples/plant.json plan.json
 
-The first file describes the plant, and is only read. The second holds the groups, and the first
-save creates it. The screen is laid out for 80 by 24 or more.
+The first file describes the plant, and is only read: at the start, and again at every save and
+load. The second holds the groups, and the first save creates it. The screen is laid out for 80 by
+24 or more.
 
 To try it, type `maple` and Enter to open a node. Press `n`, and type `std` and Enter for a group of
 Standard 8x4 modems. Press Enter, type `561`, and press Enter three times to add three neighboring
@@ -22,7 +23,7 @@ channels. Then `ofdm` and Enter is refused as too far away. Ctrl-S saves, and Ct
 | A node's groups | `n` new, `r` rename, `m` change the modem model, `d` delete, Enter to add channels |
 | A group's channels, after Tab | `d` or Delete removes one |
 | Everywhere | Escape goes back or cancels, Ctrl-Q quits |
-| Outside a dialog | Ctrl-S saves, Ctrl-O loads the plan file again |
+| Outside a dialog | Ctrl-S saves, Ctrl-O loads the plant and the plan again |
 | In a box that a save or a load opened unasked | Ctrl-G closes it, and Escape doesn't |
 | When a colleague has saved a node that you edited | Ctrl-R replaces their groups with yours |
 

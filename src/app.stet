@@ -1,11 +1,12 @@
 // The state of the interface, and what the technician can do to it. It knows nothing about drawing.
 import idmap { Id }
 import unicode
-import ./document { Document, Fault, FileProblem }
+import ./document { Document, Fault, FileProblem, Misfit }
 import ./merge { Conflict }
 import ./picker { Picker }
 import ./plan { Group, Plan }
-import ./plant { Channel, Modem, Node }
+import ./plant { Channel, Modem, Node, Plant }
+import ./plant_file { BadPlant }
 
 // A dialog about a group acts on the selected one. It holds no id, which could be another node's.
 pub type Dialog =
@@ -17,20 +18,21 @@ pub type Dialog =
   | quit
   | overrule(Conflict)
   | selection_lost(group: Text)
+  | node_gone(name: Text)
 
 // True for a box that a save or a load opens by itself. Keys that were typed ahead arrive before
 // anybody has seen it, so it only takes keys that can't have been meant for anything else.
 pub fn Dialog.is_unasked(self) -> Bool {
   match self {
-    :overrule(_) | :selection_lost(_) => true
+    :overrule(_) | :selection_lost(_) | :node_gone(_) => true
     :new_group(_) | :change_modem(_) | :rename(_) | :delete | :load | :quit => false
   }
 }
 
 pub data Notice { text: Text, is_refusal: Bool = false }
 
-// What's selected, in terms that outlast a save or a load, as rows and ids of groups don't.
-type Selection { group: Text, member: Id<Channel>? }
+// What's selected, in terms that outlast a save or a load, as rows and ids don't.
+type Selection { group: Text, member: Text? }
 
 pub type App {
   pub readonly document: Document,
@@ -51,7 +53,23 @@ pub type App {
     @document.plan.differs_only_at(old @document.plan, old @node)
   }
   // Only the technician chooses the node, so keys that are typed ahead can't land on another one.
-  claim every pub method except [open_node, close_node] { @node == old @node }
+  claim every pub method except [open_node, close_node, save, overrule, ask_to_load, load] {
+    @node == old @node
+  }
+  // A save or a load may bring a new plant, and keeps to the node of the same name unless it has
+  // gone.
+  claim every pub method except [open_node, close_node] {
+    @node == same_node(@document.plan.plant, old @document.plan.plant, old @node)
+  }
+
+// The node of `plant` that has the name that `node` had in the `earlier` one.
+spec fn same_node(plant: Plant, earlier: Plant, node: Id<Node>?) -> Id<Node>? {
+  if node is some(id) and earlier.has_node(id) {
+    plant.find_node(earlier.node(id).name)
+  } else {
+    node
+  }
+}
 
 // True if the node that was open still is, unless it has been closed, and no other node has
 // changed.
@@ -84,6 +102,14 @@ pub fn App.close_node(edit self) {
   @node_picker = Picker { row }
 }
 
+fn App.open_name(self) -> Text? { @plan().plant.node(try @node).name }
+
+// Opens the node that has this name in the plant that's now held, or else says that it has gone.
+fn App.reopen(edit self, name: Text) {
+  @node = @plan().plant.find_node(name)
+  if @node is none { (@node_picker, @dialog) = (Picker {}, :node_gone(name)) }
+}
+
 // Returns the groups of the node that's open.
 pub fn App.groups(self) -> List<Id<Group>> {
   if @node is some(node) { @plan().groups_of(node) } else { [] }
@@ -97,10 +123,12 @@ pub fn App.members(self) -> List<Id<Channel>> {
   @plan().plant.by_frequency(@plan().group(id).channels)
 }
 
+fn App.member_labels(self) -> List<Text> { @members().map(id => @plan().plant.channel(id).label) }
+
 fn App.selection(self) -> Selection? {
   Selection {
     group: @plan().group(try @selected_group()).name,
-    member: @members().get(@member_row),
+    member: @member_labels().get(@member_row),
   }
 }
 
@@ -109,7 +137,7 @@ fn App.reselect(edit self, selection: Selection) -> Bool {
   @group_row =
     @groups().find_where(id => @plan().group(id).name == selection.group) else return false
   member = selection.member else return true
-  @member_row = @members().find(member) else return false
+  @member_row = @member_labels().find(member) else return false
   true
 }
 
@@ -206,11 +234,12 @@ pub fn App.save(edit self) -> Bool {
   claim result == (Document.save returned _)
 
   @dialog = none
-  before = @selection()
+  (open, before) = (@open_name(), @selection())
   is_saved = @save_and_report()
 
-  // Even a save that fails may have taken in somebody else's groups.
-  if before is some(selection) and not @reselect(selection) {
+  // Even a save that fails may have taken in a new plant, or somebody else's groups.
+  if open is some(name) { @reopen(name) }
+  if @node is not none and before is some(selection) and not @reselect(selection) {
     @dialog = :selection_lost(selection.group)
   }
 
@@ -222,8 +251,11 @@ fn App.save_and_report(edit self) -> Bool {
 
   @document.save() catch e {
     match e {
+      BadPlant(problem) => @refuse("Not saved: the plant file is at fault: {problem.reason}.")
       FileProblem(problem) => @refuse("Not saved: {problem.reason}.")
       Conflict(conflict) => @dialog = :overrule(conflict)
+      Misfit(misfit) =>
+        @refuse("Not saved. Mend {misfit.node}, {misfit.group} first: {misfit.reason}.")
       Fault(fault) => {
         @refuse("Not saved. Mend {@full_name(fault.group)} first: {fault.refusal.reason()}.")
       }
@@ -247,8 +279,15 @@ pub fn App.ask_to_load(edit self) {
 
 pub fn App.load(edit self) {
   @dialog = none
-  before = @selection()
-  @document.reload() catch problem { return @refuse("Not loaded: {problem.reason}.") }
+  (open, before) = (@open_name(), @selection())
+  @document.reload() catch e {
+    return match e {
+      BadPlant(problem) => @refuse("Not loaded: the plant file is at fault: {problem.reason}.")
+      FileProblem(problem) => @refuse("Not loaded: {problem.reason}.")
+    }
+  }
+
+  if open is some(name) { @reopen(name) }
   if before is some(selection) { _ = @reselect(selection) }
   @tell("Loaded.")
   @warn_of_fault()

@@ -34,6 +34,8 @@ pub fn show(edit app: App) {
     :selection_lost(group) => box(edit app, "The selection has moved", _ => {
       ui.text("Somebody else has changed or deleted {group}.")
     })
+    :node_gone(name) =>
+      box(edit app, "The node has gone", _ => { ui.text("{name} has gone from the plant.") })
     :quit => box(edit app, "Save your edits before quitting?", current => {
       if ui.is_pressed(:char('s'), help: "save and quit") and current.save() { ui.quit() }
       if ui.is_pressed(:char('x'), help: "quit without saving") { ui.quit() }

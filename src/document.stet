@@ -1,11 +1,13 @@
-// A plan and the file that it's kept in. This is the only module that writes anything.
+// A plan and the file that it's kept in. Every save and every load reads the plant again, and goes
+// by it. This is the only module that writes anything.
 import file_changes { Snapshot }
 import idmap { Id }
 import io
+import unicode
 import ./file_rules { has_listed_groups, is_file_for, is_safe_text, is_text_for, is_valid_file }
 import ./merge { Conflict, agree }
 import ./plan { Group, Plan, Refusal }
-import ./plan_file { PlanFile }
+import ./plan_file { GroupEntry, PlanFile }
 import ./plant { Plant }
 import ./plant_file
 
@@ -13,16 +15,16 @@ import ./plant_file
 // edited.
 pub type Document {
   path: Path,
+  plant_path: Path,
   pub readonly plan: Frozen<Plan>,
-  // What the file held when it was last read or written.
+  // What the file held when it was last read or written. Like `attempt`, it's normalized, and it
+  // may have groups that the plant no longer allows.
   base: Frozen<PlanFile>,
   // What a save tried to write, if that failed and the file hasn't been read since.
   attempt: Frozen<PlanFile>? = none,
   pub readonly has_unsaved_edits: Bool = false,
 }
-  claim every method except [change] {
-    @path == old @path and identical(@plan.plant, old @plan.plant)
-  }
+  claim every method { @path == old @path and @plant_path == old @plant_path }
 
 // The file can't be read or written, or doesn't hold a plan for this plant.
 pub data FileProblem { reason: Text }
@@ -30,13 +32,26 @@ pub data FileProblem { reason: Text }
 // A group that failed the check before a save.
 pub data Fault { group: Id<Group>, refusal: Refusal }
 
-fn Document.new(path: Path, take plan: Plan) -> Document {
-  Document { path, base: Frozen.of(PlanFile.of_plan(plan)), plan: Frozen.of(plan) }
+// A group that the plant no longer allows, by a rule other than the window's. A Plan for that plant
+// can't hold it, so this goes by names.
+pub data Misfit { node: Text, group: Text, reason: Text }
+
+fn listed(plan: Plan) -> PlanFile { PlanFile.of_plan(plan).normalized() }
+
+fn Document.new(path: Path, plant_path: Path, take plan: Plan) -> Document {
+  Document { path, plant_path, base: Frozen.of(listed(plan)), plan: Frozen.of(plan) }
+}
+
+spec fn Document.has_plant_that_was_read(self) -> Bool {
+  last plant_file.read(path) returned plant
+    and path == @plant_path
+    and identical(@plan.plant.value, plant)
 }
 
 // The plan has just the groups that the file lists, or none if there's no file.
 spec fn Document.is_what_was_read(self) -> Bool {
-  last file_changes.snapshot(path, _) returned seen
+  @has_plant_that_was_read()
+    and last file_changes.snapshot(path, _) returned seen
     and path == @path
     and if seen.bytes is some(source) {
       is_text_for(@plan, source)
@@ -46,21 +61,23 @@ spec fn Document.is_what_was_read(self) -> Bool {
 }
 
 // A missing file is an empty plan, and isn't created until that's saved.
-pub fn Document.open(path: Path, plant: Frozen<Plant>) -> Document {
+pub fn Document.open(path: Path, plant_path: Path) -> Document {
   claim if succeeds {
-    identical(result.plan.plant, plant) and result.path == path and result.is_what_was_read()
+    result.path == path and result.plant_path == plant_path and result.is_what_was_read()
   }
 
-  source = read_file(path).bytes else return Document(path, Plan.new(plant))
-  Document(path, parse(source, plant))
+  plant = Frozen.of(plant_file.read(plant_path))
+  source = read_file(path).bytes else return Document(path, plant_path, Plan.new(plant))
+  Document(path, plant_path, parse(source, plant))
 }
 
-// Drops the edits, unless the file can't be loaded.
+// Drops the edits, unless the files can't be loaded.
 pub fn Document.reload(edit self) {
   claim if succeeds { @is_what_was_read() } else { identical(self, old self) }
 
+  plant = Frozen.of(plant_file.read(@plant_path))
   source = read_file(@path).bytes else fail FileProblem { reason: "there's no plan file yet" }
-  self = Document(@path, parse(source, @plan.plant))
+  self = Document(@path, @plant_path, parse(source, plant))
 }
 
 fn read_file(path: Path) -> Snapshot {
@@ -105,8 +122,8 @@ pub fn Document.change<E>(edit self, apply: fn(edit Plan) fails E) {
   @has_unsaved_edits = true
 }
 
-// Checks every node's groups, and saves all of them or none. Nodes that somebody else has saved in
-// the meantime are taken in first, so ids of groups from before this call no longer count.
+// Checks every node's groups, and saves all of them or none. The plant, and nodes that somebody
+// else has saved in the meantime, are taken in first, so no id from before this call still counts.
 pub fn Document.save(edit self, max_wait: Duration = max_wait_for_turn) {
   // All that's written is a plan from `encode`, whose callers have to prove that every group in it
   // fits its window.
@@ -114,28 +131,29 @@ pub fn Document.save(edit self, max_wait: Duration = max_wait_for_turn) {
     last plan_file.encode returned text and contents == text.bytes
   }
 
-  // Read by its own names and labels, what's written keeps every rule.
+  // Read by its own names and labels, what's written keeps every rule of the plant that this save
+  // has read.
   claim before write_file(path, _, contents, _) {
-    path == old @path and is_safe_text(old @plan.plant, contents)
-  }
-
-  // Those are the rules of a plant that this save has read.
-  claim before write_file(_, _, contents, _) {
-    last plant_file.decode returned plant and is_safe_text(plant, contents)
+    path == old @path
+      and last plant_file.read(from) returned plant
+      and from == old @plant_path
+      and is_safe_text(plant, contents)
   }
 
   claim never uses files except [files.read, write_file]
 
   // A save that's reported as done has written just the groups that are now on the screen.
   claim if succeeds {
-    last write_file(_, _, contents, _) returned _ and is_text_for(@plan, contents)
+    last write_file(_, _, contents, _) returned _
+      and is_text_for(@plan, contents)
+      and @has_plant_that_was_read()
   }
 
   // It keeps each node that was edited here as it is, and gives the others what the file had.
-  claim if succeeds and PlanFile.of_plan(old @plan) returns ours {
+  claim if succeeds and listed(old @plan) returns ours {
     last write_file(_, replaced, _, _) returned _
       and if replaced.bytes is some(bytes) {
-        if PlanFile.of_plan(parse(bytes, old @plan.plant)) returns theirs {
+        if plan_file.decode(bytes).normalized() returns theirs {
           is_merged(@plan, old self, ours, theirs)
         }
       } else {
@@ -145,18 +163,70 @@ pub fn Document.save(edit self, max_wait: Duration = max_wait_for_turn) {
 
   claim if fails { @has_unsaved_edits == old @has_unsaved_edits }
 
+  plant = Frozen.of(plant_file.read(@plant_path))
   seen = read_file(@path)
-  if seen.bytes is some(source) { @take_in(PlanFile.of_plan(parse(source, @plan.plant))) }
+  if seen.bytes is some(source) {
+    file = plan_file.decode(source) catch e { fail FileProblem { reason: e.reason } }
+    @check_replaceable(file, plant)
+    @take_in(file.normalized(), plant)
+  } else {
+    @plan = Frozen.of(fit(listed(@plan), plant))
+  }
+
   if @plan.first_fault() is some((group, refusal)) { fail Fault { group, refusal } }
 
   write_file(@path, seen, plan_file.encode(@plan), max_wait) catch problem {
-    @attempt = Frozen.of(PlanFile.of_plan(@plan))
+    @attempt = Frozen.of(listed(@plan))
     fail problem
   }
 
-  @base = Frozen.of(PlanFile.of_plan(@plan))
+  @base = Frozen.of(listed(@plan))
   @attempt = none
   @has_unsaved_edits = false
+}
+
+// Fails unless the file can be loaded with `plant`, leaving aside groups that wait to be mended.
+fn Document.check_replaceable(self, file: PlanFile, plant: Frozen<Plant>) {
+  for node, entries in file.nodes {
+    if entries.is_empty() and plant.find_node(node) is none {
+      fail FileProblem { reason: "the plant has no node {node}" }
+    }
+
+    keys = entries.map(entry => unicode.name_key(unicode.trim(entry.name)))
+    for at, entry in entries {
+      flaw = if keys[..at].has(keys[at]) {
+        Refusal.name_taken.reason()
+      } else {
+        @damage(node, entry, plant)
+      }
+
+      if flaw is some(reason) {
+        fail FileProblem { reason: "node {node}, group {entry.name}: {reason}" }
+      }
+    }
+  }
+}
+
+// A group that was sound until the plant changed isn't damage, and only waits to be mended. This
+// editor knows it for one if it has taken it from the file before, or if its own plant allows it.
+fn Document.damage(self, node: Text, entry: GroupEntry, plant: Frozen<Plant>) -> Text? {
+  if @base.nodes.get(node) is some(entries) and entries.has(entry.normalized()) { return none }
+  if entry.flaw(@plan.plant, node) is none { none } else { entry.flaw(plant, node) }
+}
+
+// Returns a plan with these groups. Each node has some, and they have different names.
+fn fit(groups: PlanFile, plant: Frozen<Plant>) -> Plan {
+  groups.to_plan(plant) catch _ {
+    for node, entries in groups.nodes {
+      for entry in entries {
+        if entry.flaw(plant, node) is some(reason) {
+          fail Misfit { node, group: entry.name, reason }
+        }
+      }
+    }
+
+    panic("only a group can be at fault")
+  }
 }
 
 // A node that was edited here has our groups, and any other has theirs. If the file has what a
@@ -172,20 +242,33 @@ spec fn is_merged(plan: Plan, before: Document, ours: PlanFile, theirs: PlanFile
   }
 }
 
-fn Document.take_in(edit self, take theirs: PlanFile) {
-  claim if succeeds and PlanFile.of_plan(old @plan) returns ours {
-    is_merged(@plan, old self, ours, theirs)
+fn Document.take_in(edit self, take theirs: PlanFile, plant: Frozen<Plant>) {
+  claim if succeeds and listed(old @plan) returns ours {
+    is_merged(@plan, old self, ours, theirs) and identical(@plan.plant, plant)
   }
 
   if @attempt.take() is some(attempt) {
     @base.edit_value(base => merge.settle(edit base, attempt, theirs))
   }
 
-  if theirs == @base.value { return }
+  merged = merge.merge(@base, listed(@plan), theirs)
+  @plan = Frozen.of(fit(merged, plant) catch misfit {
+    @take_in_to_mend(misfit.node, theirs)
+    fail misfit
+  })
 
-  merged = merge.merge(@base, PlanFile.of_plan(@plan), theirs)
-  @plan = Frozen.of(merged.to_plan(@plan.plant) catch _ { panic("each node is from a sound plan") })
   @base = Frozen.of(theirs)
+}
+
+// The group that stopped a save may be somebody else's, and has to be on the screen to be mended.
+// So this takes in that one node, unless it was edited here or the old plant doesn't allow it.
+fn Document.take_in_to_mend(edit self, node: Text, theirs: PlanFile) {
+  var groups = listed(@plan)
+  if groups.nodes.get(node) != @base.nodes.get(node) { return }
+
+  groups.set_groups(node, theirs.nodes.get(node))
+  @plan = Frozen.of(groups.to_plan(@plan.plant) catch _ { return })
+  @base.edit_value(base => base.set_groups(node, theirs.nodes.get(node)))
 }
 
 // Lets the next save replace their version of this one node, unless they change it again.

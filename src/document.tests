@@ -2,11 +2,16 @@ import io
 import sim
 import system { FakeDisk }
 import tasks
-import ./fixtures { add_group, channel, describe, plant_json, small_plant }
+import ./driver { open_document }
+import ./fixtures { add_group, channel, describe, plant_json }
 
 with Fs, Disk, FileInfo, FileControl = FakeDisk.new()
 
-fn open(source: Str = plant_json) -> Document { Document.open("plan.json", small_plant(source)) }
+fn open(plant_source: Str? = none) -> Document { open_document(plant_source) }
+
+fn move_d_away() {
+  io.save("plant.json", plant_json.replace("573000", "579000"))
+}
 
 fn Document.add(edit self, node: Text, name: Str, labels: Str) {
   @change(plan => _ = add_group(edit plan, node, name, "Small", labels))
@@ -125,7 +130,8 @@ test "groups that a failed save took in don't count as edits made here" {
 }
 
 test "somebody else's group that stopped a save can be mended by them" {
-  var ours = open(plant_json.replace("573000", "579000")), theirs = saved_with("A D")
+  var ours = open(), theirs = saved_with("A D")
+  move_d_away()
   expect ours.save() fails Fault { .. }
   theirs.set_channels("A B")
   theirs.save()
@@ -148,8 +154,9 @@ test "a save writes every node if the file has gone" {
 }
 
 test "somebody else's group is checked against this plant before it's saved again" {
-  var ours = open(plant_json.replace("573000", "579000"))
+  var ours = open()
   _ = saved_with("A D")
+  move_d_away()
   expect ours.save() fails Fault { .. }
   expect ours.groups() == ["North BG1 Small: A D"]
 }
@@ -183,7 +190,7 @@ test "no group that was reported as saved is lost, when two save at once and the
 
 test "a save doesn't wait long for an editor that has stalled anywhere in its own" {
   _ = saved_with("A")
-  last_operation = 20
+  last_operation = 32
   operation = each(1..=last_operation)
   (theirs, ours) = sim.pause_at_file_operation(
     operation,

@@ -4,7 +4,7 @@ import extra/term_ui as ui
 import extra/tui { Frame }
 import ./app { App }
 import ./document { Document }
-import ./fixtures { describe, plant_json, small_plant }
+import ./fixtures { describe, plant_json }
 import ./view
 
 pub const down = "\x1b[B"
@@ -29,7 +29,7 @@ pub fn open_document(plant_source: Str? = none) -> Document {
     io.save("plant.json", plant_source else plant_json)
   }
 
-  Document.open("plan.json", small_plant(io.read_text("plant.json")))
+  Document.open("plan.json", "plant.json")
 }
 
 pub fn Driver.north(self) -> List<Text> { describe(@app.document.plan, "North") }

@@ -40,7 +40,9 @@ pub fn Listing.reverse(edit self) {
   for edit node in @nodes { node.channels.reverse() }
 }
 
-fn Listing.modem(self, name: Str) -> read ListedModem? { @modems.first_where(modem => modem.name == name) }
+fn Listing.modem(self, name: Str) -> read ListedModem? {
+  @modems.first_where(modem => modem.name == name)
+}
 
 fn Listing.channels(self, node_name: Str, group: GroupEntry) -> List<ListedChannel>? {
   node = try @nodes.first_where(each => each.name == node_name)

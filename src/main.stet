@@ -8,9 +8,8 @@ import system { unquoted_line }
 import terminal
 import extra/term_ui as ui
 import ./app { App }
-import ./document { Document }
-import ./plant { Plant }
-import ./plant_file
+import ./document { Document, FileProblem }
+import ./plant_file { BadPlant }
 import ./view
 
 // Nothing is written except by a save, which checks every group.
@@ -28,17 +27,6 @@ Options is cli.Cli { plant as "PLANT", plan as "PLAN" }
 const time_to_stop = 5s
 
 type Failure { message: Text }
-
-fn read_plant(path: Path) -> Plant {
-  plant_file.decode(io.read(path)) catch e {
-    reason = match e {
-      io.Error(problem) => problem.unquoted()
-      plant_file.BadPlant(problem) => problem.reason
-    }
-
-    fail Failure { message: "can't read the plant: {reason}" }
-  }
-}
 
 // Takes over the terminal, runs the view until it ends, and then puts the terminal back.
 fn run_on_screen(edit app: App) -> ui.Ending {
@@ -58,9 +46,13 @@ fn run_on_screen(edit app: App) -> ui.Ending {
 }
 
 fn run(options: Options) -> u8 {
-  plant = Frozen.of(read_plant(options.plant.path()))
-  document = Document.open(options.plan.path(), plant) catch problem {
-    fail Failure { message: "can't load the plan: {problem.reason}" }
+  document = Document.open(options.plan.path(), options.plant.path()) catch e {
+    message = match e {
+      BadPlant(problem) => "can't read the plant: {problem.reason}"
+      FileProblem(problem) => "can't load the plan: {problem.reason}"
+    }
+
+    fail Failure { message }
   }
 
   var app = App(document)

@@ -1,10 +1,10 @@
-// The plan as its JSON file has it. Ids only last for one run, so the file goes by names.
+// The plan as its JSON file has it. Ids only last as long as one plant, so the file goes by names.
 import idmap { Id }
 import json { Json }
 import unicode
 import ./file_rules {
-  are_entries_for, are_groups_in, are_valid_entries, is_entry_for, is_file_for, is_safe_text,
-  is_text_for, is_valid_entry, is_valid_file, keeps_every_rule,
+  are_entries_for, are_groups_in, are_valid_entries, is_allowed, is_entry_for, is_file_for,
+  is_safe_text, is_text_for, is_valid_entry, is_valid_file, keeps_every_rule,
 }
 import ./plan { Group, Plan }
 import ./plant { Node, Plant }
@@ -81,6 +81,23 @@ pub fn PlanFile.of_plan(plan: Plan) -> PlanFile {
   PlanFile { nodes }
 }
 
+// Files that list the same groups are equal in this form, whatever the plant is. The file's own
+// order wouldn't do, since a channel that moves changes it.
+pub fn PlanFile.normalized(self) -> PlanFile {
+  var nodes = Map<Text, List<GroupEntry>>()
+  for node, entries in @nodes {
+    if entries.is_empty() { continue }
+    nodes[node] =
+      entries.map(entry => entry.normalized()).sorted_by(entry => unicode.name_key(entry.name))
+  }
+
+  PlanFile { nodes }
+}
+
+pub fn GroupEntry.normalized(self) -> GroupEntry {
+  GroupEntry { name: unicode.trim(@name), modem: @modem, channels: @channels.sorted() }
+}
+
 // A node with no groups isn't listed, so `groups` is none for one.
 pub fn PlanFile.set_groups(edit self, node: Str, groups: read List<GroupEntry>?) {
   if groups is some(entries) { @nodes[node] = entries } else { _ = @nodes.swap_remove(node) }
@@ -137,6 +154,16 @@ pub fn PlanFile.to_plan(self, plant: Frozen<Plant>) -> Plan {
   }
 
   plan
+}
+
+// Returns why this plant doesn't allow the group, apart from its window, or none if it does.
+pub fn GroupEntry.flaw(self, plant: Frozen<Plant>, node_name: Text) -> Text? {
+  claim (result is none) == is_allowed(plant, node_name, self)
+
+  node = plant.find_node(node_name) else return "the plant has no such node"
+  var scratch = Plan.new(plant)
+  _ = restore_group(edit scratch, node, self) catch e { return e.reason }
+  none
 }
 
 fn restore_node(edit plan: Plan, node: Id<Node>, entries: [GroupEntry]) {

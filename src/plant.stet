@@ -1,5 +1,6 @@
 // The cable plant: its fiber nodes, the downstream channels that each carries, and the modem models
-// in use. It doesn't change once it has been read.
+// in use. It doesn't change once it has been read, and its ids mean nothing in one that's read
+// later.
 import idmap { Groups, Id, NamedIdMap }
 import unicode
 import ./spectrum { Band, Khz, Width, has_band }

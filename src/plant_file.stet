@@ -1,5 +1,6 @@
 // Reads the plant from its JSON file.
 import idmap { Id }
+import io
 import json { Json }
 import ./plant { Channel, Modem, Name, Node, Plant, ChannelLimit }
 import ./spectrum { Khz, Width, has_band }
@@ -65,14 +66,24 @@ spec fn PlantFile.describes(self, plant: Plant) -> Bool {
     and are_channels_listed(plant, @nodes)
 }
 
-pub fn decode(source: [u8]) -> Plant {
-  // The plant has the modem models and channels that the file lists, with the file's own numbers,
-  // and no others.
-  claim if succeeds {
-    any file: PlantFile {
-      json.means_strictly(json.unmarked(source), file) and file.describes(result)
-    }
+// The plant has the modem models and channels that the file lists, with the file's own numbers, and
+// no others.
+spec fn is_text_for(plant: Plant, source: [u8]) -> Bool {
+  any file: PlantFile {
+    json.means_strictly(json.unmarked(source), file) and file.describes(plant)
   }
+}
+
+pub fn read(path: Path) -> Plant {
+  claim if succeeds {
+    last io.read(from, _) returned source and from == path and is_text_for(result, source)
+  }
+
+  decode(io.read(path) catch e { fail BadPlant { reason: e.unquoted() } })
+}
+
+pub fn decode(source: [u8]) -> Plant {
+  claim if succeeds { is_text_for(result, source) }
 
   file = json.decode_strict<PlantFile>(source) catch e { fail BadPlant { reason: "{e}" } }
   file.to_plant()
