@@ -53,6 +53,7 @@
   shown, under a box that says so.
 - The same group and channel stay selected through a save or a load, by name and label, if they're
   still there. If a save takes either away, a box says so.
+- A ranked list stays on the same name too. If that has gone, it stays on the same row, with no box.
 - A box that a save or a load opens unasked closes on Ctrl-G, which does nothing elsewhere. It drops
   every key but that, Ctrl-R, Ctrl-Q and Ctrl-C, so even Ctrl-Z. A dialog that I open closes on Escape.
 - Saves take turns. One that has waited 5 seconds for its turn, or that finds the file changed since

@@ -7,6 +7,7 @@ import ./picker { Picker }
 import ./plan { Group, Plan }
 import ./plant { Channel, Modem, Node, Plant }
 import ./plant_file { BadPlant }
+import ./search { Choice }
 
 // A dialog about a group acts on the selected one. It holds no id, which could be another node's.
 pub type Dialog =
@@ -33,6 +34,9 @@ pub data Notice { text: Text, is_refusal: Bool = false }
 
 // What's selected, in terms that outlast a save or a load, as rows and ids don't.
 type Selection { group: Text, member: Text? }
+
+// Where the technician is, in the same terms. `choice` is what's selected in the ranked list.
+type Place { node: Text?, choice: Text?, selection: Selection? }
 
 pub type App {
   pub readonly document: Document,
@@ -102,12 +106,12 @@ pub fn App.close_node(edit self) {
   @node_picker = Picker { row }
 }
 
-fn App.open_name(self) -> Text? { @plan().plant.node(try @node).name }
-
-// Opens the node that has this name in the plant that's now held, or else says that it has gone.
-fn App.reopen(edit self, name: Text) {
-  @node = @plan().plant.find_node(name)
-  if @node is none { (@node_picker, @dialog) = (Picker {}, :node_gone(name)) }
+// Returns what the ranked list offers: the open node's lineup, or else the plant's nodes.
+pub fn App.choices(self) -> List<Choice> {
+  plant = @plan().plant
+  node = @node else return plant.node_ids().map(id => Choice { name: plant.node(id).name })
+  plant.lineup(node)
+    .map(id => Choice { name: plant.channel(id).label, khz: plant.channel(id).center_khz })
 }
 
 // Returns the groups of the node that's open.
@@ -139,6 +143,34 @@ fn App.reselect(edit self, selection: Selection) -> Bool {
   member = selection.member else return true
   @member_row = @member_labels().find(member) else return false
   true
+}
+
+fn App.place(self) -> Place {
+  picker = if @node is none { @node_picker } else { @channel_picker }
+  Place {
+    node: @node.map(id => @plan().plant.node(id).name),
+    choice: picker.selected_name(@choices()),
+    selection: @selection(),
+  }
+}
+
+// Finds the place again in whatever a save or a load has taken in. If its node has gone, a box says
+// so. Returns the name of the selected group, if the node is there but that or its channel isn't.
+fn App.return_to(edit self, place: Place) -> Text? {
+  if place.node is some(name) {
+    @node = @plan().plant.find_node(name)
+    if @node is none {
+      (@node_picker, @dialog) = (Picker {}, :node_gone(name))
+      return none
+    }
+  }
+
+  choices = @choices()
+  edit picker = if @node is none { @node_picker } else { @channel_picker }
+  if place.choice is some(name) { picker.select(choices, name) }
+
+  selection = try place.selection
+  if @reselect(selection) { none } else { selection.group }
 }
 
 // Every edit to a group finds it here.
@@ -234,14 +266,11 @@ pub fn App.save(edit self) -> Bool {
   claim result == (Document.save returned _)
 
   @dialog = none
-  (open, before) = (@open_name(), @selection())
+  place = @place()
   is_saved = @save_and_report()
 
   // Even a save that fails may have taken in a new plant, or somebody else's groups.
-  if open is some(name) { @reopen(name) }
-  if @node is not none and before is some(selection) and not @reselect(selection) {
-    @dialog = :selection_lost(selection.group)
-  }
+  if @return_to(place) is some(group) { @dialog = :selection_lost(group) }
 
   is_saved
 }
@@ -279,7 +308,7 @@ pub fn App.ask_to_load(edit self) {
 
 pub fn App.load(edit self) {
   @dialog = none
-  (open, before) = (@open_name(), @selection())
+  place = @place()
   @document.reload() catch e {
     return match e {
       BadPlant(problem) => @refuse("Not loaded: the plant file is at fault: {problem.reason}.")
@@ -287,8 +316,7 @@ pub fn App.load(edit self) {
     }
   }
 
-  if open is some(name) { @reopen(name) }
-  if before is some(selection) { _ = @reselect(selection) }
+  _ = @return_to(place)
   @tell("Loaded.")
   @warn_of_fault()
 }

@@ -7,7 +7,6 @@ import ./gauge { Reading }
 import ./picker { Picker, Remark }
 import ./plan { Group, Plan }
 import ./plant { Channel }
-import ./search { Choice }
 import ./spectrum { exact_mhz, mhz }
 
 // A name that's longer than its column wraps.
@@ -113,11 +112,7 @@ fn hint(name: Str, text: Str) {
 fn channel_picker(edit app: App, id: Id<Group>) {
   plan = app.document.plan
   lineup = plan.plant.lineup(plan.node_of(id))
-  choices = lineup.map(each => {
-    channel = plan.plant.channel(each)
-    Choice { name: channel.label, khz: channel.center_khz }
-  })
-
+  choices = app.choices()
   picked = app.channel_picker.show(
     "channel",
     "Type part of a label or a frequency",

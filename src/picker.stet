@@ -56,6 +56,16 @@ pub fn Picker.show(
   if is_entered { ranked[@row] } else { none }
 }
 
+// Returns the name of the choice that Enter would pick.
+pub fn Picker.selected_name(self, choices: [Choice]) -> Text? {
+  choices[try Search(@typed).rank(choices).get(@row)].name
+}
+
+// Stays on the same row if no choice of that name is listed.
+pub fn Picker.select(edit self, choices: [Choice], name: Str) {
+  @row = Search(@typed).rank(choices).find_where(at => choices[at].name == name) else return
+}
+
 fn columns_for(choices: [Choice]) -> List<ui.TableColumn> {
   remarks = ui.TableColumn { title: "" }
   if choices.all(choice => choice.khz is none) {

@@ -49,6 +49,32 @@ test "a plant that's listed in another order leaves the groups and the selection
   expect Driver().maple() == ["BG1 Standard 8x4: DS01 DS02"]
 }
 
+test "each list stays on the same node or channel, wherever the plant now puts it" {
+  var editor = editor_with("DS01 DS02")
+  (way, selected) = each(
+    ("", "DS03 "),
+    ("ds0{down}{down}{down}", "DS04 "),
+    ("\t{down}", "DS02 543.000 MHz"),
+    ("{escape}{escape}{down}", harbor),
+  )
+
+  _ = editor.press("{ctrl_s}{way}")
+  change_plant(plant => {
+    plant.put_channel(maple, "DS02", 543_000)
+    plant.put_channel(maple, "DS00", 549_000)
+    plant.reverse()
+  })
+
+  _ = editor.press(each(ctrl_s, ctrl_o))
+  expect editor.selection().starts_with(selected) and editor.app.dialog is none
+}
+
+test "Enter adds the next channel up, though the plant has retired the one that was offered" {
+  var editor = editor_with("DS01")
+  change_plant(plant => plant.retire_channel(maple, "DS02"))
+  expect editor.press("{ctrl_s}\r").contains("Added DS03 to BG1.")
+}
+
 test "a save or a load takes in a colleague's group with a channel that's new to the plant" {
   var ours = editor_with("DS01")
   change_plant(plant => plant.put_channel(harbor, "DS13", 555_000))

@@ -8,7 +8,6 @@ import ./node_view
 import ./picker { Remark }
 import ./plan { Plan }
 import ./plant { Node }
-import ./search { Choice }
 
 // This runs again after every key, so the state only changes inside a handler.
 pub fn show(edit app: App) {
@@ -69,7 +68,7 @@ fn title_bar(app: App) {
 fn node_list(edit app: App) {
   plan = app.document.plan
   nodes = plan.plant.node_ids()
-  choices = nodes.map(node => Choice { name: plan.plant.node(node).name })
+  choices = app.choices()
   ui.panel("Pick a node", height: :fill, () => {
     picked = app.node_picker.show("node", "Type part of a name, then Enter", choices, at => {
       node_summary(plan, nodes[at])
