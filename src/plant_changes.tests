@@ -1,7 +1,8 @@
 // The plant file changes while an editor is open.
 import io
 import system { FakeDisk }
-import ./driver { Driver, ctrl_g, ctrl_o, ctrl_s, down, escape }
+import ./document { FileProblem }
+import ./driver { Driver, ctrl_g, ctrl_o, ctrl_r, ctrl_s, down, escape }
 import ./fixtures { describe, sample_json }
 import ./listing { change_plant }
 
@@ -104,6 +105,112 @@ test "a group with a retired channel isn't saved, and can be mended though the f
   expect editor.press("\t{down}d{ctrl_s}").contains("Checked and saved.")
   expect says(editor.press(escape.repeat(2)), "{maple} 24 channels")
   expect Driver().maple() == ["BG1 Standard 8x4: DS01 DS03"]
+}
+
+type Breach = node_gone | model_gone | over_limit
+
+test "a group that breaks any other rule is named with the reason, and can be mended" {
+  var editor = editor_with("DS01 DS02")
+  _ = editor.press("{escape}{each("", ctrl_s)}")
+  before = io.read("plan.json") catch _ { [] }
+  breach = each(Breach.all)
+  change_plant(plant => match breach {
+    :node_gone => plant.drop_node(maple)
+    :model_gone => _ = plant.modems.remove(1)
+    :over_limit => plant.modems[1].max_channels = 1
+  })
+
+  (reason, mend) = match breach {
+    :node_gone => ("the plant has no such node", "dy")
+    :model_gone => ("the plant has no modem model Standard 8x4", "mlegacy\r")
+    :over_limit => ("can't add DS02: the modem bonds at most 1 channel", "\r\td")
+  }
+
+  expect says(editor.press(ctrl_s), "Not saved. Mend {maple}, BG1 first: {reason}.")
+  expect (io.read("plan.json") catch _ { [] }) == before
+  expect editor.maple() == ["BG1 Standard 8x4: DS01 DS02"]
+  expect editor.press("{mend}{ctrl_s}").contains("Checked and saved.")
+  expect not Driver().app.document.has_unsaved_edits
+}
+
+// N101's BG1 has been saved with DS01 and DS02, and then mended here, since DS02 has been retired.
+fn mended_editor() -> Driver {
+  var editor = editor_with("DS01 DS02")
+  _ = editor.press(ctrl_s)
+  change_plant(plant => plant.retire_channel(maple, "DS02"))
+  _ = editor.press("\t{down}d")
+  editor
+}
+
+test "a plan that the plant no longer allows can't be loaded, or started with" {
+  var editor = mended_editor()
+  expect says(editor.press("{ctrl_o}y"), "Not loaded: node {maple}, group BG1: the node doesn't")
+  expect editor.maple() == ["BG1 Standard 8x4: DS01"] and editor.app.choices().size == 25
+  expect Driver() fails FileProblem { .. }
+}
+
+test "a mended group can be saved after a save that took in the plant and then failed" {
+  var editor = mended_editor()
+  room = replace(edit Fs.free_bytes, 0)
+  expect editor.press(ctrl_s).contains("Not saved") and editor.app.choices().size == 24
+  Fs.free_bytes = room
+  expect editor.press(ctrl_s).contains("Checked and saved.")
+  expect Driver().maple() == ["BG1 Standard 8x4: DS01"]
+}
+
+test "a plan file that has anything else wrong with it isn't overwritten, even by Ctrl-R" {
+  var editor = mended_editor()
+  group = `{"name": "BG1", "modem": "Standard 8x4", "channels": ["DS01", "DS02"]}`
+  rest = each(
+    ", {group}]",
+    ", {group.replace("BG1", " bg1")}]",
+    ", {group.replace("BG1", " ")}]",
+    ", {group.replace("BG1", "BG2").replace("DS01", "DS99")}]",
+    ", {group.replace("BG1", "BG2").replace("DS02", "DS01")}]",
+    ", {group.replace("BG1", "BG2").replace("8x4", "9x9")}]",
+    `], "Nowhere": []`,
+  )
+
+  damaged = "\{\"nodes\": \{\"{maple}\": [{group}{rest}}}"
+  io.save("plan.json", damaged)
+  expect editor.press(ctrl_s).contains("Not saved: ")
+  _ = editor.press(ctrl_r)
+  expect io.read("plan.json") == damaged and editor.maple() == ["BG1 Standard 8x4: DS01"]
+}
+
+test "a group can be mended though the file also has a channel that only the new plant has" {
+  var ours = editor_with("DS01 DS02")
+  _ = ours.press(ctrl_s)
+  change_plant(plant => plant.put_channel(harbor, "DS13", 555_000))
+  var theirs = Driver()
+  _ = theirs.press("harbor\rnstd\r\rds13\r{ctrl_s}")
+  change_plant(plant => plant.retire_channel(maple, "DS02"))
+
+  expect ours.press(ctrl_s).contains("Mend {maple}, BG1 first")
+  expect ours.press("\t{down}d{ctrl_s}").contains("Checked and saved.")
+  expect describe(Driver().app.document.plan, harbor) == ["BG1 Standard 8x4: DS13"]
+}
+
+test "a colleague's group that the plant no longer allows is taken in, and can be mended here" {
+  var ours = editor_with("DS01"), theirs = Driver()
+  _ = theirs.press("harbor\rnstd\r\rds01\rds02\r{ctrl_s}")
+  change_plant(plant => plant.retire_channel(harbor, "DS01"))
+
+  screen = ours.press(ctrl_s)
+  expect screen.contains("Mend {harbor}, BG1 first") and screen.contains("› {maple}")
+  expect ours.press("{escape}{escape}harbor\r\r\td{ctrl_s}").contains("Checked and saved.")
+  expect describe(Driver().app.document.plan, harbor) == ["BG1 Standard 8x4: DS02"]
+  expect Driver().maple() == ["BG1 Standard 8x4: DS01"]
+}
+
+test "channels that change places aren't taken for anybody's edit" {
+  var ours = editor_with("DS01 DS02")
+  _ = ours.press("{ctrl_s}ds03\r")
+  change_plant(plant => plant.put_channel(maple, "DS02", 549_000))
+  var theirs = Driver()
+  _ = theirs.press(each("", ctrl_s))
+  expect ours.press(ctrl_s).contains("Checked and saved.")
+  expect Driver().maple() == ["BG1 Standard 8x4: DS02 DS01 DS03"]
 }
 
 test "a plant file that's cut off or missing stops a save until it's put back" {

@@ -2,6 +2,8 @@ import io
 import system { FakeDisk }
 import ./driver { Driver, ctrl_c, ctrl_g, ctrl_o, ctrl_q, ctrl_r, ctrl_s, down, escape }
 import ./fixtures { describe, node, plant_json, sample_json }
+import ./listing { change_plant }
+import ./plan_file { PlanFile }
 
 with Fs, Disk, FileInfo, FileControl = FakeDisk.new()
 
@@ -180,7 +182,7 @@ test "no key that could be meant for something else replaces somebody else's gro
 }
 
 // What can make a box open unasked.
-type Surprise = their_groups | group_gone | channel_gone
+type Surprise = their_groups | group_gone | channel_gone | node_gone_at_save | node_gone_at_load
 
 // Returns an editor that had North open, with a box that has just opened.
 fn surprised_editor(surprise: Surprise) -> Driver {
@@ -190,10 +192,15 @@ fn surprised_editor(surprise: Surprise) -> Driver {
   _ = theirs.press(match surprise {
     :their_groups | :group_gone => "north\rdy{ctrl_s}"
     :channel_gone => "north\r\r\td{ctrl_s}"
+    :node_gone_at_save | :node_gone_at_load => "north\rdydy{ctrl_s}"
   })
 
+  if surprise is :node_gone_at_save | :node_gone_at_load {
+    change_plant(plant => plant.drop_node("North"))
+  }
+
   if surprise is :their_groups { ours.app.rename_group("BG0") }
-  _ = ours.press(ctrl_s)
+  _ = ours.press(if surprise is :node_gone_at_load { ctrl_o } else { ctrl_s })
   expect ours.app.dialog is not none
   ours
 }
@@ -201,7 +208,8 @@ fn surprised_editor(surprise: Surprise) -> Driver {
 test "no everyday key closes a box that opened unasked, or does anything while it's open" {
   keys = everyday_keys()
   var editor = surprised_editor(each(Surprise.all))
-  (screen, groups, file) = (editor.press(""), editor.north(), io.read("plan.json"))
+  (screen, groups, file) =
+    (editor.press(""), PlanFile.of_plan(editor.app.document.plan), io.read("plan.json"))
   for key in keys {
     editor.session.send_event(key)
     expect editor.frame().text() == screen
@@ -210,7 +218,7 @@ test "no everyday key closes a box that opened unasked, or does anything while i
   expect screen.contains("ctrl+g close") and not screen.contains("escape")
   _ = editor.press(ctrl_g)
   expect editor.app.dialog is none and not editor.session.has_quit()
-  expect editor.north() == groups and io.read("plan.json") == file
+  expect PlanFile.of_plan(editor.app.document.plan) == groups and io.read("plan.json") == file
 }
 
 test "Ctrl-Q and Ctrl-C work in a box that opened unasked" {

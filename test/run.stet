@@ -22,7 +22,8 @@ fn wait_for(terminal: net.Conn, edit screen: tui.Pane, text: Str) {
 }
 
 // Runs the editor on plant.json and plan.json. Each step has some keys, and what they should show.
-fn edit_plan(steps: [(Str, Str)]) {
+// `later_plant` replaces the plant file once the editor has started.
+fn edit_plan(steps: [(Str, Str)], later_plant: Str? = none) {
   program = settings.program("PROGRAM") else panic("PROGRAM isn't set")
   options = exec.Start {
     input: :terminal,
@@ -37,6 +38,7 @@ fn edit_plan(steps: [(Str, Str)]) {
   terminal = Exec.stream(child, :input) else panic("it has no terminal")
   var screen = tui.Pane.new(80, 24, 0)
   wait_for(terminal, edit screen, "Pick a node")
+  if later_plant is some(source) { io.save("plant.json", source) }
   for (keys, expected) in steps {
     terminal.add(keys.bytes)
     wait_for(terminal, edit screen, expected)
@@ -94,7 +96,8 @@ fn large_plant() {
     .join(",")
   nodes = List.filled_by(node_count, n => "\{\"name\":\"Node {n + 1}\",\"channels\":[{lineup}]}")
   modem = `{"name":"M32","window_khz":192000,"max_channels":32}`
-  io.save("plant.json", "\{\"modems\":[{modem}],\"nodes\":[{nodes.join(",")}]}")
+  plant = "\{\"modems\":[{modem}],\"nodes\":[{nodes.join(",")}]}"
+  io.save("plant.json", plant)
   io.save("plan.json", large_plan(31))
 
   edit_plan([
@@ -103,6 +106,13 @@ fn large_plant() {
     ("\x7f8\r", "Added DS128 to BG4."),
     (ctrl_s, "Checked and saved."),
   ])
+  check_saved(large_plan(32))
+
+  // Every node's DS128 moves out of its group's window while the editor is open.
+  edit_plan(
+    [(ctrl_s, "Mend Node 1, BG4 first: a span of 193 MHz")],
+    later_plant: plant.replace("819000", "820000"),
+  )
   check_saved(large_plan(32))
 }
 
