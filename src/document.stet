@@ -4,12 +4,15 @@ import file_changes { Snapshot }
 import idmap { Id }
 import io
 import unicode
-import ./file_rules { has_listed_groups, is_file_for, is_safe_text, is_text_for, is_valid_file }
+import ./file_rules {
+  has_listed_groups, have_different_names, is_allowed, is_file_for, is_safe_text, is_same_entry,
+  is_text_for, is_valid_file,
+}
 import ./merge { Conflict, agree }
 import ./plan { Group, Plan, Refusal }
 import ./plan_file { GroupEntry, PlanFile }
 import ./plant { Plant }
-import ./plant_file
+import ./plant_file { BadPlant }
 
 // The whole of the editor's state is copied at each key, so a large plan is shared until it's
 // edited.
@@ -25,6 +28,9 @@ pub type Document {
   pub readonly has_unsaved_edits: Bool = false,
 }
   claim every method { @path == old @path and @plant_path == old @plant_path }
+  claim every method except [change, reload, save, take_in] {
+    identical(@plan.plant, old @plan.plant)
+  }
 
 // The file can't be read or written, or doesn't hold a plan for this plant.
 pub data FileProblem { reason: Text }
@@ -140,6 +146,15 @@ pub fn Document.save(edit self, max_wait: Duration = max_wait_for_turn) {
       and is_safe_text(plant, contents)
   }
 
+  // The file that it replaces is a plan for that plant, but for groups that wait to be mended.
+  claim before write_file(_, replaced, _, _) {
+    if replaced.bytes is some(bytes) {
+      last plant_file.read(_) returned plant
+        and plan_file.decode(bytes) returns file
+        and (old self).may_replace(file, plant)
+    }
+  }
+
   claim never uses files except [files.read, write_file]
 
   // A save that's reported as done has written just the groups that are now on the screen.
@@ -161,7 +176,22 @@ pub fn Document.save(edit self, max_wait: Duration = max_wait_for_turn) {
       }
   }
 
+  // A save that's refused keeps the edits, whatever it has taken in.
   claim if fails { @has_unsaved_edits == old @has_unsaved_edits }
+  claim if fails and listed(old @plan) returns ours {
+    identical(@plan, old @plan)
+      or (last read_file(_) returned seen
+        and if seen.bytes is some(bytes) {
+          if plan_file.decode(bytes).normalized() returns theirs {
+            has_kept_edits(@plan, old self, ours, theirs)
+          }
+        } else {
+          is_file_for(@plan, ours)
+        })
+  }
+
+  claim if fails Misfit(_) { identical(@plan.plant, old @plan.plant) }
+  claim if fails BadPlant(_) { identical(self, old self) }
 
   plant = Frozen.of(plant_file.read(@plant_path))
   seen = read_file(@path)
@@ -185,8 +215,26 @@ pub fn Document.save(edit self, max_wait: Duration = max_wait_for_turn) {
   @has_unsaved_edits = false
 }
 
+// Each node is in `plant` or has groups, which have different names. Each of those is allowed by
+// `plant` or by the editor's own, or has been taken from the file before.
+spec fn Document.may_replace(self, file: PlanFile, plant: Plant) -> Bool {
+  every node, entries in file.nodes {
+    (plant.find_node(node) is not none or not entries.is_empty())
+      and have_different_names(entries)
+      and every entry in entries {
+        is_allowed(plant, node, entry)
+          or is_allowed(@plan.plant, node, entry)
+          or (@base.nodes.get(node) is some(known)
+            and any twin in known { is_same_entry(entry, twin) })
+      }
+  }
+}
+
 // Fails unless the file can be loaded with `plant`, leaving aside groups that wait to be mended.
 fn Document.check_replaceable(self, file: PlanFile, plant: Frozen<Plant>) {
+  claim if succeeds { @may_replace(file, plant) }
+  claim if is_valid_file(plant, file) { succeeds }
+
   for node, entries in file.nodes {
     if entries.is_empty() and plant.find_node(node) is none {
       fail FileProblem { reason: "the plant has no node {node}" }
@@ -216,6 +264,10 @@ fn Document.damage(self, node: Text, entry: GroupEntry, plant: Frozen<Plant>) ->
 
 // Returns a plan with these groups. Each node has some, and they have different names.
 fn fit(groups: PlanFile, plant: Frozen<Plant>) -> Plan {
+  claim if succeeds {
+    identical(result.plant, plant) and is_file_for(result, groups)
+  }
+
   groups.to_plan(plant) catch _ {
     for node, entries in groups.nodes {
       for entry in entries {
@@ -242,9 +294,22 @@ spec fn is_merged(plan: Plan, before: Document, ours: PlanFile, theirs: PlanFile
   }
 }
 
+// The plan is untouched, or else each node has either our groups or, if it wasn't edited here,
+// theirs.
+spec fn has_kept_edits(plan: Plan, before: Document, ours: PlanFile, theirs: PlanFile) -> Bool {
+  identical(plan, before.plan.value) or every node: Text {
+    has_listed_groups(plan, ours, node)
+      or (agree(ours, before.base, node) and has_listed_groups(plan, theirs, node))
+  }
+}
+
 fn Document.take_in(edit self, take theirs: PlanFile, plant: Frozen<Plant>) {
   claim if succeeds and listed(old @plan) returns ours {
     is_merged(@plan, old self, ours, theirs) and identical(@plan.plant, plant)
+  }
+
+  claim if fails and listed(old @plan) returns ours {
+    has_kept_edits(@plan, old self, ours, theirs) and identical(@plan.plant, old @plan.plant)
   }
 
   if @attempt.take() is some(attempt) {

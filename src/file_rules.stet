@@ -23,12 +23,15 @@ pub spec fn is_allowed(plant: Plant, node_name: Text, entry: GroupEntry) -> Bool
 }
 
 pub spec fn are_valid_entries(plant: Plant, node: Id<Node>, entries: [GroupEntry]) -> Bool {
-  (every entry in entries { is_valid_entry(plant, node, entry) })
-    and every later in 0..entries.size {
-      every earlier in 0..later {
-        not is_same_name(unicode.trim(entries[earlier].name), unicode.trim(entries[later].name))
-      }
+  (every entry in entries { is_valid_entry(plant, node, entry) }) and have_different_names(entries)
+}
+
+pub spec fn have_different_names(entries: [GroupEntry]) -> Bool {
+  every later in 0..entries.size {
+    every earlier in 0..later {
+      not is_same_name(unicode.trim(entries[earlier].name), unicode.trim(entries[later].name))
     }
+  }
 }
 
 // The file keeps every rule but the window's.
@@ -76,7 +79,8 @@ pub spec fn is_file_for(plan: Plan, file: PlanFile) -> Bool {
     }
 }
 
-// The plan has just the groups that the file lists for this node, or none if it isn't listed.
+// The plan has just the groups that the file lists for this node, or none if it isn't listed. If
+// its plant lacks the node, the file mustn't list it.
 pub spec fn has_listed_groups(plan: Plan, file: PlanFile, name: Text) -> Bool {
   if plan.plant.find_node(name) is some(node) {
     if file.nodes.get(name) is some(entries) {
@@ -84,6 +88,8 @@ pub spec fn has_listed_groups(plan: Plan, file: PlanFile, name: Text) -> Bool {
     } else {
       every id: Id<Group> { not plan.is_on(node, id) }
     }
+  } else {
+    not file.nodes.has(name)
   }
 }
 
@@ -140,4 +146,22 @@ spec fn are_alike(a: Group, b: Group) -> Bool {
     and a.modem == b.modem
     and (every channel in a.channels { b.channels.has(channel) })
     and (every channel in b.channels { a.channels.has(channel) })
+}
+
+// The entries are for the same group, though they may list its channels in different orders.
+pub spec fn is_same_entry(a: GroupEntry, b: GroupEntry) -> Bool {
+  unicode.trim(a.name) == unicode.trim(b.name)
+    and a.modem == b.modem
+    and is_permutation(a.channels, b.channels)
+}
+
+// Both lists have the same groups, in any order.
+pub spec fn are_same_entries(a: [GroupEntry], b: [GroupEntry]) -> Bool {
+  a.size == b.size
+    and (every one in a {
+      any other in b { is_same_entry(one, other) }
+    })
+    and (every other in b {
+      any one in a { is_same_entry(one, other) }
+    })
 }

@@ -3,8 +3,9 @@ import idmap { Id }
 import json { Json }
 import unicode
 import ./file_rules {
-  are_entries_for, are_groups_in, are_valid_entries, is_allowed, is_entry_for, is_file_for,
-  is_safe_text, is_text_for, is_valid_entry, is_valid_file, keeps_every_rule,
+  are_entries_for, are_groups_in, are_same_entries, are_valid_entries, is_allowed, is_entry_for,
+  is_file_for, is_safe_text, is_same_entry, is_text_for, is_valid_entry, is_valid_file,
+  keeps_every_rule,
 }
 import ./plan { Group, Plan }
 import ./plant { Node, Plant }
@@ -84,17 +85,31 @@ pub fn PlanFile.of_plan(plan: Plan) -> PlanFile {
 // Files that list the same groups are equal in this form, whatever the plant is. The file's own
 // order wouldn't do, since a channel that moves changes it.
 pub fn PlanFile.normalized(self) -> PlanFile {
+  claim every node: Text {
+    if @nodes.get(node) is some(entries) and not entries.is_empty() {
+      result.nodes.get(node) is some(kept) and are_same_entries(entries, kept)
+    } else {
+      not result.nodes.has(node)
+    }
+  }
+
   var nodes = Map<Text, List<GroupEntry>>()
   for node, entries in @nodes {
-    if entries.is_empty() { continue }
-    nodes[node] =
-      entries.map(entry => entry.normalized()).sorted_by(entry => unicode.name_key(entry.name))
+    if not entries.is_empty() { nodes[node] = normalized_entries(entries) }
   }
 
   PlanFile { nodes }
 }
 
+fn normalized_entries(entries: [GroupEntry]) -> List<GroupEntry> {
+  claim are_same_entries(entries, result)
+
+  entries.map(entry => entry.normalized()).sorted_by(entry => unicode.name_key(entry.name))
+}
+
 pub fn GroupEntry.normalized(self) -> GroupEntry {
+  claim is_same_entry(self, result)
+
   GroupEntry { name: unicode.trim(@name), modem: @modem, channels: @channels.sorted() }
 }
 
