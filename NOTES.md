@@ -55,7 +55,8 @@
   still there. If a save takes either away, a box says so.
 - A ranked list stays on the same name too. If that has gone, it stays on the same row, with no box.
 - A box that a save or a load opens unasked closes on Ctrl-G, which does nothing elsewhere. It drops
-  every key but that, Ctrl-R, Ctrl-Q and Ctrl-C, so even Ctrl-Z. A dialog that I open closes on Escape.
+  every key but that, Ctrl-R, Ctrl-Q and Ctrl-C, including Ctrl-Z. A dialog that I open closes on
+  Escape.
 - Saves take turns. One that has waited 5 seconds for its turn, or that finds the file changed since
   it began, isn't made. It says so and keeps the edits, and needs a second Ctrl-S.
 - A save that's reported as failed may have reached the file. The next save doesn't take those groups

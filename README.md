@@ -51,18 +51,26 @@ A plan file refers to the plant by names and labels:
 - Adding a channel or changing a modem model is refused exactly when the group would break one of
   those rules or be wider than the window, with edges rounded outward to whole kilohertz. A refusal
   changes nothing.
-- Nothing is written except by a save. Looked up in the plant by its names and labels, every group
-  in the JSON that's written keeps those rules and fits its window.
+- Nothing is written except by a save. Looked up by its names and labels, in the plant file as that
+  save read it, every group in the JSON that's written keeps those rules and fits its window.
+- After a save or a load that succeeds, the editor has the plant that it has just read. A load that's
+  refused changes nothing in the plant or the groups, and nor does a save that can't read the plant.
+  A save that's refused for a rule other than the window's keeps the old plant.
 - A save that succeeds has written just the groups that the editor then holds. That text can always
   be loaded with the same plant, and gives the same groups.
 - Loading gives just the groups and channels that the file lists. Once its JSON has been read, a file
   is refused exactly when it names something that the plant lacks, has a blank group name, or breaks
   a rule other than the window's.
-- Unless it saves or loads, a key changes no groups but those of the node that's open. An edit, a
-  save or a load never changes which node that is.
+- Unless it saves or loads, a key changes no groups but those of the node that's open. An edit never
+  changes which node that is. After a save or a load, it's the node of the same name, or none if the
+  plant has no such node.
 - A save that succeeds keeps each node whose groups differ from the editor's record of the file, and
   gives every other node what the file had, unless the file has gone or a failed save of its own put
   that there. The merge stops exactly when both sides have changed a node in different ways.
+- A save that fails keeps those edited nodes too, whatever plant it has taken in. Each other node has
+  either the groups that it had or the file's, with the same names, models and labels.
+- A save only replaces a file that can be loaded with the new plant, leaving aside groups that the
+  editor's own plant allows or that are in its record of the file.
 - An edit marks the plan as unsaved, and a save that fails leaves that mark as it was.
 
 The proofs take Stet's libraries as given, and say nothing of a call that panics or runs out of
@@ -71,14 +79,15 @@ is selected when one is edited is checked at run time, in that way.
 
 ## What's only tested
 
-- That a good plant file is accepted and a good plan does get saved, and that the two files on the
-  command line are the ones that are used.
+- That a good plant file is accepted and a good or mended plan does get saved, that a refusal names
+  the right group, and that the two files on the command line are the ones that are used.
 - Which key does what, including which keys save and load, and which of the open node's groups is
   edited. The ranking, the highlighting and the rest of the screen.
-- That the same group stays selected through a save or a load, and that no everyday key replaces a
-  colleague's groups, or does anything in a box that opened unasked.
+- That the selection stays through a save or a load, that a box says if the node has gone, and that
+  no everyday key replaces a colleague's groups, or does anything in a box that opened unasked.
 - That the editor's record of the file is kept up to date, and that a save asks when the merge stops.
-  Two editors on one file are compared with a plain model, under random keys.
+  Two editors on one file are compared with a plain model, under random keys and changes to the
+  plant.
 - That the disk keeps what a save wrote. One save is tested against kills, power losses and a failing
   disk. Two at once are tested against each single disk fault that the simulator has, and with one
   of them stalled at each of its file operations.
