@@ -55,7 +55,7 @@ A plan file refers to the plant by names and labels:
   save read it, every group in the JSON that's written keeps those rules and fits its window.
 - After a save or a load that succeeds, the editor has the plant that it has just read. A load that's
   refused changes nothing in the plant or the groups, and nor does a save that can't read the plant.
-  A save that's refused for a rule other than the window's keeps the old plant.
+  A save that asks for a group to be mended, for a rule other than the window's, keeps the old plant.
 - A save that succeeds has written just the groups that the editor then holds. That text can always
   be loaded with the same plant, and gives the same groups.
 - Loading gives just the groups and channels that the file lists. Once its JSON has been read, a file
