@@ -1,9 +1,9 @@
 # Notes
 
 ## Open questions about the spec
-- **What if a colleague's group fits neither my plant nor the new one?** That takes two changes to
-  the plant, with their save in between and none of mine. It can't be told from a damaged file, so
-  my save is refused, and my edits are kept, until they mend it or the file is mended by hand.
+- **Should `d` in a group's list of labels still work once the group has rejoined its node?** The
+  list stays open, but a mend may only change stranded groups. So `d` is refused there from then on,
+  and the group is edited on its node.
 
 ## Rules that must always hold
 1. No group is saved whose span is wider than its modem's capture window. The span runs from the
@@ -11,12 +11,15 @@
 2. No channel is in a group twice.
 3. No group holds more channels than its modem model allows.
 4. A group only holds channels that its node carries.
-5. Editing one node's groups never changes another node's groups.
+5. With a node open, an edit never changes another node's groups.
 6. What I saved is what I get back, and a save that fails never damages the plan file.
 7. No everyday key closes a box that I didn't ask for, or changes a group while one is open.
 8. Every group that a save writes keeps every rule in the plant file as that save read it.
 9. Taking in a changed plant never adds, drops or swaps a group, its model or its channels, and a
    refused save never loses my edits.
+10. A stranded group is never lost or altered, except by a mend of mine, a colleague's save that I
+    take in, or a load.
+11. A mend changes only the stranded groups that it's for. Every other group stays exactly as it was.
 
 ## Other rules
 - Nodes, channels and modem models come from a plant file, which the editor never writes.
@@ -25,12 +28,14 @@
 - Two labels are two channels, even on one frequency.
 - Every save and every load reads the plant file again, and takes it in. If that file is missing or
   bad, they're refused, say that the plant is at fault, and change nothing.
-- A group that has become too wide is kept and marked, and nothing can be saved until it's mended.
-  A plan that breaks any other rule of the plant isn't loaded, at the start or later.
-- If a save would write a group that breaks one of those other rules, it writes nothing, and the
-  editor keeps its old plant and its edits. If that's a colleague's group, on a node that wasn't
-  edited here, that one node is taken in so that it can be mended, if the old plant allows it.
-- The editor also keeps its old plant if a load is refused, or if a save stops to ask a question or
+- A group is stranded if the plant lacks its node, its model or one of its channels, or if it has
+  more channels than its model allows. A misspelling in the plan file counts as something that has
+  gone. Starting, loading and saving all set such a group aside, whoever made it.
+- A stranded group's name stays taken on its node. Being stranded is no edit, and the group rejoins
+  its node as soon as the plant or a mend leaves no reason for it.
+- A group that has become too wide stays on its node, and is marked. Nothing is saved while any group
+  is stranded or too wide.
+- The editor keeps its old plant if a load is refused, or if a save stops to ask a question or
   can't use the plan file as it finds it.
 - The plant needs at least one modem model. Node names, model names and the labels within a node
   can't be blank or repeated, and the plan file has to spell them exactly as the plant does.
@@ -42,8 +47,8 @@
 - A group with no channels can be saved.
 - A search ignores case. A name or a frequency that's typed in full is ranked first. The
   frequency may be in megahertz, with or without `MHz`, or in kilohertz with no unit.
-- A save checks every node, and saves all of them or none. A refused save only names the group,
-  its node and the reason, and never opens another node.
+- A save checks every node, and saves all of them or none. A refused save gives the number of
+  groups to mend and the first one's node, name and reasons, and never opens another node.
 - A save keeps, and takes in, what somebody else has saved for other nodes. If they've changed a
   node that was also edited here, it asks before replacing their groups for that node. The answer
   is Ctrl-R, which does nothing elsewhere, so that keys typed ahead can't give it.
@@ -52,7 +57,8 @@
 - The same node stays open through a save or a load, by name. If it has gone, the list of nodes is
   shown, under a box that says so.
 - The same group and channel stay selected through a save or a load, by name and label, if they're
-  still there. If a save takes either away, a box says so.
+  still there. If a save takes either away, or strands the group, a box says so. The same goes for
+  the row in the list to mend, for a stranded group's label, and for the node behind that list.
 - A ranked list stays on the same name too. If that has gone, it stays on the same row, with no box.
 - A box that a save or a load opens unasked closes on Ctrl-G, which does nothing elsewhere. It drops
   every key but that, Ctrl-R, Ctrl-Q and Ctrl-C, including Ctrl-Z. A dialog that I open closes on
@@ -61,9 +67,17 @@
   it began, isn't made. It says so and keeps the edits, and needs a second Ctrl-S.
 - A save that's reported as failed may have reached the file. The next save doesn't take those groups
   for somebody else's. If somebody has changed them further, though, they all count as theirs.
-- A plan file that can't be loaded is never overwritten. That includes one with an unknown field. The
-  exception is a file whose only fault is groups that wait to be mended: those that this editor has
-  taken from the file before, or that its own plant allows.
+- A plan file that can't be loaded is never overwritten. That includes one with an unknown field, a
+  blank or repeated group name, or a label twice in a group, even in a group that's stranded. A gone
+  node with no groups is ignored.
+- While there are groups to mend, every screen says how many. Their list never opens by itself, and
+  is in the order of node names and then group names, ignoring case. No node is open while it's shown.
+- A stranded group's reasons include its span, if the channels that are left are too wide. If its
+  node has gone, its labels don't count as gone. They're listed in the order of their spelling.
+- `m`, `M`, `n` and `d` are refused on a group that's only too wide. A refused `n` closes its dialog.
+- `a` counts a channel once for each group that loses it, and doesn't ask if there are none.
+- After a mend the same group stays selected if it's still listed, and otherwise the same row.
+- A mend is an unsaved edit to each node whose groups it changes. `n` edits both nodes.
 - Deleting a group asks first. So do loading, Ctrl-Q and Ctrl-C if there are unsaved edits, and a
   second Ctrl-C then quits. A signal or a hangup drops unsaved edits, and says so.
 - The exit code is 0 after quitting, 1 if a file or the terminal can't be used, 2 for a wrong
