@@ -2,6 +2,7 @@
 import idmap { Id }
 import unicode
 import ./document { Document, Fault, FileProblem, Misfit }
+import ./faults { GroupName }
 import ./merge { Conflict }
 import ./picker { Picker }
 import ./plan { Group, Plan }
@@ -286,7 +287,9 @@ fn App.save_and_report(edit self) -> Bool {
       Misfit(misfit) =>
         @refuse("Not saved. Mend {misfit.node}, {misfit.group} first: {misfit.reason}.")
       Fault(fault) => {
-        @refuse("Not saved. Mend {@full_name(fault.group)} first: {fault.refusal.reason()}.")
+        reasons = faults.reasons(@plan(), fault.group)
+        count = @document.to_mend.size.with_noun("group", "groups")
+        @refuse("Not saved. Mend {fault.group.in_full()} first: {reasons}. {count} to mend in all.")
       }
     }
 
@@ -322,10 +325,6 @@ pub fn App.load(edit self) {
 }
 
 fn App.warn_of_fault(edit self) {
-  (id, refusal) = @plan().first_fault() else return
-  @refuse("{@full_name(id)}: {refusal.reason()}.")
-}
-
-fn App.full_name(self, id: Id<Group>) -> Text {
-  "{@plan().plant.node(@plan().node_of(id)).name}, {@plan().group(id).name}"
+  name = @document.to_mend.first() else return
+  @refuse("{name.in_full()}: {faults.reasons(@plan(), name)}.")
 }

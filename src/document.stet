@@ -4,6 +4,7 @@ import file_changes { Snapshot }
 import idmap { Id }
 import io
 import unicode
+import ./faults { GroupName, groups_to_mend }
 import ./file_rules {
   has_listed_groups, have_different_names, is_allowed, is_file_for, is_safe_text, is_same_entry,
   is_text_for, is_valid_file,
@@ -20,6 +21,8 @@ pub type Document {
   path: Path,
   plant_path: Path,
   pub readonly plan: Frozen<Plan>,
+  // Every screen shows how many there are, and finding them takes a look at every group.
+  pub readonly to_mend: Frozen<List<GroupName>>,
   // What the file held when it was last read or written. Like `attempt`, it's normalized, and it
   // may have groups that the plant no longer allows.
   base: Frozen<PlanFile>,
@@ -27,16 +30,17 @@ pub type Document {
   attempt: Frozen<PlanFile>? = none,
   pub readonly has_unsaved_edits: Bool = false,
 }
+  claim @to_mend.value == groups_to_mend(@plan)
   claim every method { @path == old @path and @plant_path == old @plant_path }
-  claim every method except [change, reload, save, take_in] {
+  claim every method except [change, reload, save, take_in, set_plan] {
     identical(@plan.plant, old @plan.plant)
   }
 
 // The file can't be read or written, or doesn't hold a plan for this plant.
 pub data FileProblem { reason: Text }
 
-// A group that failed the check before a save.
-pub data Fault { group: Id<Group>, refusal: Refusal }
+// The first of the groups that failed the check before a save.
+pub data Fault { group: GroupName }
 
 // A group that the plant no longer allows, by a rule other than the window's. A Plan for that plant
 // can't hold it, so this goes by names.
@@ -45,7 +49,18 @@ pub data Misfit { node: Text, group: Text, reason: Text }
 fn listed(plan: Plan) -> PlanFile { PlanFile.of_plan(plan).normalized() }
 
 fn Document.new(path: Path, plant_path: Path, take plan: Plan) -> Document {
-  Document { path, plant_path, base: Frozen.of(listed(plan)), plan: Frozen.of(plan) }
+  Document {
+    path,
+    plant_path,
+    to_mend: Frozen.of(groups_to_mend(plan)),
+    base: Frozen.of(listed(plan)),
+    plan: Frozen.of(plan),
+  }
+}
+
+fn Document.set_plan(edit self, take plan: Plan) {
+  @to_mend = Frozen.of(groups_to_mend(plan))
+  @plan = Frozen.of(plan)
 }
 
 spec fn Document.has_plant_that_was_read(self) -> Bool {
@@ -124,7 +139,9 @@ fn parse(source: [u8], plant: Frozen<Plant>) -> Plan {
 pub fn Document.change<E>(edit self, apply: fn(edit Plan) fails E) {
   claim @has_unsaved_edits == (succeeds or old @has_unsaved_edits)
 
-  @plan.edit_value(apply)
+  var plan = copy @plan.value
+  apply(edit plan)
+  @set_plan(plan)
   @has_unsaved_edits = true
 }
 
@@ -200,10 +217,10 @@ pub fn Document.save(edit self, max_wait: Duration = max_wait_for_turn) {
     @check_replaceable(file, plant)
     @take_in(file.normalized(), plant)
   } else {
-    @plan = Frozen.of(fit(listed(@plan), plant))
+    @set_plan(fit(listed(@plan), plant))
   }
 
-  if @plan.first_fault() is some((group, refusal)) { fail Fault { group, refusal } }
+  if @to_mend.first() is some(group) { fail Fault { group } }
 
   write_file(@path, seen, plan_file.encode(@plan), max_wait) catch problem {
     @attempt = Frozen.of(listed(@plan))
@@ -317,7 +334,7 @@ fn Document.take_in(edit self, take theirs: PlanFile, plant: Frozen<Plant>) {
   }
 
   merged = merge.merge(@base, listed(@plan), theirs)
-  @plan = Frozen.of(fit(merged, plant) catch misfit {
+  @set_plan(fit(merged, plant) catch misfit {
     @take_in_to_mend(misfit.node, theirs)
     fail misfit
   })
@@ -332,7 +349,7 @@ fn Document.take_in_to_mend(edit self, node: Text, theirs: PlanFile) {
   if groups.nodes.get(node) != @base.nodes.get(node) { return }
 
   groups.set_groups(node, theirs.nodes.get(node))
-  @plan = Frozen.of(groups.to_plan(@plan.plant) catch _ { return })
+  @set_plan(groups.to_plan(@plan.plant) catch _ { return })
   @base.edit_value(base => base.set_groups(node, theirs.nodes.get(node)))
 }
 

@@ -61,10 +61,11 @@ test "a group that has become too wide stops every save until it's mended" {
   before = io.read("plan.json")
   var document = open(plant_json.replace("573000", "579000"))
   document.add("South", "BG1", "A")
-  expect document.save() fails Fault { refusal: :too_wide(30_000, 24_000), .. }
+  expect document.save() fails Fault { group: GroupName { node: "North", group: "BG1" } }
   expect io.read("plan.json") == before
 
-  (id, _) = document.plan.first_fault() else panic("it's still too wide")
+  [id] = document.plan.too_wide_groups() else panic("it's still too wide")
+  expect document.plan.fault(id) == :too_wide(30_000, 24_000)
   document.change(plan => plan.remove_channel(id, channel(plan, "North", "D")))
   document.save()
   expect open().groups() == ["North BG1 Small: A", "South BG1 Small: A"]

@@ -58,3 +58,6 @@ pub fn Driver.matched_letters(edit self) -> List<Text> {
     .runs()
     .flat_map(row => row.filter(run => run.style.color is :yellow).map(run => run.text))
 }
+
+// True if the screen has this text, even if it has wrapped.
+pub fn says(screen: Str, text: Str) -> Bool { screen.words().list().join(" ").contains(text) }

@@ -308,13 +308,9 @@ pub fn Plan.fault(self, id: Id<Group>) -> Refusal? {
   window_refusal(@plant, @group(id).modem, @group(id).channels)
 }
 
-// Checks every group of every node, and returns the first that can't be saved.
-pub fn Plan.first_fault(self) -> (Id<Group>, Refusal)? {
-  claim if result is some((id, _)) { @has(id) and not @is_captured(id) } else { @is_all_captured() }
+// Checks every group of every node.
+pub fn Plan.too_wide_groups(self) -> List<Id<Group>> {
+  claim every id: Id<Group> { result.has(id) == (@has(id) and not @is_captured(id)) }
 
-  for id in @groups.ids() {
-    if @fault(id) is some(refusal) { return (id, refusal) }
-  }
-
-  none
+  @groups.ids().filter(id => @fault(id) is not none)
 }

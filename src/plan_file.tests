@@ -28,17 +28,18 @@ test "what's saved is what's loaded" (groups: List<(Bool, Text, Bool, List<u8>)>
   }
 
   loaded = load(encode(plan))
-  expect loaded.first_fault() is none
+  expect loaded.too_wide_groups().is_empty()
   for node in ["North", "South"] { expect describe(loaded, node) == describe(plan, node) }
 }
 
 test "a group whose channel has moved out of the window is loaded, and fails the check" {
   var plan = decode(saved).to_plan(small_plant(plant_json.replace("573000", "579000")))
-  (id, refusal) = plan.first_fault() else panic("it's too wide")
-  expect refusal == :too_wide(30_000, 24_000) and describe(plan, "North") == ["BG1 Small: A D"]
+  [id] = plan.too_wide_groups() else panic("it's too wide")
+  expect plan.fault(id) == :too_wide(30_000, 24_000)
+    and describe(plan, "North") == ["BG1 Small: A D"]
 
   plan.remove_channel(id, channel(plan, "North", "D"))
-  expect plan.first_fault() is none
+  expect plan.too_wide_groups().is_empty()
 }
 
 test "a plan that breaks any other rule isn't loaded" {

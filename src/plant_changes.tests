@@ -2,7 +2,7 @@
 import io
 import system { FakeDisk }
 import ./document { FileProblem }
-import ./driver { Driver, ctrl_g, ctrl_o, ctrl_r, ctrl_s, down, escape }
+import ./driver { Driver, ctrl_g, ctrl_o, ctrl_r, ctrl_s, down, escape, says }
 import ./fixtures { describe, sample_json }
 import ./listing { change_plant }
 
@@ -18,9 +18,6 @@ fn editor_with(labels: Str) -> Driver {
   for label in labels.words() { _ = editor.press("{label}\r") }
   editor
 }
-
-// True if the screen has this text, even if it has wrapped.
-fn says(screen: Str, text: Str) -> Bool { screen.words().list().join(" ").contains(text) }
 
 test "a group that the plant has made too wide is marked, and stops the save" {
   var editor = editor_with("DS01 DS02")

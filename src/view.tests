@@ -1,6 +1,6 @@
 import io
 import system { FakeDisk }
-import ./driver { Driver, ctrl_c, ctrl_g, ctrl_o, ctrl_q, ctrl_r, ctrl_s, down, escape }
+import ./driver { Driver, ctrl_c, ctrl_g, ctrl_o, ctrl_q, ctrl_r, ctrl_s, down, escape, says }
 import ./fixtures { describe, node, plant_json, sample_json }
 import ./listing { change_plant }
 import ./plan_file { PlanFile }
@@ -104,6 +104,7 @@ test "a group that has become too wide is pointed out, and a save names it" {
 
   refused = editor.press("south\r{ctrl_s}")
   expect refused.contains("Not saved. Mend North, BG1 first") and refused.contains("› South")
+  expect says(refused, "1 group to mend in all.")
   expect editor.press("{escape}north\rmlarge\r{ctrl_s}").contains("Checked and saved.")
 }
 
