@@ -1,4 +1,6 @@
 // The state of the interface, and what the technician can do to it. It knows nothing about drawing.
+part app_mending
+
 import idmap { Id }
 import unicode
 import ./document { Document, Fault, FileProblem, Misfit }
@@ -48,6 +50,11 @@ pub type App {
   // The selected row among the group's own channels.
   pub member_row: Size = 0,
   pub channel_picker: Picker = Picker {},
+  // While this is open, the node and its selection are only kept to go back to.
+  pub readonly is_list_open: Bool = false,
+  pub mend_row: Size = 0,
+  // The name of the control that had the keys when the list was opened.
+  pub earlier_focus: Text = "",
   pub dialog: Dialog? = none,
   // What came of the last key.
   pub notice: Notice? = none,
@@ -58,12 +65,18 @@ pub type App {
     @document.plan.differs_only_at(old @document.plan, old @node)
   }
   // Only the technician chooses the node, so keys that are typed ahead can't land on another one.
-  claim every pub method except [open_node, close_node, save, overrule, ask_to_load, load] {
-    @node == old @node
-  }
+  claim every pub method except [
+    open_node,
+    open_listed_group,
+    close_node,
+    save,
+    overrule,
+    ask_to_load,
+    load,
+  ] { @node == old @node }
   // A save or a load may bring a new plant, and keeps to the node of the same name unless it has
   // gone.
-  claim every pub method except [open_node, close_node] {
+  claim every pub method except [open_node, open_listed_group, close_node] {
     @node == same_node(@document.plan.plant, old @document.plan.plant, old @node)
   }
 

@@ -1,10 +1,13 @@
 // Types into the editor with no terminal, for the tests of each screen.
 import io
+import json
 import extra/term_ui as ui
 import extra/tui { Frame }
 import ./app { App }
 import ./document { Document }
-import ./fixtures { describe, plant_json }
+import ./fixtures { describe, plant_json, sample_json }
+import ./listing { Listing, change_plant }
+import ./plan_file { GroupEntry, PlanFile }
 import ./view
 
 pub const down = "\x1b[B"
@@ -14,6 +17,7 @@ pub const ctrl_g = "\x07"
 pub const ctrl_o = "\x0f"
 pub const ctrl_r = "\x12"
 pub const ctrl_s = "\x13"
+pub const ctrl_t = "\x14"
 pub const ctrl_q = "\x11"
 
 pub data Driver { app: App, session: ui.Session = ui.Session.new((80, 24)) }
@@ -30,6 +34,21 @@ pub fn open_document(plant_source: Str? = none) -> Document {
   }
 
   Document.open("plan.json", "plant.json")
+}
+
+// Puts these groups in the plan file, each under the name of its node.
+pub fn write_plan(groups: [(Text, GroupEntry)]) {
+  var file = PlanFile { nodes: Map() }
+  for (node, group) in groups { file.nodes.get_or_insert(node, []).push(group) }
+  io.save("plan.json", json.encode(file))
+}
+
+// Starts an editor on these groups, once `change` has been made to the sample plant.
+pub fn editor_on(groups: [(Text, GroupEntry)], change: fn(edit Listing)) -> Driver {
+  write_plan(groups)
+  io.save("plant.json", sample_json)
+  change_plant(change)
+  Driver()
 }
 
 pub fn Driver.north(self) -> List<Text> { describe(@app.document.plan, "North") }

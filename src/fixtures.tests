@@ -1,6 +1,7 @@
 // A small plant for tests, and ways to name its parts.
 import idmap { Id }
 import ./plan { Group, Plan }
+import ./plan_file { GroupEntry }
 import ./plant { Channel, Modem, Node, Plant }
 import ./plant_file
 
@@ -30,6 +31,13 @@ pub const plant_json = `
   `
 
 pub const sample_json: Str = embed "../examples/plant.json"
+pub const maple = "N101 Maple Street"
+pub const harbor = "N102 Harbor View"
+
+// A group for the sample plant. `labels` are separated by spaces.
+pub fn standard(name: Str, labels: Str) -> GroupEntry {
+  GroupEntry { name, modem: "Standard 8x4", channels: labels.words().map(label => Text(label)) }
+}
 
 pub fn small_plant(source: Str = plant_json) -> Frozen<Plant> {
   Frozen.of(plant_file.decode(source) catch e { panic("{e.reason}") })

@@ -46,6 +46,17 @@ pub fn show(edit app: App) {
   })
 }
 
+// Returns the name of the control that has the keys.
+pub fn focused_control() -> Text {
+  if ui.has_focus("channel") {
+    "channel"
+  } else if ui.has_focus("members") {
+    "members"
+  } else {
+    "groups"
+  }
+}
+
 // Returns how many rows the selected group's names take.
 fn selected_height(app: App) -> Size {
   group = app.document.plan.group(app.selected_group() else return 0)
@@ -105,7 +116,7 @@ fn group_cell(plan: Plan, id: Id<Group>, column: Size) {
 }
 
 // Stands in for an empty list under the same name, so that the focus stays where it is.
-fn hint(name: Str, text: Str) {
+pub fn hint(name: Str, text: Str) {
   ui.control(name, _ => ui.label(text, style: Style { dim: true }))
 }
 

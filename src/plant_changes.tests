@@ -3,13 +3,10 @@ import io
 import system { FakeDisk }
 import ./document { FileProblem }
 import ./driver { Driver, ctrl_g, ctrl_o, ctrl_r, ctrl_s, down, escape, says }
-import ./fixtures { describe, sample_json }
+import ./fixtures { describe, harbor, maple, sample_json }
 import ./listing { change_plant }
 
 with Fs, Disk, FileInfo, FileControl = FakeDisk.new()
-
-const maple = "N101 Maple Street"
-const harbor = "N102 Harbor View"
 
 // On the sample plant, N101 has an unsaved BG1 with these channels, and the keys add more.
 fn editor_with(labels: Str) -> Driver {

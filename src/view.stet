@@ -4,6 +4,7 @@ import extra/term_ui as ui
 import extra/tui { Event, Style }
 import ./app { App }
 import ./dialogs
+import ./mend_view
 import ./node_view
 import ./picker { Remark }
 import ./plan { Plan }
@@ -12,7 +13,7 @@ import ./plant { Node }
 // This runs again after every key, so the state only changes inside a handler.
 pub fn show(edit app: App) {
   // Unless it saves or loads, a key only changes the groups of the node that's open.
-  claim if App.save never called and App.load never called {
+  claim if App.save never called and App.load never called and not old app.is_list_open {
     app.document.plan.differs_only_at(old app.document.plan, old app.node else app.node)
   }
 
@@ -24,11 +25,20 @@ pub fn show(edit app: App) {
   })
 
   title_bar(app)
-  if app.node is none { node_list(edit app) } else { node_view.show(edit app) }
+  mend_view.banner(app)
+  if app.is_list_open {
+    mend_view.show(edit app)
+  } else if app.node is none {
+    node_list(edit app)
+  } else {
+    node_view.show(edit app)
+  }
+
   if app.dialog is none { dialogs.footer(app) }
   if ui.is_pressed(:char('s'), mods: :ctrl) { _ = app.save() }
   if ui.is_pressed(:char('o'), mods: :ctrl) { app.ask_to_load() }
   dialogs.show(edit app)
+  if ui.is_pressed(:char('t'), mods: :ctrl) { mend_view.open(edit app) }
 }
 
 // A key that's dropped doesn't even clear the notice, which may say what became of a save.
@@ -58,8 +68,9 @@ fn handle_quit_key(edit app: App, event: Event) -> Bool {
 
 fn title_bar(app: App) {
   place = if app.node is some(node) { " › {app.document.plan.plant.node(node).name}" } else { "" }
+  title = if app.is_list_open { " To mend" } else { " Nodes{place}" }
   ui.row(gap: 1, () => {
-    ui.label(" Nodes{place}", style: Style { bold: true }, width: :fill)
+    ui.label(title, style: Style { bold: true }, width: :fill)
     if app.document.has_unsaved_edits { ui.label("[unsaved]", style: Style { color: :magenta }) }
     ui.label("ctrl+s save  ctrl+o load  ctrl+q quit", style: Style { dim: true })
   })

@@ -1,0 +1,54 @@
+// The list of groups to mend, which takes the place of the other screens while it's open.
+import extra/term_ui as ui
+import extra/tui { Run, Style }
+import ./app { App }
+import ./faults { GroupName }
+import ./node_view { hint }
+import ./plan { Plan }
+
+// A line for the top of every screen.
+pub fn banner(app: App) {
+  count = app.document.to_mend.size
+  if count == 0 { return }
+
+  ui.label(" {count.with_commas()} to mend: ctrl+t lists them", style: Style { color: :red })
+}
+
+pub fn open(edit app: App) {
+  if not app.is_list_open { app.earlier_focus = node_view.focused_control() }
+  app.open_list()
+}
+
+pub fn show(edit app: App) {
+  ui.panel("Groups to mend", height: :fill, () => group_list(edit app))
+}
+
+fn group_list(edit app: App) {
+  names = app.document.to_mend
+  if names.is_empty() {
+    hint("to mend", "Nothing to mend.")
+  } else {
+    app.mend_row =
+      ui.list("to mend", names.size, app.mend_row, row => group_row(app.document.plan, names[row]))
+  }
+
+  if ui.is_pressed(:escape, help: "back") {
+    app.close_list()
+    ui.focus(app.earlier_focus)
+  }
+
+  if app.listed_group() is none { return }
+
+  if ui.is_pressed(:enter, help: "open") {
+    app.open_listed_group()
+    ui.focus("groups")
+  }
+}
+
+// A row has the whole width to wrap in, since a group may have a great many reasons.
+fn group_row(plan: Plan, name: GroupName) {
+  ui.styled_text([
+    Run { text: "{name.in_full()}: ", style: Style { bold: true } },
+    Run { text: faults.reasons(plan, name), style: Style {} },
+  ])
+}

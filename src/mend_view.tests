@@ -1,0 +1,69 @@
+import system { FakeDisk }
+import ./driver { Driver, ctrl_s, ctrl_t, down, editor_on, escape, says }
+import ./fixtures { harbor, maple, standard }
+
+with Fs, Disk, FileInfo, FileControl = FakeDisk.new()
+
+// DS02 has moved out of the window of N101's BG2 and N102's BG1.
+fn editor_with_wide_groups() -> Driver {
+  editor_on(
+    [
+      (harbor, standard("BG1", "DS01 DS02")),
+      (maple, standard("BG1", "DS01 DS03")),
+      (maple, standard("BG2", "DS01 DS02")),
+    ],
+    plant => {
+      plant.put_channel(maple, "DS02", 651_000)
+      plant.put_channel(harbor, "DS02", 591_000)
+    },
+  )
+}
+
+test "every screen says how many groups there are to mend, and the list doesn't open by itself" {
+  var editor = editor_with_wide_groups()
+  screen = editor.press(each("", ctrl_s, "maple\r", "maple\r\r\t", "maple\rm", "maple\rd"))
+  expect screen.contains("2 to mend: ctrl+t lists them") and not screen.contains("Groups to mend")
+}
+
+test "the list opens even if it's empty, and then no screen has a count" {
+  var editor = Driver()
+  expect not editor.press("").contains("to mend")
+  screen = editor.press(ctrl_t)
+  expect screen.contains("Nothing to mend.") and not screen.contains("lists them")
+  expect editor.press("\radmMny") == screen
+  expect editor.press(escape).contains("Pick a node")
+}
+
+test "Ctrl-T does nothing in a dialog" {
+  var editor = editor_with_wide_groups()
+  screen = editor.press("maple\r{each("d", "r", "m")}")
+  expect editor.press(ctrl_t) == screen
+}
+
+test "each row has the node, the group and the span against the window" {
+  var editor = editor_with_wide_groups()
+  expect editor.press(ctrl_t).contains("2 to mend")
+  expect editor.selection() == "{maple}, BG2: a span of 102 MHz is over the 96 MHz window"
+  _ = editor.press("{down}{ctrl_t}")
+  expect editor.selection() == "{harbor}, BG1: a span of 114 MHz is over the 96 MHz window"
+}
+
+test "Escape goes back to where I was" {
+  var editor = editor_with_wide_groups()
+  way = each("r{down}", "maple\r{down}", "maple\r\rds1{down}", "maple\r\r\t{down}", "old\r")
+  _ = editor.press("{way}{ctrl_s}x\x7f")
+  (screen, focus) = (editor.press(down), editor.session.focused_name())
+  selection = editor.selection()
+  _ = editor.press("{ctrl_t}{down}")
+  expect editor.press(escape) == screen and editor.selection() == selection
+  expect editor.session.focused_name() == focus
+}
+
+test "Enter on a group that's too wide opens its node, with the group selected" {
+  var editor = editor_with_wide_groups()
+  way = each("", "harbor\r", "harbor\r\rds", "maple\r\r\t")
+  expect editor.press("{way}{ctrl_t}\r").contains("› {maple}")
+  expect editor.selection().starts_with("BG2 Standard 8x4 2 of 8 102 of 96 MHz")
+  expect editor.press("mwide\r").contains("1 to mend")
+  expect editor.maple() == ["BG1 Standard 8x4: DS01 DS03", "BG2 Wideband 24x8: DS01 DS02"]
+}
