@@ -21,14 +21,17 @@ pub type Dialog =
   | load
   | quit
   | overrule(Conflict)
-  | selection_lost(group: Text)
-  | node_gone(name: Text)
+  | moved(List<Move>)
+
+// A way in which a save or a load has taken away what was selected. With the list to mend open,
+// there may be one for that list and one for the node behind it.
+pub type Move = node_gone(name: Text) | selection_lost(group: Text) | row_gone(GroupName)
 
 // True for a box that a save or a load opens by itself. Keys that were typed ahead arrive before
 // anybody has seen it, so it only takes keys that can't have been meant for anything else.
 pub fn Dialog.is_unasked(self) -> Bool {
   match self {
-    :overrule(_) | :selection_lost(_) | :node_gone(_) => true
+    :overrule(_) | :moved(_) => true
     :new_group(_) | :change_modem(_) | :rename(_) | :delete | :load | :quit => false
   }
 }
@@ -39,7 +42,7 @@ pub data Notice { text: Text, is_refusal: Bool = false }
 type Selection { group: Text, member: Text? }
 
 // Where the technician is, in the same terms. `choice` is what's selected in the ranked list.
-type Place { node: Text?, choice: Text?, selection: Selection? }
+type Place { node: Text?, choice: Text?, selection: Selection?, row: GroupName? }
 
 pub type App {
   pub readonly document: Document,
@@ -165,17 +168,24 @@ fn App.place(self) -> Place {
     node: @node.map(id => @plan().plant.node(id).name),
     choice: picker.selected_name(@choices()),
     selection: @selection(),
+    row: @listed_group(),
   }
 }
 
-// Finds the place again in whatever a save or a load has taken in. If its node has gone, a box says
-// so. Returns the name of the selected group, if the node is there but that or its channel isn't.
-fn App.return_to(edit self, place: Place) -> Text? {
+// Finds the place again in whatever a save or a load has taken in, and returns what has gone.
+fn App.return_to(edit self, place: Place) -> List<Move> {
+  var moves = List<Move>()
+  if @return_to_node(place) is some(move) { moves.push(move) }
+  if place.row is some(name) and not @select_row(name) { moves.push(:row_gone(name)) }
+  moves
+}
+
+fn App.return_to_node(edit self, place: Place) -> Move? {
   if place.node is some(name) {
     @node = @plan().plant.find_node(name)
     if @node is none {
-      (@node_picker, @dialog) = (Picker {}, :node_gone(name))
-      return none
+      @node_picker = Picker {}
+      return :node_gone(name)
     }
   }
 
@@ -184,7 +194,11 @@ fn App.return_to(edit self, place: Place) -> Text? {
   if place.choice is some(name) { picker.select(choices, name) }
 
   selection = try place.selection
-  if @reselect(selection) { none } else { selection.group }
+  if @reselect(selection) { none } else { :selection_lost(selection.group) }
+}
+
+fn App.report_moves(edit self, take moves: List<Move>) {
+  if not moves.is_empty() { @dialog = :moved(moves) }
 }
 
 // Every edit to a group finds it here.
@@ -284,7 +298,7 @@ pub fn App.save(edit self) -> Bool {
   is_saved = @save_and_report()
 
   // Even a save that fails may have taken in a new plant, or somebody else's groups.
-  if @return_to(place) is some(group) { @dialog = :selection_lost(group) }
+  @report_moves(@return_to(place))
 
   is_saved
 }
@@ -332,7 +346,7 @@ pub fn App.load(edit self) {
     }
   }
 
-  _ = @return_to(place)
+  @report_moves(@return_to(place).filter(move => move is :node_gone(_)))
   @tell("Loaded.")
   @warn_of_fault()
 }

@@ -12,6 +12,12 @@ pub fn App.listed_group(self) -> GroupName? {
   if @is_list_open { @document.to_mend.get(@mend_row) } else { none }
 }
 
+// Returns false, and stays on the same row, if the group isn't listed.
+fn App.select_row(edit self, name: GroupName) -> Bool {
+  @mend_row = @document.to_mend.find(name) else return false
+  true
+}
+
 pub fn App.open_listed_group(edit self) {
   name = @listed_group() else panic("a row is selected")
   id = name.find(@plan()) else panic("it's on its node")

@@ -2,7 +2,7 @@
 import idmap { Id }
 import extra/term_ui as ui
 import extra/tui { Style }
-import ./app { App }
+import ./app { App, Move }
 import ./picker { Picker, Remark }
 import ./plan { Group, Plan }
 import ./plant { Modem }
@@ -31,15 +31,29 @@ pub fn show(edit app: App) {
         current.overrule(conflict)
       }
     })
-    :selection_lost(group) => box(edit app, "The selection has moved", _ => {
-      ui.text("Somebody else has changed or deleted {group}.")
+    :moved(moves) => box(edit app, move_title(moves), _ => {
+      for move in moves { ui.text(move_sentence(move)) }
     })
-    :node_gone(name) =>
-      box(edit app, "The node has gone", _ => { ui.text("{name} has gone from the plant.") })
     :quit => box(edit app, "Save your edits before quitting?", current => {
       if ui.is_pressed(:char('s'), help: "save and quit") and current.save() { ui.quit() }
       if ui.is_pressed(:char('x'), help: "quit without saving") { ui.quit() }
     })
+  }
+}
+
+fn move_title(moves: [Move]) -> Text {
+  if moves.any(move => move is :node_gone(_)) {
+    "The node has gone"
+  } else {
+    "The selection has moved"
+  }
+}
+
+fn move_sentence(move: Move) -> Text {
+  match move {
+    :node_gone(name) => "{name} has gone from the plant."
+    :selection_lost(group) => "Somebody else has changed or deleted {group}."
+    :row_gone(name) => "{name.in_full()} has left the list to mend."
   }
 }
 

@@ -1,6 +1,9 @@
 import system { FakeDisk }
-import ./driver { Driver, ctrl_s, ctrl_t, down, editor_on, escape, says }
+import ./driver {
+  Driver, ctrl_g, ctrl_o, ctrl_s, ctrl_t, down, editor_on, escape, says, write_plan,
+}
 import ./fixtures { harbor, maple, standard }
+import ./listing { change_plant }
 
 with Fs, Disk, FileInfo, FileControl = FakeDisk.new()
 
@@ -66,4 +69,39 @@ test "Enter on a group that's too wide opens its node, with the group selected" 
   expect editor.selection().starts_with("BG2 Standard 8x4 2 of 8 102 of 96 MHz")
   expect editor.press("mwide\r").contains("1 to mend")
   expect editor.maple() == ["BG1 Standard 8x4: DS01 DS03", "BG2 Wideband 24x8: DS01 DS02"]
+}
+
+test "the selected row stays through a save or a load that lists another above it" {
+  var editor = editor_with_wide_groups()
+  _ = editor.press("{ctrl_t}{down}")
+  change_plant(plant => plant.put_channel(maple, "DS03", 657_000))
+  expect editor.press(each(ctrl_s, ctrl_o)).contains("3 to mend")
+  expect editor.selection().starts_with("{harbor}, BG1") and editor.app.dialog is none
+}
+
+test "a box says if a save takes away the selected row, and the next keys don't reach another" {
+  var editor = editor_with_wide_groups()
+  _ = editor.press(ctrl_t)
+  change_plant(plant => plant.put_channel(maple, "DS02", 561_000))
+  if each(true, false) {
+    expect editor.press("{ctrl_s}\rdy{escape}").contains("{maple}, BG2 has left the list to mend.")
+    _ = editor.press(ctrl_g)
+  } else {
+    _ = editor.press(ctrl_o)
+  }
+
+  expect editor.selection().starts_with("{harbor}, BG1") and editor.app.dialog is none
+}
+
+test "one box says what a save has taken from the list, and from the node behind it" {
+  var editor = editor_with_wide_groups()
+  _ = editor.press("harbor\r{ctrl_t}")
+  write_plan([(maple, standard("BG1", "DS01 DS03"))])
+  has_node_gone = each(true, false)
+  if has_node_gone { change_plant(plant => plant.drop_node(harbor)) }
+
+  screen = editor.press(ctrl_s)
+  expect screen.contains("{maple}, BG2 has left the list to mend.")
+  expect screen.contains(if has_node_gone { "{harbor} has gone" } else { "changed or deleted BG1" })
+  expect editor.press("{ctrl_g}{escape}").contains("Pick a node") == has_node_gone
 }
