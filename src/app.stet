@@ -2,7 +2,6 @@
 part app_mending
 
 import idmap { Id }
-import unicode
 import ./document { Document, Fault, FileProblem, Misfit }
 import ./faults { GroupName }
 import ./merge { Conflict }
@@ -228,7 +227,7 @@ pub fn App.begin_group(edit self) {
 // The group gets the first of the names BG1, BG2 and so on that's free.
 pub fn App.add_group(edit self, modem: Id<Modem>) {
   node = @node else panic("groups are added to an open node")
-  taken = Set.of(@groups().map(id => unicode.name_key(@plan().group(id).name)))
+  taken = Set.of(@plan().taken_names(node))
   var number = 1
   while taken.has("bg{number}") { number += 1 }
 

@@ -18,6 +18,10 @@ fn App.select_row(edit self, name: GroupName) -> Bool {
   true
 }
 
+pub fn App.is_stranded(self, name: GroupName) -> Bool {
+  @plan().stranded.groups_at(name.node).any(entry => name.is_for(name.node, entry))
+}
+
 pub fn App.open_listed_group(edit self) {
   name = @listed_group() else panic("a row is selected")
   id = name.find(@plan()) else panic("it's on its node")

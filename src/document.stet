@@ -1,13 +1,12 @@
 // A plan and the file that it's kept in. Every save and every load reads the plant again, and goes
 // by it. This is the only module that writes anything.
 import file_changes { Snapshot }
-import idmap { Id }
 import io
 import unicode
 import ./faults { GroupName, groups_to_mend }
 import ./file_rules {
   has_listed_groups, have_different_names, is_allowed, is_file_for, is_safe_text, is_same_entry,
-  is_text_for, is_valid_file,
+  is_text_for, is_valid_file, is_well_formed,
 }
 import ./merge { Conflict, agree }
 import ./plan { Group, Plan, Refusal }
@@ -77,7 +76,7 @@ spec fn Document.is_what_was_read(self) -> Bool {
     and if seen.bytes is some(source) {
       is_text_for(@plan, source)
     } else {
-      every id: Id<Group> { not @plan.has(id) }
+      is_file_for(@plan, PlanFile.new())
     }
 }
 
@@ -130,7 +129,7 @@ fn parse(source: [u8], plant: Frozen<Plant>) -> Plan {
     identical(result.plant, plant) and is_text_for(result, source)
   }
 
-  claim if plan_file.decode(source) returns file { succeeds == is_valid_file(plant, file) }
+  claim if plan_file.decode(source) returns file { succeeds == is_well_formed(file) }
 
   plan_file.decode(source).to_plan(plant) catch e { fail FileProblem { reason: e.reason } }
 }
@@ -285,17 +284,13 @@ fn fit(groups: PlanFile, plant: Frozen<Plant>) -> Plan {
     identical(result.plant, plant) and is_file_for(result, groups)
   }
 
-  groups.to_plan(plant) catch _ {
-    for node, entries in groups.nodes {
-      for entry in entries {
-        if entry.flaw(plant, node) is some(reason) {
-          fail Misfit { node, group: entry.name, reason }
-        }
-      }
+  for node, entries in groups.nodes {
+    for entry in entries {
+      if entry.flaw(plant, node) is some(reason) { fail Misfit { node, group: entry.name, reason } }
     }
-
-    panic("only a group can be at fault")
   }
+
+  groups.to_plan(plant) catch _ { panic("only a group can be at fault") }
 }
 
 // A node that was edited here has our groups, and any other has theirs. If the file has what a
@@ -347,6 +342,8 @@ fn Document.take_in(edit self, take theirs: PlanFile, plant: Frozen<Plant>) {
 fn Document.take_in_to_mend(edit self, node: Text, theirs: PlanFile) {
   var groups = listed(@plan)
   if groups.nodes.get(node) != @base.nodes.get(node) { return }
+
+  if theirs.groups_at(node).any(entry => entry.flaw(@plan.plant, node) is not none) { return }
 
   groups.set_groups(node, theirs.nodes.get(node))
   @set_plan(groups.to_plan(@plan.plant) catch _ { return })

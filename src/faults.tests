@@ -1,12 +1,12 @@
 import ./fixtures { plant_json, small_plant }
-import ./plan_file
+import ./plan_file { PlanFile }
 
 // Each group has A and B, and is too wide, unless it's called Fine.
 fn too_wide_plan(plant_source: Str, groups: [(Text, Text)]) -> Plan {
-  var file = plan_file.PlanFile { nodes: Map() }
+  var file = PlanFile { nodes: Map() }
   for (node, name) in groups {
     channels: List<Text> = if name == "Fine" { ["A"] } else { ["A", "B"] }
-    file.nodes.get_or_insert(node, []).push(plan_file.GroupEntry { name, modem: "Small", channels })
+    file.nodes.get_or_insert(node, []).push(GroupEntry { name, modem: "Small", channels })
   }
 
   file.to_plan(small_plant(plant_source.replace("24000", "11000")))
@@ -33,4 +33,24 @@ test "the groups of two nodes whose names only differ in case aren't mixed" {
   ])
 
   expect groups_to_mend(plan).map(name => name.in_full()) == ["North, A", "North, C", "north, B"]
+}
+
+test "a stranded group is listed with every reason" {
+  (node, modem, labels, expected) = each(
+    ("West", "Small", "A Z", "the plant has no such node"),
+    ("West", "Tiny", "A", "the plant has no such node; the plant has no modem model Tiny"),
+    ("North", "Tiny", "Z A Y", "the plant has no modem model Tiny; the node doesn't carry Y, Z"),
+    ("North", "Small", "A B C D", "4 channels are over the limit of 3"),
+    (
+      "North",
+      "Small",
+      "A B Far Z",
+      "4 channels are over the limit of 3; a span of 54 MHz is over the 24 MHz window; the node doesn't carry Z",
+    ),
+  )
+
+  entry = GroupEntry { name: " BG1", modem, channels: labels.words().map(label => Text(label)) }
+  plan = PlanFile { nodes: Map.of_pairs([(Text(node), [entry])]) }.to_plan(small_plant())
+  name = GroupName { node, group: "BG1" }
+  expect groups_to_mend(plan) == [name] and reasons(plan, name) == expected
 }

@@ -34,6 +34,32 @@ pub spec fn have_different_names(entries: [GroupEntry]) -> Bool {
   }
 }
 
+// The file has no fault of its own, whatever the plant is.
+pub spec fn is_well_formed(file: PlanFile) -> Bool {
+  every node: Text { are_well_formed(file.groups_at(node)) }
+}
+
+pub spec fn are_well_formed(entries: [GroupEntry]) -> Bool {
+  have_different_names(entries) and every entry in entries {
+    not unicode.trim(entry.name).is_empty() and has_no_repeats(entry.channels)
+  }
+}
+
+// Its node, its model or one of its channels has gone, or it has more channels than its model
+// allows.
+pub spec fn is_stranded(plant: Plant, node_name: Text, entry: GroupEntry) -> Bool {
+  node = plant.find_node(node_name) else return true
+  modem = plant.find_modem(entry.modem) else return true
+  not is_within_limit(plant, modem, entry.channels.size)
+    or any label in entry.channels { plant.find_channel(node, label) is none }
+}
+
+pub spec fn are_all_stranded(plant: Plant, file: PlanFile) -> Bool {
+  every node: Text {
+    every entry in file.groups_at(node) { is_stranded(plant, node, entry) }
+  }
+}
+
 // The file keeps every rule but the window's.
 pub spec fn is_valid_file(plant: Plant, file: PlanFile) -> Bool {
   every name, entries in file.nodes {
@@ -67,8 +93,8 @@ pub spec fn are_entries_for(plan: Plan, node: Id<Node>, entries: [GroupEntry]) -
     }
 }
 
-// The file lists each of the plan's groups under the name of its own node, and nothing else.
-pub spec fn is_file_for(plan: Plan, file: PlanFile) -> Bool {
+// The file lists each of the plan's placed groups under the name of its own node, and nothing else.
+pub spec fn is_file_for_placed(plan: Plan, file: PlanFile) -> Bool {
   (every name, entries in file.nodes {
     plan.plant.find_node(name) is some(node) and are_entries_for(plan, node, entries)
   })
@@ -79,18 +105,31 @@ pub spec fn is_file_for(plan: Plan, file: PlanFile) -> Bool {
     }
 }
 
-// The plan has just the groups that the file lists for this node, or none if it isn't listed. If
-// its plant lacks the node, the file mustn't list it.
+// The plan has a group for this entry, either stranded or placed on the node.
+pub spec fn has_group(plan: Plan, name: Text, entry: GroupEntry) -> Bool {
+  plan.stranded.groups_at(name).has(entry)
+    or (plan.plant.find_node(name) is some(node) and any id: Id<Group> {
+      plan.is_on(node, id) and is_entry_for(plan.plant, node, entry, plan.group(id))
+    })
+}
+
+// The plan has just the groups that the file lists for this node, whether or not the plant has it.
 pub spec fn has_listed_groups(plan: Plan, file: PlanFile, name: Text) -> Bool {
-  if plan.plant.find_node(name) is some(node) {
-    if file.nodes.get(name) is some(entries) {
-      are_entries_for(plan, node, entries)
-    } else {
-      every id: Id<Group> { not plan.is_on(node, id) }
+  (every entry in file.groups_at(name) { has_group(plan, name, entry) })
+    and (every entry in plan.stranded.groups_at(name) { file.groups_at(name).has(entry) })
+    and if plan.plant.find_node(name) is some(node) {
+      every id: Id<Group> {
+        if plan.is_on(node, id) {
+          any entry in file.groups_at(name) {
+            is_entry_for(plan.plant, node, entry, plan.group(id))
+          }
+        }
+      }
     }
-  } else {
-    not file.nodes.has(name)
-  }
+}
+
+pub spec fn is_file_for(plan: Plan, file: PlanFile) -> Bool {
+  every name: Text { has_listed_groups(plan, file, name) }
 }
 
 pub spec fn is_text_for(plan: Plan, text: [u8]) -> Bool {
@@ -128,7 +167,7 @@ pub spec fn is_safe_text(plant: Plant, text: [u8]) -> Bool {
   }
 }
 
-// Each of `a`'s groups is in `b`, on the same node, with the same name, modem and channels.
+// Each of `a`'s placed groups is in `b`, on the same node, with the same name, modem and channels.
 pub spec fn are_groups_in(a: Plan, b: Plan) -> Bool {
   every node: Id<Node> {
     every id: Id<Group> {

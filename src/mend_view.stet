@@ -37,9 +37,8 @@ fn group_list(edit app: App) {
     ui.focus(app.earlier_focus)
   }
 
-  if app.listed_group() is none { return }
-
-  if ui.is_pressed(:enter, help: "open") {
+  name = app.listed_group() else return
+  if not app.is_stranded(name) and ui.is_pressed(:enter, help: "open") {
     app.open_listed_group()
     ui.focus("groups")
   }

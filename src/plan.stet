@@ -1,6 +1,8 @@
 // The bonding groups of every node, and the edits that can be made to them.
 import idmap { Groups, Id, IdMap }
 import unicode
+import ./file_rules { are_all_stranded, is_well_formed }
+import ./plan_file { PlanFile }
 import ./plant { Channel, ChannelLimit, Modem, Name, Node, Plant }
 import ./rules { are_captured, are_carried, has_no_repeats, is_same_name, is_within_limit }
 import ./spectrum { Width, mhz }
@@ -26,14 +28,17 @@ pub fn Refusal.reason(self) -> Text {
   }
 }
 
+// A group is either placed on its node, and has an id, or else it's stranded.
 pub type Plan {
   pub readonly plant: Frozen<Plant>,
   groups: IdMap<Group> = IdMap.new(),
   homes: Groups<Node, Group> = Groups.new(),
+  // These may refer to what the plant lacks, so they're kept by names, as a file has them.
+  pub readonly stranded: Frozen<PlanFile>,
 }
   claim @homes.joins(@plant.nodes.by_id, @groups)
-  // Every group belongs to a node, and holds only channels that the node carries, each once, and no
-  // more of them than its modem allows.
+  // Every placed group belongs to a node, and holds only channels that the node carries, each once,
+  // and no more of them than its modem allows.
   claim every id: Id<Group> {
     if @groups.has(id) {
       @homes.owner_of(id) is some(node)
@@ -53,6 +58,14 @@ pub type Plan {
       }
     }
   }
+  // A group is only stranded for a reason, and its name stays taken. No edit reaches it.
+  claim is_well_formed(@stranded) and are_all_stranded(@plant, @stranded)
+  claim every node: Id<Node> {
+    every id: Id<Group> {
+      if @is_on(node, id) { not @is_stranded_name(node, @groups.at(id).name) }
+    }
+  }
+  claim every method { identical(@stranded, old @stranded) }
   // No edit reaches the groups of two nodes.
   claim every method {
     every a: Id<Group> {
@@ -78,6 +91,7 @@ spec fn Plan.home_now_or(self, before: Plan, id: Id<Group>) -> Id<Node>? {
 // another node.
 pub spec fn Plan.differs_only_in(self, before: Plan, edited: Id<Group>) -> Bool {
   identical(@plant, before.plant)
+    and identical(@stranded, before.stranded)
     and (every id: Id<Group> {
       id == edited or identical(@groups.get(id), before.groups.get(id))
     })
@@ -88,26 +102,42 @@ pub spec fn Plan.differs_only_in(self, before: Plan, edited: Id<Group>) -> Bool 
 
 // True if every other node has just the groups that it had, each as it was.
 pub spec fn Plan.differs_only_at(self, before: Plan, edited: Id<Node>?) -> Bool {
-  identical(@plant, before.plant) and every node: Id<Node> {
-    every id: Id<Group> {
-      if node != edited and (@is_on(node, id) or before.is_on(node, id)) {
-        @is_on(node, id) and before.is_on(node, id) and identical(@group(id), before.group(id))
+  identical(@plant, before.plant)
+    and identical(@stranded, before.stranded)
+    and every node: Id<Node> {
+      every id: Id<Group> {
+        if node != edited and (@is_on(node, id) or before.is_on(node, id)) {
+          @is_on(node, id) and before.is_on(node, id) and identical(@group(id), before.group(id))
+        }
       }
     }
-  }
 }
 
 pub spec fn Plan.is_on(self, node: Id<Node>, id: Id<Group>) -> Bool { @homes.owner_of(id) == node }
 
-// True if the name isn't blank, and no group of this node has it but the one that's being
-// `renamed`.
-pub spec fn Plan.is_name_free(self, node: Id<Node>, typed: Str, renamed: Id<Group>?) -> Bool {
-  not unicode.trim(typed).is_empty() and every id: Id<Group> {
-    if id != renamed and @is_on(node, id) { not is_same_name(@group(id).name, unicode.trim(typed)) }
+pub spec fn Plan.is_stranded_name(self, node: Id<Node>, name: Str) -> Bool {
+  @plant.has_node(node) and any entry in @stranded.groups_at(@plant.node(node).name) {
+    is_same_name(unicode.trim(entry.name), name)
   }
 }
 
-pub fn Plan.new(take plant: Frozen<Plant>) -> Plan { Plan { plant } }
+// True if the name isn't blank, and no group of this node has it but the one that's being
+// `renamed`.
+pub spec fn Plan.is_name_free(self, node: Id<Node>, typed: Str, renamed: Id<Group>?) -> Bool {
+  not unicode.trim(typed).is_empty()
+    and not @is_stranded_name(node, unicode.trim(typed))
+    and every id: Id<Group> {
+      if id != renamed and @is_on(node, id) {
+        not is_same_name(@group(id).name, unicode.trim(typed))
+      }
+    }
+}
+
+pub fn Plan.new(take plant: Frozen<Plant>, take stranded: PlanFile = PlanFile.new()) -> Plan {
+  proved require is_well_formed(stranded) and are_all_stranded(plant, stranded)
+
+  Plan { plant, stranded: Frozen.of(stranded) }
+}
 
 pub fn Plan.has(self, id: Id<Group>) -> Bool { @groups.has(id) }
 
@@ -131,6 +161,14 @@ pub fn Plan.groups_of(self, node: Id<Node>) -> List<Id<Group>> {
   @homes.members_of(node).sorted_by(id => unicode.name_key(@group(id).name))
 }
 
+// Returns the key of each name that's in use on this node, apart from that of the group that's
+// being `renamed`.
+pub fn Plan.taken_names(self, node: Id<Node>, renamed: Id<Group>? = none) -> List<Text> {
+  placed = @homes.members_of(node).filter(id => id != renamed)
+  placed.map(id => unicode.name_key(@group(id).name))
+    + @stranded.groups_at(@plant.node(node).name).map(entry => entry.name_key())
+}
+
 // Returns the name without the spaces around it, or fails if it can't be used on this node. A group
 // that's being `renamed` doesn't stand in its own way.
 fn Plan.free_name(self, node: Id<Node>, typed: Str, renamed: Id<Group>? = none) -> Name {
@@ -140,11 +178,7 @@ fn Plan.free_name(self, node: Id<Node>, typed: Str, renamed: Id<Group>? = none) 
   }
 
   name = Name.of(unicode.trim(typed)) else fail Refusal.blank_name
-  key = unicode.name_key(name)
-  if @homes.members_of(node).any(id => id != renamed and unicode.name_key(@group(id).name) == key) {
-    fail Refusal.name_taken
-  }
-
+  if @taken_names(node, renamed).has(unicode.name_key(name)) { fail Refusal.name_taken }
   name
 }
 
@@ -188,7 +222,7 @@ pub fn Plan.remove_group(edit self, id: Id<Group>) {
 }
 
 // Returns the refusal for channels that this modem's tuner can't capture at once.
-fn window_refusal(plant: Plant, modem: Id<Modem>, channels: [Id<Channel>]) -> Refusal? {
+pub fn window_refusal(plant: Plant, modem: Id<Modem>, channels: [Id<Channel>]) -> Refusal? {
   require plant.has_modem(modem), channels.all(id => plant.has_channel(id))
   claim (result is none) == are_captured(plant, modem, channels)
 
@@ -299,8 +333,13 @@ pub spec fn Plan.is_all_captured(self) -> Bool {
   }
 }
 
-// Returns why the group can't be saved, or none if it can. The window is the only rule that a group
-// in a Plan can break.
+// No group is stranded or too wide.
+pub spec fn Plan.can_be_saved(self) -> Bool {
+  @is_all_captured() and every node: Text { @stranded.groups_at(node).is_empty() }
+}
+
+// Returns why the group can't be saved, or none if it can. The window is the only rule that a
+// placed group can break.
 pub fn Plan.fault(self, id: Id<Group>) -> Refusal? {
   require @has(id)
   claim (result is none) == @is_captured(id)

@@ -4,10 +4,10 @@ import json { Json }
 import unicode
 import ./file_rules {
   are_entries_for, are_groups_in, are_same_entries, are_valid_entries, is_allowed, is_entry_for,
-  is_file_for, is_safe_text, is_same_entry, is_text_for, is_valid_entry, is_valid_file,
-  keeps_every_rule,
+  is_file_for, is_file_for_placed, is_safe_text, is_stranded, is_well_formed, are_well_formed,
+  is_same_entry, is_text_for, is_valid_entry, is_valid_file, keeps_every_rule,
 }
-import ./plan { Group, Plan }
+import ./plan { Group, Plan, Refusal }
 import ./plant { Node, Plant }
 import ./rules { has_no_repeats }
 
@@ -19,20 +19,29 @@ pub PlanFile is Json { is_saved = true }
 
 pub data BadPlan { reason: Text }
 
+pub fn PlanFile.new() -> PlanFile { PlanFile { nodes: Map() } }
+
+pub fn PlanFile.groups_at(self, node: Text) -> [GroupEntry] {
+  if @nodes.get(node) is some(entries) { entries[..] } else { [] }
+}
+
+// Two groups of a node can't have the same key.
+pub fn GroupEntry.name_key(self) -> Text { unicode.name_key(unicode.trim(@name)) }
+
 pub fn decode(source: [u8]) -> PlanFile {
   json.decode_saved<PlanFile>(source) catch e { fail BadPlan { reason: "{e}" } }
 }
 
 pub fn encode(plan: Plan) -> Text {
-  proved require plan.is_all_captured()
+  proved require plan.can_be_saved()
   claim is_text_for(plan, result.bytes) and is_safe_text(plan.plant, result.bytes)
 
-  json.pretty(json.encode(PlanFile.of_plan(plan))) + "\n"
+  json.pretty(json.encode(PlanFile.of_placed(plan))) + "\n"
 }
 
 // What's saved can always be loaded, and gives the same groups.
 pub proof fn saved_plan_loads(plan: Plan) {
-  require plan.is_all_captured()
+  require plan.can_be_saved()
   claim if encode(plan) returns text {
     decode(text.bytes).to_plan(plan.plant) returns loaded
       and are_groups_in(plan, loaded)
@@ -55,9 +64,25 @@ proof fn one_file_one_plan(file: PlanFile, a: Plan, b: Plan) {
   claim are_groups_in(a, b)
 }
 
-// Plans with the same groups give the same file, in whatever order they were put together.
 pub fn PlanFile.of_plan(plan: Plan) -> PlanFile {
-  claim is_file_for(plan, result) and is_valid_file(plan.plant, result)
+  claim is_file_for(plan, result)
+
+  var file = PlanFile.of_placed(plan)
+  file.add_all(plan.stranded)
+  file
+}
+
+pub fn PlanFile.add_all(edit self, other: PlanFile) {
+  claim every node: Text {
+    @groups_at(node) == (old self).groups_at(node) + other.groups_at(node)
+  }
+
+  for node, entries in other.nodes { @nodes.get_or_insert(node, []).extend(entries) }
+}
+
+// Plans with the same groups give the same file, in whatever order they were put together.
+pub fn PlanFile.of_placed(plan: Plan) -> PlanFile {
+  claim is_file_for_placed(plan, result) and is_valid_file(plan.plant, result)
   claim if plan.is_all_captured() { keeps_every_rule(plan.plant, result) }
 
   var nodes = Map<Text, List<GroupEntry>>()
@@ -124,7 +149,7 @@ fn entries_for(plan: Plan, node: Id<Node>) -> List<GroupEntry> {
   plan.groups_of(node).map(id => entry_for(plan, id))
 }
 
-fn entry_for(plan: Plan, id: Id<Group>) -> GroupEntry {
+pub fn entry_for(plan: Plan, id: Id<Group>) -> GroupEntry {
   require plan.has(id)
   claim is_entry_for(plan.plant, plan.node_of(id), result, plan.group(id))
   claim is_valid_entry(plan.plant, plan.node_of(id), result)
@@ -138,19 +163,89 @@ fn entry_for(plan: Plan, id: Id<Group>) -> GroupEntry {
   }
 }
 
-// Fails, rather than leave anything out, since the next save would then lose it for good.
+// Fails for a fault that no change to the plant can explain.
+pub fn PlanFile.check(self) {
+  claim succeeds == is_well_formed(self)
+
+  for node, entries in @nodes {
+    check_groups(entries) catch e { fail BadPlan { reason: "node {node}, {e.reason}" } }
+  }
+}
+
+fn check_groups(entries: [GroupEntry]) {
+  claim succeeds == are_well_formed(entries)
+
+  var taken = Set<Text>()
+  for entry in entries {
+    reason = if unicode.trim(entry.name).is_empty() {
+      Refusal.blank_name.reason()
+    } else if not taken.add(entry.name_key()) {
+      Refusal.name_taken.reason()
+    } else if first_repeat(entry.channels) is some(label) {
+      "can't add {label}: {Refusal.already_in_group.reason()}"
+    } else {
+      continue
+    }
+
+    fail BadPlan { reason: "group {entry.name}: {reason}" }
+  }
+}
+
+fn first_repeat(labels: [Text]) -> Text? {
+  claim (result is none) == has_no_repeats(labels)
+
+  var seen = Set<Text>()
+  for label in labels {
+    if not seen.add(label) { return label }
+  }
+
+  none
+}
+
+fn GroupEntry.fits(self, plant: Plant, node_name: Text) -> Bool {
+  claim result == not is_stranded(plant, node_name, self)
+
+  node = plant.find_node(node_name) else return false
+  modem = plant.find_modem(@modem) else return false
+  @channels.size <= plant.modem(modem).max_channels
+    and @channels.all(label => plant.find_channel(node, label) is not none)
+}
+
+// Returns the groups that can be placed on their nodes, and the ones that are stranded.
+fn PlanFile.split(self, plant: Plant) -> (PlanFile, PlanFile) {
+  var fitting = PlanFile.new(), stranded = PlanFile.new()
+  for node, entries in @nodes {
+    for entry in entries {
+      edit part = if entry.fits(plant, node) { fitting } else { stranded }
+      part.nodes.get_or_insert(node, []).push(entry)
+    }
+  }
+
+  (fitting, stranded)
+}
+
+// It sets a group aside, or else fails, but never leaves one out, since the next save would then
+// lose it for good.
 pub fn PlanFile.to_plan(self, plant: Frozen<Plant>) -> Plan {
-  claim succeeds == is_valid_file(plant, self)
+  claim succeeds == is_well_formed(self)
   claim if succeeds { identical(result.plant, plant) and is_file_for(result, self) }
 
-  var plan = Plan.new(plant)
+  @check()
+  (fitting, stranded) = @split(plant)
+  fitting.place(plant, stranded)
+}
+
+fn PlanFile.place(self, plant: Frozen<Plant>, take stranded: PlanFile) -> Plan {
+  claim if succeeds {
+    identical(result.plant, plant) and is_file_for_placed(result, self)
+  }
+
+  var plan = Plan.new(plant, stranded)
   for name, entries in @nodes {
     invariant identical(plan.plant, plant)
     invariant every done, groups in @nodes {
       if not _rest.has(done) {
-        plant.find_node(done) is some(each)
-          and are_valid_entries(plant, each, groups)
-          and are_entries_for(plan, each, groups)
+        plant.find_node(done) is some(each) and are_entries_for(plan, each, groups)
       }
     }
 

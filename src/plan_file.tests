@@ -42,18 +42,27 @@ test "a group whose channel has moved out of the window is loaded, and fails the
   expect plan.too_wide_groups().is_empty()
 }
 
-test "a plan that breaks any other rule isn't loaded" {
-  expect problem_in(saved.replace("North", "West")) == "the plant has no node West"
-  expect problem_in(saved.replace("North", "South"))
-    == "node South, group BG1: the node doesn't carry D"
-  expect problem_in(saved.replace("Small", "Tiny"))
-    == "node North, group BG1: the plant has no modem model Tiny"
-  expect problem_in(saved.replace(`"D"`, `"A"`))
-    == "node North, group BG1: can't add A: it's already in the group"
-  expect problem_in(saved.replace(`"D"`, `"B","C","D"`))
-    == "node North, group BG1: can't add D: the modem bonds at most 3 channels"
-  expect problem_in(saved.replace("[\{", `[{"name":"bg1","modem":"Small","channels":[]},{`))
-    == "node North, group BG1: the node already has a group of that name"
+test "a group that the plant doesn't allow is set aside, with its name, model and labels" {
+  (part, changed) =
+    each(("North", "West"), ("North", "South"), ("Small", "Tiny"), (`"D"`, `"B","C","D"`))
+  file = decode(saved.replace(part, changed))
+  plan = file.to_plan(small_plant())
+  expect describe(plan, "North").is_empty() and describe(plan, "South").is_empty()
+  expect plan.stranded.value == file and PlanFile.of_plan(plan) == file
+}
+
+test "a node that has gone is ignored if it has no groups" {
+  expect encode(load(saved.replace("]}}", `],"West":[]}}`))) == json.pretty(saved) + "\n"
+}
+
+test "a plan with any other fault isn't loaded, even if that's in a stranded group" {
+  (node, modem) = (each("North", "West"), each("Small", "Tiny"))
+  source = saved.replace("North", node).replace("Small", modem)
+  expect problem_in(source.replace(`"D"`, `"A"`))
+    == "node {node}, group BG1: can't add A: it's already in the group"
+  expect problem_in(source.replace("[\{", `[{"name":"bg1 ","modem":"Small","channels":[]},{`))
+    == "node {node}, group BG1: the node already has a group of that name"
+  expect problem_in(source.replace("BG1", " ")) == "node {node}, group  : a group needs a name"
 }
 
 test "a file that a save would lose part of isn't loaded" {

@@ -1,7 +1,6 @@
 // The plant file changes while an editor is open.
 import io
 import system { FakeDisk }
-import ./document { FileProblem }
 import ./driver { Driver, ctrl_g, ctrl_o, ctrl_r, ctrl_s, down, escape, says }
 import ./fixtures { describe, harbor, maple, sample_json }
 import ./listing { change_plant }
@@ -136,11 +135,24 @@ fn mended_editor() -> Driver {
   editor
 }
 
-test "a plan that the plant no longer allows can't be loaded, or started with" {
-  var editor = mended_editor()
-  expect says(editor.press("{ctrl_o}y"), "Not loaded: node {maple}, group BG1: the node doesn't")
-  expect editor.maple() == ["BG1 Standard 8x4: DS01"] and editor.app.choices().size == 25
-  expect Driver() fails FileProblem { .. }
+test "a plan that the plant no longer allows is loaded, or started with, and nothing is unsaved" {
+  var loader = mended_editor()
+  _ = loader.press("{ctrl_o}y")
+  var editor = if each(true, false) { loader } else { Driver() }
+  screen = editor.press("")
+  expect says(screen, "{maple}, BG1: the node doesn't carry DS02.")
+  expect screen.contains("1 to mend") and not screen.contains("[unsaved]")
+  expect editor.maple().is_empty()
+  expect says(editor.press(escape.repeat(2)), "{maple} 24 channels, 0 groups, 1 stranded")
+}
+
+test "a stranded group's name stays taken, and it rejoins its node when the plant is put back" {
+  _ = mended_editor()
+  var editor = Driver()
+  expect editor.press("maple\rnstd\rr\x15 bg1\r").contains("already has a group of that name")
+  io.save("plant.json", sample_json)
+  expect editor.press("{escape}{ctrl_s}").contains("Checked and saved.")
+  expect Driver().maple() == ["BG1 Standard 8x4: DS01 DS02", "BG2 Standard 8x4: "]
 }
 
 test "a mended group can be saved after a save that took in the plant and then failed" {

@@ -3,6 +3,7 @@
 // document.tests.
 import io
 import system { FakeDisk }
+import unicode
 import extra/tui { Event }
 import ./driver { Driver, ctrl_g, ctrl_o, ctrl_r, ctrl_s, escape }
 import ./fixtures { plant_json }
@@ -61,15 +62,24 @@ type Groups = List<List<GroupEntry>>
 // `base` and `plant` are what the files held when this editor last took them in.
 type Seat { editor: Driver, base: Groups, plant: Listing }
 
+// These include the stranded groups.
 fn on_screen(editor: Driver) -> Groups {
   plan = editor.app.document.plan
   Site.all.map(site => {
-    node = plan.plant.find_node(site.title) else return []
-    plan.groups_of(node).map(id => GroupEntry {
-      name: plan.group(id).name,
-      modem: plan.plant.modem(plan.group(id).modem).name,
-      channels: plan.group(id).channels.map(each => plan.plant.channel(each).label).sorted(),
-    })
+    groups = placed(editor, site) + plan.stranded.groups_at(site.title)
+    groups
+      .map(group => GroupEntry { ..group, channels: group.channels.sorted() })
+      .sorted_by(group => unicode.name_key(group.name))
+  })
+}
+
+fn placed(editor: Driver, site: Site) -> List<GroupEntry> {
+  plan = editor.app.document.plan
+  node = plan.plant.find_node(site.title) else return []
+  plan.groups_of(node).map(id => GroupEntry {
+    name: plan.group(id).name,
+    modem: plan.plant.modem(plan.group(id).modem).name,
+    channels: plan.group(id).channels.map(each => plan.plant.channel(each).label).sorted(),
   })
 }
 
@@ -107,6 +117,23 @@ fn Seat.check_plant(self) {
   }
 }
 
+// Just the groups that the plant allows are on their nodes, and the list to mend has the others and
+// those that are too wide.
+fn Seat.check_list(self) {
+  groups = on_screen(@editor)
+  var expected = List<Text>()
+  for at, site in Site.all {
+    expect placed(@editor, site) == groups[at].filter(group => @plant.allows(site.title, group))
+    for group in groups[at] {
+      if not @plant.allows(site.title, group) or @plant.is_too_wide(site.title, group) {
+        expected.push("{site.title}, {group.name}")
+      }
+    }
+  }
+
+  expect @editor.app.document.to_mend.map(name => name.in_full()) == expected
+}
+
 fn Seat.open_name(self) -> Text? {
   @editor.app.document.plan.plant.node(try @editor.app.node).name
 }
@@ -116,6 +143,7 @@ fn Seat.send(edit self, event: Event) {
   (mine, file, bytes) = (on_screen(@editor), in_file(), io.read("plan.json"))
   (dialog, open_name) = (copy @editor.app.dialog, @open_name())
   has_edits = @editor.app.document.has_unsaved_edits
+  was_in_list = @editor.app.is_list_open
   @editor.session.send_event(event)
   _ = @editor.frame()
 
@@ -132,13 +160,15 @@ fn Seat.send(edit self, event: Event) {
     else => {
       expect io.read("plan.json") == bytes
       for at, site in Site.all {
-        if open_name != site.title { expect on_screen(@editor)[at] == mine[at] }
+        if was_in_list or open_name != site.title { expect on_screen(@editor)[at] == mine[at] }
       }
     }
   }
 
   @check_plant()
-  if open_name is some(name) and event is not :key(:escape, _) {
+  @check_list()
+  is_leaving = if was_in_list { event is :key(:enter, _) } else { event is :key(:escape, _) }
+  if open_name is some(name) and not is_leaving {
     has_gone = not @plant.nodes.any(node => node.name == name)
     expect if has_gone {
       @open_name() is none and @editor.app.has_unasked_box()
@@ -156,10 +186,6 @@ fn Seat.check_refused(self, mine: Groups, file: Groups, message: Str) {
 
 fn Seat.check_load(edit self, mine: Groups, file: Groups) {
   plant = plant_in_file() else return @check_refused(mine, file, "Not loaded: the plant file")
-  if any_group(file, (site, group) => not plant.allows(site.title, group)) {
-    return @check_refused(mine, file, "Not loaded: ")
-  }
-
   expect on_screen(@editor) == file and in_file() == file
   (@base, @plant) = (file, plant)
 }
@@ -250,7 +276,7 @@ fn Seat.take_step(edit self, step: Step) {
       if not @plant.nodes.any(node => node.name == site.title) { return }
 
       @close_dialog()
-      while @editor.app.node is not none { @press(escape) }
+      while @editor.app.is_list_open or @editor.app.node is not none { @press(escape) }
       @press("\x15{site.title[..1]}\r")
       expect @open_name() == site.title
       @press(change.keys)

@@ -92,8 +92,14 @@ fn node_list(edit app: App) {
 fn node_summary(plan: Plan, node: Id<Node>) -> Remark {
   groups = plan.groups_of(node)
   channels = plan.plant.lineup(node).size.with_noun("channel", "channels")
-  text = "{channels}, {groups.size.with_noun("group", "groups")}"
   too_wide = groups.count(id => plan.fault(id) is not none)
-  if too_wide == 0 { return Remark { text } }
-  Remark { text: "{text}, {too_wide} too wide", style: Style { color: :red } }
+  stranded = plan.stranded.groups_at(plan.plant.node(node).name).size
+  var text = "{channels}, {groups.size.with_noun("group", "groups")}"
+  if too_wide > 0 { text.add(", {too_wide} too wide") }
+  if stranded > 0 { text.add(", {stranded} stranded") }
+  if too_wide + stranded == 0 {
+    Remark { text }
+  } else {
+    Remark { text, style: Style { color: :red } }
+  }
 }
