@@ -4,6 +4,7 @@ part app_mending
 import idmap { Id }
 import ./document { Document, Fault, FileProblem, Misfit }
 import ./faults { GroupName }
+import ./mend { Mend }
 import ./merge { Conflict }
 import ./picker { Picker }
 import ./plan { Group, Plan }
@@ -17,6 +18,7 @@ pub type Dialog =
   | change_modem(Picker)
   | rename(typed: Text)
   | delete
+  | delete_stranded
   | load
   | quit
   | overrule(Conflict)
@@ -24,7 +26,11 @@ pub type Dialog =
 
 // A way in which a save or a load has taken away what was selected. With the list to mend open,
 // there may be one for that list and one for the node behind it.
-pub type Move = node_gone(name: Text) | selection_lost(group: Text) | row_gone(GroupName)
+pub type Move =
+  | node_gone(name: Text)
+  | selection_lost(group: Text)
+  | row_gone(GroupName)
+  | label_lost(GroupName)
 
 // True for a box that a save or a load opens by itself. Keys that were typed ahead arrive before
 // anybody has seen it, so it only takes keys that can't have been meant for anything else.
@@ -32,6 +38,7 @@ pub fn Dialog.is_unasked(self) -> Bool {
   match self {
     :overrule(_) | :moved(_) => true
     :new_group(_) | :change_modem(_) | :rename(_) | :delete | :load | :quit => false
+    :delete_stranded => false
   }
 }
 
@@ -41,7 +48,7 @@ pub data Notice { text: Text, is_refusal: Bool = false }
 type Selection { group: Text, member: Text? }
 
 // Where the technician is, in the same terms. `choice` is what's selected in the ranked list.
-type Place { node: Text?, choice: Text?, selection: Selection?, row: GroupName? }
+type Place { node: Text?, choice: Text?, selection: Selection?, row: GroupName?, label: Text? }
 
 pub type App {
   pub readonly document: Document,
@@ -55,6 +62,9 @@ pub type App {
   // While this is open, the node and its selection are only kept to go back to.
   pub readonly is_list_open: Bool = false,
   pub mend_row: Size = 0,
+  // The group whose labels are shown in place of that list. It may no longer be stranded.
+  pub readonly opened_group: GroupName? = none,
+  pub label_row: Size = 0,
   // The name of the control that had the keys when the list was opened.
   pub earlier_focus: Text = "",
   pub dialog: Dialog? = none,
@@ -62,8 +72,21 @@ pub type App {
   pub notice: Notice? = none,
 }
   // Only the groups of the node that's open can change, and none can while no node is. The
-  // exceptions are saving and loading, which take in what the file has for other nodes.
+  // exceptions are saving and loading, which take in what the file has for other nodes, and mends,
+  // which need the list to be open.
   claim every method except [save, save_and_report, overrule, ask_to_load, load] {
+    old @is_list_open or @document.plan.differs_only_at(old @document.plan, old @node)
+  }
+  claim every method except [
+    save,
+    save_and_report,
+    overrule,
+    ask_to_load,
+    load,
+    mend,
+    delete_stranded,
+    remove_label,
+  ] {
     @document.plan.differs_only_at(old @document.plan, old @node)
   }
   // Only the technician chooses the node, so keys that are typed ahead can't land on another one.
@@ -168,6 +191,7 @@ fn App.place(self) -> Place {
     choice: picker.selected_name(@choices()),
     selection: @selection(),
     row: @listed_group(),
+    label: @labels().get(@label_row),
   }
 }
 
@@ -176,6 +200,10 @@ fn App.return_to(edit self, place: Place) -> List<Move> {
   var moves = List<Move>()
   if @return_to_node(place) is some(move) { moves.push(move) }
   if place.row is some(name) and not @select_row(name) { moves.push(:row_gone(name)) }
+  if place.label is some(label) and not @select_label(label) and @opened_group is some(name) {
+    moves.push(:label_lost(name))
+  }
+
   moves
 }
 

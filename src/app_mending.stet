@@ -3,6 +3,7 @@ part of app
 
 pub fn App.open_list(edit self) {
   if not @is_list_open { (@is_list_open, @mend_row) = (true, 0) }
+  @close_labels()
 }
 
 pub fn App.close_list(edit self) { @is_list_open = false }
@@ -22,10 +23,63 @@ pub fn App.is_stranded(self, name: GroupName) -> Bool {
   @plan().stranded.groups_at(name.node).any(entry => name.is_for(name.node, entry))
 }
 
+// Every mend of one group finds it here.
+pub fn App.mended_group(self) -> GroupName { @listed_group() else panic("a row is selected") }
+
+// Lists a stranded group's labels, or opens the node of one that's only too wide.
 pub fn App.open_listed_group(edit self) {
-  name = @listed_group() else panic("a row is selected")
-  id = name.find(@plan()) else panic("it's on its node")
-  @close_list()
-  @open_node(@plan().node_of(id))
-  @select_group(id)
+  name = @mended_group()
+  if name.find(@plan()) is some(id) {
+    @close_list()
+    @open_node(@plan().node_of(id))
+    @select_group(id)
+  } else {
+    (@opened_group, @label_row) = (name, 0)
+  }
+}
+
+pub fn App.close_labels(edit self) { @opened_group = none }
+
+// Returns the labels of the group that has been opened from the list.
+pub fn App.labels(self) -> List<Text> { @opened_group?.entry(@plan())?.channels else [] }
+
+fn App.select_label(edit self, label: Text) -> Bool {
+  @label_row = @labels().find(label) else return false
+  true
+}
+
+// Opens a dialog that's about the selected group, if that's stranded.
+pub fn App.ask_to_mend(edit self, take dialog: Dialog) {
+  name = @mended_group()
+  if @is_stranded(name) {
+    @dialog = dialog
+  } else {
+    @refuse("{name.group} is only too wide. Enter opens its node.")
+  }
+}
+
+// A group that rejoins its node moves the rows of the list, and those of the node behind it.
+fn App.mend(edit self, mend: Mend) {
+  require @is_list_open
+
+  @dialog = none
+  place = @place()
+  @document.mend(mend)
+  _ = @return_to(place)
+}
+
+pub fn App.delete_stranded(edit self) {
+  name = @mended_group()
+  @mend(:delete(name))
+  @tell("Deleted {name.in_full()}.")
+}
+
+pub fn App.remove_label(edit self, label: Text) {
+  name = @opened_group else panic("its labels are listed")
+  if not @is_stranded(name) {
+    return @refuse("Not removed: {name.group} has rejoined {name.node}, and is edited there.")
+  }
+
+  @mend(:remove_label(name, label))
+  @tell("Removed {label} from {name.group}.")
 }

@@ -22,6 +22,10 @@ pub fn show(edit app: App) {
     :delete => box(edit app, "Delete {selected_name(app)}?", current => {
       if ui.is_pressed(:char('y'), help: "delete") { current.delete_group() }
     })
+    :delete_stranded => box(edit app, "Delete {app.mended_group().group}?", current => {
+      ui.text("{current.mended_group().in_full()} is stranded.")
+      if ui.is_pressed(:char('y'), help: "delete") { current.delete_stranded() }
+    })
     :load => box(edit app, "Drop your unsaved edits and load the plan file?", current => {
       if ui.is_pressed(:char('y'), help: "load") { current.load() }
     })
@@ -54,6 +58,7 @@ fn move_sentence(move: Move) -> Text {
     :node_gone(name) => "{name} has gone from the plant."
     :selection_lost(group) => "Somebody else has changed or deleted {group}."
     :row_gone(name) => "{name.in_full()} has left the list to mend."
+    :label_lost(name) => "Somebody else has changed or deleted {name.in_full()}."
   }
 }
 

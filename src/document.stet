@@ -8,6 +8,7 @@ import ./file_rules {
   has_listed_groups, have_different_names, is_allowed, is_file_for, is_safe_text, is_same_entry,
   is_text_for, is_valid_file, is_well_formed,
 }
+import ./mend { Mend }
 import ./merge { Conflict, agree }
 import ./plan { Group, Plan, Refusal }
 import ./plan_file { GroupEntry, PlanFile }
@@ -141,6 +142,13 @@ pub fn Document.change<E>(edit self, apply: fn(edit Plan) fails E) {
   var plan = copy @plan.value
   apply(edit plan)
   @set_plan(plan)
+  @has_unsaved_edits = true
+}
+
+pub fn Document.mend(edit self, mend: Mend) {
+  claim @has_unsaved_edits
+
+  @set_plan(mend.apply(@plan))
   @has_unsaved_edits = true
 }
 

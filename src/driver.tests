@@ -38,9 +38,18 @@ pub fn open_document(plant_source: Str? = none) -> Document {
 
 // Puts these groups in the plan file, each under the name of its node.
 pub fn write_plan(groups: [(Text, GroupEntry)]) {
-  var file = PlanFile { nodes: Map() }
-  for (node, group) in groups { file.nodes.get_or_insert(node, []).push(group) }
-  io.save("plan.json", json.encode(file))
+  io.save("plan.json", json.encode(file_of(groups)))
+}
+
+// True if the plan file has just these groups, and no other node.
+pub fn has_saved(groups: [(Text, GroupEntry)]) -> Bool {
+  plan_file.decode(io.read("plan.json")) == file_of(groups)
+}
+
+fn file_of(groups: [(Text, GroupEntry)]) -> PlanFile {
+  var file = PlanFile.new()
+  for (node, group) in groups { file.add(node, group) }
+  file
 }
 
 // Starts an editor on these groups, once `change` has been made to the sample plant.
@@ -70,6 +79,8 @@ pub fn Driver.press(edit self, keys: Str) -> Text {
 pub fn Driver.selection(edit self) -> Text {
   ui.highlighted_text(@frame()).words().list().join(" ")
 }
+
+pub fn Driver.to_mend(self) -> List<Text> { @app.document.to_mend.map(name => name.in_full()) }
 
 // Returns the letters that are marked as having matched, from the top of the screen down.
 pub fn Driver.matched_letters(edit self) -> List<Text> {

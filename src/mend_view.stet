@@ -20,7 +20,12 @@ pub fn open(edit app: App) {
 }
 
 pub fn show(edit app: App) {
-  ui.panel("Groups to mend", height: :fill, () => group_list(edit app))
+  opened = app.opened_group
+  if opened is some(name) {
+    ui.panel("Channels", height: :fill, () => label_list(edit app, name))
+  } else {
+    ui.panel("Groups to mend", height: :fill, () => group_list(edit app))
+  }
 }
 
 fn group_list(edit app: App) {
@@ -37,10 +42,12 @@ fn group_list(edit app: App) {
     ui.focus(app.earlier_focus)
   }
 
-  name = app.listed_group() else return
-  if not app.is_stranded(name) and ui.is_pressed(:enter, help: "open") {
+  if app.listed_group() is none { return }
+
+  if ui.is_pressed(:char('d'), help: "delete") { app.ask_to_mend(:delete_stranded) }
+  if ui.is_pressed(:enter, help: "open") {
     app.open_listed_group()
-    ui.focus("groups")
+    if not app.is_list_open { ui.focus("groups") }
   }
 }
 
@@ -50,4 +57,34 @@ fn group_row(plan: Plan, name: GroupName) {
     Run { text: "{name.in_full()}: ", style: Style { bold: true } },
     Run { text: faults.reasons(plan, name), style: Style {} },
   ])
+}
+
+fn label_list(edit app: App, name: GroupName) {
+  ui.text(heading(app, name), style: Style { bold: true })
+  labels = app.labels()
+  if labels.is_empty() {
+    hint("labels", "No channels.")
+  } else {
+    app.label_row = ui.list("labels", labels.size, app.label_row, row => {
+      label = labels[row]
+      if faults.is_gone(app.document.plan.plant, name.node, label) {
+        ui.text("{label} (gone)", style: Style { color: :red })
+      } else {
+        ui.text(label)
+      }
+    })
+  }
+
+  if ui.is_pressed(:escape, help: "back") { app.close_labels() }
+  if labels.is_empty() { return }
+
+  if ui.is_pressed(:char('d'), help: "remove") or ui.is_pressed(:delete) {
+    app.remove_label(labels[app.label_row])
+  }
+}
+
+fn heading(app: App, name: GroupName) -> Text {
+  if app.is_stranded(name) { return "{name.in_full()} is stranded." }
+  if name.find(app.document.plan) is none { return "{name.in_full()} has gone." }
+  "{name.in_full()} has rejoined its node."
 }

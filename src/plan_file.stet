@@ -72,7 +72,16 @@ pub fn PlanFile.of_plan(plan: Plan) -> PlanFile {
   file
 }
 
-pub fn PlanFile.add_all(edit self, other: PlanFile) {
+pub fn PlanFile.add(edit self, node: Text, take entry: GroupEntry) {
+  claim @groups_at(node) == (old self).groups_at(node) + [entry]
+  claim every other: Text {
+    other == node or @nodes.get(other) == (old @nodes).get(other)
+  }
+
+  @nodes.get_or_insert(node, []).push(entry)
+}
+
+fn PlanFile.add_all(edit self, other: PlanFile) {
   claim every node: Text {
     @groups_at(node) == (old self).groups_at(node) + other.groups_at(node)
   }
@@ -217,7 +226,7 @@ fn PlanFile.split(self, plant: Plant) -> (PlanFile, PlanFile) {
   for node, entries in @nodes {
     for entry in entries {
       edit part = if entry.fits(plant, node) { fitting } else { stranded }
-      part.nodes.get_or_insert(node, []).push(entry)
+      part.add(node, entry)
     }
   }
 

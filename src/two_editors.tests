@@ -131,7 +131,7 @@ fn Seat.check_list(self) {
     }
   }
 
-  expect @editor.app.document.to_mend.map(name => name.in_full()) == expected
+  expect @editor.to_mend() == expected
 }
 
 fn Seat.open_name(self) -> Text? {
@@ -160,7 +160,12 @@ fn Seat.send(edit self, event: Event) {
     else => {
       expect io.read("plan.json") == bytes
       for at, site in Site.all {
-        if was_in_list or open_name != site.title { expect on_screen(@editor)[at] == mine[at] }
+        if was_in_list {
+          kept = mine[at].filter(group => @plant.allows(site.title, group))
+          expect kept.all(group => on_screen(@editor)[at].has(group))
+        } else if open_name != site.title {
+          expect on_screen(@editor)[at] == mine[at]
+        }
       }
     }
   }

@@ -1,0 +1,35 @@
+// The changes that can be made to stranded groups.
+import ./faults { GroupName }
+import ./file_rules { are_groups_in }
+import ./plan { Plan }
+import ./plan_file { GroupEntry, PlanFile }
+
+pub type Mend = delete(GroupName) | remove_label(GroupName, label: Text)
+
+// Returns what becomes of a stranded group: its node and its entry, or none if it's deleted.
+fn Mend.outcome(self, node: Text, entry: GroupEntry) -> (Text, GroupEntry)? {
+  var mended = entry
+  match self {
+    :delete(name) => if name.is_for(node, entry) { return none }
+    :remove_label(name, label) => if name.is_for(node, entry) {
+      mended.channels.retain(each => each != label)
+    }
+  }
+
+  (node, mended)
+}
+
+// Returns the plan with this mend made. It's built again from its names, as a loaded one is, so a
+// group rejoins its node if there's no longer a reason for it to be stranded.
+pub fn Mend.apply(self, plan: Plan) -> Plan {
+  claim identical(result.plant, plan.plant) and are_groups_in(plan, result)
+
+  var groups = PlanFile.of_placed(plan)
+  for node, entries in plan.stranded.nodes {
+    for entry in entries {
+      if @outcome(node, entry) is some((home, mended)) { groups.add(home, mended) }
+    }
+  }
+
+  groups.to_plan(plan.plant) catch _ { panic("a mend repeats no name and no label") }
+}

@@ -1,0 +1,105 @@
+// Each mend is made by its keys. The numbered cases are the ones that the owner gave.
+import io
+import system { FakeDisk }
+import ./driver {
+  Driver, ctrl_g, ctrl_o, ctrl_s, ctrl_t, down, editor_on, escape, has_saved, says, write_plan,
+}
+import ./fixtures { harbor, maple, standard }
+
+with Fs, Disk, FileInfo, FileControl = FakeDisk.new()
+
+// N101's BG1 is stranded, since DS02 has been retired.
+fn editor_without_ds02() -> Driver {
+  editor_on(
+    [(maple, standard("BG1", "DS01 DS02 DS03")), (maple, standard("BG2", "DS09"))],
+    plant => plant.retire_channel(maple, "DS02"),
+  )
+}
+
+const remove_ds02 = "{ctrl_t}\r{down}d{escape}"
+
+test "case 1: a group with a retired channel stops every save until that's removed" {
+  var editor = editor_without_ds02()
+  opening = editor.press("")
+  expect opening.contains("1 to mend") and not opening.contains("[unsaved]")
+  expect editor.maple() == ["BG2 Standard 8x4: DS09"]
+  _ = editor.press("maple\rnstd\r")
+  expect editor.maple() == ["BG2 Standard 8x4: DS09", "BG3 Standard 8x4: "]
+
+  before = io.read("plan.json")
+  expect says(editor.press(ctrl_s), "Mend {maple}, BG1 first: the node doesn't carry DS02.")
+  expect io.read("plan.json") == before
+
+  rows = ["{ctrl_t}\r", down, down].map(keys => {
+    _ = editor.press(keys)
+    editor.selection()
+  })
+
+  expect rows == ["DS01", "DS02 (gone)", "DS03"]
+  expect editor.press("\x1b[Ad").contains("{maple}, BG1 has rejoined its node.")
+  expect editor.press(escape).contains("Nothing to mend.")
+  expect editor.press(ctrl_s).contains("Checked and saved.")
+  expect has_saved([
+    (maple, standard("BG1", "DS01 DS03")),
+    (maple, standard("BG2", "DS09")),
+    (maple, standard("BG3", "")),
+  ])
+}
+
+test "case 7: a colleague's mend is taken in, unless I've mended that node another way" {
+  var first = editor_without_ds02(), second = Driver()
+  expect first.press("{remove_ds02}{ctrl_s}").contains("Checked and saved.")
+  if each(true, false) {
+    expect second.press(ctrl_s).contains("Checked and saved.") and second.to_mend().is_empty()
+  } else {
+    expect second.press("{ctrl_t}dy{ctrl_s}").contains("saved different groups for {maple}.")
+  }
+
+  expect has_saved([(maple, standard("BG1", "DS01 DS03")), (maple, standard("BG2", "DS09"))])
+}
+
+test "once a group has rejoined its node, more of the same keys change nothing" {
+  var editor = editor_without_ds02()
+  expect says(editor.press("{ctrl_t}\r{down}dd"), "Not removed: BG1 has rejoined {maple}")
+  expect editor.press("dy").contains("[unsaved]")
+  expect editor.maple() == ["BG1 Standard 8x4: DS01 DS03", "BG2 Standard 8x4: DS09"]
+}
+
+test "the node behind the list keeps its selection when a group rejoins above it" {
+  var editor = editor_without_ds02()
+  _ = editor.press("maple\r{remove_ds02}{escape}")
+  expect editor.selection().starts_with("BG2")
+}
+
+test "d only deletes a stranded group after y, and a load brings it back" {
+  var editor = editor_without_ds02()
+  expect editor.press("{ctrl_t}d").contains("Delete BG1?")
+  expect not editor.press("\r{escape}").contains("[unsaved]")
+  screen = editor.press("dy")
+  expect screen.contains("Deleted {maple}, BG1.") and screen.contains("[unsaved]")
+  expect editor.to_mend().is_empty() and editor.maple() == ["BG2 Standard 8x4: DS09"]
+  expect editor.press("{ctrl_o}y").contains("1 to mend")
+}
+
+test "a group that's only too wide isn't mended from the list" {
+  var editor = editor_on(
+    [(harbor, standard("BG1", "DS01 DS02"))],
+    plant => plant.put_channel(harbor, "DS02", 591_000),
+  )
+
+  expect editor.press("{ctrl_t}d").contains("BG1 is only too wide.")
+  expect not editor.press("y\r").contains("[unsaved]")
+}
+
+test "the selected label stays through a save or a load, and a box says if a save takes it" {
+  var editor = editor_without_ds02()
+  _ = editor.press("{ctrl_t}\r{down}{down}")
+  write_plan([(maple, standard("BG1", "DS02 DS03 DS04"))])
+  _ = editor.press(ctrl_o)
+  expect editor.selection() == "DS03" and editor.app.dialog is none
+
+  write_plan(if each(true, false) { [(Text(maple), standard("BG1", "DS01 DS04"))][..] } else { [] })
+  expect editor.press("{ctrl_s}d").contains("changed or deleted {maple}, BG1.")
+  screen = editor.press(ctrl_g)
+  expect screen.contains("Channels") and not screen.contains("[unsaved]")
+}
