@@ -19,6 +19,7 @@ pub type Dialog =
   | rename(typed: Text)
   | delete
   | delete_stranded
+  | remodel(Picker, is_for_all: Bool)
   | load
   | quit
   | overrule(Conflict)
@@ -38,7 +39,7 @@ pub fn Dialog.is_unasked(self) -> Bool {
   match self {
     :overrule(_) | :moved(_) => true
     :new_group(_) | :change_modem(_) | :rename(_) | :delete | :load | :quit => false
-    :delete_stranded => false
+    :delete_stranded | :remodel(_, _) => false
   }
 }
 
@@ -86,6 +87,7 @@ pub type App {
     mend,
     delete_stranded,
     remove_label,
+    remodel,
   ] {
     @document.plan.differs_only_at(old @document.plan, old @node)
   }

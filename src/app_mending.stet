@@ -59,12 +59,12 @@ pub fn App.ask_to_mend(edit self, take dialog: Dialog) {
 }
 
 // A group that rejoins its node moves the rows of the list, and those of the node behind it.
-fn App.mend(edit self, mend: Mend) {
+fn App.mend(edit self, change: Mend) {
   require @is_list_open
 
   @dialog = none
   place = @place()
-  @document.mend(mend)
+  @document.mend(change)
   _ = @return_to(place)
 }
 
@@ -82,4 +82,22 @@ pub fn App.remove_label(edit self, label: Text) {
 
   @mend(:remove_label(name, label))
   @tell("Removed {label} from {name.group}.")
+}
+
+pub fn App.mended_model(self) -> Text {
+  @mended_group().entry(@plan())?.modem else panic("a listed group is in the plan")
+}
+
+// Any model will do, since a group that it's too small for stays in the list.
+pub fn App.remodel(edit self, modem: Id<Modem>, is_for_all: Bool) {
+  (name, earlier) = (@mended_group(), @mended_model())
+  model: Text = @plan().plant.modem(modem).name
+  if is_for_all {
+    count = mend.count_of_model(@plan(), earlier)
+    @mend(:replace_model(earlier, model))
+    @tell("Changed {count.with_noun("group", "groups")} to {model}.")
+  } else {
+    @mend(:set_model(name, model))
+    @tell("Changed {name.group} to {model}.")
+  }
 }

@@ -3,6 +3,7 @@ import idmap { Id }
 import extra/term_ui as ui
 import extra/tui { Style }
 import ./app { App, Move }
+import ./mend
 import ./picker { Picker, Remark }
 import ./plan { Group, Plan }
 import ./plant { Modem }
@@ -26,6 +27,7 @@ pub fn show(edit app: App) {
       ui.text("{current.mended_group().in_full()} is stranded.")
       if ui.is_pressed(:char('y'), help: "delete") { current.delete_stranded() }
     })
+    :remodel(_, is_for_all) => box(edit app, remodel_title(app, is_for_all), remodel)
     :load => box(edit app, "Drop your unsaved edits and load the plan file?", current => {
       if ui.is_pressed(:char('y'), help: "load") { current.load() }
     })
@@ -113,6 +115,20 @@ fn change_modem(edit app: App) {
   if edit app.dialog is some(:change_modem(picker))
       and pick_modem(app.document.plan, edit picker, group) is some(modem) {
     app.set_modem(modem)
+  }
+}
+
+fn remodel_title(app: App, is_for_all: Bool) -> Text {
+  if not is_for_all { return "Modem model for {app.mended_group().group}" }
+
+  count = mend.count_of_model(app.document.plan, app.mended_model())
+  "Modem model for {count.with_noun("group", "groups")} of {app.mended_model()}"
+}
+
+fn remodel(edit app: App) {
+  if edit app.dialog is some(:remodel(picker, is_for_all))
+      and pick_modem(app.document.plan, edit picker, none) is some(modem) {
+    app.remodel(modem, is_for_all)
   }
 }
 

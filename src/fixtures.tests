@@ -33,10 +33,14 @@ pub const plant_json = `
 pub const sample_json: Str = embed "../examples/plant.json"
 pub const maple = "N101 Maple Street"
 pub const harbor = "N102 Harbor View"
+pub const mill = "N214 Mill Road"
+pub const old_town = "N305 Old Town"
 
 // A group for the sample plant. `labels` are separated by spaces.
-pub fn standard(name: Str, labels: Str) -> GroupEntry {
-  GroupEntry { name, modem: "Standard 8x4", channels: labels.words().map(label => Text(label)) }
+pub fn standard(name: Str, labels: Str) -> GroupEntry { entry(name, "Standard 8x4", labels) }
+
+pub fn entry(name: Str, modem_name: Str, labels: Str) -> GroupEntry {
+  GroupEntry { name, modem: modem_name, channels: labels.words().map(label => Text(label)) }
 }
 
 pub fn small_plant(source: Str = plant_json) -> Frozen<Plant> {

@@ -4,7 +4,11 @@ import ./file_rules { are_groups_in }
 import ./plan { Plan }
 import ./plan_file { GroupEntry, PlanFile }
 
-pub type Mend = delete(GroupName) | remove_label(GroupName, label: Text)
+pub type Mend =
+  | delete(GroupName)
+  | remove_label(GroupName, label: Text)
+  | set_model(GroupName, model: Text)
+  | replace_model(earlier: Text, model: Text)
 
 // Returns what becomes of a stranded group: its node and its entry, or none if it's deleted.
 fn Mend.outcome(self, node: Text, entry: GroupEntry) -> (Text, GroupEntry)? {
@@ -14,6 +18,8 @@ fn Mend.outcome(self, node: Text, entry: GroupEntry) -> (Text, GroupEntry)? {
     :remove_label(name, label) => if name.is_for(node, entry) {
       mended.channels.retain(each => each != label)
     }
+    :set_model(name, model) => if name.is_for(node, entry) { mended.modem = model }
+    :replace_model(earlier, model) => if entry.modem == earlier { mended.modem = model }
   }
 
   (node, mended)
@@ -32,4 +38,9 @@ pub fn Mend.apply(self, plan: Plan) -> Plan {
   }
 
   groups.to_plan(plan.plant) catch _ { panic("a mend repeats no name and no label") }
+}
+
+// Returns how many stranded groups are for this model.
+pub fn count_of_model(plan: Plan, model: Text) -> Int {
+  plan.stranded.nodes.map((_, entries) => entries.count(entry => entry.modem == model)).sum()
 }

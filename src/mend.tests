@@ -4,7 +4,7 @@ import system { FakeDisk }
 import ./driver {
   Driver, ctrl_g, ctrl_o, ctrl_s, ctrl_t, down, editor_on, escape, has_saved, says, write_plan,
 }
-import ./fixtures { harbor, maple, standard }
+import ./fixtures { entry, harbor, maple, mill, old_town, standard }
 
 with Fs, Disk, FileInfo, FileControl = FakeDisk.new()
 
@@ -87,7 +87,7 @@ test "a group that's only too wide isn't mended from the list" {
     plant => plant.put_channel(harbor, "DS02", 591_000),
   )
 
-  expect editor.press("{ctrl_t}d").contains("BG1 is only too wide.")
+  expect editor.press("{ctrl_t}{each("d", "m", "M")}").contains("BG1 is only too wide.")
   expect not editor.press("y\r").contains("[unsaved]")
 }
 
@@ -102,4 +102,55 @@ test "the selected label stays through a save or a load, and a box says if a sav
   expect editor.press("{ctrl_s}d").contains("changed or deleted {maple}, BG1.")
   screen = editor.press(ctrl_g)
   expect screen.contains("Channels") and not screen.contains("[unsaved]")
+}
+
+const legacy = "Legacy 4x4"
+const wideband = "Wideband 24x8"
+
+fn editor_without_standard() -> Driver {
+  editor_on(
+    [
+      (maple, standard("BG1", "DS01 DS16")),
+      (harbor, standard("BG1", "DS01 DS02 DS03 DS04 DS05")),
+      (mill, standard("BG1", "DS01")),
+      (old_town, entry("BG1", wideband, "DS01")),
+    ],
+    plant => plant.modems.retain(modem => modem.name != "Standard 8x4"),
+  )
+}
+
+test "case 3: M gives another model to every stranded group of one that has gone" {
+  var editor = editor_without_standard()
+  expect editor.press("{ctrl_t}M").contains("Modem model for 3 groups of Standard 8x4")
+  expect editor.press("legacy\r").contains("2 to mend")
+  expect editor.selection() == "{maple}, BG1: a span of 96 MHz is over the 60 MHz window"
+  _ = editor.press(down)
+  expect editor.selection() == "{harbor}, BG1: 5 channels are over the limit of 4"
+
+  expect editor.press("\r\x1b[Fd").contains("Removed DS05 from BG1.")
+  expect editor.press("{escape}\r").contains("› {maple}")
+  expect editor.selection().starts_with("BG1 {legacy}")
+  expect editor.press("mwide\r{ctrl_s}").contains("Checked and saved.")
+  expect has_saved([
+    (maple, entry("BG1", wideband, "DS01 DS16")),
+    (harbor, entry("BG1", legacy, "DS01 DS02 DS03 DS04")),
+    (mill, entry("BG1", legacy, "DS01")),
+    (old_town, entry("BG1", wideband, "DS01")),
+  ])
+}
+
+test "m changes the model of the selected group alone" {
+  var editor = editor_without_standard()
+  expect editor.press("{ctrl_t}mwd").contains("Modem model for BG1")
+  expect editor.matched_letters() == ["W", "d"]
+  _ = editor.press("\r")
+  expect editor.maple() == ["BG1 {wideband}: DS01 DS16"]
+  expect editor.to_mend() == ["{harbor}, BG1", "{mill}, BG1"]
+}
+
+test "M leaves alone the groups of that model that aren't stranded" {
+  var editor = editor_without_ds02()
+  expect editor.press("{ctrl_t}M").contains("1 group of Standard 8x4")
+  _ = editor.press("wide\r\r{down}d")
+  expect editor.maple() == ["BG1 {wideband}: DS01 DS03", "BG2 Standard 8x4: DS09"]
 }

@@ -4,6 +4,7 @@ import extra/tui { Run, Style }
 import ./app { App }
 import ./faults { GroupName }
 import ./node_view { hint }
+import ./picker { Picker }
 import ./plan { Plan }
 
 // A line for the top of every screen.
@@ -44,6 +45,8 @@ fn group_list(edit app: App) {
 
   if app.listed_group() is none { return }
 
+  if ui.is_pressed(:char('m'), help: "modem") { app.ask_to_mend(:remodel(Picker {}, false)) }
+  if ui.is_pressed(:char('M'), help: "for all") { app.ask_to_mend(:remodel(Picker {}, true)) }
   if ui.is_pressed(:char('d'), help: "delete") { app.ask_to_mend(:delete_stranded) }
   if ui.is_pressed(:enter, help: "open") {
     app.open_listed_group()
