@@ -19,6 +19,7 @@ pub type Dialog =
   | rename(typed: Text)
   | delete
   | delete_stranded
+  | move_groups(Picker)
   | remodel(Picker, is_for_all: Bool)
   | load
   | quit
@@ -39,7 +40,7 @@ pub fn Dialog.is_unasked(self) -> Bool {
   match self {
     :overrule(_) | :moved(_) => true
     :new_group(_) | :change_modem(_) | :rename(_) | :delete | :load | :quit => false
-    :delete_stranded | :remodel(_, _) => false
+    :delete_stranded | :move_groups(_) | :remodel(_, _) => false
   }
 }
 
@@ -85,9 +86,11 @@ pub type App {
     ask_to_load,
     load,
     mend,
+    try_mend,
     delete_stranded,
     remove_label,
     remodel,
+    move_groups,
   ] {
     @document.plan.differs_only_at(old @document.plan, old @node)
   }

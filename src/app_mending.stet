@@ -59,13 +59,17 @@ pub fn App.ask_to_mend(edit self, take dialog: Dialog) {
 }
 
 // A group that rejoins its node moves the rows of the list, and those of the node behind it.
-fn App.mend(edit self, change: Mend) {
+fn App.try_mend(edit self, change: Mend) {
   require @is_list_open
 
   @dialog = none
   place = @place()
   @document.mend(change)
   _ = @return_to(place)
+}
+
+fn App.mend(edit self, change: Mend) {
+  @try_mend(change) catch _ { panic("only a move can be refused") }
 }
 
 pub fn App.delete_stranded(edit self) {
@@ -100,4 +104,25 @@ pub fn App.remodel(edit self, modem: Id<Modem>, is_for_all: Bool) {
     @mend(:set_model(name, model))
     @tell("Changed {name.group} to {model}.")
   }
+}
+
+pub fn App.ask_to_move(edit self) {
+  name = @mended_group()
+  if @plan().plant.find_node(name.node) is none {
+    @dialog = :move_groups(Picker {})
+  } else {
+    @refuse("Not moved: {name.node} is still in the plant.")
+  }
+}
+
+// Moves all the groups of the selected group's node, which has gone.
+pub fn App.move_groups(edit self, node: Id<Node>) {
+  name = @mended_group()
+  target: Text = @plan().plant.node(node).name
+  @try_mend(:move_groups(name.node, target)) catch taken {
+    return @refuse("Not moved: {target} already has {taken.names.join(", ")}.")
+  }
+
+  _ = @select_row(GroupName { ..name, node: target })
+  @tell("Moved the groups of {name.node} to {target}.")
 }

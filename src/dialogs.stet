@@ -6,9 +6,10 @@ import ./app { App, Move }
 import ./mend
 import ./picker { Picker, Remark }
 import ./plan { Group, Plan }
-import ./plant { Modem }
+import ./plant { Modem, Node }
 import ./search { Choice }
 import ./spectrum { mhz }
+import ./view { node_summary }
 
 pub fn show(edit app: App) {
   claim if App.save never called and App.load never called {
@@ -28,6 +29,7 @@ pub fn show(edit app: App) {
       if ui.is_pressed(:char('y'), help: "delete") { current.delete_stranded() }
     })
     :remodel(_, is_for_all) => box(edit app, remodel_title(app, is_for_all), remodel)
+    :move_groups(_) => box(edit app, "Move a node's groups", move_groups)
     :load => box(edit app, "Drop your unsaved edits and load the plan file?", current => {
       if ui.is_pressed(:char('y'), help: "load") { current.load() }
     })
@@ -140,14 +142,35 @@ fn rename(edit app: App) {
   }
 }
 
-const modem_picker_rows = 10
+const picker_rows = 10
+
+fn move_groups(edit app: App) {
+  ui.text("{app.mended_group().node} has gone. Pick a node for all of its groups.")
+  if edit app.dialog is some(:move_groups(picker))
+      and pick_node(app.document.plan, edit picker) is some(node) {
+    app.move_groups(node)
+  }
+}
+
+fn pick_node(plan: Plan, edit picker: Picker) -> Id<Node>? {
+  nodes = plan.plant.node_ids()
+  choices = nodes.map(id => Choice { name: plan.plant.node(id).name })
+  var picked: Size? = none
+  ui.column(height: :fixed(picker_rows), () => {
+    picked = picker.show("target", "Type part of a name, then Enter", choices, at => {
+      node_summary(plan, nodes[at])
+    })
+  })
+
+  nodes[try picked]
+}
 
 // Models that can't bond `group` are marked.
 fn pick_modem(plan: Plan, edit picker: Picker, group: Id<Group>?) -> Id<Modem>? {
   modems = plan.plant.modem_ids()
   choices = modems.map(id => Choice { name: plan.plant.modem(id).name })
   var picked: Size? = none
-  ui.column(height: :fixed(modem_picker_rows), () => {
+  ui.column(height: :fixed(picker_rows), () => {
     picked = picker.show("modem", "Type part of a name, then Enter", choices, at => {
       modem = plan.plant.modem(modems[at])
       limits =

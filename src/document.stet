@@ -146,7 +146,7 @@ pub fn Document.change<E>(edit self, apply: fn(edit Plan) fails E) {
 }
 
 pub fn Document.mend(edit self, mend: Mend) {
-  claim @has_unsaved_edits
+  claim if succeeds { @has_unsaved_edits } else { identical(self, old self) }
 
   @set_plan(mend.apply(@plan))
   @has_unsaved_edits = true

@@ -34,6 +34,12 @@ pub fn Listing.retire_channel(edit self, node_name: Str, label: Str) {
 
 pub fn Listing.drop_node(edit self, name: Str) { @nodes.retain(node => node.name != name) }
 
+pub fn Listing.rename_node(edit self, earlier: Str, name: Str) {
+  for edit node in @nodes {
+    if node.name == earlier { node.name = name }
+  }
+}
+
 pub fn Listing.reverse(edit self) {
   @modems.reverse()
   @nodes.reverse()

@@ -9,6 +9,10 @@ pub type Mend =
   | remove_label(GroupName, label: Text)
   | set_model(GroupName, model: Text)
   | replace_model(earlier: Text, model: Text)
+  | move_groups(gone_node: Text, target: Text)
+
+// The node that groups were to move to already has groups of these names.
+pub data NamesTaken { names: List<Text> }
 
 // Returns what becomes of a stranded group: its node and its entry, or none if it's deleted.
 fn Mend.outcome(self, node: Text, entry: GroupEntry) -> (Text, GroupEntry)? {
@@ -20,6 +24,7 @@ fn Mend.outcome(self, node: Text, entry: GroupEntry) -> (Text, GroupEntry)? {
     }
     :set_model(name, model) => if name.is_for(node, entry) { mended.modem = model }
     :replace_model(earlier, model) => if entry.modem == earlier { mended.modem = model }
+    :move_groups(gone_node, target) => if node == gone_node { return (target, mended) }
   }
 
   (node, mended)
@@ -28,7 +33,11 @@ fn Mend.outcome(self, node: Text, entry: GroupEntry) -> (Text, GroupEntry)? {
 // Returns the plan with this mend made. It's built again from its names, as a loaded one is, so a
 // group rejoins its node if there's no longer a reason for it to be stranded.
 pub fn Mend.apply(self, plan: Plan) -> Plan {
-  claim identical(result.plant, plan.plant) and are_groups_in(plan, result)
+  claim if succeeds {
+    identical(result.plant, plan.plant) and are_groups_in(plan, result)
+  }
+
+  if self is :move_groups(gone_node, target) { check_names(plan, gone_node, target) }
 
   var groups = PlanFile.of_placed(plan)
   for node, entries in plan.stranded.nodes {
@@ -38,6 +47,14 @@ pub fn Mend.apply(self, plan: Plan) -> Plan {
   }
 
   groups.to_plan(plan.plant) catch _ { panic("a mend repeats no name and no label") }
+}
+
+fn check_names(plan: Plan, gone_node: Text, target: Text) {
+  taken = plan.taken_names(plan.plant.find_node(target) else panic("groups move to a node"))
+  clashes = plan.stranded.groups_at(gone_node).filter(entry => taken.has(entry.name_key()))
+  if not clashes.is_empty() {
+    fail NamesTaken { names: clashes.map(entry => entry.normalized().name) }
+  }
 }
 
 // Returns how many stranded groups are for this model.

@@ -5,6 +5,7 @@ import ./driver {
   Driver, ctrl_g, ctrl_o, ctrl_s, ctrl_t, down, editor_on, escape, has_saved, says, write_plan,
 }
 import ./fixtures { entry, harbor, maple, mill, old_town, standard }
+import ./plan_file { GroupEntry }
 
 with Fs, Disk, FileInfo, FileControl = FakeDisk.new()
 
@@ -153,4 +154,47 @@ test "M leaves alone the groups of that model that aren't stranded" {
   expect editor.press("{ctrl_t}M").contains("1 group of Standard 8x4")
   _ = editor.press("wide\r\r{down}d")
   expect editor.maple() == ["BG1 {wideband}: DS01 DS03", "BG2 Standard 8x4: DS09"]
+}
+
+const east = "N305 Old Town East"
+
+// N305 has been renamed, and N102 has this group.
+fn editor_with_renamed_node(on_harbor: GroupEntry) -> Driver {
+  editor_on(
+    [(old_town, standard("BG1", "DS01")), (old_town, standard("BG2", "DS02")), (harbor, on_harbor)],
+    plant => plant.rename_node(old_town, east),
+  )
+}
+
+test "case 4: n moves all the groups of a renamed node, or none if a name is taken" {
+  var editor = editor_with_renamed_node(standard("bg2", "DS03"))
+  refused = editor.press("{ctrl_t}nharbor\r")
+  expect refused.contains("Not moved: {harbor} already has BG2.")
+  expect refused.contains("2 to mend") and not refused.contains("[unsaved]")
+
+  expect editor.press("neast\r").contains("Nothing to mend.")
+  expect editor.press(ctrl_s).contains("Checked and saved.")
+  expect has_saved([
+    (east, standard("BG1", "DS01")),
+    (east, standard("BG2", "DS02")),
+    (harbor, standard("bg2", "DS03")),
+  ])
+}
+
+test "n is refused for a node that's still there, and a stranded group's name stops a move" {
+  var editor = editor_with_renamed_node(standard("bg2", "DS99"))
+  expect editor.press("{ctrl_t}n").contains("Not moved: {harbor} is still in the plant.")
+  expect editor.press("{down}nharbor\r").contains("{harbor} already has BG2.")
+  expect not editor.app.document.has_unsaved_edits
+}
+
+test "a group that's moved keeps a label that its new node lacks, and stays selected" {
+  var editor = editor_on(
+    [(maple, standard("BG1", "DS01 DS20")), (harbor, standard("BG1", "DS99"))],
+    plant => plant.drop_node(maple),
+  )
+
+  expect not editor.press("{ctrl_t}\r").contains("(gone)")
+  _ = editor.press("{escape}nmill\r")
+  expect editor.selection() == "{mill}, BG1: the node doesn't carry DS20"
 }

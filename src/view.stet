@@ -89,7 +89,7 @@ fn node_list(edit app: App) {
   })
 }
 
-fn node_summary(plan: Plan, node: Id<Node>) -> Remark {
+pub fn node_summary(plan: Plan, node: Id<Node>) -> Remark {
   groups = plan.groups_of(node)
   channels = plan.plant.lineup(node).size.with_noun("channel", "channels")
   too_wide = groups.count(id => plan.fault(id) is not none)
