@@ -4,7 +4,7 @@ part app_mending
 import idmap { Id }
 import ./document { Document, Fault, FileProblem, Misfit }
 import ./faults { GroupName }
-import ./mend { Mend }
+import ./mend { GoneCount, Mend }
 import ./merge { Conflict }
 import ./picker { Picker }
 import ./plan { Group, Plan }
@@ -21,6 +21,7 @@ pub type Dialog =
   | delete_stranded
   | move_groups(Picker)
   | remodel(Picker, is_for_all: Bool)
+  | remove_gone(GoneCount)
   | load
   | quit
   | overrule(Conflict)
@@ -40,7 +41,7 @@ pub fn Dialog.is_unasked(self) -> Bool {
   match self {
     :overrule(_) | :moved(_) => true
     :new_group(_) | :change_modem(_) | :rename(_) | :delete | :load | :quit => false
-    :delete_stranded | :move_groups(_) | :remodel(_, _) => false
+    :delete_stranded | :move_groups(_) | :remodel(_, _) | :remove_gone(_) => false
   }
 }
 
@@ -90,6 +91,7 @@ pub type App {
     delete_stranded,
     remove_label,
     remodel,
+    remove_gone_channels,
     move_groups,
   ] {
     @document.plan.differs_only_at(old @document.plan, old @node)

@@ -126,3 +126,17 @@ pub fn App.move_groups(edit self, node: Id<Node>) {
   _ = @select_row(GroupName { ..name, node: target })
   @tell("Moved the groups of {name.node} to {target}.")
 }
+
+pub fn App.ask_to_remove_gone(edit self) {
+  count = mend.count_gone_channels(@plan())
+  if count.channels > 0 {
+    @dialog = :remove_gone(count)
+  } else {
+    @refuse("There are no gone channels to remove.")
+  }
+}
+
+pub fn App.remove_gone_channels(edit self, count: GoneCount) {
+  @mend(:remove_gone_channels)
+  @tell("Removed {count.in_words()}.")
+}

@@ -30,6 +30,10 @@ pub fn show(edit app: App) {
     })
     :remodel(_, is_for_all) => box(edit app, remodel_title(app, is_for_all), remodel)
     :move_groups(_) => box(edit app, "Move a node's groups", move_groups)
+    :remove_gone(count) => box(edit app, "Remove every gone channel?", current => {
+      ui.text("That's {count.in_words()}. A group that's left empty is kept.")
+      if ui.is_pressed(:char('y'), help: "remove") { current.remove_gone_channels(count) }
+    })
     :load => box(edit app, "Drop your unsaved edits and load the plan file?", current => {
       if ui.is_pressed(:char('y'), help: "load") { current.load() }
     })

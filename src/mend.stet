@@ -1,8 +1,9 @@
 // The changes that can be made to stranded groups.
-import ./faults { GroupName }
+import ./faults { GroupName, is_gone }
 import ./file_rules { are_groups_in }
 import ./plan { Plan }
 import ./plan_file { GroupEntry, PlanFile }
+import ./plant { Plant }
 
 pub type Mend =
   | delete(GroupName)
@@ -10,12 +11,13 @@ pub type Mend =
   | set_model(GroupName, model: Text)
   | replace_model(earlier: Text, model: Text)
   | move_groups(gone_node: Text, target: Text)
+  | remove_gone_channels
 
 // The node that groups were to move to already has groups of these names.
 pub data NamesTaken { names: List<Text> }
 
 // Returns what becomes of a stranded group: its node and its entry, or none if it's deleted.
-fn Mend.outcome(self, node: Text, entry: GroupEntry) -> (Text, GroupEntry)? {
+fn Mend.outcome(self, plant: Plant, node: Text, entry: GroupEntry) -> (Text, GroupEntry)? {
   var mended = entry
   match self {
     :delete(name) => if name.is_for(node, entry) { return none }
@@ -25,6 +27,7 @@ fn Mend.outcome(self, node: Text, entry: GroupEntry) -> (Text, GroupEntry)? {
     :set_model(name, model) => if name.is_for(node, entry) { mended.modem = model }
     :replace_model(earlier, model) => if entry.modem == earlier { mended.modem = model }
     :move_groups(gone_node, target) => if node == gone_node { return (target, mended) }
+    :remove_gone_channels => mended.channels.retain(label => not is_gone(plant, node, label))
   }
 
   (node, mended)
@@ -42,7 +45,7 @@ pub fn Mend.apply(self, plan: Plan) -> Plan {
   var groups = PlanFile.of_placed(plan)
   for node, entries in plan.stranded.nodes {
     for entry in entries {
-      if @outcome(node, entry) is some((home, mended)) { groups.add(home, mended) }
+      if @outcome(plan.plant, node, entry) is some((home, mended)) { groups.add(home, mended) }
     }
   }
 
@@ -60,4 +63,25 @@ fn check_names(plan: Plan, gone_node: Text, target: Text) {
 // Returns how many stranded groups are for this model.
 pub fn count_of_model(plan: Plan, model: Text) -> Int {
   plan.stranded.nodes.map((_, entries) => entries.count(entry => entry.modem == model)).sum()
+}
+
+// A channel counts once for each group that has it.
+pub data GoneCount { channels: Int = 0, groups: Int = 0 }
+
+// Returns what `remove_gone_channels` would remove.
+pub fn count_gone_channels(plan: Plan) -> GoneCount {
+  var count = GoneCount {}
+  for node, entries in plan.stranded.nodes {
+    for entry in entries {
+      gone = entry.channels.count(label => is_gone(plan.plant, node, label))
+      count.channels += gone
+      if gone > 0 { count.groups += 1 }
+    }
+  }
+
+  count
+}
+
+pub fn GoneCount.in_words(self) -> Text {
+  "{@channels.with_noun("channel", "channels")} in {@groups.with_noun("group", "groups")}"
 }

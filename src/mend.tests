@@ -198,3 +198,53 @@ test "a group that's moved keeps a label that its new node lacks, and stays sele
   _ = editor.press("{escape}nmill\r")
   expect editor.selection() == "{mill}, BG1: the node doesn't carry DS20"
 }
+
+test "case 2: a removes the gone channels, but not from the groups of a node that has gone" {
+  var editor = editor_on(
+    [
+      (old_town, standard("BG1", "DS02")),
+      (mill, standard("BG1", "DS02")),
+      (harbor, standard("BG1", "DS02")),
+      (harbor, standard("BG2", "DS03")),
+      (maple, standard("BG1", "DS01 DS02")),
+    ],
+    plant => {
+      plant.retire_channel(maple, "DS02")
+      plant.retire_channel(harbor, "DS02")
+      plant.drop_node(old_town)
+    },
+  )
+
+  expect editor.to_mend() == ["{maple}, BG1", "{harbor}, BG1", "{old_town}, BG1"]
+  expect editor.press("{ctrl_t}{down.repeat(each(0..3))}a").contains("2 channels in 2 groups")
+  expect not editor.press("\r{escape}").contains("[unsaved]")
+  expect editor.press("ay").contains("1 to mend") and editor.to_mend() == ["{old_town}, BG1"]
+  _ = editor.press("\r")
+  expect editor.selection() == "DS02"
+
+  expect editor.press("{escape}a").contains("There are no gone channels to remove.")
+  expect editor.press("dy{ctrl_s}").contains("Checked and saved.")
+  expect has_saved([
+    (maple, standard("BG1", "DS01")),
+    (harbor, standard("BG1", "")),
+    (harbor, standard("BG2", "DS03")),
+    (mill, standard("BG1", "DS02")),
+  ])
+}
+
+test "a works on a row that's only too wide, and a group with another reason stays stranded" {
+  var editor = editor_on(
+    [
+      (maple, standard("BG1", "DS01 DS24")),
+      (maple, entry("BG2", "Gone", "DS01 DS98 DS99")),
+      (maple, standard("BG3", "DS01 DS24 DS99")),
+    ],
+    _ => {},
+  )
+
+  screen = editor.press("{ctrl_t}a")
+  expect screen.contains("3 channels in 2 groups")
+  expect editor.press("y").contains("{maple}, BG2: the plant has no modem model Gone ")
+  expect editor.maple() == ["BG1 Standard 8x4: DS01 DS24", "BG3 Standard 8x4: DS01 DS24"]
+  expect editor.to_mend().size == 3
+}
