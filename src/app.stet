@@ -2,7 +2,7 @@
 part app_mending
 
 import idmap { Id }
-import ./document { Document, Fault, FileProblem, Misfit }
+import ./document { Document, Fault, FileProblem }
 import ./faults { GroupName }
 import ./mend { GoneCount, Mend }
 import ./merge { Conflict }
@@ -32,6 +32,7 @@ pub type Dialog =
 pub type Move =
   | node_gone(name: Text)
   | selection_lost(group: Text)
+  | stranded(GroupName)
   | row_gone(GroupName)
   | label_lost(GroupName)
 
@@ -50,8 +51,15 @@ pub data Notice { text: Text, is_refusal: Bool = false }
 // What's selected, in terms that outlast a save or a load, as rows and ids don't.
 type Selection { group: Text, member: Text? }
 
-// Where the technician is, in the same terms. `choice` is what's selected in the ranked list.
-type Place { node: Text?, choice: Text?, selection: Selection?, row: GroupName?, label: Text? }
+// Where the technician is, in the same terms.
+type Place {
+  node: Text?,
+  choice: Text?,  // what's selected in the ranked list
+  selection: Selection?,
+  row: GroupName?,          // in the list to mend
+  label: Text?,             // among the labels of the group that was opened from that list
+  placed: List<GroupName>,  // each group that's selected anywhere, unless it's stranded
+}
 
 pub type App {
   pub readonly document: Document,
@@ -193,12 +201,18 @@ fn App.reselect(edit self, selection: Selection) -> Bool {
 
 fn App.place(self) -> Place {
   picker = if @node is none { @node_picker } else { @channel_picker }
+  selected = [
+    @selected_group().map(id => GroupName.of(@plan(), id)),
+    @listed_group(),
+    @opened_group,
+  ]
   Place {
     node: @node.map(id => @plan().plant.node(id).name),
     choice: picker.selected_name(@choices()),
     selection: @selection(),
     row: @listed_group(),
     label: @labels().get(@label_row),
+    placed: selected.filter_map(name => name).filter(name => not @is_stranded(name)),
   }
 }
 
@@ -206,6 +220,10 @@ fn App.place(self) -> Place {
 fn App.return_to(edit self, place: Place) -> List<Move> {
   var moves = List<Move>()
   if @return_to_node(place) is some(move) { moves.push(move) }
+  for name in place.placed {
+    if @is_stranded(name) { moves.push_unique(:stranded(name)) }
+  }
+
   if place.row is some(name) and not @select_row(name) { moves.push(:row_gone(name)) }
   if place.label is some(label) and not @select_label(label) and @opened_group is some(name) {
     moves.push(:label_lost(name))
@@ -228,7 +246,10 @@ fn App.return_to_node(edit self, place: Place) -> Move? {
   if place.choice is some(name) { picker.select(choices, name) }
 
   selection = try place.selection
-  if @reselect(selection) { none } else { :selection_lost(selection.group) }
+  if @reselect(selection) { return none }
+
+  name = GroupName { node: try place.node, group: selection.group }
+  if @is_stranded(name) { :stranded(name) } else { :selection_lost(name.group) }
 }
 
 fn App.report_moves(edit self, take moves: List<Move>) {
@@ -345,8 +366,6 @@ fn App.save_and_report(edit self) -> Bool {
       BadPlant(problem) => @refuse("Not saved: the plant file is at fault: {problem.reason}.")
       FileProblem(problem) => @refuse("Not saved: {problem.reason}.")
       Conflict(conflict) => @dialog = :overrule(conflict)
-      Misfit(misfit) =>
-        @refuse("Not saved. Mend {misfit.node}, {misfit.group} first: {misfit.reason}.")
       Fault(fault) => {
         reasons = faults.reasons(@plan(), fault.group)
         count = @document.to_mend.size.with_noun("group", "groups")

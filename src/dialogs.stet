@@ -65,6 +65,7 @@ fn move_sentence(move: Move) -> Text {
   match move {
     :node_gone(name) => "{name} has gone from the plant."
     :selection_lost(group) => "Somebody else has changed or deleted {group}."
+    :stranded(name) => "{name.in_full()} is stranded, and is in the list to mend."
     :row_gone(name) => "{name.in_full()} has left the list to mend."
     :label_lost(name) => "Somebody else has changed or deleted {name.in_full()}."
   }

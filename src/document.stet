@@ -2,12 +2,8 @@
 // by it. This is the only module that writes anything.
 import file_changes { Snapshot }
 import io
-import unicode
 import ./faults { GroupName, groups_to_mend }
-import ./file_rules {
-  has_listed_groups, have_different_names, is_allowed, is_file_for, is_safe_text, is_same_entry,
-  is_text_for, is_valid_file, is_well_formed,
-}
+import ./file_rules { has_listed_groups, is_file_for, is_safe_text, is_text_for, is_well_formed }
 import ./mend { Mend }
 import ./merge { Conflict, agree }
 import ./plan { Group, Plan, Refusal }
@@ -23,8 +19,7 @@ pub type Document {
   pub readonly plan: Frozen<Plan>,
   // Every screen shows how many there are, and finding them takes a look at every group.
   pub readonly to_mend: Frozen<List<GroupName>>,
-  // What the file held when it was last read or written. Like `attempt`, it's normalized, and it
-  // may have groups that the plant no longer allows.
+  // What the file held when it was last read or written. Like `attempt`, it's normalized.
   base: Frozen<PlanFile>,
   // What a save tried to write, if that failed and the file hasn't been read since.
   attempt: Frozen<PlanFile>? = none,
@@ -36,15 +31,11 @@ pub type Document {
     identical(@plan.plant, old @plan.plant)
   }
 
-// The file can't be read or written, or doesn't hold a plan for this plant.
+// The file can't be read or written, or doesn't hold a plan.
 pub data FileProblem { reason: Text }
 
 // The first of the groups that failed the check before a save.
 pub data Fault { group: GroupName }
-
-// A group that the plant no longer allows, by a rule other than the window's. A Plan for that plant
-// can't hold it, so this goes by names.
-pub data Misfit { node: Text, group: Text, reason: Text }
 
 fn listed(plan: Plan) -> PlanFile { PlanFile.of_plan(plan).normalized() }
 
@@ -170,12 +161,10 @@ pub fn Document.save(edit self, max_wait: Duration = max_wait_for_turn) {
       and is_safe_text(plant, contents)
   }
 
-  // The file that it replaces is a plan for that plant, but for groups that wait to be mended.
+  // It only replaces a file that can be loaded.
   claim before write_file(_, replaced, _, _) {
     if replaced.bytes is some(bytes) {
-      last plant_file.read(_) returned plant
-        and plan_file.decode(bytes) returns file
-        and (old self).may_replace(file, plant)
+      plan_file.decode(bytes) returns file and is_well_formed(file)
     }
   }
 
@@ -214,14 +203,15 @@ pub fn Document.save(edit self, max_wait: Duration = max_wait_for_turn) {
         })
   }
 
-  claim if fails Misfit(_) { identical(@plan.plant, old @plan.plant) }
+  claim if fails Fault(_) { @has_plant_that_was_read() and not @plan.can_be_saved() }
+  claim if fails Conflict(_) { identical(@plan, old @plan) }
   claim if fails BadPlant(_) { identical(self, old self) }
 
   plant = Frozen.of(plant_file.read(@plant_path))
   seen = read_file(@path)
   if seen.bytes is some(source) {
     file = plan_file.decode(source) catch e { fail FileProblem { reason: e.reason } }
-    @check_replaceable(file, plant)
+    file.check() catch e { fail FileProblem { reason: e.reason } }
     @take_in(file.normalized(), plant)
   } else {
     @set_plan(fit(listed(@plan), plant))
@@ -239,66 +229,12 @@ pub fn Document.save(edit self, max_wait: Duration = max_wait_for_turn) {
   @has_unsaved_edits = false
 }
 
-// Each node is in `plant` or has groups, which have different names. Each of those is allowed by
-// `plant` or by the editor's own, or has been taken from the file before.
-spec fn Document.may_replace(self, file: PlanFile, plant: Plant) -> Bool {
-  every node, entries in file.nodes {
-    (plant.find_node(node) is not none or not entries.is_empty())
-      and have_different_names(entries)
-      and every entry in entries {
-        is_allowed(plant, node, entry)
-          or is_allowed(@plan.plant, node, entry)
-          or (@base.nodes.get(node) is some(known)
-            and any twin in known { is_same_entry(entry, twin) })
-      }
-  }
-}
-
-// Fails unless the file can be loaded with `plant`, leaving aside groups that wait to be mended.
-fn Document.check_replaceable(self, file: PlanFile, plant: Frozen<Plant>) {
-  claim if succeeds { @may_replace(file, plant) }
-  claim if is_valid_file(plant, file) { succeeds }
-
-  for node, entries in file.nodes {
-    if entries.is_empty() and plant.find_node(node) is none {
-      fail FileProblem { reason: "the plant has no node {node}" }
-    }
-
-    keys = entries.map(entry => unicode.name_key(unicode.trim(entry.name)))
-    for at, entry in entries {
-      flaw = if keys[..at].has(keys[at]) {
-        Refusal.name_taken.reason()
-      } else {
-        @damage(node, entry, plant)
-      }
-
-      if flaw is some(reason) {
-        fail FileProblem { reason: "node {node}, group {entry.name}: {reason}" }
-      }
-    }
-  }
-}
-
-// A group that was sound until the plant changed isn't damage, and only waits to be mended. This
-// editor knows it for one if it has taken it from the file before, or if its own plant allows it.
-fn Document.damage(self, node: Text, entry: GroupEntry, plant: Frozen<Plant>) -> Text? {
-  if @base.nodes.get(node) is some(entries) and entries.has(entry.normalized()) { return none }
-  if entry.flaw(@plan.plant, node) is none { none } else { entry.flaw(plant, node) }
-}
-
-// Returns a plan with these groups. Each node has some, and they have different names.
+// Returns a plan with these groups, each of which comes from a plan or from a file that was
+// checked.
 fn fit(groups: PlanFile, plant: Frozen<Plant>) -> Plan {
-  claim if succeeds {
-    identical(result.plant, plant) and is_file_for(result, groups)
-  }
+  claim identical(result.plant, plant) and is_file_for(result, groups)
 
-  for node, entries in groups.nodes {
-    for entry in entries {
-      if entry.flaw(plant, node) is some(reason) { fail Misfit { node, group: entry.name, reason } }
-    }
-  }
-
-  groups.to_plan(plant) catch _ { panic("only a group can be at fault") }
+  groups.to_plan(plant) catch _ { panic("the groups have been checked") }
 }
 
 // A node that was edited here has our groups, and any other has theirs. If the file has what a
@@ -328,34 +264,14 @@ fn Document.take_in(edit self, take theirs: PlanFile, plant: Frozen<Plant>) {
     is_merged(@plan, old self, ours, theirs) and identical(@plan.plant, plant)
   }
 
-  claim if fails and listed(old @plan) returns ours {
-    has_kept_edits(@plan, old self, ours, theirs) and identical(@plan.plant, old @plan.plant)
-  }
+  claim if fails { identical(@plan, old @plan) }
 
   if @attempt.take() is some(attempt) {
     @base.edit_value(base => merge.settle(edit base, attempt, theirs))
   }
 
-  merged = merge.merge(@base, listed(@plan), theirs)
-  @set_plan(fit(merged, plant) catch misfit {
-    @take_in_to_mend(misfit.node, theirs)
-    fail misfit
-  })
-
+  @set_plan(fit(merge.merge(@base, listed(@plan), theirs), plant))
   @base = Frozen.of(theirs)
-}
-
-// The group that stopped a save may be somebody else's, and has to be on the screen to be mended.
-// So this takes in that one node, unless it was edited here or the old plant doesn't allow it.
-fn Document.take_in_to_mend(edit self, node: Text, theirs: PlanFile) {
-  var groups = listed(@plan)
-  if groups.nodes.get(node) != @base.nodes.get(node) { return }
-
-  if theirs.groups_at(node).any(entry => entry.flaw(@plan.plant, node) is not none) { return }
-
-  groups.set_groups(node, theirs.nodes.get(node))
-  @set_plan(groups.to_plan(@plan.plant) catch _ { return })
-  @base.edit_value(base => base.set_groups(node, theirs.nodes.get(node)))
 }
 
 // Lets the next save replace their version of this one node, unless they change it again.

@@ -80,6 +80,10 @@ pub fn Driver.selection(edit self) -> Text {
   ui.highlighted_text(@frame()).words().list().join(" ")
 }
 
+pub fn Driver.stranded(self, node: Text) -> List<GroupEntry> {
+  @app.document.plan.stranded.groups_at(node).map(group => group.normalized())
+}
+
 pub fn Driver.to_mend(self) -> List<Text> { @app.document.to_mend.map(name => name.in_full()) }
 
 // Returns the letters that are marked as having matched, from the top of the screen down.

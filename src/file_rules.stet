@@ -18,10 +18,6 @@ pub spec fn is_valid_entry(plant: Plant, node: Id<Node>, entry: GroupEntry) -> B
     and every label in entry.channels { plant.find_channel(node, label) is not none }
 }
 
-pub spec fn is_allowed(plant: Plant, node_name: Text, entry: GroupEntry) -> Bool {
-  plant.find_node(node_name) is some(node) and is_valid_entry(plant, node, entry)
-}
-
 pub spec fn are_valid_entries(plant: Plant, node: Id<Node>, entries: [GroupEntry]) -> Bool {
   (every entry in entries { is_valid_entry(plant, node, entry) }) and have_different_names(entries)
 }

@@ -248,3 +248,15 @@ test "a works on a row that's only too wide, and a group with another reason sta
   expect editor.maple() == ["BG1 Standard 8x4: DS01 DS24", "BG3 Standard 8x4: DS01 DS24"]
   expect editor.to_mend().size == 3
 }
+
+test "a move is an edit to both nodes, and meets a colleague's save of either" {
+  var ours = editor_with_renamed_node(standard("bg2", "DS03")), theirs = Driver()
+  _ = ours.press("{ctrl_t}neast\r")
+  _ = theirs.press("{ctrl_t}dydy{escape}east\rn\r{ctrl_s}")
+  expect ours.press(ctrl_s).contains("saved different groups for {east}.")
+
+  kept = [(Text(old_town), standard("BG1", "DS03"))]
+  write_plan(kept)
+  expect ours.press("{ctrl_g}{ctrl_s}").contains("saved different groups for {old_town}.")
+  expect has_saved(kept)
+}

@@ -105,3 +105,12 @@ test "one box says what a save has taken from the list, and from the node behind
   expect screen.contains(if has_node_gone { "{harbor} has gone" } else { "changed or deleted BG1" })
   expect editor.press("{ctrl_g}{escape}").contains("Pick a node") == has_node_gone
 }
+
+test "a box says once that a save has stranded the selected row, which stays selected" {
+  var editor = editor_with_wide_groups()
+  _ = editor.press("{each("", "harbor\r")}{ctrl_t}{down}")
+  change_plant(plant => plant.retire_channel(harbor, "DS02"))
+  expect editor.press("{ctrl_s}dy").count("{harbor}, BG1 is stranded") == 1
+  _ = editor.press("{ctrl_g}{ctrl_s}")
+  expect editor.selection() == "{harbor}, BG1: the node doesn't carry DS02"
+}

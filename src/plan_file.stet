@@ -3,9 +3,9 @@ import idmap { Id }
 import json { Json }
 import unicode
 import ./file_rules {
-  are_entries_for, are_groups_in, are_same_entries, are_valid_entries, is_allowed, is_entry_for,
-  is_file_for, is_file_for_placed, is_safe_text, is_stranded, is_well_formed, are_well_formed,
-  is_same_entry, is_text_for, is_valid_entry, is_valid_file, keeps_every_rule,
+  are_entries_for, are_groups_in, are_same_entries, are_valid_entries, is_entry_for, is_file_for,
+  is_file_for_placed, is_safe_text, is_stranded, is_well_formed, are_well_formed, is_same_entry,
+  is_text_for, is_valid_entry, is_valid_file, keeps_every_rule,
 }
 import ./plan { Group, Plan, Refusal }
 import ./plant { Node, Plant }
@@ -245,9 +245,7 @@ pub fn PlanFile.to_plan(self, plant: Frozen<Plant>) -> Plan {
 }
 
 fn PlanFile.place(self, plant: Frozen<Plant>, take stranded: PlanFile) -> Plan {
-  claim if succeeds {
-    identical(result.plant, plant) and is_file_for_placed(result, self)
-  }
+  claim identical(result.plant, plant) and is_file_for_placed(result, self)
 
   var plan = Plan.new(plant, stranded)
   for name, entries in @nodes {
@@ -266,77 +264,52 @@ fn PlanFile.place(self, plant: Frozen<Plant>, take stranded: PlanFile) -> Plan {
       }
     }
 
-    node = plant.find_node(name) else fail BadPlan { reason: "the plant has no node {name}" }
-    restore_node(edit plan, node, entries) catch e {
-      fail BadPlan { reason: "node {name}, {e.reason}" }
-    }
+    restore_node(edit plan, plant.find_node(name) else panic("the plant has the node"), entries)
   }
 
   plan
 }
 
-// Returns why this plant doesn't allow the group, apart from its window, or none if it does.
-pub fn GroupEntry.flaw(self, plant: Frozen<Plant>, node_name: Text) -> Text? {
-  claim (result is none) == is_allowed(plant, node_name, self)
-
-  node = plant.find_node(node_name) else return "the plant has no such node"
-  var scratch = Plan.new(plant)
-  _ = restore_group(edit scratch, node, self) catch e { return e.reason }
-  none
-}
-
 fn restore_node(edit plan: Plan, node: Id<Node>, entries: [GroupEntry]) {
   require plan.plant.has_node(node)
   proved require every id: Id<Group> { not plan.is_on(node, id) }
-  claim succeeds == are_valid_entries((old plan).plant, node, entries)
-  claim if succeeds {
-    are_entries_for(plan, node, entries) and plan.differs_only_at(old plan, node)
+  proved require are_valid_entries(plan.plant, node, entries)
+  proved require every entry in entries {
+    not plan.is_stranded_name(node, unicode.trim(entry.name))
   }
+
+  claim are_entries_for(plan, node, entries) and plan.differs_only_at(old plan, node)
 
   for at, entry in entries {
     invariant plan.differs_only_at(old plan, node)
-    invariant are_valid_entries(plan.plant, node, entries[..at])
     invariant are_entries_for(plan, node, entries[..at])
 
-    _ = restore_group(edit plan, node, entry) catch e {
-      fail BadPlan { reason: "group {entry.name}: {e.reason}" }
-    }
+    _ = restore_group(edit plan, node, entry)
   }
 }
 
 // Returns the new group's id, so that the claims can name it.
 fn restore_group(edit plan: Plan, node: Id<Node>, entry: GroupEntry) -> Id<Group> {
   require plan.plant.has_node(node)
-  claim succeeds
-    == (is_valid_entry((old plan).plant, node, entry)
-      and (old plan).is_name_free(node, entry.name, none))
-  claim if succeeds {
-    not (old plan).has(result)
-      and plan.is_on(node, result)
-      and plan.differs_only_in(old plan, result)
-  }
+  proved require is_valid_entry(plan.plant, node, entry)
+    and plan.is_name_free(node, entry.name, none)
+  claim not (old plan).has(result)
+    and plan.is_on(node, result)
+    and plan.differs_only_in(old plan, result)
+  claim is_entry_for(plan.plant, node, entry, plan.group(result))
 
-  claim if succeeds { is_entry_for(plan.plant, node, entry, plan.group(result)) }
-
-  modem = plan.plant.find_modem(entry.modem)
-    else fail BadPlan { reason: "the plant has no modem model {entry.modem}" }
-  id = plan.add_group(node, entry.name, modem) catch refusal {
-    fail BadPlan { reason: refusal.reason() }
-  }
-
+  modem = plan.plant.find_modem(entry.modem) else panic("the plant has the model")
+  id = plan.add_group(node, entry.name, modem) catch _ { panic("the name is free") }
   for at, label in entry.channels {
     invariant plan.is_on(node, id) and plan.differs_only_in(old plan, id)
     invariant plan.group(id).name == unicode.trim(entry.name) and plan.group(id).modem == modem
-    invariant plan.group(id).channels.size == at and has_no_repeats(entry.channels[..at])
+    invariant plan.group(id).channels.size == at
     invariant every i in 0..at {
       plan.plant.find_channel(node, entry.channels[i]) == plan.group(id).channels[i]
     }
 
-    channel = plan.plant.find_channel(node, label)
-      else fail BadPlan { reason: "the node doesn't carry {label}" }
-    plan.restore_channel(id, channel) catch refusal {
-      fail BadPlan { reason: "can't add {label}: {refusal.reason()}" }
-    }
+    channel = plan.plant.find_channel(node, label) else panic("the node carries it")
+    plan.restore_channel(id, channel) catch _ { panic("the group has room for it") }
   }
 
   id

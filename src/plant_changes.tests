@@ -1,8 +1,11 @@
 // The plant file changes while an editor is open.
 import io
 import system { FakeDisk }
-import ./driver { Driver, ctrl_g, ctrl_o, ctrl_r, ctrl_s, down, escape, says }
-import ./fixtures { describe, harbor, maple, sample_json }
+import ./driver {
+  Driver, ctrl_g, ctrl_o, ctrl_r, ctrl_s, ctrl_t, down, editor_on, escape, has_saved, says,
+  write_plan,
+}
+import ./fixtures { describe, entry, harbor, maple, sample_json, standard }
 import ./listing { change_plant }
 
 with Fs, Disk, FileInfo, FileControl = FakeDisk.new()
@@ -92,10 +95,12 @@ test "a group with a retired channel isn't saved, and can be mended though the f
   change_plant(plant => plant.retire_channel(maple, "DS02"))
   screen = editor.press(ctrl_s)
   expect io.read("plan.json") == before
-  expect says(screen, "Mend {maple}, BG1 first: the node doesn't carry DS02.")
-  expect editor.maple() == ["BG1 Standard 8x4: DS01 DS02 DS03"]
+  expect screen.contains("Mend {maple}, BG1 first: the node doesn't carry")
+  expect (editor.app.notice?.text else "").contains("carry DS02.")
+  expect editor.stranded(maple) == [standard("BG1", "DS01 DS02 DS03")]
 
-  expect editor.press("\t{down}d{ctrl_s}").contains("Checked and saved.")
+  expect editor.press("{ctrl_g}{ctrl_t}\r{down}d{escape}{escape}{ctrl_s}")
+    .contains("Checked and saved.")
   expect says(editor.press(escape.repeat(2)), "{maple} 24 channels")
   expect Driver().maple() == ["BG1 Standard 8x4: DS01 DS03"]
 }
@@ -116,13 +121,17 @@ test "a group that breaks any other rule is named with the reason, and can be me
   (reason, mend) = match breach {
     :node_gone => ("the plant has no such node", "dy")
     :model_gone => ("the plant has no modem model Standard 8x4", "mlegacy\r")
-    :over_limit => ("can't add DS02: the modem bonds at most 1 channel", "\r\td")
+    :over_limit => ("2 channels are over the limit of 1", "\rd")
   }
 
-  expect says(editor.press(ctrl_s), "Not saved. Mend {maple}, BG1 first: {reason}.")
+  screen = editor.press(ctrl_s)
+  expect screen.contains("{maple}, BG1 is stranded") and not screen.contains("Somebody")
+  expect screen.contains("{maple} has gone") == (breach is :node_gone)
+  expect editor.app.notice?.text
+    == "Not saved. Mend {maple}, BG1 first: {reason}. 1 group to mend in all."
   expect (io.read("plan.json") catch _ { [] }) == before
-  expect editor.maple() == ["BG1 Standard 8x4: DS01 DS02"]
-  expect editor.press("{mend}{ctrl_s}").contains("Checked and saved.")
+  expect editor.stranded(maple) == [standard("BG1", "DS01 DS02")]
+  expect editor.press("{ctrl_g}{ctrl_t}{mend}{ctrl_s}").contains("Checked and saved.")
   expect not Driver().app.document.has_unsaved_edits
 }
 
@@ -171,10 +180,9 @@ test "a plan file that has anything else wrong with it isn't overwritten, even b
     ", {group}]",
     ", {group.replace("BG1", " bg1")}]",
     ", {group.replace("BG1", " ")}]",
-    ", {group.replace("BG1", "BG2").replace("DS01", "DS99")}]",
     ", {group.replace("BG1", "BG2").replace("DS02", "DS01")}]",
-    ", {group.replace("BG1", "BG2").replace("8x4", "9x9")}]",
-    `], "Nowhere": []`,
+    ", {group.replace("BG1", "BG2").replace("DS01", "DS02")}]",
+    "], \"Nowhere\": [{group}, {group}]",
   )
 
   damaged = "\{\"nodes\": \{\"{maple}\": [{group}{rest}}}"
@@ -182,6 +190,19 @@ test "a plan file that has anything else wrong with it isn't overwritten, even b
   expect editor.press(ctrl_s).contains("Not saved: ")
   _ = editor.press(ctrl_r)
   expect io.read("plan.json") == damaged and editor.maple() == ["BG1 Standard 8x4: DS01"]
+}
+
+test "a save ignores a gone node with no groups, and takes in a group that no plant has allowed" {
+  var editor = editor_with("DS01")
+  io.save("plan.json", `{"nodes": {"Nowhere": []}}`)
+  expect editor.press(ctrl_s).contains("Checked and saved.")
+  mine = (Text(maple), standard("BG1", "DS01"))
+  expect has_saved([mine])
+
+  theirs = each(standard("BG1", "DS99"), entry("BG1", "Standard 9x9", "DS01"))
+  write_plan([mine, (harbor, theirs)])
+  expect editor.press(ctrl_s).contains("Mend {harbor}, BG1 first")
+  expect editor.stranded(harbor) == [theirs] and has_saved([mine, (harbor, theirs)])
 }
 
 test "a group can be mended though the file also has a channel that only the new plant has" {
@@ -193,7 +214,7 @@ test "a group can be mended though the file also has a channel that only the new
   change_plant(plant => plant.retire_channel(maple, "DS02"))
 
   expect ours.press(ctrl_s).contains("Mend {maple}, BG1 first")
-  expect ours.press("\t{down}d{ctrl_s}").contains("Checked and saved.")
+  expect ours.press("{ctrl_g}{ctrl_t}ay{ctrl_s}").contains("Checked and saved.")
   expect describe(Driver().app.document.plan, harbor) == ["BG1 Standard 8x4: DS13"]
 }
 
@@ -204,7 +225,7 @@ test "a colleague's group that the plant no longer allows is taken in, and can b
 
   screen = ours.press(ctrl_s)
   expect screen.contains("Mend {harbor}, BG1 first") and screen.contains("› {maple}")
-  expect ours.press("{escape}{escape}harbor\r\r\td{ctrl_s}").contains("Checked and saved.")
+  expect ours.press("{ctrl_t}\rd{ctrl_s}").contains("Checked and saved.")
   expect describe(Driver().app.document.plan, harbor) == ["BG1 Standard 8x4: DS02"]
   expect Driver().maple() == ["BG1 Standard 8x4: DS01"]
 }
@@ -245,4 +266,46 @@ test "if the open node has gone, a box says so above the list of nodes" {
 
   screen = editor.press(ctrl_g)
   expect screen.count(" channels, ") == 3 and not screen.contains("N305")
+}
+
+test "case 5: a save that strands my group says so, and it's saved once the plant is put back" {
+  var editor = editor_on([(maple, standard("BG1", "DS01 DS02"))], _ => {})
+  _ = editor.press("maple\r\rds03\r")
+  before = io.read("plan.json")
+  change_plant(plant => plant.retire_channel(maple, "DS02"))
+  screen = editor.press(ctrl_s)
+  expect screen.contains("BG1 is stranded") and io.read("plan.json") == before
+  expect editor.press(escape) == screen
+
+  closed = editor.press(ctrl_g)
+  expect closed.contains("This node has no groups yet.") and closed.contains("1 to mend")
+  io.save("plant.json", sample_json)
+  expect editor.press(ctrl_s).contains("Checked and saved.")
+  expect has_saved([(maple, standard("BG1", "DS01 DS02 DS03"))])
+}
+
+test "case 6: a colleague's group that fits neither my plant nor the new one is mended here" {
+  var ours = editor_with("DS01")
+  change_plant(plant => plant.put_channel(harbor, "DS13", 555_000))
+  var theirs = Driver()
+  _ = theirs.press("harbor\rnstd\r\rds12\rds13\r{ctrl_s}")
+  change_plant(plant => plant.retire_channel(harbor, "DS13"))
+
+  _ = ours.press(ctrl_s)
+  expect has_saved([(harbor, standard("BG1", "DS12 DS13"))]) and ours.to_mend() == ["{harbor}, BG1"]
+  expect ours.press("{ctrl_t}ay{ctrl_s}").contains("Checked and saved.")
+  expect has_saved([(maple, standard("BG1", "DS01")), (harbor, standard("BG1", "DS12"))])
+}
+
+test "being stranded by a save is no edit, and the group is kept even if the plan file has gone" {
+  var editor = editor_on([(maple, standard("BG1", "DS01 DS02"))], _ => {})
+  change_plant(plant => plant.drop_node(maple))
+  if each(true, false) { io.remove("plan.json") }
+  screen = editor.press(ctrl_s)
+  expect screen.contains("1 to mend") and not screen.contains("[unsaved]")
+
+  io.save("plant.json", sample_json)
+  change_plant(plant => plant.put_channel(maple, "DS02", 651_000))
+  expect editor.press("{ctrl_s}maple\r").contains("too wide by 6 MHz")
+  expect editor.maple() == ["BG1 Standard 8x4: DS01 DS02"]
 }

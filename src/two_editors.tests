@@ -95,10 +95,6 @@ fn plant_in_file() -> Listing? {
   read_listing() catch _ { none }
 }
 
-fn any_group(groups: Groups, is_wanted: fn(Site, GroupEntry) -> Bool) -> Bool {
-  Site.all.any(site => groups[Int(site)].any(group => is_wanted(site, group)))
-}
-
 fn Seat.new() -> Seat {
   Seat { editor: Driver(), base: in_file(), plant: read_listing() }
 }
@@ -117,21 +113,24 @@ fn Seat.check_plant(self) {
   }
 }
 
-// Just the groups that the plant allows are on their nodes, and the list to mend has the others and
-// those that are too wide.
+// Names the groups that are stranded or too wide.
+fn Seat.to_mend(self, groups: Groups) -> List<Text> {
+  Site.all.flat_map(
+    site => groups[Int(site)]
+      .filter(
+        group => not @plant.allows(site.title, group) or @plant.is_too_wide(site.title, group)
+      )
+      .map(group => "{site.title}, {group.name}")
+  )
+}
+
+// Just the groups that the plant allows are on their nodes.
 fn Seat.check_list(self) {
   groups = on_screen(@editor)
-  var expected = List<Text>()
+  expect @editor.to_mend() == @to_mend(groups)
   for at, site in Site.all {
     expect placed(@editor, site) == groups[at].filter(group => @plant.allows(site.title, group))
-    for group in groups[at] {
-      if not @plant.allows(site.title, group) or @plant.is_too_wide(site.title, group) {
-        expected.push("{site.title}, {group.name}")
-      }
-    }
   }
-
-  expect @editor.to_mend() == expected
 }
 
 fn Seat.open_name(self) -> Text? {
@@ -197,14 +196,6 @@ fn Seat.check_load(edit self, mine: Groups, file: Groups) {
 
 fn Seat.check_save(edit self, mine: Groups, file: Groups) {
   plant = plant_in_file() else return @check_refused(mine, file, "Not saved: the plant file")
-  is_damaged = any_group(file, (site, group) => {
-    not (plant.allows(site.title, group)
-      or @plant.allows(site.title, group)
-      or @base[Int(site)].has(group))
-  })
-
-  if is_damaged { return @check_refused(mine, file, "Not saved: ") }
-
   disputed = Site.all.filter(site => {
     at = Int(site)
     mine[at] != @base[at] and file[at] != @base[at] and file[at] != mine[at]
@@ -218,38 +209,17 @@ fn Seat.check_save(edit self, mine: Groups, file: Groups) {
   }
 
   merged = List.filled_by(mine.size, at => if mine[at] == @base[at] { file[at] } else { mine[at] })
-  if any_group(merged, (site, group) => not plant.allows(site.title, group)) {
-    // The editor keeps its plant, and shows the node that's to be mended if that plant can.
-    named = @named_site(merged, (site, group) => not plant.allows(site.title, group))
-    var shown = copy mine
-    at = Int(named)
-    if mine[at] == @base[at] and file[at].all(group => @plant.allows(named.title, group)) {
-      (shown[at], @base[at]) = (file[at], file[at])
-    }
-
-    return @check_refused(shown, file, "Not saved. ")
-  }
-
   @plant = plant
-  if any_group(merged, (site, group) => plant.is_too_wide(site.title, group)) {
-    _ = @named_site(merged, (site, group) => plant.is_too_wide(site.title, group))
+  to_mend = @to_mend(merged)
+  if to_mend.first() is some(first) {
     @base = file
-    return @check_refused(merged, file, "Not saved. ")
+    expect @notice().contains(". {to_mend.size} group")
+    return @check_refused(merged, file, "Not saved. Mend {first} first: ")
   }
 
   @base = merged
   expect in_file() == @base and on_screen(@editor) == @base
   expect not @editor.app.document.has_unsaved_edits
-}
-
-// The notice has to name a group that's at fault. Returns that group's node.
-fn Seat.named_site(self, groups: Groups, is_at_fault: fn(Site, GroupEntry) -> Bool) -> Site {
-  named = Site.all.filter(site => groups[Int(site)].any(group => {
-    is_at_fault(site, group) and @notice().contains("Mend {site.title}, {group.name} first")
-  }))
-
-  expect named.size == 1
-  named[0]
 }
 
 fn Seat.press(edit self, keys: Str) {

@@ -183,7 +183,13 @@ test "no key that could be meant for something else replaces somebody else's gro
 }
 
 // What can make a box open unasked.
-type Surprise = their_groups | group_gone | channel_gone | node_gone_at_save | node_gone_at_load
+type Surprise =
+  | their_groups
+  | group_gone
+  | channel_gone
+  | node_gone_at_save
+  | node_gone_at_load
+  | stranded
 
 // Returns an editor that had North open, with a box that has just opened.
 fn surprised_editor(surprise: Surprise) -> Driver {
@@ -194,12 +200,14 @@ fn surprised_editor(surprise: Surprise) -> Driver {
     :their_groups | :group_gone => "north\rdy{ctrl_s}"
     :channel_gone => "north\r\r\td{ctrl_s}"
     :node_gone_at_save | :node_gone_at_load => "north\rdydy{ctrl_s}"
+    :stranded => ""
   })
 
   if surprise is :node_gone_at_save | :node_gone_at_load {
     change_plant(plant => plant.drop_node("North"))
   }
 
+  if surprise is :stranded { change_plant(plant => plant.retire_channel("North", "D")) }
   if surprise is :their_groups { ours.app.rename_group("BG0") }
   _ = ours.press(if surprise is :node_gone_at_load { ctrl_o } else { ctrl_s })
   expect ours.app.dialog is not none
