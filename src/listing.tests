@@ -46,6 +46,12 @@ pub fn Listing.reverse(edit self) {
   for edit node in @nodes { node.channels.reverse() }
 }
 
+pub fn Listing.has_node(self, name: Str) -> Bool { @nodes.any(node => node.name == name) }
+
+pub fn Listing.carries(self, node_name: Str, label: Str) -> Bool {
+  @nodes.any(node => node.name == node_name and node.channels.any(each => each.label == label))
+}
+
 fn Listing.modem(self, name: Str) -> read ListedModem? {
   @modems.first_where(modem => modem.name == name)
 }

@@ -2,7 +2,7 @@ import system { FakeDisk }
 import ./driver {
   Driver, ctrl_g, ctrl_o, ctrl_s, ctrl_t, down, editor_on, escape, says, write_plan,
 }
-import ./fixtures { harbor, maple, standard }
+import ./fixtures { entry, harbor, maple, standard }
 import ./listing { change_plant }
 
 with Fs, Disk, FileInfo, FileControl = FakeDisk.new()
@@ -113,4 +113,22 @@ test "a box says once that a save has stranded the selected row, which stays sel
   expect editor.press("{ctrl_s}dy").count("{harbor}, BG1 is stranded") == 1
   _ = editor.press("{ctrl_g}{ctrl_s}")
   expect editor.selection() == "{harbor}, BG1: the node doesn't carry DS02"
+}
+
+type Length = Int where 0 <= it <= 120
+
+test "the list and a group's labels show the whole of any name" (length: Length) {
+  name = "{"#".repeat(length)}$"
+  (node, group, way) = each(
+    (name, standard("BG1", ""), ""),
+    (maple, standard(name, "DS99"), ""),
+    (maple, entry("BG1", name, ""), ""),
+    (maple, standard("BG1", name), ""),
+    (maple, standard("BG1", name), "\r"),
+  )
+
+  var editor = editor_on([(node, group)], _ => {})
+  _ = editor.press("{ctrl_t}{way}")
+  row = editor.selection()
+  expect row.count("#") == length and row.contains("$") and not row.contains("…")
 }

@@ -5,7 +5,7 @@ import io
 import system { FakeDisk }
 import unicode
 import extra/tui { Event }
-import ./driver { Driver, ctrl_g, ctrl_o, ctrl_r, ctrl_s, escape }
+import ./driver { Driver, ctrl_g, ctrl_o, ctrl_r, ctrl_s, ctrl_t, escape }
 import ./fixtures { plant_json }
 import ./listing { Listing, change_plant, read_listing }
 import ./plan_file { GroupEntry }
@@ -25,6 +25,16 @@ table Edit       | keys: Str {
   rename         | "rx\r"
   retune         | "mlarge\r"
   delete         | "dy"
+}
+
+// These begin on a row of the list to mend.
+table Repair   | keys: Str {
+  remove_label | "\rd"
+  retune       | "msmall\r"
+  retune_all   | "Msmall\r"
+  move         | "nnorth\r"
+  delete       | "dy"
+  remove_gone  | "ay"
 }
 
 type PlantChange =
@@ -53,7 +63,15 @@ fn PlantChange.apply(self) {
   })
 }
 
-type Step = change(Site, Edit) | plant(PlantChange) | save | save_and_confirm | load | any_key(u8)
+type Step =
+  | change(Site, Edit)
+  | repair(Repair, is_last_row: Bool)
+  | plant(PlantChange)
+  | save
+  | save_and_confirm
+  | load
+  | any_key(u8)
+
 type Steps = List<(Bool, Step)> where it.size <= 24
 
 // Each node's groups, in the order of `Site.all`. Labels are sorted, since a channel may move.
@@ -173,7 +191,7 @@ fn Seat.send(edit self, event: Event) {
   @check_list()
   is_leaving = if was_in_list { event is :key(:enter, _) } else { event is :key(:escape, _) }
   if open_name is some(name) and not is_leaving {
-    has_gone = not @plant.nodes.any(node => node.name == name)
+    has_gone = not @plant.has_node(name)
     expect if has_gone {
       @open_name() is none and @editor.app.has_unasked_box()
     } else {
@@ -232,6 +250,7 @@ fn Seat.press(edit self, keys: Str) {
       '\x0f' => :key(:char('o'), :ctrl)
       '\x12' => :key(:char('r'), :ctrl)
       '\x13' => :key(:char('s'), :ctrl)
+      '\x14' => :key(:char('t'), :ctrl)
       '\x15' => :key(:char('u'), :ctrl)
       else => :key(:char(letter), :plain)
     })
@@ -244,11 +263,70 @@ fn Seat.close_dialog(edit self) {
   }
 }
 
+// Returns the groups that the repair should leave, if it's made on the row that has this name.
+fn Seat.repaired(self, groups: Groups, repair: Repair, row: Text) -> Groups {
+  all = Site.all.flat_map(site => groups[Int(site)].map(group => (site, group)))
+  (home, chosen) = all.first_where(((site, group)) => "{site.title}, {group.name}" == row)
+    else panic("it's listed")
+  is_name_taken = groups[Int(home)].any(
+    moved => groups[0].any(group => group.name.lower_ascii() == moved.name.lower_ascii())
+  )
+  if repair is :move and (@plant.has_node(home.title) or is_name_taken) { return groups }
+
+  var after: Groups = [[], []]
+  for (site, before) in all {
+    var group = copy before, target = site
+    is_chosen = site == home and before == chosen
+    if not @plant.allows(site.title, before) {
+      match repair {
+        :remove_label => if is_chosen and not group.channels.is_empty() {
+          _ = group.channels.remove(0)
+        }
+        :retune => if is_chosen { group.modem = "Small" }
+        :retune_all => if group.modem == chosen.modem { group.modem = "Small" }
+        :move => if site == home { target = :north }
+        :delete => if is_chosen { continue }
+        :remove_gone => if @plant.has_node(site.title) {
+          group.channels.retain(label => @plant.carries(site.title, label))
+        }
+      }
+    }
+
+    after[Int(target)].push(group)
+  }
+
+  after.map(listed => listed.sorted_by(group => unicode.name_key(group.name)))
+}
+
+fn Seat.repair(edit self, repair: Repair, is_last_row: Bool) {
+  @close_dialog()
+  @press(ctrl_t)
+  @send(:key(if is_last_row { :end } else { :home }, :plain))
+  mine = on_screen(@editor)
+  rows = @to_mend(mine)
+  row = (if is_last_row { rows.last() } else { rows.first() }) else return
+  is_only_wide =
+    Site.all.any(site => placed(@editor, site).any(group => "{site.title}, {group.name}" == row))
+  expected = if is_only_wide and repair is not :remove_gone {
+    copy mine
+  } else {
+    @repaired(mine, repair, row)
+  }
+
+  // If the first key is refused, the others aren't meant for the list.
+  @press(repair.keys[..1])
+  if @editor.app.dialog is not none or @editor.app.opened_group is not none {
+    @press(repair.keys[1..])
+  }
+
+  expect on_screen(@editor) == expected
+}
+
 fn Seat.take_step(edit self, step: Step) {
   match step {
     :plant(change) => change.apply()
     :change(site, change) => {
-      if not @plant.nodes.any(node => node.name == site.title) { return }
+      if not @plant.has_node(site.title) { return }
 
       @close_dialog()
       while @editor.app.is_list_open or @editor.app.node is not none { @press(escape) }
@@ -256,6 +334,7 @@ fn Seat.take_step(edit self, step: Step) {
       expect @open_name() == site.title
       @press(change.keys)
     }
+    :repair(repair, is_last_row) => @repair(repair, is_last_row)
     :save => {
       @close_dialog()
       @press(ctrl_s)
@@ -319,6 +398,31 @@ test "whenever the plant changes, a save goes by it, and the edits are kept" {
   ]
 
   turns.insert(each(0..turns.size), (0, :plant(each(PlantChange.all))))
+  for (at, step) in turns { seats[at].take_step(step) }
+}
+
+test "whatever the plant has broken, each mend does just its job, and meets a colleague's" {
+  set_time_limit(120s)
+  var seats = two_seats()
+  change: PlantChange = each(:move_away, :retire, :drop_node, :drop_model, :lower_limit)
+  turns: List<(Size, Step)> = [
+    (0, :change(:north, :add_channel)),
+    (0, :change(:north, :retune)),
+    (0, :change(:north, :new_group)),
+    (0, :change(:south, :add_channel)),
+    (0, :change(:south, :retune)),
+    (0, :change(:south, if each(true, false) { :rename } else { :new_group })),
+    (0, :save),
+    (0, :plant(change)),
+    (0, :save),
+    (1, :load),
+    (0, :repair(each(Repair.all), false)),
+    (1, :repair(:delete, true)),
+    (1, :repair(:delete, true)),
+    (1, :save),
+    (0, :save_and_confirm),
+  ]
+
   for (at, step) in turns { seats[at].take_step(step) }
 }
 
