@@ -203,7 +203,8 @@ fn check_groups(entries: [GroupEntry]) {
 fn first_repeat(labels: [Text]) -> Text? {
   claim (result is none) == has_no_repeats(labels)
 
-  var seen = Set<Text>()
+  var seen = Set<Str>()
+  seen.reserve(labels.size)
   for label in labels {
     if not seen.add(label) { return label }
   }

@@ -12,6 +12,7 @@ const sample_plant: [u8] = embed "../examples/plant.json"
 
 const ctrl_q = "\x11"
 const ctrl_s = "\x13"
+const ctrl_t = "\x14"
 
 // Plays the program's output on `screen`, which is a terminal emulator, until that shows `text`.
 fn wait_for(terminal: net.Conn, edit screen: tui.Pane, text: Str) {
@@ -21,13 +22,13 @@ fn wait_for(terminal: net.Conn, edit screen: tui.Pane, text: Str) {
   }
 }
 
-// Runs the editor on plant.json and plan.json. Each step has some keys, and what they should show.
-// `later_plant` replaces the plant file once the editor has started.
-fn edit_plan(steps: [(Str, Str)], later_plant: Str? = none) {
+// Starts the editor on plant.json and plan.json.
+fn start_editor() -> exec.Child {
   program = settings.program("PROGRAM") else panic("PROGRAM isn't set")
   options = exec.Start {
     input: :terminal,
     output: :terminal,
+    error: :terminal,
     rows: 24,
     columns: 80,
     input_permit: exec.any_input(),
@@ -35,6 +36,13 @@ fn edit_plan(steps: [(Str, Str)], later_plant: Str? = none) {
 
   :started(child) =
     exec.start("{program} plant.json plan.json", options) else panic("it didn't start")
+  child
+}
+
+// Runs the editor. Each step has some keys, and what they should show.
+// `later_plant` replaces the plant file once the editor has started.
+fn edit_plan(steps: [(Str, Str)], later_plant: Str? = none) {
+  child = start_editor()
   terminal = Exec.stream(child, :input) else panic("it has no terminal")
   var screen = tui.Pane.new(80, 24, 0)
   wait_for(terminal, edit screen, "Pick a node")
@@ -114,9 +122,50 @@ fn large_plant() {
     later_plant: plant.replace("819000", "820000"),
   )
   check_saved(large_plan(32))
+
+  // The modem model goes, which strands every group.
+  io.save("plant.json", plant.replace("M32", "N32"))
+  edit_plan([
+    (ctrl_t, "8,000 to mend"),
+    ("M", "8,000 groups of M32"),
+    ("\r", "Nothing to mend."),
+    (ctrl_s, "Checked and saved."),
+  ])
+  check_saved(large_plan(32).replace("M32", "N32"))
+}
+
+// Every node has one group, with these labels.
+fn plan_of(labels: Str) -> Text {
+  group = "\{\"name\":\"BG1\",\"modem\":\"M8\",\"channels\":[{labels}]}"
+  nodes = List.filled_by(node_count, node => "\"Node {node + 1}\":[{group}]")
+  "\{\"nodes\":\{{nodes.join(",")}}}"
+}
+
+// DS02 has been retired on every node.
+fn retired_everywhere() {
+  lineup = `{"label":"DS01","center_khz":555000,"width_khz":6000}`
+  nodes = List.filled_by(node_count, n => "\{\"name\":\"Node {n + 1}\",\"channels\":[{lineup}]}")
+  modem = `{"name":"M8","window_khz":96000,"max_channels":8}`
+  io.save("plant.json", "\{\"modems\":[{modem}],\"nodes\":[{nodes.join(",")}]}")
+  plan = plan_of(`"DS01","DS02"`)
+  io.save("plan.json", plan)
+  edit_plan([
+    ("", "2,000 to mend"),
+    ("{ctrl_t}a", "2,000 channels in 2,000 groups"),
+    ("y{ctrl_s}", "Checked and saved."),
+  ])
+  check_saved(plan_of(`"DS01"`))
+
+  io.save("plan.json", plan.replace(`]}],"Node 1501"`, `,"DS02"]}],"Node 1501"`))
+  child = start_editor()
+  terminal = Exec.stream(child, :input) else panic("it has no terminal")
+  var screen = tui.Pane.new(80, 24, 0)
+  wait_for(terminal, edit screen, "can't load the plan: node Node 1500, group BG1: can't add DS02")
+  if not exec.wait_for_end(child) is :exited(1) { panic("it didn't exit with 1") }
 }
 
 fn main() {
   readme_example()
   large_plant()
+  retired_everywhere()
 }
