@@ -13,7 +13,7 @@ import ./view { node_summary }
 
 pub fn show(edit app: App) {
   claim if App.save never called and App.load never called {
-    app.has_kept_to_node(old app) and app.node == old app.node
+    app.node == old app.node and (old app.is_list_open or app.has_kept_to_node(old app))
   }
 
   dialog = app.dialog else return
@@ -133,6 +133,8 @@ fn remodel_title(app: App, is_for_all: Bool) -> Text {
 }
 
 fn remodel(edit app: App) {
+  claim app.node == old app.node and (old app.is_list_open or app.has_kept_to_node(old app))
+
   if edit app.dialog is some(:remodel(picker, is_for_all))
       and pick_modem(app.document.plan, edit picker, none) is some(modem) {
     app.remodel(modem, is_for_all)
@@ -150,6 +152,8 @@ fn rename(edit app: App) {
 const picker_rows = 10
 
 fn move_groups(edit app: App) {
+  claim app.node == old app.node and (old app.is_list_open or app.has_kept_to_node(old app))
+
   ui.text("{app.mended_group().node} has gone. Pick a node for all of its groups.")
   if edit app.dialog is some(:move_groups(picker))
       and pick_node(app.document.plan, edit picker) is some(node) {

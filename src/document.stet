@@ -136,8 +136,10 @@ pub fn Document.change<E>(edit self, apply: fn(edit Plan) fails E) {
   @has_unsaved_edits = true
 }
 
+// A mend is an edit like any other, to each node whose groups it changes.
 pub fn Document.mend(edit self, mend: Mend) {
   claim if succeeds { @has_unsaved_edits } else { identical(self, old self) }
+  claim if succeeds and mend.apply(old @plan) returns mended { identical(@plan.value, mended) }
 
   @set_plan(mend.apply(@plan))
   @has_unsaved_edits = true

@@ -33,11 +33,15 @@ pub fn GroupName.entry(self, plan: Plan) -> GroupEntry? {
 pub fn groups_to_mend(plan: Plan) -> List<GroupName> {
   claim result.is_empty() == plan.can_be_saved()
 
-  var names = plan.too_wide_groups().map(id => GroupName.of(plan, id))
+  too_wide = plan.too_wide_groups()
+  prove if too_wide.first() is some(id) { not plan.is_captured(id) } else { plan.is_all_captured() }
+  var names = too_wide.map(id => GroupName.of(plan, id))
   for node, entries in plan.stranded.nodes {
-    for entry in entries {
-      names.push(GroupName { node, group: unicode.trim(entry.name) })
-    }
+    invariant names.is_empty()
+      == (plan.is_all_captured()
+        and every each: Text { _rest.has(each) or plan.stranded.groups_at(each).is_empty() })
+
+    names.append(entries.map(entry => GroupName { node, group: unicode.trim(entry.name) }))
   }
 
   names.sorted_by(

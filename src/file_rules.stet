@@ -56,6 +56,14 @@ pub spec fn are_all_stranded(plant: Plant, file: PlanFile) -> Bool {
   }
 }
 
+pub spec fn share_no_name(a: [GroupEntry], b: [GroupEntry]) -> Bool {
+  every one in a {
+    every other in b {
+      not is_same_name(unicode.trim(one.name), unicode.trim(other.name))
+    }
+  }
+}
+
 // The file keeps every rule but the window's.
 pub spec fn is_valid_file(plant: Plant, file: PlanFile) -> Bool {
   every name, entries in file.nodes {
@@ -101,6 +109,10 @@ pub spec fn is_file_for_placed(plan: Plan, file: PlanFile) -> Bool {
     }
 }
 
+pub spec fn has_none_stranded(plan: Plan) -> Bool {
+  every node: Text { plan.stranded.groups_at(node).is_empty() }
+}
+
 // The plan has a group for this entry, either stranded or placed on the node.
 pub spec fn has_group(plan: Plan, name: Text, entry: GroupEntry) -> Bool {
   plan.stranded.groups_at(name).has(entry)
@@ -126,6 +138,19 @@ pub spec fn has_listed_groups(plan: Plan, file: PlanFile, name: Text) -> Bool {
 
 pub spec fn is_file_for(plan: Plan, file: PlanFile) -> Bool {
   every name: Text { has_listed_groups(plan, file, name) }
+}
+
+// The `whole` file has just the groups of the two others.
+pub spec fn is_made_of(whole: PlanFile, a: PlanFile, b: PlanFile) -> Bool {
+  every node: Text {
+    are_made_of(whole.groups_at(node), a.groups_at(node), b.groups_at(node))
+  }
+}
+
+pub spec fn are_made_of(whole: [GroupEntry], a: [GroupEntry], b: [GroupEntry]) -> Bool {
+  (every entry in whole { a.has(entry) or b.has(entry) })
+    and (every entry in a { whole.has(entry) })
+    and (every entry in b { whole.has(entry) })
 }
 
 pub spec fn is_text_for(plan: Plan, text: [u8]) -> Bool {
@@ -167,12 +192,14 @@ pub spec fn is_safe_text(plant: Plant, text: [u8]) -> Bool {
 pub spec fn are_groups_in(a: Plan, b: Plan) -> Bool {
   every node: Id<Node> {
     every id: Id<Group> {
-      if a.is_on(node, id) {
-        any twin: Id<Group> {
-          b.is_on(node, twin) and are_alike(a.group(id), b.group(twin))
-        }
-      }
+      if a.is_on(node, id) { has_twin(b, node, a.group(id)) }
     }
+  }
+}
+
+pub spec fn has_twin(plan: Plan, node: Id<Node>, group: Group) -> Bool {
+  any twin: Id<Group> {
+    plan.is_on(node, twin) and are_alike(group, plan.group(twin))
   }
 }
 

@@ -1,7 +1,7 @@
 // The bonding groups of every node, and the edits that can be made to them.
 import idmap { Groups, Id, IdMap }
 import unicode
-import ./file_rules { are_all_stranded, is_well_formed }
+import ./file_rules { are_all_stranded, has_none_stranded, is_well_formed }
 import ./plan_file { PlanFile }
 import ./plant { Channel, ChannelLimit, Modem, Name, Node, Plant }
 import ./rules { are_captured, are_carried, has_no_repeats, is_same_name, is_within_limit }
@@ -334,9 +334,7 @@ pub spec fn Plan.is_all_captured(self) -> Bool {
 }
 
 // No group is stranded or too wide.
-pub spec fn Plan.can_be_saved(self) -> Bool {
-  @is_all_captured() and every node: Text { @stranded.groups_at(node).is_empty() }
-}
+pub spec fn Plan.can_be_saved(self) -> Bool { @is_all_captured() and has_none_stranded(self) }
 
 // Returns why the group can't be saved, or none if it can. The window is the only rule that a
 // placed group can break.

@@ -1,11 +1,14 @@
 // The plan as its JSON file has it. Ids only last as long as one plant, so the file goes by names.
+part plan_file_proofs
+
 import idmap { Id }
 import json { Json }
 import unicode
 import ./file_rules {
-  are_entries_for, are_groups_in, are_same_entries, are_valid_entries, is_entry_for, is_file_for,
-  is_file_for_placed, is_safe_text, is_stranded, is_well_formed, are_well_formed, is_same_entry,
-  is_text_for, is_valid_entry, is_valid_file, keeps_every_rule,
+  are_all_stranded, are_entries_for, are_made_of, has_listed_groups, is_made_of, share_no_name,
+  are_groups_in, has_none_stranded, has_twin, are_same_entries, are_valid_entries, is_entry_for,
+  is_file_for, is_file_for_placed, is_safe_text, is_stranded, is_well_formed, are_well_formed,
+  is_same_entry, is_text_for, is_valid_entry, is_valid_file, keeps_every_rule,
 }
 import ./plan { Group, Plan, Refusal }
 import ./plant { Node, Plant }
@@ -22,6 +25,8 @@ pub data BadPlan { reason: Text }
 pub fn PlanFile.new() -> PlanFile { PlanFile { nodes: Map() } }
 
 pub fn PlanFile.groups_at(self, node: Text) -> [GroupEntry] {
+  claim if @nodes.has(node) { result == @nodes[node] } else { result.is_empty() }
+
   if @nodes.get(node) is some(entries) { entries[..] } else { [] }
 }
 
@@ -35,40 +40,46 @@ pub fn decode(source: [u8]) -> PlanFile {
 pub fn encode(plan: Plan) -> Text {
   proved require plan.can_be_saved()
   claim is_text_for(plan, result.bytes) and is_safe_text(plan.plant, result.bytes)
+  claim if PlanFile.of_placed(plan) returns written {
+    json.means_as_saved(json.unmarked(result.bytes), written)
+  }
 
-  json.pretty(json.encode(PlanFile.of_placed(plan))) + "\n"
+  file = PlanFile.of_placed(plan)
+  proof placed_and_stranded(plan, file, file)
+  json.pretty(json.encode(file)) + "\n"
 }
 
 // What's saved can always be loaded, and gives the same groups.
 pub proof fn saved_plan_loads(plan: Plan) {
   require plan.can_be_saved()
-  claim if encode(plan) returns text {
-    decode(text.bytes).to_plan(plan.plant) returns loaded
-      and are_groups_in(plan, loaded)
-      and are_groups_in(loaded, plan)
+  claim if encode(plan) returns text { decode(text.bytes) succeeds }
+  claim if encode(plan) returns text and decode(text.bytes) returns file {
+    is_well_formed(file)  // which is exactly when `to_plan` succeeds
   }
 
-  if encode(plan) returns text {
-    prove decode(text.bytes) succeeds
-    file = decode(text.bytes)
-    prove is_valid_file(plan.plant, file)
-    prove is_file_for(plan, file)
-    loaded = file.to_plan(plan.plant)
-    one_file_one_plan(file, plan, loaded)
-    one_file_one_plan(file, loaded, plan)
+  claim if encode(plan) returns text
+      and decode(text.bytes) returns file
+      and file.to_plan(plan.plant) returns loaded {
+    are_groups_in(plan, loaded) and are_groups_in(loaded, plan) and has_none_stranded(loaded)
   }
-}
 
-proof fn one_file_one_plan(file: PlanFile, a: Plan, b: Plan) {
-  require identical(a.plant, b.plant), is_file_for(a, file), is_file_for(b, file)
-  claim are_groups_in(a, b)
+  if encode(plan) returns text and decode(text.bytes) returns file {
+    prove PlanFile.of_placed(plan) returns _
+    if PlanFile.of_placed(plan) returns written {
+      prove file == written
+      same_groups(plan, written, file)
+      if file.to_plan(plan.plant) returns loaded { loads_again(plan, file, loaded) }
+    }
+  }
 }
 
 pub fn PlanFile.of_plan(plan: Plan) -> PlanFile {
   claim is_file_for(plan, result)
 
   var file = PlanFile.of_placed(plan)
+  spec placed = file
   file.add_all(plan.stranded)
+  proof placed_and_stranded(plan, placed, file)
   file
 }
 
@@ -81,12 +92,17 @@ pub fn PlanFile.add(edit self, node: Text, take entry: GroupEntry) {
   @nodes.get_or_insert(node, []).push(entry)
 }
 
-fn PlanFile.add_all(edit self, other: PlanFile) {
-  claim every node: Text {
-    @groups_at(node) == (old self).groups_at(node) + other.groups_at(node)
-  }
+pub fn PlanFile.add_all(edit self, other: PlanFile) {
+  claim is_made_of(self, old self, other)
 
-  for node, entries in other.nodes { @nodes.get_or_insert(node, []).extend(entries) }
+  for node, entries in other.nodes {
+    invariant every each: Text {
+      @groups_at(each)
+        == (old self).groups_at(each) + if _rest.has(each) { [] } else { other.groups_at(each) }
+    }
+
+    @nodes.get_or_insert(node, []).extend(entries)
+  }
 }
 
 // Plans with the same groups give the same file, in whatever order they were put together.
@@ -221,14 +237,66 @@ fn GroupEntry.fits(self, plant: Plant, node_name: Text) -> Bool {
     and @channels.all(label => plant.find_channel(node, label) is not none)
 }
 
+// The groups of one node have been split into those that can be placed and those that are stranded.
+spec fn is_split(
+  plant: Plant,
+  node: Text,
+  whole: [GroupEntry],
+  fitting: [GroupEntry],
+  stranded: [GroupEntry],
+) -> Bool {
+  are_made_of(whole, fitting, stranded)
+    and are_well_formed(fitting)
+    and are_well_formed(stranded)
+    and share_no_name(fitting, stranded)
+    and (every entry in fitting { not is_stranded(plant, node, entry) })
+    and (every entry in stranded { is_stranded(plant, node, entry) })
+}
+
+fn split_groups(
+  plant: Plant,
+  node: Text,
+  entries: [GroupEntry],
+) -> (List<GroupEntry>, List<GroupEntry>) {
+  proved require are_well_formed(entries)
+  claim is_split(plant, node, entries, result.0, result.1)
+
+  var fitting = List<GroupEntry>(), stranded = List<GroupEntry>()
+  for at, entry in entries {
+    invariant is_split(plant, node, entries[..at], fitting, stranded)
+
+    prove share_no_name(entries[..at], [entry])
+    prove share_no_name(fitting, [entry]) and share_no_name(stranded, [entry])
+    if entry.fits(plant, node) { fitting.push(entry) } else { stranded.push(entry) }
+  }
+
+  (fitting, stranded)
+}
+
 // Returns the groups that can be placed on their nodes, and the ones that are stranded.
 fn PlanFile.split(self, plant: Plant) -> (PlanFile, PlanFile) {
+  proved require is_well_formed(self)
+  claim every node: Text {
+    is_split(plant, node, @groups_at(node), result.0.groups_at(node), result.1.groups_at(node))
+  }
+
+  claim every _, entries in result.0.nodes { not entries.is_empty() }
+
   var fitting = PlanFile.new(), stranded = PlanFile.new()
   for node, entries in @nodes {
-    for entry in entries {
-      edit part = if entry.fits(plant, node) { fitting } else { stranded }
-      part.add(node, entry)
+    invariant every each: Text {
+      if _rest.has(each) {
+        not fitting.nodes.has(each) and not stranded.nodes.has(each)
+      } else {
+        is_split(plant, each, @groups_at(each), fitting.groups_at(each), stranded.groups_at(each))
+      }
     }
+
+    invariant every _, listed in fitting.nodes { not listed.is_empty() }
+
+    (to_place, to_set_aside) = split_groups(plant, node, entries)
+    if not to_place.is_empty() { fitting.nodes[node] = to_place }
+    if not to_set_aside.is_empty() { stranded.nodes[node] = to_set_aside }
   }
 
   (fitting, stranded)
@@ -239,18 +307,38 @@ fn PlanFile.split(self, plant: Plant) -> (PlanFile, PlanFile) {
 pub fn PlanFile.to_plan(self, plant: Frozen<Plant>) -> Plan {
   claim succeeds == is_well_formed(self)
   claim if succeeds { identical(result.plant, plant) and is_file_for(result, self) }
+  claim if succeeds {
+    every node: Text {
+      every entry in @groups_at(node) {
+        result.stranded.groups_at(node).has(entry) == is_stranded(plant, node, entry)
+      }
+    }
+  }
 
   @check()
   (fitting, stranded) = @split(plant)
-  fitting.place(plant, stranded)
+  prove every name, entries in fitting.nodes {
+    plant.find_node(name) is some(node) and are_valid_entries(plant, node, entries)
+  } by {
+    prove is_split(plant, name, @groups_at(name), entries, stranded.groups_at(name))
+    prove not is_stranded(plant, name, entries[0])
+  }
+
+  plan = fitting.place(plant, stranded)
+  proof placed_and_stranded(plan, fitting, self)
+  plan
 }
 
 fn PlanFile.place(self, plant: Frozen<Plant>, take stranded: PlanFile) -> Plan {
-  claim identical(result.plant, plant) and is_file_for_placed(result, self)
+  proved require is_valid_file(plant, self)
+  proved require is_well_formed(stranded) and are_all_stranded(plant, stranded)
+  proved require every node: Text { share_no_name(@groups_at(node), stranded.groups_at(node)) }
+  claim identical(result.plant, plant) and identical(result.stranded.value, old stranded)
+  claim is_file_for_placed(result, self)
 
   var plan = Plan.new(plant, stranded)
   for name, entries in @nodes {
-    invariant identical(plan.plant, plant)
+    invariant identical(plan.plant, plant) and identical(plan.stranded.value, old stranded)
     invariant every done, groups in @nodes {
       if not _rest.has(done) {
         plant.find_node(done) is some(each) and are_entries_for(plan, each, groups)
