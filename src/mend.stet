@@ -166,10 +166,7 @@ pub fn Mend.apply(self, plan: Plan) -> Plan {
       @is_for(plan.plant, node, entry) or mended.stranded.groups_at(node).has(entry)
     }
   } by {
-    if not @is_for(plan.plant, node, entry) {
-      prove outcomes.groups_at(node).has(entry)
-      prove groups.groups_at(node).has(entry)
-    }
+    if not @is_for(plan.plant, node, entry) { prove outcomes.groups_at(node).has(entry) }
   }
 
   mended

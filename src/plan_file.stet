@@ -265,7 +265,6 @@ fn split_groups(
   for at, entry in entries {
     invariant is_split(plant, node, entries[..at], fitting, stranded)
 
-    prove share_no_name(entries[..at], [entry])
     prove share_no_name(fitting, [entry]) and share_no_name(stranded, [entry])
     if entry.fits(plant, node) { fitting.push(entry) } else { stranded.push(entry) }
   }
@@ -317,13 +316,6 @@ pub fn PlanFile.to_plan(self, plant: Frozen<Plant>) -> Plan {
 
   @check()
   (fitting, stranded) = @split(plant)
-  prove every name, entries in fitting.nodes {
-    plant.find_node(name) is some(node) and are_valid_entries(plant, node, entries)
-  } by {
-    prove is_split(plant, name, @groups_at(name), entries, stranded.groups_at(name))
-    prove not is_stranded(plant, name, entries[0])
-  }
-
   plan = fitting.place(plant, stranded)
   proof placed_and_stranded(plan, fitting, self)
   plan
@@ -389,14 +381,7 @@ fn restore_group(edit plan: Plan, node: Id<Node>, entry: GroupEntry) -> Id<Group
 
   modem = plan.plant.find_modem(entry.modem) else panic("the plant has the model")
   id = plan.add_group(node, entry.name, modem) catch _ { panic("the name is free") }
-  for at, label in entry.channels {
-    invariant plan.is_on(node, id) and plan.differs_only_in(old plan, id)
-    invariant plan.group(id).name == unicode.trim(entry.name) and plan.group(id).modem == modem
-    invariant plan.group(id).channels.size == at
-    invariant every i in 0..at {
-      plan.plant.find_channel(node, entry.channels[i]) == plan.group(id).channels[i]
-    }
-
+  for label in entry.channels {
     channel = plan.plant.find_channel(node, label) else panic("the node carries it")
     plan.restore_channel(id, channel) catch _ { panic("the group has room for it") }
   }

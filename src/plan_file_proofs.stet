@@ -19,10 +19,7 @@ proof fn loads_again(plan: Plan, file: PlanFile, loaded: Plan) {
   require has_none_stranded(plan), strands_nothing(plan.plant, file)
   claim are_groups_in(plan, loaded) and are_groups_in(loaded, plan) and has_none_stranded(loaded)
 
-  prove every node: Text { loaded.stranded.groups_at(node).is_empty() } by {
-    none_stranded(loaded, file, node)
-  }
-
+  // The same argument goes both ways.
   one_file_one_plan(file, plan, loaded)
   one_file_one_plan(file, loaded, plan)
 }
@@ -56,21 +53,7 @@ proof fn valid_file_strands_nothing(plant: Plant, file: PlanFile) {
   claim is_well_formed(file) and strands_nothing(plant, file)
 }
 
-proof fn none_stranded(plan: Plan, file: PlanFile, node: Text) {
-  require has_listed_groups(plan, file, node)
-  require every entry in file.groups_at(node) { not is_stranded(plan.plant, node, entry) }
-  claim plan.stranded.groups_at(node).is_empty()
-
-  if plan.stranded.groups_at(node).first() is some(entry) {
-    prove is_stranded(plan.plant, node, entry)
-  }
-}
-
 proof fn placed_and_stranded(plan: Plan, placed: PlanFile, whole: PlanFile) {
   require is_file_for_placed(plan, placed), is_made_of(whole, placed, plan.stranded)
   claim is_file_for(plan, whole)
-
-  prove every name: Text { has_listed_groups(plan, whole, name) } by {
-    prove are_made_of(whole.groups_at(name), placed.groups_at(name), plan.stranded.groups_at(name))
-  }
 }
