@@ -45,15 +45,16 @@ fn group_list(edit app: App) {
 
   if app.listed_group() is none { return }
 
-  if ui.is_pressed(:char('m'), help: "modem") { app.ask_to_mend(:remodel(Picker {}, false)) }
-  if ui.is_pressed(:char('M'), help: "for all") { app.ask_to_mend(:remodel(Picker {}, true)) }
-  if ui.is_pressed(:char('n'), help: "node") { app.ask_to_move() }
-  if ui.is_pressed(:char('d'), help: "delete") { app.ask_to_mend(:delete_stranded) }
-  if ui.is_pressed(:char('a'), help: "remove gone") { app.ask_to_remove_gone() }
   if ui.is_pressed(:enter, help: "open") {
     app.open_listed_group()
     if not app.is_list_open { ui.focus("groups") }
   }
+
+  if ui.is_pressed(:char('m'), help: "modem") { app.ask_to_mend(:remodel(Picker {}, false)) }
+  if ui.is_pressed(:char('M'), help: "all") { app.ask_to_mend(:remodel(Picker {}, true)) }
+  if ui.is_pressed(:char('n'), help: "node") { app.ask_to_move() }
+  if ui.is_pressed(:char('d'), help: "delete") { app.ask_to_mend(:delete_stranded) }
+  if ui.is_pressed(:char('a'), help: "remove gone") { app.ask_to_remove_gone() }
 }
 
 // A row has the whole width to wrap in, since a group may have a great many reasons.

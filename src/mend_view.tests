@@ -132,3 +132,18 @@ test "the list and a group's labels show the whole of any name" (length: Length)
   row = editor.selection()
   expect row.count("#") == length and row.contains("$") and not row.contains("…")
 }
+
+test "the list of nodes counts a node's stranded groups, even beside a long name" {
+  name = "N101 {"#".repeat(40)}"
+  var editor = editor_on(
+    [
+      (name, standard("BG1", "DS01 DS24")),
+      (name, standard("BG2", "DS99")),
+      (name, standard("BG3", "DS99")),
+    ],
+    plant => plant.rename_node(maple, name),
+  )
+
+  row = editor.selection()
+  expect row.contains("25 channels, 1 group, 1 too wide, 2") and row.ends_with("stranded")
+}

@@ -48,7 +48,7 @@ pub fn Picker.show(
         ui.styled_text(runs_of(frequency_pieces), wraps: false, align: :right)
       } else {
         shown = remark(at)
-        ui.label(shown.text, style: shown.style)
+        ui.text(shown.text, style: shown.style)
       }
     },
   )
