@@ -74,6 +74,7 @@
   is in the order of node names and then group names, ignoring case. No node is open while it's shown.
 - A stranded group's reasons include its span, if the channels that are left are too wide. If its
   node has gone, its labels don't count as gone. They're listed in the order of their spelling.
+- A group's list of labels isn't a dialog, so Ctrl-S and Ctrl-O work there, and Ctrl-T goes back.
 - `m`, `M`, `n` and `d` are refused on a group that's only too wide. A refused `n` closes its dialog.
 - `a` counts a channel once for each group that loses it, and doesn't ask if there are none.
 - After a mend the same group stays selected if it's still listed, and otherwise the same row.

@@ -23,9 +23,27 @@ channels. Then `ofdm` and Enter is refused as too far away. Ctrl-S saves, and Ct
 | A node's groups | `n` new, `r` rename, `m` change the modem model, `d` delete, Enter to add channels |
 | A group's channels, after Tab | `d` or Delete removes one |
 | Everywhere | Escape goes back or cancels, Ctrl-Q quits |
-| Outside a dialog | Ctrl-S saves, Ctrl-O loads the plant and the plan again |
+| Outside a dialog | Ctrl-S saves, Ctrl-O loads the plant and the plan again, Ctrl-T lists the groups to mend |
 | In a box that a save or a load opened unasked | Ctrl-G closes it, and Escape doesn't |
 | When a colleague has saved a node that you edited | Ctrl-R replaces their groups with yours |
+
+## When the plant changes
+
+A group is *stranded* if its node, its modem model or one of its channels has gone, or if it has more
+channels than its model allows. It's set aside with its name, model and labels, and rejoins its node
+once the plant or a mend leaves no reason for that. Nothing is saved while any group is stranded or
+too wide. Every screen then says how many there are, and Ctrl-T lists them with their reasons.
+
+| In that list | What it does |
+|-|-|
+| Enter | Lists a stranded group's labels, where `d` removes one, or opens the node of a group that's only too wide |
+| `m` | Gives a stranded group another modem model |
+| `M` | Does that for every stranded group of the same model |
+| `n` | Moves all the groups of a node that has gone to another node, as after a change of name |
+| `d` | Deletes a stranded group, after `y` |
+| `a` | Removes every gone channel from every stranded group whose node is still there, after `y` |
+
+A mend is an unsaved edit like any other.
 
 ## The files
 
@@ -46,8 +64,11 @@ A plan file refers to the plant by names and labels:
 
 - The plant has just the modem models and channels that its file lists, with the file's own windows,
   limits, centers and widths. A span is worked out from those.
-- No group, whether it was edited or loaded, holds a channel twice, more channels than its modem
-  allows, or a channel that its node doesn't carry. No two groups of a node have the same name.
+- No group on a node, whether it was edited, mended or loaded, holds more channels than its modem
+  allows, or a channel that its node doesn't carry. A group is only stranded if it would break one of
+  those rules, or its node or its model has gone.
+- No group holds a channel twice, and no two groups of a node have the same name, even if they're
+  stranded.
 - Adding a channel or changing a modem model is refused exactly when the group would break one of
   those rules or be wider than the window, with edges rounded outward to whole kilohertz. A refusal
   changes nothing.
@@ -55,27 +76,32 @@ A plan file refers to the plant by names and labels:
   save read it, every group in the JSON that's written keeps those rules and fits its window.
 - After a save or a load that succeeds, the editor has the plant that it has just read. A load that's
   refused changes nothing in the plant or the groups, and nor does a save that can't read the plant.
-  A save that asks for a group to be mended, for a rule other than the window's, keeps the old plant.
+- A save only asks for a mend if a group is stranded or too wide in the plant that it has just read,
+  and it writes nothing while one is.
 - A save that succeeds has written just the groups that the editor then holds. That text can always
   be loaded with the same plant, and gives the same groups.
-- Loading gives just the groups and channels that the file lists. Once its JSON has been read, a file
-  is refused exactly when it names something that the plant lacks, has a blank group name, or breaks
-  a rule other than the window's.
-- Unless it saves or loads, a key changes no groups but those of the node that's open. An edit never
-  changes which node that is. After a save or a load, it's the node of the same name, or none if the
-  plant has no such node.
+- Loading gives just the groups and channels that the file lists, on their nodes or stranded. Once
+  its JSON has been read, a file is refused exactly when it has a blank or repeated group name, or a
+  label twice in a group.
+- Outside the list to mend, a key that doesn't save or load changes no stranded group, and no groups
+  but those of the node that's open. An edit never changes which node that is. After a save or a
+  load, it's the node of the same name, or none if the plant has no such node.
+- A mend leaves every group that isn't stranded as it was, and every stranded group that it isn't
+  for. In the others it changes just the label, the model or the node that it's about. It adds no
+  group, and only a delete loses one. A mend that's refused changes nothing.
 - A save that succeeds keeps each node whose groups differ from the editor's record of the file, and
   gives every other node what the file had, unless the file has gone or a failed save of its own put
   that there. The merge stops exactly when both sides have changed a node in different ways.
 - A save that fails keeps those edited nodes too, whatever plant it has taken in. Each other node has
-  either the groups that it had or the file's, with the same names, models and labels.
-- A save only replaces a file that can be loaded with the new plant, leaving aside groups that the
-  editor's own plant allows or that are in its record of the file.
-- An edit marks the plan as unsaved, and a save that fails leaves that mark as it was.
+  either the groups that it had or the file's, with the same names, models and labels. That
+  includes the stranded ones.
+- A save only replaces a file that can be loaded.
+- An edit or a mend marks the plan as unsaved, and a save that fails leaves that mark as it was.
 
 The proofs take Stet's libraries as given, and say nothing of a call that panics or runs out of
 memory. A panic while a key is handled puts the editor back as it was before that key. That a group
-is selected when one is edited is checked at run time, in that way.
+is selected when one is edited or mended, and that a mend or a merge repeats no name, are checked at
+run time, in that way.
 
 ## What's only tested
 
@@ -83,12 +109,15 @@ is selected when one is edited is checked at run time, in that way.
   the right group, and that the two files on the command line are the ones that are used.
 - Which key does what, including which keys save and load, and which of the open node's groups is
   edited. The ranking, the highlighting and the rest of the screen.
-- That the selection stays through a save or a load, that a box says if the node has gone, and that
-  no everyday key replaces a colleague's groups, or does anything in a box that opened unasked.
+- The rows of the list to mend, their order, their reasons and the counts. Which mend each key makes,
+  that keys in the list change nothing else, and that `n` is refused just when it should be.
+- That the selection stays through a save or a load, that a box says if it has gone or is stranded,
+  and that no everyday key replaces a colleague's groups, or does anything in a box that opened
+  unasked.
 - That the editor's record of the file is kept up to date, and that a save asks when the merge stops.
-  Two editors on one file are compared with a plain model, under random keys and changes to the
-  plant.
+  Two editors on one file are compared with a plain model, under random keys, mends and changes to
+  the plant.
 - That the disk keeps what a save wrote. One save is tested against kills, power losses and a failing
   disk. Two at once are tested against each single disk fault that the simulator has, and with one
   of them stalled at each of its file operations.
-- The built program, on 2,000 nodes of 158 channels each.
+- The built program, on 2,000 nodes of 158 channels each, and with 8,000 groups to mend.
