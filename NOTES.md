@@ -1,9 +1,7 @@
 # Notes
 
 ## Open questions about the spec
-- **Should `d` in a group's list of labels still work once the group has rejoined its node?** The
-  list stays open, but a mend may only change stranded groups. So `d` is refused there from then on,
-  and the group is edited on its node.
+None.
 
 ## Rules that must always hold
 1. No group is saved whose span is wider than its modem's capture window. The span runs from the
@@ -11,7 +9,8 @@
 2. No channel is in a group twice.
 3. No group holds more channels than its modem model allows.
 4. A group only holds channels that its node carries.
-5. With a node open, an edit never changes another node's groups.
+5. With a node open, an edit never changes another node's groups. A copy is an edit to the node that
+   gets it, which opens with the same key, and it leaves the node that it came from as it was.
 6. What I saved is what I get back, and a save that fails never damages the plan file.
 7. No everyday key closes a box that I didn't ask for, or changes a group while one is open.
 8. Every group that a save writes keeps every rule in the plant file as that save read it.
@@ -20,6 +19,8 @@
 10. A stranded group is never lost or altered, except by a mend of mine, a colleague's save that I
     take in, or a load.
 11. A mend changes only the stranded groups that it's for. Every other group stays exactly as it was.
+12. Copying adds one group or none, and never replaces or alters a group that was already there.
+13. A later edit to a copy doesn't reach the original, nor the other way around.
 
 ## Other rules
 - Nodes, channels and modem models come from a plant file, which the editor never writes.
@@ -42,6 +43,11 @@
 - A group's name is unique on its node, ignoring case and the spaces around it. A new group gets the
   first free name of BG1, BG2 and so on. Groups are listed by name, and channels by frequency.
   A save puts every node in the file in that order.
+- A copy has the picked node's own channels of the same labels, whatever their frequencies are. It's
+  refused if that node lacks any of the labels, which are all named, or if its channels would be too
+  wide there. So a group that's too wide on its own node can be copied to one where it fits.
+- A refused copy leaves its dialog open, for another node or Escape. That way keys that were typed
+  ahead for the copy can't reach the original.
 - Every list wraps a long name. Among a group's channels, a long label has its frequency below it.
   A title is one line, and is cut short.
 - A group with no channels can be saved.
@@ -75,6 +81,7 @@
 - A stranded group's reasons include its span, if the channels that are left are too wide. If its
   node has gone, its labels don't count as gone. They're listed in the order of their spelling.
 - A group's list of labels isn't a dialog, so Ctrl-S and Ctrl-O work there, and Ctrl-T goes back.
+  It stays open once the group has rejoined its node, but `d` is then refused.
 - `m`, `M`, `n` and `d` are refused on a group that's only too wide. A refused `n` closes its dialog.
 - `a` counts a channel once for each group that loses it, and doesn't ask if there are none.
 - After a mend the same group stays selected if it's still listed, and otherwise the same row.
