@@ -280,15 +280,11 @@ pub fn App.begin_group(edit self) {
   }
 }
 
-// The group gets the first of the names BG1, BG2 and so on that's free.
 pub fn App.add_group(edit self, modem: Id<Modem>) {
   node = @node else panic("groups are added to an open node")
-  taken = Set.of(@plan().taken_names(node))
-  var number = 1
-  while taken.has("bg{number}") { number += 1 }
-
+  name = @plan().new_group_name(node)
   var added: Id<Group>? = none
-  @document.change(plan => added = plan.add_group(node, "BG{number}", modem)) catch _ {
+  @document.change(plan => added = plan.add_group(node, name, modem)) catch _ {
     panic("the name is free")
   }
 

@@ -154,7 +154,7 @@ fn prospect(plan: Plan, id: Id<Group>, channel: Id<Channel>) -> Remark {
       text: "{mhz(span - window)} MHz too wide",
       style: Style { color: :red },
     }
-    :not_carried | :blank_name | :name_taken => Remark { text: refusal.reason() }
+    :not_carried | :lacks_labels(_) | :blank_name | :name_taken => Remark { text: refusal.reason() }
   }
 }
 

@@ -13,6 +13,7 @@ pub type Refusal =
   | blank_name
   | name_taken
   | not_carried
+  | lacks_labels(List<Text>)
   | already_in_group
   | too_many(limit: ChannelLimit)
   | too_wide(span: Width, window: Width)
@@ -22,6 +23,7 @@ pub fn Refusal.reason(self) -> Text {
     :blank_name => "a group needs a name"
     :name_taken => "the node already has a group of that name"
     :not_carried => "the node doesn't carry it"
+    :lacks_labels(labels) => "the node doesn't carry {labels.join(", ")}"
     :already_in_group => "it's already in the group"
     :too_many(limit) => "the modem bonds at most {limit.with_noun("channel", "channels")}"
     :too_wide(span, window) => "a span of {mhz(span)} MHz is over the {mhz(window)} MHz window"
@@ -182,6 +184,14 @@ fn Plan.free_name(self, node: Id<Node>, typed: Str, renamed: Id<Group>? = none) 
   name
 }
 
+// Returns the first of the names BG1, BG2 and so on that's free on this node.
+pub fn Plan.new_group_name(self, node: Id<Node>) -> Text {
+  taken = Set.of(@taken_names(node))
+  var number = 1
+  while taken.has("bg{number}") { number += 1 }
+  "BG{number}"
+}
+
 pub fn Plan.add_group(edit self, node: Id<Node>, name: Str, modem: Id<Modem>) -> Id<Group> {
   require @plant.has_node(node), @plant.has_modem(modem)
   claim succeeds == (old self).is_name_free(node, name, none)
@@ -202,6 +212,36 @@ pub fn Plan.add_group(edit self, node: Id<Node>, name: Str, modem: Id<Modem>) ->
   id = @groups.add(Group { name: @free_name(node, name), modem })
   @homes.put(node, id)
   id
+}
+
+// Returns the node's own channels that have the labels of these, in the same order.
+fn counterparts(plant: Plant, node: Id<Node>, channels: [Id<Channel>]) -> List<Id<Channel>> {
+  missing = plant.by_frequency(channels)
+    .map(id => Text(plant.channel(id).label))
+    .filter(label => plant.find_channel(node, label) is none)
+  if not missing.is_empty() { fail Refusal.lacks_labels(missing) }
+
+  channels.map(
+    id => plant.find_channel(node, plant.channel(id).label) else panic("none is missing")
+  )
+}
+
+// Adds a group with the same model and labels to the node. A label may stand for another frequency
+// there, so the window is checked again.
+pub fn Plan.copy_group(edit self, id: Id<Group>, node: Id<Node>) -> Id<Group> {
+  require @has(id), @plant.has_node(node)
+
+  original = @group(id)
+  channels = counterparts(@plant, node, original.channels)
+  if window_refusal(@plant, original.modem, channels) is some(refusal) { fail refusal }
+
+  name = @free_name(node, original.name) catch _ {
+    @free_name(node, @new_group_name(node)) catch _ { panic("the name is free") }
+  }
+
+  added = @groups.add(Group { name, modem: original.modem, channels })
+  @homes.put(node, added)
+  added
 }
 
 pub fn Plan.rename_group(edit self, id: Id<Group>, name: Str) {

@@ -68,6 +68,40 @@ test "a group only moves to a modem that can bond it" {
   expect describe(plan, "North") == ["BG1 Small: A C"]
 }
 
+test "a copy has the other node's own channels, and takes a new group's name if its own is taken" {
+  var plan = Plan.new(small_plant())
+  id = add_group(edit plan, "North", "East", "Small", "B A")
+  _ = add_group(edit plan, "South", "bg1", "Large", "B")
+  first = plan.copy_group(id, node(plan, "South"))
+  _ = plan.copy_group(id, node(plan, "South"))
+  expect plan.group(first).channels == [channel(plan, "South", "B"), channel(plan, "South", "A")]
+  expect describe(plan, "South") == ["bg1 Large: B", "BG2 Small: A B", "East Small: A B"]
+  expect describe(plan, "North") == ["East Small: A B"]
+}
+
+test "a copy is refused with every label that the node lacks" {
+  var (plan, id) = plan_with("Large", "Far A C")
+  expect plan.copy_group(id, node(plan, "South")) fails Refusal.lacks_labels(["C", "Far"])
+  expect describe(plan, "South").is_empty()
+}
+
+test "a copy may fill the window on its own node's frequencies, but not pass it by a kilohertz" {
+  center = each(573_000, 573_001)  // of North's B, while South's stays beside A
+  var plan = Plan.new(
+    small_plant(
+      plant_json.replace(`561000, "width_khz": 6000},`, "{center}, \"width_khz\": 6000},")
+    )
+  )
+  id = add_group(edit plan, "South", "BG1", "Small", "A B")
+  if center == 573_000 {
+    _ = plan.copy_group(id, node(plan, "North"))
+    expect describe(plan, "North") == ["BG1 Small: A B"]
+  } else {
+    expect plan.copy_group(id, node(plan, "North")) fails Refusal.too_wide(24_001, 24_000)
+    expect describe(plan, "North").is_empty()
+  }
+}
+
 // The fixture's plant again, worked out by hand, for a model that shares no code with the plan.
 table Site | title: Str {
   north    | "North"
