@@ -17,6 +17,7 @@ pub type Dialog =
   | new_group(Picker)
   | change_modem(Picker)
   | rename(typed: Text)
+  | copy_group(Picker)
   | delete
   | delete_stranded
   | move_groups(Picker)
@@ -42,7 +43,7 @@ pub fn Dialog.is_unasked(self) -> Bool {
   match self {
     :overrule(_) | :moved(_) => true
     :new_group(_) | :change_modem(_) | :rename(_) | :delete | :load | :quit => false
-    :delete_stranded | :move_groups(_) | :remodel(_, _) | :remove_gone(_) => false
+    :copy_group(_) | :delete_stranded | :move_groups(_) | :remodel(_, _) | :remove_gone(_) => false
   }
 }
 
@@ -84,8 +85,9 @@ pub type App {
 }
   // Only the groups of the node that's open can change, and none can while no node is. The
   // exceptions are saving and loading, which take in what the file has for other nodes, and mends,
-  // which need the list to be open.
-  claim every method except [save, save_and_report, overrule, ask_to_load, load] {
+  // which need the list to be open. A copy opens the one node that it changes, and claims so
+  // itself.
+  claim every method except [save, save_and_report, overrule, ask_to_load, load, copy_group] {
     old @is_list_open or @document.plan.differs_only_at(old @document.plan, old @node)
   }
   claim every method except [
@@ -101,6 +103,7 @@ pub type App {
     remodel,
     remove_gone_channels,
     move_groups,
+    copy_group,
   ] {
     @document.plan.differs_only_at(old @document.plan, old @node)
   }
@@ -109,6 +112,7 @@ pub type App {
     open_node,
     open_listed_group,
     close_node,
+    copy_group,
     save,
     overrule,
     ask_to_load,
@@ -116,7 +120,7 @@ pub type App {
   ] { @node == old @node }
   // A save or a load may bring a new plant, and keeps to the node of the same name unless it has
   // gone.
-  claim every pub method except [open_node, open_listed_group, close_node] {
+  claim every pub method except [open_node, open_listed_group, close_node, copy_group] {
     @node == same_node(@document.plan.plant, old @document.plan.plant, old @node)
   }
 
@@ -310,6 +314,38 @@ pub fn App.set_modem(edit self, modem: Id<Modem>) {
   }
 
   @dialog = none
+}
+
+// Returns the nodes that a group of the open one can be copied to.
+pub fn App.other_nodes(self) -> List<Id<Node>> {
+  @plan().plant.node_ids().filter(id => id != @node)
+}
+
+pub fn App.ask_to_copy(edit self) {
+  if @other_nodes().is_empty() {
+    @refuse("Not copied: the plant has no other node.")
+  } else {
+    @dialog = :copy_group(Picker {})
+  }
+}
+
+// Opens the node with the copy selected. After a refusal the dialog stays open, so that keys that
+// were typed ahead for the copy can't reach the original.
+pub fn App.copy_group(edit self, node: Id<Node>) {
+  claim @document.plan.differs_only_at(old @document.plan, @node)
+
+  id = @edited_group()
+  target: Text = @plan().plant.node(node).name
+  var added: Id<Group>? = none
+  @document.change(plan => added = plan.copy_group(id, node)) catch refusal {
+    return @refuse("Not copied to {target}: {refusal.reason()}.")
+  }
+
+  copied = added else panic("it was just added")
+  @open_node(node)
+  @select_group(copied)
+  @dialog = none
+  @tell("Copied {@plan().group(id).name} to {target} as {@plan().group(copied).name}.")
 }
 
 pub fn App.delete_group(edit self) {

@@ -13,7 +13,11 @@ import ./view { node_summary }
 
 pub fn show(edit app: App) {
   claim if App.save never called and App.load never called {
-    app.node == old app.node and (old app.is_list_open or app.has_kept_to_node(old app))
+    if old app.dialog is some(:copy_group(_)) {
+      app.document.plan.differs_only_at(old app.document.plan, app.node)
+    } else {
+      app.node == old app.node and (old app.is_list_open or app.has_kept_to_node(old app))
+    }
   }
 
   dialog = app.dialog else return
@@ -21,6 +25,7 @@ pub fn show(edit app: App) {
     :new_group(_) => box(edit app, "Modem model for the new group", new_group)
     :change_modem(_) => box(edit app, "Modem model for {selected_name(app)}", change_modem)
     :rename(_) => box(edit app, "Rename {selected_name(app)}", rename)
+    :copy_group(_) => box(edit app, "Copy a group", copy_group)
     :delete => box(edit app, "Delete {selected_name(app)}?", current => {
       if ui.is_pressed(:char('y'), help: "delete") { current.delete_group() }
     })
@@ -149,20 +154,31 @@ fn rename(edit app: App) {
   }
 }
 
+fn copy_group(edit app: App) {
+  claim app.document.plan.differs_only_at(old app.document.plan, app.node)
+
+  ui.text("Pick a node for a copy of {selected_name(app)}.")
+  nodes = app.other_nodes()
+  if edit app.dialog is some(:copy_group(picker))
+      and pick_node(app.document.plan, edit picker, nodes) is some(node) {
+    app.copy_group(node)
+  }
+}
+
 const picker_rows = 10
 
 fn move_groups(edit app: App) {
   claim app.node == old app.node and (old app.is_list_open or app.has_kept_to_node(old app))
 
   ui.text("{app.mended_group().node} has gone. Pick a node for all of its groups.")
+  nodes = app.document.plan.plant.node_ids()
   if edit app.dialog is some(:move_groups(picker))
-      and pick_node(app.document.plan, edit picker) is some(node) {
+      and pick_node(app.document.plan, edit picker, nodes) is some(node) {
     app.move_groups(node)
   }
 }
 
-fn pick_node(plan: Plan, edit picker: Picker) -> Id<Node>? {
-  nodes = plan.plant.node_ids()
+fn pick_node(plan: Plan, edit picker: Picker, nodes: [Id<Node>]) -> Id<Node>? {
   choices = nodes.map(id => Choice { name: plan.plant.node(id).name })
   var picked: Size? = none
   ui.column(height: :fixed(picker_rows), () => {

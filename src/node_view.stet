@@ -100,6 +100,7 @@ fn group_list(edit app: App) {
   }
 
   if ui.is_pressed(:char('m'), help: "modem") { app.dialog = :change_modem(Picker {}) }
+  if ui.is_pressed(:char('c'), help: "copy") { app.ask_to_copy() }
   if ui.is_pressed(:char('d'), help: "delete") { app.dialog = :delete }
 }
 

@@ -137,7 +137,7 @@ test "whatever a save or a load takes in, the same group and channel stay select
 
 test "a dialog stays with its group, whatever is pressed or clicked behind it" {
   var editor = editor_with_groups()
-  _ = editor.press(each("d", "r", "m"))
+  _ = editor.press(each("d", "r", "m", "c"))
   click_on_second_group = "\x1b[<0;3;5M\x1b[<0;3;5m"
   move = each(down, "\x1b[F", "\t{down}", click_on_second_group)
   _ = editor.press(move)

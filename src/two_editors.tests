@@ -9,6 +9,7 @@ import ./driver { Driver, ctrl_g, ctrl_o, ctrl_r, ctrl_s, ctrl_t, escape }
 import ./fixtures { plant_json }
 import ./listing { Listing, change_plant, read_listing }
 import ./plan_file { GroupEntry }
+import ./search { Choice, Search }
 
 with Fs, Disk, FileInfo, FileControl = FakeDisk.new()
 
@@ -25,6 +26,7 @@ table Edit       | keys: Str {
   rename         | "rx\r"
   retune         | "mlarge\r"
   delete         | "dy"
+  copy_group     | "c\r"
 }
 
 // These begin on a row of the list to mend.
@@ -158,9 +160,11 @@ fn Seat.open_name(self) -> Text? {
 fn Seat.send(edit self, event: Event) {
   _ = @editor.frame()
   (mine, file, bytes) = (on_screen(@editor), in_file(), io.read("plan.json"))
-  (dialog, open_name) = (copy @editor.app.dialog, @open_name())
+  dialog = copy @editor.app.dialog
+  var open_name = @open_name()
   has_edits = @editor.app.document.has_unsaved_edits
   was_in_list = @editor.app.is_list_open
+  selected = @editor.app.selected_group().map(id => Text(@editor.app.document.plan.group(id).name))
   @editor.session.send_event(event)
   _ = @editor.frame()
 
@@ -174,6 +178,10 @@ fn Seat.send(edit self, event: Event) {
     }
     (none, :key(:char('o'), :ctrl)) if not has_edits => @check_load(mine, file)
     (some(:load), :key(:char('y'), :plain)) => @check_load(mine, file)
+    (some(:copy_group(picker)), :key(:enter, _)) if @lists_a_node(picker.typed, open_name) => {
+      expect io.read("plan.json") == bytes
+      open_name = @check_copy(mine, open_name, selected)
+    }
     else => {
       expect io.read("plan.json") == bytes
       for at, site in Site.all {
@@ -204,6 +212,40 @@ fn Seat.send(edit self, event: Event) {
 
 fn Seat.check_refused(self, mine: Groups, file: Groups, message: Str) {
   expect on_screen(@editor) == mine and in_file() == file and @notice().starts_with(message)
+}
+
+// True if the dialog for a copy has a node for Enter to pick.
+fn Seat.lists_a_node(self, typed: Str, open_name: Text?) -> Bool {
+  others = @plant.nodes.filter(node => node.name != open_name)
+  not Search(typed).rank(others.map(node => Choice { name: node.name })).is_empty()
+}
+
+// There's only one other node to pick. Returns the name of the node that should now be open.
+fn Seat.check_copy(self, mine: Groups, open_name: Text?, selected: Text?) -> Text {
+  (home, target) = if open_name == "North" {
+    (Site.north, Site.south)
+  } else {
+    (Site.south, Site.north)
+  }
+
+  var group = mine[Int(home)].first_where(each => each.name == selected) else panic("it's selected")
+  if not @plant.allows(target.title, group) or @plant.is_too_wide(target.title, group) {
+    expect on_screen(@editor) == mine and @notice().starts_with("Not copied to {target.title}: ")
+    return home.title
+  }
+
+  var expected = copy mine, number = 0
+  edit groups = expected[Int(target)]
+  while groups.any(other => unicode.name_key(other.name) == unicode.name_key(group.name)) {
+    number += 1
+    group.name = "BG{number}"
+  }
+
+  groups.push(group)
+  groups.sort_by(each => unicode.name_key(each.name))
+  expect on_screen(@editor) == expected
+  expect @notice().ends_with(" to {target.title} as {group.name}.")
+  target.title
 }
 
 fn Seat.check_load(edit self, mine: Groups, file: Groups) {
@@ -419,6 +461,25 @@ test "whatever the plant has broken, each mend does just its job, and meets a co
     (0, :repair(each(Repair.all), false)),
     (1, :repair(:delete, true)),
     (1, :repair(:delete, true)),
+    (1, :save),
+    (0, :save_and_confirm),
+  ]
+
+  for (at, step) in turns { seats[at].take_step(step) }
+}
+
+test "whatever the plant has changed, a copy goes by it, and meets a colleague's save" {
+  set_time_limit(120s)
+  var seats = two_seats()
+  site = each(Site.all)
+  turns: List<(Size, Step)> = [
+    (0, :change(:north, :add_channel)),
+    (0, :change(:south, :add_channel)),
+    (0, :change(site, :retune)),
+    (0, :plant(each(PlantChange.all))),
+    (0, :save),
+    (0, :change(site, :copy_group)),
+    (1, :change(each(Site.all), :copy_group)),
     (1, :save),
     (0, :save_and_confirm),
   ]

@@ -14,7 +14,9 @@ import ./plant { Node }
 pub fn show(edit app: App) {
   // Unless it saves or loads, a key only changes the groups of the node that's open.
   claim if App.save never called and App.load never called and not old app.is_list_open {
-    app.document.plan.differs_only_at(old app.document.plan, old app.node else app.node)
+    if App.copy_group never called {
+      app.document.plan.differs_only_at(old app.document.plan, old app.node else app.node)
+    }
   }
 
   ui.intercept_keys(event => {

@@ -159,7 +159,17 @@ fn everyday_keys() -> List<Event> {
   var keys: List<Event> = [:paste("y")]
   for letter in u8(' ')..=u8('~') { keys.push(:key(:char(Char(letter)), :plain)) }
   for letter in "abefhkuwy_".chars { keys.push(:key(:char(letter), :ctrl)) }  // an input's own
-  for way in ["", "\t", ctrl_o, ctrl_q, escape, "{escape}d", "{escape}m", "{escape}{escape}"] {
+  for way in [
+    "",
+    "\t",
+    ctrl_o,
+    ctrl_q,
+    escape,
+    "{escape}d",
+    "{escape}m",
+    "{escape}c",
+    "{escape}{escape}",
+  ] {
     var editor = Driver()
     _ = editor.press("{make_group}{way}")
     for key in editor.session.active_events() { keys.push_unique(key) }
@@ -255,6 +265,7 @@ test "whatever keys are pressed, other nodes are left alone and a save can be lo
   for choice in choices.first_items(60) {
     _ = editor.frame()
     was_loading = editor.app.dialog is some(:load)
+    was_copying = editor.app.dialog is some(:copy_group(_))
     closed =
       ["North", "South"].filter(name => editor.app.node != node(editor.app.document.plan, name))
     before = closed.map(name => describe(editor.app.document.plan, name))
@@ -262,8 +273,15 @@ test "whatever keys are pressed, other nodes are left alone and a save can be lo
     events = editor.session.active_events()
     editor.session.send_event(events[choice % events.size])
     _ = editor.frame()
-    if not was_loading {
-      expect closed.map(name => describe(editor.app.document.plan, name)) == before
+    if was_loading { continue }
+
+    for at, name in closed {
+      after = describe(editor.app.document.plan, name)
+      if was_copying and editor.app.node == node(editor.app.document.plan, name) {
+        expect after.size == before[at].size + 1 and before[at].all(group => after.has(group))
+      } else {
+        expect after == before[at]
+      }
     }
   }
 
