@@ -131,7 +131,18 @@ fn large_plant() {
     ("\r", "Nothing to mend."),
     (ctrl_s, "Checked and saved."),
   ])
-  check_saved(large_plan(32).replace("M32", "N32"))
+  renamed = large_plan(32).replace("M32", "N32")
+  check_saved(renamed)
+
+  // The first node's BG1 is copied to the last, which has BG1 to BG4 already.
+  edit_plan([
+    ("\rc", "Pick a node for a copy of BG1."),
+    ("{node_count}\r", "Copied BG1 to Node {node_count} as BG5."),
+    (ctrl_s, "Checked and saved."),
+  ])
+  labels = json.encode(List.filled_by(32, n => "DS{n + 1}"))
+  copied = "\{\"name\":\"BG5\",\"modem\":\"N32\",\"channels\":{labels}}"
+  check_saved("{renamed.trim_suffix("]}}")},{copied}]}}")
 }
 
 // Every node has one group, with these labels.
