@@ -140,6 +140,15 @@ pub spec fn App.has_kept_to_node(self, before: App) -> Bool {
     and (@node == before.node or @node is none)
 }
 
+// True if the node that's now open has gained one group and no other group has changed, or else
+// nothing has happened to the plan and the same node is open.
+pub spec fn App.has_copied_or_stayed(self, before: App) -> Bool {
+  (identical(@document, before.document) and @node == before.node)
+    or (@document.has_unsaved_edits and @node is some(node) and any added: Id<Group> {
+      @document.plan.has_only_added(before.document.plan, node, added)
+    })
+}
+
 pub fn App.new(take document: Document) -> App {
   var app = App { document }
   app.warn_of_fault()
@@ -332,7 +341,8 @@ pub fn App.ask_to_copy(edit self) {
 // Opens the node with the copy selected. After a refusal the dialog stays open, so that keys that
 // were typed ahead for the copy can't reach the original.
 pub fn App.copy_group(edit self, node: Id<Node>) {
-  claim @document.plan.differs_only_at(old @document.plan, @node)
+  claim @has_copied_or_stayed(old self)
+  claim @node == node or identical(@document, old @document)
 
   id = @edited_group()
   target: Text = @plan().plant.node(node).name

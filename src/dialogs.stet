@@ -14,7 +14,7 @@ import ./view { node_summary }
 pub fn show(edit app: App) {
   claim if App.save never called and App.load never called {
     if old app.dialog is some(:copy_group(_)) {
-      app.document.plan.differs_only_at(old app.document.plan, app.node)
+      app.has_copied_or_stayed(old app)
     } else {
       app.node == old app.node and (old app.is_list_open or app.has_kept_to_node(old app))
     }
@@ -155,7 +155,7 @@ fn rename(edit app: App) {
 }
 
 fn copy_group(edit app: App) {
-  claim app.document.plan.differs_only_at(old app.document.plan, app.node)
+  claim app.has_copied_or_stayed(old app)
 
   ui.text("Pick a node for a copy of {selected_name(app)}.")
   nodes = app.other_nodes()

@@ -4,7 +4,10 @@ import unicode
 import ./file_rules { are_all_stranded, has_none_stranded, is_well_formed }
 import ./plan_file { PlanFile }
 import ./plant { Channel, ChannelLimit, Modem, Name, Node, Plant }
-import ./rules { are_captured, are_carried, has_no_repeats, is_same_name, is_within_limit }
+import ./rules {
+  are_captured, are_carried, are_counterparts, has_every_label, has_no_repeats, is_same_name,
+  is_within_limit,
+}
 import ./spectrum { Width, mhz }
 
 pub data Group { name: Name, modem: Id<Modem>, channels: List<Id<Channel>> = [] }
@@ -115,6 +118,24 @@ pub spec fn Plan.differs_only_at(self, before: Plan, edited: Id<Node>?) -> Bool 
     }
 }
 
+// The same, but for two nodes.
+pub spec fn Plan.differs_only_at_either(self, before: Plan, a: Id<Node>?, b: Id<Node>?) -> Bool {
+  identical(@plant, before.plant)
+    and identical(@stranded, before.stranded)
+    and every node: Id<Node> {
+      every id: Id<Group> {
+        if node != a and node != b and (@is_on(node, id) or before.is_on(node, id)) {
+          @is_on(node, id) and before.is_on(node, id) and identical(@group(id), before.group(id))
+        }
+      }
+    }
+}
+
+// True if there's one more group, on this node, and every group that there was is as it was.
+pub spec fn Plan.has_only_added(self, before: Plan, node: Id<Node>, added: Id<Group>) -> Bool {
+  not before.has(added) and @is_on(node, added) and @differs_only_in(before, added)
+}
+
 pub spec fn Plan.is_on(self, node: Id<Node>, id: Id<Group>) -> Bool { @homes.owner_of(id) == node }
 
 pub spec fn Plan.is_stranded_name(self, node: Id<Node>, name: Str) -> Bool {
@@ -216,6 +237,10 @@ pub fn Plan.add_group(edit self, node: Id<Node>, name: Str, modem: Id<Modem>) ->
 
 // Returns the node's own channels that have the labels of these, in the same order.
 fn counterparts(plant: Plant, node: Id<Node>, channels: [Id<Channel>]) -> List<Id<Channel>> {
+  require channels.all(id => plant.has_channel(id))
+  claim succeeds == has_every_label(plant, node, channels)
+  claim if succeeds { are_counterparts(plant, node, channels, result) }
+
   missing = plant.by_frequency(channels)
     .map(id => Text(plant.channel(id).label))
     .filter(label => plant.find_channel(node, label) is none)
@@ -226,13 +251,49 @@ fn counterparts(plant: Plant, node: Id<Node>, channels: [Id<Channel>]) -> List<I
   )
 }
 
+// No two channels of one node share a label, so no two have the same counterpart.
+proof fn no_repeated_counterparts(
+  plant: Plant,
+  home: Id<Node>,
+  node: Id<Node>,
+  originals: [Id<Channel>],
+  copies: [Id<Channel>],
+) {
+  require are_carried(plant, home, originals) and has_no_repeats(originals)
+  require are_counterparts(plant, node, originals, copies)
+  claim has_no_repeats(copies)
+
+  prove every id in originals { plant.find_channel(home, plant.channel(id).label) == id }
+}
+
 // Adds a group with the same model and labels to the node. A label may stand for another frequency
 // there, so the window is checked again.
 pub fn Plan.copy_group(edit self, id: Id<Group>, node: Id<Node>) -> Id<Group> {
   require @has(id), @plant.has_node(node)
+  spec before = old @group(id)
+
+  // It's refused exactly when the node lacks a label, or its own channels wouldn't fit the window.
+  claim if succeeds {
+    has_every_label(@plant, node, before.channels) and @is_captured(result)
+  }
+
+  claim if fails and has_every_label(@plant, node, before.channels) {
+    any wanted: List<Id<Channel>> {
+      are_counterparts(@plant, node, before.channels, wanted)
+        and not are_captured(@plant, before.modem, wanted)
+    }
+  }
+
+  claim if succeeds { @has_only_added(old self, node, result) } else { identical(self, old self) }
+  claim if succeeds {
+    @group(result).modem == before.modem
+      and are_counterparts(@plant, node, before.channels, @group(result).channels)
+      and (@group(result).name == before.name) == (old self).is_name_free(node, before.name, none)
+  }
 
   original = @group(id)
   channels = counterparts(@plant, node, original.channels)
+  proof no_repeated_counterparts(@plant, @node_of(id), node, original.channels, channels)
   if window_refusal(@plant, original.modem, channels) is some(refusal) { fail refusal }
 
   name = @free_name(node, original.name) catch _ {

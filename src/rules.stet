@@ -31,4 +31,26 @@ pub spec fn are_captured(plant: Plant, modem: Id<Modem>, channels: [Id<Channel>]
   }
 }
 
+// The node has a channel of each of these labels.
+pub spec fn has_every_label(plant: Plant, node: Id<Node>, channels: [Id<Channel>]) -> Bool {
+  every id in channels {
+    plant.has_channel(id) and plant.find_channel(node, plant.channel(id).label) is not none
+  }
+}
+
+// The `copies` are the node's own channels, with the labels of the `originals` and no others.
+pub spec fn are_counterparts(
+  plant: Plant,
+  node: Id<Node>,
+  originals: [Id<Channel>],
+  copies: [Id<Channel>],
+) -> Bool {
+  copies.size == originals.size
+    and are_carried(plant, node, copies)
+    and every at in 0..originals.size {
+      plant.has_channel(originals[at])
+        and plant.channel(copies[at]).label == plant.channel(originals[at]).label
+    }
+}
+
 pub spec fn is_same_name(a: Str, b: Str) -> Bool { unicode.name_key(a) == unicode.name_key(b) }

@@ -12,10 +12,13 @@ import ./plant { Node }
 
 // This runs again after every key, so the state only changes inside a handler.
 pub fn show(edit app: App) {
-  // Unless it saves or loads, a key only changes the groups of the node that's open.
+  // Unless it saves or loads, a key only changes the groups of the node that's open. The
+  // exception is a copy, which opens the node that it changes, as `dialogs.show` claims.
   claim if App.save never called and App.load never called and not old app.is_list_open {
     if App.copy_group never called {
       app.document.plan.differs_only_at(old app.document.plan, old app.node else app.node)
+    } else {
+      app.document.plan.differs_only_at_either(old app.document.plan, old app.node, app.node)
     }
   }
 
