@@ -20,12 +20,20 @@ channels. Then `ofdm` and Enter is refused as too far away. Ctrl-S saves, and Ct
 | Where | Keys |
 |-|-|
 | Any ranked list | Type to search, Up and Down to choose, Enter to pick |
-| A node's groups | `n` new, `r` rename, `m` change the modem model, `d` delete, Enter to add channels |
+| A node's groups | `n` new, `r` rename, `m` change the modem model, `c` copy to another node, `d` delete, Enter to add channels |
 | A group's channels, after Tab | `d` or Delete removes one |
 | Everywhere | Escape goes back or cancels, Ctrl-Q quits |
 | Outside a dialog | Ctrl-S saves, Ctrl-O loads the plant and the plan again, Ctrl-T lists the groups to mend |
 | In a box that a save or a load opened unasked | Ctrl-G closes it, and Escape doesn't |
 | When a colleague has saved a node that you edited | Ctrl-R replaces their groups with yours |
+
+## Copying a group
+
+`c` copies the selected group to a node that you pick, and opens that node with the copy selected,
+ready for the next `c`. The copy has the same modem model and channel labels. It keeps its name if
+that's free there, and otherwise gets a new group's. It's refused if the node lacks one of the labels,
+or if its channels of those labels don't fit the window. The dialog then says why, and stays open for
+another node or Escape. A copy is an unsaved edit to the node that gets it.
 
 ## When the plant changes
 
@@ -64,14 +72,20 @@ A plan file refers to the plant by names and labels:
 
 - The plant has just the modem models and channels that its file lists, with the file's own windows,
   limits, centers and widths. A span is worked out from those.
-- No group on a node, whether it was edited, mended or loaded, holds more channels than its modem
-  allows, or a channel that its node doesn't carry. A group is only stranded if it would break one of
-  those rules, or its node or its model has gone.
+- No group on a node, whether it was edited, copied, mended or loaded, holds more channels than its
+  modem allows, or a channel that its node doesn't carry. A group is only stranded if it would break
+  one of those rules, or its node or its model has gone.
 - No group holds a channel twice, and no two groups of a node have the same name, even if they're
   stranded.
 - Adding a channel or changing a modem model is refused exactly when the group would break one of
   those rules or be wider than the window, with edges rounded outward to whole kilohertz. A refusal
   changes nothing.
+- Copying adds one group to the picked node, and leaves every group that was there, on any node, as
+  it was. The copy has the original's model, and that node's own channels of the same labels. It
+  keeps the name exactly when that's free there. It's refused exactly when the node lacks a label or
+  those channels would be wider than the window, and then no group changes and the same node is open.
+- Renaming or deleting a group, or changing its model or its channels, changes no other group. So an
+  edit to a copy doesn't reach the original, nor the other way around.
 - Nothing is written except by a save. Looked up by its names and labels, in the plant file as that
   save read it, every group in the JSON that's written keeps those rules and fits its window.
 - After a save or a load that succeeds, the editor has the plant that it has just read. A load that's
@@ -84,8 +98,8 @@ A plan file refers to the plant by names and labels:
   its JSON has been read, a file is refused exactly when it has a blank or repeated group name, or a
   label twice in a group.
 - Outside the list to mend, a key that doesn't save or load changes no stranded group, and no groups
-  but those of the node that's open. An edit never changes which node that is. After a save or a
-  load, it's the node of the same name, or none if the plant has no such node.
+  but those of the node that's open, or that a copy opens. No other edit changes which node is open.
+  After a save or a load, it's the node of the same name, or none if the plant has no such node.
 - A mend leaves every group that isn't stranded as it was, and every stranded group that it isn't
   for. In the others it changes just the label, the model or the node that it's about. It adds no
   group, and only a delete loses one. A mend that's refused changes nothing.
@@ -96,27 +110,29 @@ A plan file refers to the plant by names and labels:
   either the groups that it had or the file's, with the same names, models and labels. That
   includes the stranded ones.
 - A save only replaces a file that can be loaded.
-- An edit or a mend marks the plan as unsaved, and a save that fails leaves that mark as it was.
+- An edit, a copy or a mend marks the plan as unsaved, and a save that fails leaves that mark as it was.
 
 The proofs take Stet's libraries as given, and say nothing of a call that panics or runs out of
 memory. A panic while a key is handled puts the editor back as it was before that key. That a group
-is selected when one is edited or mended, and that a mend or a merge repeats no name, are checked at
-run time, in that way.
+is selected when one is edited, copied or mended, and that a new group's name, a mend or a merge
+repeats no name, are checked at run time, in that way.
 
 ## What's only tested
 
 - That a good plant file is accepted and a good or mended plan does get saved, that a refusal names
   the right group, and that the two files on the command line are the ones that are used.
 - Which key does what, including which keys save and load, and which of the open node's groups is
-  edited. The ranking, the highlighting and the rest of the screen.
+  edited or copied. The ranking, the highlighting and the rest of the screen.
+- Which nodes are offered for a copy, the name that it gets if its own is taken, the reason that's
+  given for a refusal, and that the copy is selected afterward.
 - The rows of the list to mend, their order, their reasons and the counts. Which mend each key makes,
   that keys in the list change nothing else, and that `n` is refused just when it should be.
 - That the selection stays through a save or a load, that a box says if it has gone or is stranded,
   and that no everyday key replaces a colleague's groups, or does anything in a box that opened
   unasked.
 - That the editor's record of the file is kept up to date, and that a save asks when the merge stops.
-  Two editors on one file are compared with a plain model, under random keys, mends and changes to
-  the plant.
+  Two editors on one file are compared with a plain model, under random keys, copies, mends and
+  changes to the plant.
 - That the disk keeps what a save wrote. One save is tested against kills, power losses and a failing
   disk. Two at once are tested against each single disk fault that the simulator has, and with one
   of them stalled at each of its file operations.
