@@ -261,6 +261,9 @@ test "whatever keys are pressed, other nodes are left alone and a save can be lo
 ) {
   var editor = Driver()
   _ = editor.press("south\rn\r\r\r{escape}{escape}{make_group}{ctrl_s}")
+
+  // Random keys seldom get as far as a copy.
+  _ = editor.press(each("", "{escape}{escape}south\rc"))
   editor.session.resize((size.0 % 100, size.1 % 30))
   for choice in choices.first_items(60) {
     _ = editor.frame()
