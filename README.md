@@ -70,6 +70,12 @@ A plan file refers to the plant by names and labels:
 
 ## What's proved
 
+The rules for edits, copies and mends are proved of those steps themselves. That a key takes just the
+step that it should, on the group that's selected and with the node, channel or model that you picked,
+is only tested.
+
+**Groups**
+
 - The plant has just the modem models and channels that its file lists, with the file's own windows,
   limits, centers and widths. A span is worked out from those.
 - No group on a node, whether it was edited, copied, mended or loaded, holds more channels than its
@@ -77,45 +83,59 @@ A plan file refers to the plant by names and labels:
   one of those rules, or its node or its model has gone.
 - No group holds a channel twice, and no two groups of a node have the same name, even if they're
   stranded.
+
+**Edits**
+
 - Adding a channel or changing a modem model is refused exactly when the group would break one of
   those rules or be wider than the window, with edges rounded outward to whole kilohertz. A refusal
   changes nothing.
-- Copying adds one group to the picked node, and leaves every group that was there, on any node, as
-  it was. The copy has the original's model, and that node's own channels of the same labels. It
-  keeps the name exactly when that's free there. It's refused exactly when the node lacks a label or
-  those channels would be wider than the window, and then no group changes and the same node is open.
 - Renaming or deleting a group, or changing its model or its channels, changes no other group. So an
   edit to a copy doesn't reach the original, nor the other way around.
-- Nothing is written except by a save. Looked up by its names and labels, in the plant file as that
-  save read it, every group in the JSON that's written keeps those rules and fits its window.
-- After a save or a load that succeeds, the editor has the plant that it has just read. A load that's
-  refused changes nothing in the plant or the groups, and nor does a save that can't read the plant.
-- A save only asks for a mend if a group is stranded or too wide in the plant that it has just read,
-  and it writes nothing while one is.
-- A save that succeeds has written just the groups that the editor then holds. That text can always
-  be loaded with the same plant, and gives the same groups.
-- Loading gives just the groups and channels that the file lists, on their nodes or stranded. Once
-  its JSON has been read, a file is refused exactly when it has a blank or repeated group name, or a
-  label twice in a group.
-- Outside the list to mend, a key that doesn't save or load changes no stranded group, and no groups
-  but those of the node that's open, or that a copy opens. No other edit changes which node is open.
-  After a save or a load, it's the node of the same name, or none if the plant has no such node.
-- A mend leaves every group that isn't stranded as it was, and every stranded group that it isn't
-  for. In the others it changes just the label, the model or the node that it's about. It adds no
-  group, and only a delete loses one. A mend that's refused changes nothing.
-- A save that succeeds keeps each node whose groups differ from the editor's record of the file, and
-  gives every other node what the file had, unless the file has gone or a failed save of its own put
-  that there. The merge stops exactly when both sides have changed a node in different ways.
-- A save that fails keeps those edited nodes too, whatever plant it has taken in. Each other node has
-  either the groups that it had or the file's, with the same names, models and labels. That
-  includes the stranded ones.
-- A save only replaces a file that can be loaded.
+- Copying adds one group to a node, and leaves every other group as it was. The copy has the
+  original's model, and that node's own channels of the same labels. It keeps the name exactly when
+  that's free there.
+- A copy is refused exactly when the node lacks a label, or those channels would be wider than the
+  window. The refusal changes no group, and your node stays open. Keys that you typed ahead for the
+  copy aren't covered, and can still edit the original.
+- A mend changes only the stranded groups that it's for, and in those only the label, the model or the
+  node that it's about. It adds no group, and only a delete loses one. A refused mend changes nothing.
+- A key only changes the groups of the open node, or of the node that a copy opens, and never a
+  stranded one. Saving, loading and the keys in the list to mend are the exceptions.
+- No edit but a copy opens another node. After a save or a load, the node of the same name is open, or
+  none if it has gone from the plant.
 - An edit, a copy or a mend marks the plan as unsaved, and a save that fails leaves that mark as it was.
 
+**Saving and loading**
+
+- Nothing is written except by a save, and a save only replaces a file that can be loaded.
+- Every group that's written keeps the rules above and fits its window, going by the plant file as
+  that save read it.
+- A save writes nothing while a group is stranded or too wide, and only asks for a mend if one is.
+- A save that succeeds has written just the groups that the editor then holds. What it wrote can
+  always be loaded with the same plant, and gives the same groups.
+- Loading gives just the groups and channels that the file lists, on their nodes or stranded. If a
+  file's JSON can be read as a plan, it's refused exactly when it has a blank or repeated group name,
+  or a label twice in a group.
+- After a save or a load that succeeds, the editor has the plant that it has just read. A load that's
+  refused changes nothing in the plant or the groups, and nor does a save that can't read the plant.
+
+**Sharing the plan file**
+
+Here a node counts as edited if its groups differ from what the editor remembers of the file.
+
+- A save that succeeds writes your groups for each node that you edited, and keeps the file's groups
+  for every other node. There are two exceptions. If the file has gone, it writes yours for every
+  node. It also writes yours for a node where the file has just what your failed save tried to write,
+  even if a colleague put that there.
+- A save that fails keeps your groups for each node that you edited. Every other node has either the
+  groups that it had or the file's. That includes stranded groups.
+- The check for a clash finds one exactly when you and a colleague have changed a node in different
+  ways. That a save makes this check, and asks before it replaces their groups, is only tested.
+
 The proofs take Stet's libraries as given, and say nothing of a call that panics or runs out of
-memory. A panic while a key is handled puts the editor back as it was before that key. That a group
-is selected when one is edited, copied or mended, and that a new group's name, a mend or a merge
-repeats no name, are checked at run time, in that way.
+memory. A panic while a key is handled puts the editor back as it was before that key. Two things are
+checked at run time, and would panic: that a group is selected when one is edited, copied or mended,
+and that naming a new group, mending or taking in a colleague's groups repeats no name.
 
 ## What's only tested
 
@@ -130,7 +150,7 @@ repeats no name, are checked at run time, in that way.
 - That the selection stays through a save or a load, that a box says if it has gone or is stranded,
   and that no everyday key replaces a colleague's groups, or does anything in a box that opened
   unasked.
-- That the editor's record of the file is kept up to date, and that a save asks when the merge stops.
+- That the editor remembers the file correctly, and that a save asks about a clash with a colleague.
   Two editors on one file are compared with a plain model, under random keys, copies, mends and
   changes to the plant.
 - That the disk keeps what a save wrote. One save is tested against kills, power losses and a failing
