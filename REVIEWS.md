@@ -68,3 +68,65 @@ The documents allow each of these, or leave it open. I saw each one, and each co
   300 letters.
 - 2,000 nodes of 158 channels with 8,000 groups, and 2,000 groups on one node. Starting, copying,
   mending and saving each took about half a second or less.
+
+## 2027-01-07, a second review, at 14432f0
+
+The code is the same as in the review above, so its two bugs are still open. I looked where it
+didn't, with the same terminal, plant and modem model unless I say otherwise.
+
+### Bugs
+
+**3. Escape is lost if a capital O is typed straight after it, and the next keys can delete a group
+on the node that I meant to leave.**
+
+- Input: the plan has BG1 with DS01 and DS02 on N101 Maple Street. Open N101, and type Escape,
+  `Old Town`, Enter, `n`, `legacy`, Enter, Ctrl-S, without waiting for the screen. Those keys go to
+  N305 Old Town, and start a Legacy 4x4 group there.
+- Right answer: N101 keeps BG1, and N305 gets an empty one. That's what the same keys save with
+  `old town`, or with a pause after Escape. README.md says that Escape goes back everywhere, and
+  NOTES.md that a search ignores case. I never asked to delete anything.
+- What it did: it stayed on N101, and dropped Escape and `Ol`. The `d` asked about deleting BG1, and
+  the `y` of `legacy` said yes. It saved a plan with no groups, and ended on "Checked and saved."
+  Escape is also lost before `Oak`, `OFDM` and `[x]`.
+- When: an idle editor did it with 40 ms between Escape and `O`, but not with 60 ms. Ordinary typing
+  is enough while the editor is busy. With 2,000 more nodes of 158 channels and 8,000 groups, a save
+  takes 0.3 s. There, Ctrl-S and then these keys deleted BG1 in 4 runs of 4 at ten keys a second, and
+  in 1 of 4 at seven.
+
+### For the owner to decide
+The documents allow each of these, or leave it open. I saw each one.
+
+- **Should a search match across a label and its frequency?** N102 ends at DS12. There, `ds13` and
+  Enter adds DS10, by the 3 in its 537 MHz. On N214, `ds09` adds DS01, and on N101, `ds25` adds DS02.
+  The screen says which was added, but nothing says that the label I typed isn't there.
+- **Should a node's whole number rank first?** With `N12 Harbor View` and `N120 Elm`, typing `n12` and
+  Enter opens N120. In the same way `n1` opens `N10 Oak`, and not `N1 Maple Street`.
+- **Should a refused `n` in the list to mend hold back typed-ahead keys?** If the selected group's node
+  is still in the plant, `n` is refused, and the name that follows is taken for commands. So `n`,
+  `Harbor Bay`, Enter, Ctrl-S removed the gone channels from every stranded group, and saved that.
+- **Should Ctrl-R count before its question has been shown?** A colleague has saved N101 and N102, and
+  I've edited both. At the question about N101, Ctrl-R twice in a row replaces their groups on both.
+- **Should two different moves of one node's groups clash?** A node has gone. I move its groups to
+  N102, and a colleague moves them to N214 and saves. My save asks nothing, and both nodes have them.
+- **Should a save say when it takes in an older plan file?** I save a group on N102, and somebody puts
+  back the earlier file. My next Ctrl-S, from the list of nodes, drops the last copy of that group,
+  and says "Checked and saved."
+- **Should a box come back after a canceled quit?** With unsaved edits, Ctrl-C and Escape close "The
+  selection has moved" without Ctrl-G, and leave another group selected.
+- **Should a node's screen show its whole name?** With unsaved edits, the title of
+  `HUB-NORTH-CMTS01-SG0012-A` ends at `SG001…`, and nothing else there says which node is open.
+- **Should a plant from a pipe be refused at the start?** With `<(cat plant.json)` as the plant, I can
+  edit, but the save is refused. With a named pipe whose writer has finished, Ctrl-S freezes the
+  editor, and Ctrl-C doesn't end it.
+
+### Tried, with nothing wrong
+- 800 runs of about 50 random keys, half of them with groups to mend, each typed one key at a time
+  and then all at once. The screens and the saved files were the same both ways. None had a capital O.
+- Which list has the keys after Ctrl-T, after the open node has gone, and under a refusal that names
+  32 long labels and fills half the screen. Pastes with line breaks and control characters.
+- SIGTERM, SIGHUP, SIGINT and SIGQUIT with unsaved edits, in a dialog and out of one. A closed
+  terminal, the exit codes for each way to quit, and a change to the plan file during Ctrl-Z.
+- 30 kills and signals around a large save, and a save that's over the limit on a file's size. The
+  plan was always the old one or the new one, whole. A save keeps the file's permissions.
+- `-`, an empty path, a folder or swapped files on the command line, and plans with a field missing.
+- 20,000 nodes of 32 channels with 80,000 groups. Starting took 0.6 s, and a save 1.3 s.
