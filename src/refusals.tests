@@ -1,0 +1,49 @@
+// A refused copy, rename, change of model or move stops the keys that were typed ahead.
+import io
+import system { FakeDisk }
+import ./driver { Driver, ctrl_g, ctrl_s, ctrl_t, down, editor_on, escape, has_saved }
+import ./fixtures { harbor, maple, standard }
+
+with Fs, Disk, FileInfo, FileControl = FakeDisk.new()
+
+// After these keys a box gives this reason, with nothing unsaved and the plan file as it was.
+fn Driver.expect_refusal(edit self, keys: Str, reason: Str) {
+  file = io.read("plan.json")
+  screen = @press(keys)
+  expect screen.contains(reason) and screen.contains("ctrl+g close")
+  expect not screen.contains("[unsaved]") and io.read("plan.json") == file
+}
+
+test "keys that were typed ahead for a refused copy don't rename or delete the original" {
+  group = standard("BG1", "DS01 DS09")
+  var editor = editor_on([(maple, group)], _ => {})
+  ahead = each("{escape}harbor\r", "\r\t{down}{down}d{escape}r\x15West\r", "\rds04\r{escape}dy")
+  editor.expect_refusal("maple\rcmill\r{ahead}{ctrl_s}", "doesn't carry DS09")
+
+  _ = editor.press("{ctrl_g}\x15harbor\r{ctrl_s}")
+  expect has_saved([(maple, group), (harbor, group)])
+}
+
+test "nor do those after a refused rename or change of model, or a copy with nowhere to go" {
+  var editor = editor_on(
+    [(maple, standard("BG1", "DS01 DS16")), (maple, standard("West", "DS02"))],
+    plant => plant.nodes.truncate(1),
+  )
+  (keys, reason) = each(
+    ("r\x15west\r{escape}", "Not renamed: the node already has a group of that name."),
+    ("mlegacy\r{escape}", "Not changed: a span of 96 MHz is over the 60 MHz window."),
+    ("c", "Not copied: the plant has no other node."),
+  )
+  editor.expect_refusal("maple\r{keys}harbor\r{ctrl_s}", reason)
+  expect editor.maple() == ["BG1 Standard 8x4: DS01 DS16", "West Standard 8x4: DS02"]
+}
+
+test "a node's name that's typed after a refused n doesn't remove the gone channels" {
+  var editor = editor_on([(maple, standard("BG1", "DS01 DS99"))], _ => {})
+  editor.expect_refusal("{ctrl_t}nHarbor Bay\r{ctrl_s}", "{maple} is still in the plant.")
+
+  expect not editor.press(ctrl_g).contains("[unsaved]")
+  expect editor.selection() == "{maple}, BG1: the node doesn't carry DS99"
+  _ = editor.press("ay{ctrl_s}")
+  expect has_saved([(maple, standard("BG1", "DS01"))])
+}
