@@ -2,7 +2,7 @@
 import io
 import json
 import extra/term_ui as ui
-import extra/tui { Frame }
+import extra/tui { Event, Frame }
 import ./app { App }
 import ./document { Document }
 import ./fixtures { describe, plant_json, sample_json }
@@ -19,6 +19,9 @@ pub const ctrl_r = "\x12"
 pub const ctrl_s = "\x13"
 pub const ctrl_t = "\x14"
 pub const ctrl_q = "\x11"
+
+// Gives North a group of A and D, which fills its window.
+pub const make_group = "north\rnsmall\r\ra\rd\r"
 
 pub data Driver { app: App, session: ui.Session = ui.Session.new((80, 24)) }
 
@@ -95,3 +98,28 @@ pub fn Driver.matched_letters(edit self) -> List<Text> {
 
 // True if the screen has this text, even if it has wrapped.
 pub fn says(screen: Str, text: Str) -> Bool { screen.words().list().join(" ").contains(text) }
+
+// Returns every key that's typed as text, or that anything but a box that opens unasked listens
+// for.
+pub fn everyday_keys() -> List<Event> {
+  var keys: List<Event> = [:paste("y")]
+  for letter in u8(' ')..=u8('~') { keys.push(:key(:char(Char(letter)), :plain)) }
+  for letter in "abefhkuwy_".chars { keys.push(:key(:char(letter), :ctrl)) }  // an input's own
+  for way in [
+    "",
+    "\t",
+    ctrl_o,
+    ctrl_q,
+    escape,
+    "{escape}d",
+    "{escape}m",
+    "{escape}c",
+    "{escape}{escape}",
+  ] {
+    var editor = Driver()
+    _ = editor.press("{make_group}{way}")
+    for key in editor.session.active_events() { keys.push_unique(key) }
+  }
+
+  keys
+}

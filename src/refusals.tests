@@ -1,8 +1,10 @@
 // A refused copy, rename, change of model or move stops the keys that were typed ahead.
 import io
 import system { FakeDisk }
-import ./driver { Driver, ctrl_g, ctrl_s, ctrl_t, down, editor_on, escape, has_saved }
-import ./fixtures { harbor, maple, standard }
+import ./driver {
+  Driver, ctrl_g, ctrl_s, ctrl_t, down, editor_on, escape, everyday_keys, has_saved,
+}
+import ./fixtures { harbor, maple, mill, old_town, standard }
 
 with Fs, Disk, FileInfo, FileControl = FakeDisk.new()
 
@@ -46,4 +48,54 @@ test "a node's name that's typed after a refused n doesn't remove the gone chann
   expect editor.selection() == "{maple}, BG1: the node doesn't carry DS99"
   _ = editor.press("ay{ctrl_s}")
   expect has_saved([(maple, standard("BG1", "DS01"))])
+}
+
+// Two groups can be edited on N101, and each row of the list to mend has another reason.
+fn editor_with_every_kind() -> Driver {
+  editor_on(
+    [
+      (maple, standard("BG1", "DS01 DS16")),
+      (maple, standard("West", "DS04 DS05")),
+      (harbor, standard("BG2", "DS99")),
+      (mill, standard("BG1", "DS01 DS08")),
+      (old_town, standard("BG1", "DS01")),
+    ],
+    plant => plant.drop_node(old_town),
+  )
+}
+
+// Returns the keys for one try at a copy, a rename, a change of model or a move, up to its Enter.
+fn any_attempt() -> Text {
+  if each(true, false) {
+    return "{ctrl_t}{down.repeat(each(0..3))}{each("m", "M", "n")}{down.repeat(each(0..3))}\r"
+  }
+
+  key = each("c", "m", "r")
+  answer = if key == "r" {
+    "\x15{each("", "bg1", "west", "East")}"
+  } else {
+    down.repeat(each(0..3))
+  }
+
+  "maple\r{down.repeat(each(0..2))}{key}{answer}\r"
+}
+
+test "every such edit is either made, or stops in a box where no everyday key does anything" {
+  keys = everyday_keys()
+  var editor = editor_with_every_kind()
+  screen = editor.press(any_attempt())
+  if editor.app.document.has_unsaved_edits {
+    expect not screen.contains("ctrl+g")
+    return
+  }
+
+  file = io.read("plan.json")
+  for key in keys {
+    editor.session.send_event(key)
+    expect editor.frame().text() == screen
+  }
+
+  expect screen.contains("ctrl+g close") and not screen.contains("escape")
+  expect not editor.press(ctrl_g).contains("ctrl+g")
+  expect not editor.app.document.has_unsaved_edits and io.read("plan.json") == file
 }

@@ -1,14 +1,14 @@
 import io
 import system { FakeDisk }
-import ./driver { Driver, ctrl_c, ctrl_g, ctrl_o, ctrl_q, ctrl_r, ctrl_s, down, escape, says }
+import ./driver {
+  Driver, ctrl_c, ctrl_g, ctrl_o, ctrl_q, ctrl_r, ctrl_s, down, escape, everyday_keys, make_group,
+  says,
+}
 import ./fixtures { describe, node, plant_json, sample_json }
 import ./listing { change_plant }
 import ./plan_file { PlanFile }
 
 with Fs, Disk, FileInfo, FileControl = FakeDisk.new()
-
-// Gives North a group of A and D, which fills its window.
-const make_group = "north\rnsmall\r\ra\rd\r"
 
 test "it starts with every node, and the first selected" {
   var editor = Driver()
@@ -151,31 +151,6 @@ test "an Escape that's typed straight after Ctrl-S doesn't close the question, o
   closed = ours.press(ctrl_g)
   expect closed.contains("› N101 Maple Street") and closed.contains("[unsaved]")
   expect ours.app.dialog is none and ours.maple() == ["BG1 Standard 8x4: DS01 DS02"]
-}
-
-// Returns every key that's typed as text, or that anything but a box that opens unasked listens
-// for.
-fn everyday_keys() -> List<Event> {
-  var keys: List<Event> = [:paste("y")]
-  for letter in u8(' ')..=u8('~') { keys.push(:key(:char(Char(letter)), :plain)) }
-  for letter in "abefhkuwy_".chars { keys.push(:key(:char(letter), :ctrl)) }  // an input's own
-  for way in [
-    "",
-    "\t",
-    ctrl_o,
-    ctrl_q,
-    escape,
-    "{escape}d",
-    "{escape}m",
-    "{escape}c",
-    "{escape}{escape}",
-  ] {
-    var editor = Driver()
-    _ = editor.press("{make_group}{way}")
-    for key in editor.session.active_events() { keys.push_unique(key) }
-  }
-
-  keys
 }
 
 test "no key that could be meant for something else replaces somebody else's groups" {
