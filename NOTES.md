@@ -12,7 +12,8 @@ None.
 5. With a node open, an edit never changes another node's groups. A copy is an edit to the node that
    gets it, which opens with the same key, and it leaves the node that it came from as it was.
 6. What I saved is what I get back, and a save that fails never damages the plan file.
-7. No everyday key closes a box that I didn't ask for, or changes a group while one is open.
+7. No everyday key closes a box that I didn't ask for, or changes a group while one is open. That
+   includes the box of a refused copy, rename, change of model or move.
 8. Every group that a save writes keeps every rule in the plant file as that save read it.
 9. Taking in a changed plant never adds, drops or swaps a group, its model or its channels, and a
    refused save never loses my edits.
@@ -46,8 +47,9 @@ None.
 - A copy has the picked node's own channels of the same labels, whatever their frequencies are. It's
   refused if that node lacks any of the labels, which are all named, or if its channels would be too
   wide there. So a group that's too wide on its own node can be copied to one where it fits.
-- A refused copy leaves its dialog open, for another node or Escape. That way keys that were typed
-  ahead for the copy can't reach the original.
+- Every refusal of `c`, `r`, `m`, `M` or `n` gives its reason in a box. Behind it, the dialog for a
+  copy, a rename or a model stays open as it was, for another try or Escape. Other refusals, such as
+  a channel's or that of `d`, are a line at the foot of the screen, and stop no keys.
 - Every list wraps a long name. Among a group's channels, a long label has its frequency below it.
   A title is one line, and is cut short.
 - A group with no channels can be saved.
@@ -66,9 +68,9 @@ None.
   still there. If a save takes either away, or strands the group, a box says so. The same goes for
   the row in the list to mend, for a stranded group's label, and for the node behind that list.
 - A ranked list stays on the same name too. If that has gone, it stays on the same row, with no box.
-- A box that a save or a load opens unasked closes on Ctrl-G, which does nothing elsewhere. It drops
-  every key but that, Ctrl-R, Ctrl-Q and Ctrl-C, including Ctrl-Z. A dialog that I open closes on
-  Escape.
+- A box that a save, a load or a refusal opens unasked closes on Ctrl-G, which does nothing elsewhere.
+  It drops every key but that, Ctrl-R, Ctrl-Q and Ctrl-C, including Ctrl-Z. A dialog that I open
+  closes on Escape.
 - Saves take turns. One that has waited 5 seconds for its turn, or that finds the file changed since
   it began, isn't made. It says so and keeps the edits, and needs a second Ctrl-S.
 - A save that's reported as failed may have reached the file. The next save doesn't take those groups

@@ -24,16 +24,21 @@ channels. Then `ofdm` and Enter is refused as too far away. Ctrl-S saves, and Ct
 | A group's channels, after Tab | `d` or Delete removes one |
 | Everywhere | Escape goes back or cancels, Ctrl-Q quits |
 | Outside a dialog | Ctrl-S saves, Ctrl-O loads the plant and the plan again, Ctrl-T lists the groups to mend |
-| In a box that a save or a load opened unasked | Ctrl-G closes it, and Escape doesn't |
+| In a box that opened unasked | Ctrl-G closes it, and Escape doesn't |
 | When a colleague has saved a node that you edited | Ctrl-R replaces their groups with yours |
+
+## Typing ahead
+
+If `c`, `r`, `m`, `M` or `n` is refused, a box gives the reason. It drops the keys that you typed ahead
+until you press Ctrl-G, as do the boxes that a save or a load opens.
 
 ## Copying a group
 
 `c` copies the selected group to a node that you pick, and opens that node with the copy selected,
 ready for the next `c`. The copy has the same modem model and channel labels. It keeps its name if
 that's free there, and otherwise gets a new group's. It's refused if the node lacks one of the labels,
-or if its channels of those labels don't fit the window. The dialog then says why, and stays open for
-another node or Escape. A copy is an unsaved edit to the node that gets it.
+or if its channels of those labels don't fit the window. A box then says why, and after Ctrl-G you can
+pick another node or press Escape. A copy is an unsaved edit to the node that gets it.
 
 ## When the plant changes
 
@@ -95,8 +100,7 @@ is only tested.
   original's model, and that node's own channels of the same labels. It keeps the name exactly when
   that's free there.
 - A copy is refused exactly when the node lacks a label, or those channels would be wider than the
-  window. The refusal changes no group, and your node stays open. Keys that you typed ahead for the
-  copy aren't covered, and can still edit the original.
+  window. The refusal changes no group, and your node stays open.
 - A mend changes only the stranded groups that it's for, and in those only the label, the model or the
   node that it's about. It adds no group, and only a delete loses one. A refused mend changes nothing.
 - A key only changes the groups of the open node, or of the node that a copy opens, and never a
@@ -150,6 +154,8 @@ and that naming a new group, mending or taking in a colleague's groups repeats n
 - That the selection stays through a save or a load, that a box says if it has gone or is stranded,
   and that no everyday key replaces a colleague's groups, or does anything in a box that opened
   unasked.
+- That a refused copy, rename, change of model or move opens such a box, so that the keys that you
+  typed ahead change no group.
 - That the editor remembers the file correctly, and that a save asks about a clash with a colleague.
   Two editors on one file are compared with a plain model, under random keys, copies, mends and
   changes to the plant.

@@ -80,6 +80,8 @@ pub type App {
   // The name of the control that had the keys when the list was opened.
   pub earlier_focus: Text = "",
   pub dialog: Dialog? = none,
+  // Why the keys have been stopped. Its box covers any dialog, which goes on once that's closed.
+  pub stop_reason: Text? = none,
   // What came of the last key.
   pub notice: Notice? = none,
 }
@@ -155,7 +157,13 @@ pub fn App.new(take document: Document) -> App {
   app
 }
 
-pub fn App.has_unasked_box(self) -> Bool { @dialog is some(dialog) and dialog.is_unasked() }
+pub fn App.has_unasked_box(self) -> Bool {
+  @stop_reason is not none or (@dialog is some(dialog) and dialog.is_unasked())
+}
+
+pub fn App.close_unasked_box(edit self) {
+  if @stop_reason is none { @dialog = none } else { @stop_reason = none }
+}
 
 fn App.plan(self) -> read Plan { @document.plan }
 
@@ -284,6 +292,9 @@ fn App.select_group(edit self, id: Id<Group>) {
 fn App.tell(edit self, text: Str) { @notice = Notice { text } }
 fn App.refuse(edit self, text: Str) { @notice = Notice { text, is_refusal: true } }
 
+// Use this in place of `refuse` where the keys that were typed ahead would now mean something else.
+fn App.stop(edit self, reason: Str) { @stop_reason = reason }
+
 // There's nothing to ask if the plant has only one modem model.
 pub fn App.begin_group(edit self) {
   if @plan().plant.modem_ids() is [only] {
@@ -309,7 +320,7 @@ pub fn App.add_group(edit self, modem: Id<Modem>) {
 pub fn App.rename_group(edit self, name: Str) {
   id = @edited_group()
   @document.change(plan => plan.rename_group(id, name)) catch refusal {
-    return @refuse("Not renamed: {refusal.reason()}.")
+    return @stop("Not renamed: {refusal.reason()}.")
   }
 
   @select_group(id)
@@ -319,7 +330,7 @@ pub fn App.rename_group(edit self, name: Str) {
 pub fn App.set_modem(edit self, modem: Id<Modem>) {
   id = @edited_group()
   @document.change(plan => plan.set_modem(id, modem)) catch refusal {
-    return @refuse("Not changed: {refusal.reason()}.")
+    return @stop("Not changed: {refusal.reason()}.")
   }
 
   @dialog = none
@@ -332,14 +343,13 @@ pub fn App.other_nodes(self) -> List<Id<Node>> {
 
 pub fn App.ask_to_copy(edit self) {
   if @other_nodes().is_empty() {
-    @refuse("Not copied: the plant has no other node.")
+    @stop("Not copied: the plant has no other node.")
   } else {
     @dialog = :copy_group(Picker {})
   }
 }
 
-// Opens the node with the copy selected. After a refusal the dialog stays open, so that keys that
-// were typed ahead for the copy can't reach the original.
+// Opens the node with the copy selected. After a refusal the dialog stays open, for another node.
 pub fn App.copy_group(edit self, node: Id<Node>) {
   claim @has_copied_or_stayed(old self)
   claim @node == node or identical(@document, old @document)
@@ -348,7 +358,7 @@ pub fn App.copy_group(edit self, node: Id<Node>) {
   target: Text = @plan().plant.node(node).name
   var added: Id<Group>? = none
   @document.change(plan => added = plan.copy_group(id, node)) catch refusal {
-    return @refuse("Not copied to {target}: {refusal.reason()}.")
+    return @stop("Not copied to {target}: {refusal.reason()}.")
   }
 
   copied = added else panic("it was just added")

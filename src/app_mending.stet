@@ -53,8 +53,10 @@ pub fn App.ask_to_mend(edit self, take dialog: Dialog) {
   name = @mended_group()
   if @is_stranded(name) {
     @dialog = dialog
-  } else {
+  } else if dialog is :delete_stranded {
     @refuse("{name.group} is only too wide. Enter opens its node.")
+  } else {
+    @stop("{name.group} is only too wide. In the list, Enter opens its node.")
   }
 }
 
@@ -111,7 +113,7 @@ pub fn App.ask_to_move(edit self) {
   if @plan().plant.find_node(name.node) is none {
     @dialog = :move_groups(Picker {})
   } else {
-    @refuse("Not moved: {name.node} is still in the plant.")
+    @stop("Not moved: {name.node} is still in the plant.")
   }
 }
 
@@ -120,7 +122,7 @@ pub fn App.move_groups(edit self, node: Id<Node>) {
   name = @mended_group()
   target: Text = @plan().plant.node(node).name
   @try_mend(:move_groups(name.node, target)) catch taken {
-    return @refuse("Not moved: {target} already has {taken.names.join(", ")}.")
+    return @stop("Not moved: {target} already has {taken.names.join(", ")}.")
   }
 
   _ = @select_row(GroupName { ..name, node: target })

@@ -1,6 +1,6 @@
 // A group is copied by its keys. The numbered cases are the ones that the owner gave.
 import system { FakeDisk }
-import ./driver { Driver, ctrl_s, down, editor_on, escape, has_saved, says }
+import ./driver { Driver, ctrl_g, ctrl_s, down, editor_on, escape, has_saved, says }
 import ./fixtures { describe, entry, harbor, maple, mill, old_town, sample_json, standard }
 import ./plan_file { GroupEntry }
 
@@ -113,10 +113,10 @@ test "a refused copy says why and changes nothing, and another node can be picke
   var editor = editor_with(standard("BG1", labels))
   screen = editor.press("cmill\r")
   expect screen.contains("› {maple}") and not screen.contains("[unsaved]")
-  expect editor.app.notice?.text == "Not copied to {mill}: {reason}."
+  expect editor.app.stop_reason == "Not copied to {mill}: {reason}."
   expect screen.contains("Not copied to {mill}: {reason[..20]}")
 
-  _ = editor.press("\x15harbor\r{ctrl_s}")
+  _ = editor.press("{ctrl_g}\x15harbor\r{ctrl_s}")
   expect has_saved([(maple, standard("BG1", labels)), (harbor, standard("BG1", labels))])
 }
 
@@ -124,6 +124,7 @@ test "keys that were typed ahead for a copy that's refused don't reach the origi
   group = standard("BG1", "DS09")
   var editor = editor_with(group)
   _ = editor.press("cmill\r{each("dy", "rx\r", "\rds08\r", "\r\td", "mwide\r")}{escape}{ctrl_s}")
+  expect editor.press("{ctrl_g}{escape}{ctrl_s}").contains("Checked and saved.")
   expect has_saved([(maple, group)])
 }
 
@@ -133,7 +134,7 @@ test "a group that has become too wide can be copied only to a node where it fit
   })
 
   expect editor.press("maple\rcmill\r").contains("Not copied to {mill}: a span of 180 MHz")
-  expect editor.press("\x15harbor\r").contains("Copied BG1 to {harbor} as BG1.")
+  expect editor.press("{ctrl_g}\x15harbor\r").contains("Copied BG1 to {harbor} as BG1.")
   expect editor.to_mend() == ["{maple}, BG1"]
 }
 

@@ -42,13 +42,13 @@ pub fn show(edit app: App) {
     :load => box(edit app, "Drop your unsaved edits and load the plan file?", current => {
       if ui.is_pressed(:char('y'), help: "load") { current.load() }
     })
-    :overrule(conflict) => box(edit app, "Not saved", current => {
+    :overrule(conflict) => unasked_box(edit app, "Not saved", current => {
       ui.text("Somebody else has saved different groups for {conflict.node}.")
       if ui.is_pressed(:char('r'), mods: :ctrl, help: "replace theirs with yours") {
         current.overrule(conflict)
       }
     })
-    :moved(moves) => box(edit app, move_title(moves), _ => {
+    :moved(moves) => unasked_box(edit app, move_title(moves), _ => {
       for move in moves { ui.text(move_sentence(move)) }
     })
     :quit => box(edit app, "Save your edits before quitting?", current => {
@@ -56,6 +56,12 @@ pub fn show(edit app: App) {
       if ui.is_pressed(:char('x'), help: "quit without saving") { ui.quit() }
     })
   }
+}
+
+// This has to be drawn last, to be on top.
+pub fn show_stop(edit app: App) {
+  reason = app.stop_reason else return
+  unasked_box(edit app, "Stopped", _ => ui.text(reason, style: refusal_style))
 }
 
 fn move_title(moves: [Move]) -> Text {
@@ -80,15 +86,12 @@ fn selected_name(app: App) -> Text {
   app.document.plan.group(app.selected_group() else panic("the dialog is about a group")).name
 }
 
+const refusal_style = Style { color: :red, bold: true }
+
 // What came of the last key, and the keys that work now. It ends the screen, or else the dialog.
 pub fn footer(app: App) {
   if app.notice is some(notice) {
-    color = if notice.is_refusal {
-      Style { color: :red, bold: true }
-    } else {
-      Style { color: :green }
-    }
-
+    color = if notice.is_refusal { refusal_style } else { Style { color: :green } }
     ui.text(notice.text, style: color)
   } else {
     ui.label("")
@@ -100,13 +103,15 @@ pub fn footer(app: App) {
 fn box(edit app: App, title: Str, contents: fn(edit App)) {
   ui.dialog("dialog", title, width: :fixed(74), () => {
     contents(edit app)
-    is_closed = if app.has_unasked_box() {
-      ui.is_pressed(:char('g'), mods: :ctrl, help: "close")
-    } else {
-      ui.is_pressed(:escape, help: "cancel")
-    }
+    if ui.is_pressed(:escape, help: "cancel") { app.dialog = none }
+    if app.stop_reason is none { footer(app) }
+  })
+}
 
-    if is_closed { app.dialog = none }
+fn unasked_box(edit app: App, title: Str, contents: fn(edit App)) {
+  ui.dialog("unasked", title, width: :fixed(74), () => {
+    contents(edit app)
+    if ui.is_pressed(:char('g'), mods: :ctrl, help: "close") { app.close_unasked_box() }
     footer(app)
   })
 }

@@ -172,7 +172,7 @@ test "case 4: n moves all the groups of a renamed node, or none if a name is tak
   expect refused.contains("Not moved: {harbor} already has BG2.")
   expect refused.contains("2 to mend") and not refused.contains("[unsaved]")
 
-  expect editor.press("neast\r").contains("Nothing to mend.")
+  expect editor.press("{ctrl_g}neast\r").contains("Nothing to mend.")
   expect editor.press(ctrl_s).contains("Checked and saved.")
   expect has_saved([
     (east, standard("BG1", "DS01")),
@@ -184,7 +184,7 @@ test "case 4: n moves all the groups of a renamed node, or none if a name is tak
 test "n is refused for a node that's still there, and a stranded group's name stops a move" {
   var editor = editor_with_renamed_node(standard("bg2", "DS99"))
   expect editor.press("{ctrl_t}n").contains("Not moved: {harbor} is still in the plant.")
-  expect editor.press("{down}nharbor\r").contains("{harbor} already has BG2.")
+  expect editor.press("{ctrl_g}{down}nharbor\r").contains("{harbor} already has BG2.")
   expect not editor.app.document.has_unsaved_edits
 }
 

@@ -47,7 +47,7 @@ test "r renames, a refused name can be corrected, and the selection follows the 
   var editor = editor_with_groups()
   expect editor.press("r\x7f3\r")
     .contains("Not renamed: the node already has a group of that name.")
-  expect not editor.press("0\r").contains("Not renamed")
+  expect not editor.press("{ctrl_g}0\r").contains("Not renamed")
   expect editor.north() == ["BG3 Large: A Far", "BG30 Small: A B"]
   expect editor.selection().starts_with("BG30 Small 2 of 3")
 }

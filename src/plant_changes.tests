@@ -160,7 +160,7 @@ test "a stranded group's name stays taken, and it rejoins its node when the plan
   var editor = Driver()
   expect editor.press("maple\rnstd\rr\x15 bg1\r").contains("already has a group of that name")
   io.save("plant.json", sample_json)
-  expect editor.press("{escape}{ctrl_s}").contains("Checked and saved.")
+  expect editor.press("{ctrl_g}{escape}{ctrl_s}").contains("Checked and saved.")
   expect Driver().maple() == ["BG1 Standard 8x4: DS01 DS02", "BG2 Standard 8x4: "]
 }
 

@@ -2,7 +2,7 @@
 import io
 import system { FakeDisk }
 import ./driver {
-  Driver, ctrl_g, ctrl_s, ctrl_t, down, editor_on, escape, everyday_keys, has_saved,
+  Driver, ctrl_c, ctrl_g, ctrl_q, ctrl_s, ctrl_t, down, editor_on, escape, everyday_keys, has_saved,
 }
 import ./fixtures { harbor, maple, mill, old_town, standard }
 
@@ -98,4 +98,43 @@ test "every such edit is either made, or stops in a box where no everyday key do
   expect screen.contains("ctrl+g close") and not screen.contains("escape")
   expect not editor.press(ctrl_g).contains("ctrl+g")
   expect not editor.app.document.has_unsaved_edits and io.read("plan.json") == file
+}
+
+test "Ctrl-G goes back to the dialog, with its text and its cursor as they were" {
+  var editor = editor_with_every_kind()
+  left = "\x1b[D"
+  _ = editor.press("maple\rr\x15west{left}{left}\rdropped{ctrl_g}-\r")
+  expect editor.maple()[0] == "we-st Standard 8x4: DS01 DS16"
+
+  before = editor.press(each("mlegacy", "c{down}"))
+  expect editor.press("\r{down}x").contains("ctrl+g close") and editor.press(ctrl_g) == before
+}
+
+test "Ctrl-G goes back to the list to mend, even from a move that got as far as its dialog" {
+  var editor = editor_with_every_kind()
+  (row, keys) = each((0, "n"), (1, "m"), (1, "M"), (2, "nmaple\r"))
+  before = editor.press("{ctrl_t}{down.repeat(row)}x")
+  expect editor.press("{keys}{down}").contains("ctrl+g close") and editor.press(ctrl_g) == before
+}
+
+test "Ctrl-Q and Ctrl-C work in a refusal's box" {
+  var editor = editor_with_every_kind()
+  has_edits = each(true, false)
+  screen = editor.press("maple\r{if has_edits { "rx\r" } else { "" }}cmill\r{each(ctrl_q, ctrl_c)}")
+  expect screen.contains("Save your edits before quitting?") == has_edits
+  expect editor.session.has_quit() == not has_edits
+  _ = editor.press("x")
+  expect editor.session.has_quit()
+}
+
+test "other refusals don't stop the keys" {
+  var editor = editor_with_every_kind()
+  (keys, reason) = each(
+    ("maple\r\rofdm\r", "Can't add OFDM-A"),
+    ("{ctrl_t}{down}d", "BG1 is only too wide."),
+    ("{ctrl_t}aya", "There are no gone channels"),
+    (Text(ctrl_s), "Not saved."),
+  )
+  screen = editor.press(keys)
+  expect screen.contains(reason) and not screen.contains("ctrl+g")
 }

@@ -163,12 +163,14 @@ fn Seat.send(edit self, event: Event) {
   dialog = copy @editor.app.dialog
   var open_name = @open_name()
   has_edits = @editor.app.document.has_unsaved_edits
+  was_stopped = @editor.app.stop_reason is not none
   was_in_list = @editor.app.is_list_open
   selected = @editor.app.selected_group().map(id => Text(@editor.app.document.plan.group(id).name))
   @editor.session.send_event(event)
   _ = @editor.frame()
 
   match (dialog, event) {
+    _ if was_stopped => expect on_screen(@editor) == mine and io.read("plan.json") == bytes
     (none, :key(:char('s'), :ctrl)) => @check_save(mine, file)
     (some(:overrule(conflict)), :key(:char('r'), :ctrl)) => {
       // The answer is for the version that was asked about, and not for one that was saved since.
@@ -230,7 +232,9 @@ fn Seat.check_copy(self, mine: Groups, open_name: Text?, selected: Text?) -> Tex
 
   var group = mine[Int(home)].first_where(each => each.name == selected) else panic("it's selected")
   if not @plant.allows(target.title, group) or @plant.is_too_wide(target.title, group) {
-    expect on_screen(@editor) == mine and @notice().starts_with("Not copied to {target.title}: ")
+    expect on_screen(@editor) == mine
+    expect @editor.app.stop_reason is some(reason)
+      and reason.starts_with("Not copied to {target.title}: ")
     return home.title
   }
 
@@ -300,9 +304,8 @@ fn Seat.press(edit self, keys: Str) {
 }
 
 fn Seat.close_dialog(edit self) {
-  if @editor.app.dialog is not none {
-    @press(if @editor.app.has_unasked_box() { ctrl_g } else { escape })
-  }
+  if @editor.app.has_unasked_box() { @press(ctrl_g) }
+  if @editor.app.dialog is not none { @press(escape) }
 }
 
 // Returns the groups that the repair should leave, if it's made on the row that has this name.
@@ -355,12 +358,8 @@ fn Seat.repair(edit self, repair: Repair, is_last_row: Bool) {
     @repaired(mine, repair, row)
   }
 
-  // If the first key is refused, the others aren't meant for the list.
-  @press(repair.keys[..1])
-  if @editor.app.dialog is not none or @editor.app.opened_group is not none {
-    @press(repair.keys[1..])
-  }
-
+  // Enter on a group that's only too wide opens its node, where the other keys don't belong.
+  @press(if is_only_wide and repair is :remove_label { "\r" } else { repair.keys })
   expect on_screen(@editor) == expected
 }
 

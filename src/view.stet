@@ -39,10 +39,11 @@ pub fn show(edit app: App) {
     node_view.show(edit app)
   }
 
-  if app.dialog is none { dialogs.footer(app) }
+  if app.dialog is none and app.stop_reason is none { dialogs.footer(app) }
   if ui.is_pressed(:char('s'), mods: :ctrl) { _ = app.save() }
   if ui.is_pressed(:char('o'), mods: :ctrl) { app.ask_to_load() }
   dialogs.show(edit app)
+  dialogs.show_stop(edit app)
   if ui.is_pressed(:char('t'), mods: :ctrl) { mend_view.open(edit app) }
 }
 
@@ -63,7 +64,7 @@ fn handle_quit_key(edit app: App, event: Event) -> Bool {
   has_edits = app.document.has_unsaved_edits
   match letter {
     'c' if not has_edits or app.dialog is some(:quit) => return false
-    'c' | 'q' if has_edits => app.dialog = :quit
+    'c' | 'q' if has_edits => (app.dialog, app.stop_reason) = (:quit, none)
     'q' => ui.quit()
     else => return false
   }
