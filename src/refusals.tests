@@ -4,7 +4,7 @@ import system { FakeDisk }
 import ./driver {
   Driver, ctrl_c, ctrl_g, ctrl_q, ctrl_s, ctrl_t, down, editor_on, escape, everyday_keys, has_saved,
 }
-import ./fixtures { harbor, maple, mill, old_town, standard }
+import ./fixtures { entry, harbor, maple, mill, old_town, standard }
 
 with Fs, Disk, FileInfo, FileControl = FakeDisk.new()
 
@@ -137,4 +137,21 @@ test "other refusals don't stop the keys" {
   )
   screen = editor.press(keys)
   expect screen.contains(reason) and not screen.contains("ctrl+g")
+}
+
+test "every label that a copy lacks can be read, with Ctrl-G named throughout" {
+  labels = List.filled_by(24, n => "Integrated-Cable1/0/0:{n + 1}")
+  var editor = editor_on([(maple, entry("BG1", "Wideband 24x8", labels.join(" ")))], plant => {
+    for at, label in labels { plant.put_channel(maple, label, 105_000 + 6_000 * at) }
+  })
+
+  editor.session.resize(each((80, 24), (50, 14)))
+  var screens: List<Text> = [editor.press("maple\rcharbor\r")]
+  for _ in 0..24 { screens.push(editor.press(down)) }
+  expect screens.all(screen => screen.contains("ctrl+g close"))
+
+  // A label may wrap at its hyphen or a slash, so go by its end.
+  for n in 1..=24 {
+    expect screens.any(screen => screen.contains("0:{n},") or screen.contains("0:{n}."))
+  }
 }
