@@ -3,8 +3,11 @@ import io
 import system { FakeDisk }
 import ./driver {
   Driver, ctrl_c, ctrl_g, ctrl_q, ctrl_s, ctrl_t, down, editor_on, escape, everyday_keys, has_saved,
+  write_plan,
 }
 import ./fixtures { entry, harbor, maple, mill, old_town, standard }
+import ./listing { change_plant }
+import ./plan_file { GroupEntry }
 
 with Fs, Disk, FileInfo, FileControl = FakeDisk.new()
 
@@ -154,4 +157,54 @@ test "every label that a copy lacks can be read, with Ctrl-G named throughout" {
   for n in 1..=24 {
     expect screens.any(screen => screen.contains("0:{n},") or screen.contains("0:{n}."))
   }
+}
+
+type Box = refused_copy | refused_save | question
+
+// Returns an editor with a box that has opened unasked, and that has to show this long name.
+fn editor_with_box(box: Box, name: Text) -> Driver {
+  node = if box is :question { name } else { Text(maple) }
+  group = GroupEntry { ..standard("BG1", ""), channels: [name] }
+  var editor = editor_on([(node, group)], plant => {
+    plant.put_channel(maple, name, 555_000)
+    plant.rename_node(maple, node)
+  })
+
+  _ = editor.press("\r")
+  match box {
+    :refused_copy => {}
+    :refused_save => change_plant(plant => plant.retire_channel(node, name))
+    :question => write_plan([])
+  }
+
+  _ = editor.press(if box is :refused_copy { "c\r" } else { "rx\r{ctrl_s}" })
+  editor
+}
+
+type WordCount = Int where 1 <= it <= 300
+type Columns = Int where 30 <= it <= 100
+type Rows = Int where 6 <= it <= 30
+
+test "a box that opens unasked scrolls through all of its text, and always names Ctrl-G" (
+  box: Box,
+  count: WordCount,
+  size: (Columns, Rows),
+  is_by_page: Bool,
+) {
+  set_time_limit(120s)
+  words = List.filled_by(count, n => "w{n.zero_pad(3)}")
+  var editor = editor_with_box(box, words.join(" "))
+  editor.session.resize((size.0, size.1))
+  (forward, back) = if is_by_page { ("\x1b[6~", "\x1b[5~") } else { (down, "\x1b[A") }
+
+  var screens: List<Text> = [editor.press("")]
+  loop {
+    screen = editor.press(forward)
+    if screen == screens.last() { break }
+    screens.push(screen)
+  }
+
+  expect screens.all(screen => screen.contains("ctrl+g"))
+  expect words.all(word => screens.any(screen => screen.contains(word)))
+  expect editor.press(back.repeat(screens.size)) == screens[0]
 }
