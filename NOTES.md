@@ -69,8 +69,8 @@ None.
   the row in the list to mend, for a stranded group's label, and for the node behind that list.
 - A ranked list stays on the same name too. If that has gone, it stays on the same row, with no box.
 - A box that a save, a load or a refusal opens unasked closes on Ctrl-G, which does nothing elsewhere.
-  It drops every key but that, Ctrl-R, Ctrl-Q and Ctrl-C, including Ctrl-Z. A dialog that I open
-  closes on Escape.
+  Up, Down, Page Up and Page Down scroll its text, and Ctrl-G stays named below that. It drops every
+  key but those, Ctrl-R, Ctrl-Q and Ctrl-C, including Ctrl-Z. A dialog that I open closes on Escape.
 - Saves take turns. One that has waited 5 seconds for its turn, or that finds the file changed since
   it began, isn't made. It says so and keeps the edits, and needs a second Ctrl-S.
 - A save that's reported as failed may have reached the file. The next save doesn't take those groups

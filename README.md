@@ -24,7 +24,7 @@ channels. Then `ofdm` and Enter is refused as too far away. Ctrl-S saves, and Ct
 | A group's channels, after Tab | `d` or Delete removes one |
 | Everywhere | Escape goes back or cancels, Ctrl-Q quits |
 | Outside a dialog | Ctrl-S saves, Ctrl-O loads the plant and the plan again, Ctrl-T lists the groups to mend |
-| In a box that opened unasked | Ctrl-G closes it, and Escape doesn't |
+| In a box that opened unasked | Ctrl-G closes it, and Escape doesn't. Up, Down, Page Up and Page Down scroll a long one |
 | When a colleague has saved a node that you edited | Ctrl-R replaces their groups with yours |
 
 ## Typing ahead
@@ -155,7 +155,7 @@ and that naming a new group, mending or taking in a colleague's groups repeats n
   and that no everyday key replaces a colleague's groups, or does anything in a box that opened
   unasked.
 - That a refused copy, rename, change of model or move opens such a box, so that the keys that you
-  typed ahead change no group.
+  typed ahead change no group. That all of a long box can be read.
 - That the editor remembers the file correctly, and that a save asks about a clash with a colleague.
   Two editors on one file are compared with a plain model, under random keys, copies, mends and
   changes to the plant.

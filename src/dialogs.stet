@@ -90,14 +90,17 @@ const refusal_style = Style { color: :red, bold: true }
 
 // What came of the last key, and the keys that work now. It ends the screen, or else the dialog.
 pub fn footer(app: App) {
+  notice_line(app)
+  ui.key_help()
+}
+
+fn notice_line(app: App) {
   if app.notice is some(notice) {
     color = if notice.is_refusal { refusal_style } else { Style { color: :green } }
     ui.text(notice.text, style: color)
   } else {
     ui.label("")
   }
-
-  ui.key_help()
 }
 
 fn box(edit app: App, title: Str, contents: fn(edit App)) {
@@ -108,11 +111,16 @@ fn box(edit app: App, title: Str, contents: fn(edit App)) {
   })
 }
 
+// Only the text scrolls, so that the way out stays in view.
 fn unasked_box(edit app: App, title: Str, contents: fn(edit App)) {
   ui.dialog("unasked", title, width: :fixed(74), () => {
-    contents(edit app)
     if ui.is_pressed(:char('g'), mods: :ctrl, help: "close") { app.close_unasked_box() }
-    footer(app)
+    ui.scroll("text", height: :fit, () => {
+      contents(edit app)
+      notice_line(app)
+    })
+
+    ui.key_help()
   })
 }
 

@@ -25,7 +25,7 @@ pub fn show(edit app: App) {
   ui.intercept_keys(event => {
     if is_dropped(app, event) { return true }
 
-    app.notice = none
+    if not scrolls_box(app, event) { app.notice = none }
     handle_quit_key(edit app, event)
   })
 
@@ -53,8 +53,12 @@ fn is_dropped(app: App, event: Event) -> Bool {
     :key(:char('q' | 'c'), :ctrl) => false
     :key(:char('g'), :ctrl) => not app.has_unasked_box()
     :key(:char('r'), :ctrl) if app.dialog is some(:overrule(_)) => false
-    else => app.has_unasked_box()
+    else => app.has_unasked_box() and not scrolls_box(app, event)
   }
+}
+
+fn scrolls_box(app: App, event: Event) -> Bool {
+  app.has_unasked_box() and event is :key(:up | :down | :page_up | :page_down, :plain)
 }
 
 // Returns whether it took the key. This comes before any dialog, where Ctrl-C would otherwise drop
