@@ -1,6 +1,7 @@
 // Escape before O or [ is how a terminal begins many keys, so it can't always be read as typed.
+import io
 import system { FakeDisk }
-import ./driver { Driver, ctrl_g, ctrl_s, editor_on, escape, has_saved }
+import ./driver { Driver, ctrl_g, ctrl_s, ctrl_t, editor_on, escape, has_saved }
 import ./fixtures { entry, maple, old_town, standard }
 
 with Fs, Disk, FileInfo, FileControl = FakeDisk.new()
@@ -42,4 +43,43 @@ test "the arrows, Home and End work in either spelling" {
   })
 
   expect rows == ["BG1", "BG2", "BG3", "BG2"]
+}
+
+// After Escape, these begin a real key or a click.
+const real_after_o = "ABCDFHMPQRS~"
+const real_after_bracket = "ABCDFHMPQRSZ~"
+
+// Returns the first two letters of every name that begins with O or [, and isn't spelled as a key.
+fn beginnings() -> List<Text> {
+  var seconds: List<Text> = ["\r", "é"]
+  for letter in u8(' ')..=u8('~') { seconds.push("{Char(letter)}") }
+  seconds.filter(second => not real_after_o.contains(second)).map(second => "O{second}")
+    + seconds.filter(second => not real_after_bracket.contains(second)).map(second => "[{second}")
+}
+
+test "wherever Escape runs into a name, a box stops the keys, and Ctrl-G goes back" {
+  set_time_limit(120s)
+  var editor = editor_on_maple()
+  (way, is_input) = each(
+    ("", false),
+    ("\r\t", false),
+    ("d", false),
+    (ctrl_t, false),
+    ("\r", true),
+    ("r", true),
+    ("c", true),
+    (escape, true),
+  )
+
+  (screen, file) = (editor.press(way), io.read("plan.json"))
+
+  // P and a digit begin a terminal's reply.
+  for beginning in beginnings() + ["P1"] {
+    // These are Ctrl with Right and Left, which move by a word in an input.
+    if is_input and beginning is "Oc" | "Od" { continue }
+
+    stopped = editor.press("{escape}{beginning}ddy\rdy\r{ctrl_s}")
+    expect stopped.contains("couldn't be read")
+    expect editor.press(ctrl_g) == screen and io.read("plan.json") == file
+  }
 }
