@@ -71,6 +71,9 @@ None.
 - A box that a save, a load or a refusal opens unasked closes on Ctrl-G, which does nothing elsewhere.
   Up, Down, Page Up and Page Down scroll its text, and Ctrl-G stays named below that. It drops every
   key but those, Ctrl-R, Ctrl-Q and Ctrl-C, including Ctrl-Z. A dialog that I open closes on Escape.
+- Input that begins with Escape and isn't a key that the editor knows opens such a box too, and Ctrl-G
+  goes back to where I was before that Escape. So does a letter within a second of Ctrl or Shift with
+  an arrow that did nothing, since that's how Escape and `Oak` arrive.
 - Saves take turns. One that has waited 5 seconds for its turn, or that finds the file changed since
   it began, isn't made. It says so and keeps the edits, and needs a second Ctrl-S.
 - A save that's reported as failed may have reached the file. The next save doesn't take those groups

@@ -32,6 +32,15 @@ channels. Then `ofdm` and Enter is refused as too far away. Ctrl-S saves, and Ct
 If `c`, `r`, `m`, `M` or `n` is refused, a box gives the reason. It drops the keys that you typed ahead
 until you press Ctrl-G, as do the boxes that a save or a load opens.
 
+A terminal spells many keys as Escape and then `O` or `[`. So if you type `Old Town` straight after
+Escape, or while the editor is busy, it can't be read, and a box stops the keys there too. Type the name
+in lower case, or wait until the screen shows that Escape has worked.
+
+**There's no box if your letters spell a real key.** Escape and `OF` is End, so Escape and `OFDM` is
+taken for End, `D` and `M`, and the keys that follow act on the screen that you meant to leave. That
+goes for `O` or `[` before A, B, C, D, F, H, M, P, Q, R, S or `~`, for `[Z`, and for longer spellings such
+as `[3~`. In an input it also goes for `Oc` and `Od`, which move by a word.
+
 ## Copying a group
 
 `c` copies the selected group to a node that you pick, and opens that node with the copy selected,
@@ -155,7 +164,8 @@ and that naming a new group, mending or taking in a colleague's groups repeats n
   and that no everyday key replaces a colleague's groups, or does anything in a box that opened
   unasked.
 - That a refused copy, rename, change of model or move opens such a box, so that the keys that you
-  typed ahead change no group. That all of a long box can be read.
+  typed ahead change no group. That keys which can't be read open one too, and that all of a long box
+  can be read.
 - That the editor remembers the file correctly, and that a save asks about a clash with a colleague.
   Two editors on one file are compared with a plain model, under random keys, copies, mends and
   changes to the plant.

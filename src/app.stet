@@ -82,6 +82,8 @@ pub type App {
   pub dialog: Dialog? = none,
   // Why the keys have been stopped. Its box covers any dialog, which goes on once that's closed.
   pub stop_reason: Text? = none,
+  // When the last key came, if it was Ctrl or Shift with an arrow and did nothing.
+  pub unused_arrow_at: Duration? = none,
   // What came of the last key.
   pub notice: Notice? = none,
 }
@@ -293,7 +295,7 @@ fn App.tell(edit self, text: Str) { @notice = Notice { text } }
 fn App.refuse(edit self, text: Str) { @notice = Notice { text, is_refusal: true } }
 
 // Use this in place of `refuse` where the keys that were typed ahead would now mean something else.
-fn App.stop(edit self, reason: Str) { @stop_reason = reason }
+pub fn App.stop(edit self, reason: Str) { @stop_reason = reason }
 
 // There's nothing to ask if the plant has only one modem model.
 pub fn App.begin_group(edit self) {

@@ -9,6 +9,7 @@ import ./plan { Group, Plan }
 import ./plant { Modem, Node }
 import ./search { Choice }
 import ./spectrum { mhz }
+import ./unread_keys
 import ./view { node_summary }
 
 pub fn show(edit app: App) {
@@ -106,6 +107,7 @@ fn notice_line(app: App) {
 fn box(edit app: App, title: Str, contents: fn(edit App)) {
   ui.dialog("dialog", title, width: :fixed(74), () => {
     contents(edit app)
+    unread_keys.watch(edit app)
     if ui.is_pressed(:escape, help: "cancel") { app.dialog = none }
     if app.stop_reason is none { footer(app) }
   })

@@ -1,7 +1,7 @@
 // Escape before O or [ is how a terminal begins many keys, so it can't always be read as typed.
 import io
 import system { FakeDisk }
-import ./driver { Driver, ctrl_g, ctrl_s, ctrl_t, editor_on, escape, has_saved }
+import ./driver { Driver, ctrl_g, ctrl_s, ctrl_t, down, editor_on, escape, has_saved }
 import ./fixtures { entry, maple, old_town, standard }
 
 with Fs, Disk, FileInfo, FileControl = FakeDisk.new()
@@ -82,4 +82,24 @@ test "wherever Escape runs into a name, a box stops the keys, and Ctrl-G goes ba
     expect stopped.contains("couldn't be read")
     expect editor.press(ctrl_g) == screen and io.read("plan.json") == file
   }
+}
+
+test "a real key that has no use here does nothing, and the next key works" {
+  var editor = editor_on_maple()
+  screen = editor.press("")
+  expect editor.press("{escape}{each("OP", "[15~", "[2~", "[1;5A", "[1;2B", "Oa")}") == screen
+  if each(true, false) { editor.session.advance(1s) } else { _ = editor.press(down) }
+  expect editor.press("d").contains("Delete BG1?")
+}
+
+test "Ctrl-Left still moves by a word in an input" {
+  var editor = editor_on_maple()
+  _ = editor.press("r West{escape}{each("Od", "[1;5D")}Far \r")
+  expect editor.maple() == ["BG1 Far West Standard 8x4: DS01 DS02"]
+}
+
+test "keys that can't be read leave a box that's already open as it is" {
+  var editor = editor_on([(maple, standard("BG1", "DS09"))], _ => {})
+  screen = editor.press("maple\rcmill\r")
+  expect editor.press("{escape}{each("Old", "Oak", "[x]", "O")}\r") == screen
 }

@@ -9,6 +9,7 @@ import ./node_view
 import ./picker { Remark }
 import ./plan { Plan }
 import ./plant { Node }
+import ./unread_keys
 
 // This runs again after every key, so the state only changes inside a handler.
 pub fn show(edit app: App) {
@@ -26,9 +27,10 @@ pub fn show(edit app: App) {
     if is_dropped(app, event) { return true }
 
     if not scrolls_box(app, event) { app.notice = none }
-    handle_quit_key(edit app, event)
+    unread_keys.stop_after_arrow(edit app, event) or handle_quit_key(edit app, event)
   })
 
+  unread_keys.watch(edit app)
   title_bar(app)
   mend_view.banner(app)
   if app.is_list_open {

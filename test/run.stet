@@ -75,7 +75,11 @@ fn readme_example() {
   check_saved(
     `{"nodes":{"N101 Maple Street":[{"name":"BG1","modem":"Standard 8x4","channels":["DS02","DS03","DS04"]}]}}`
   )
-  edit_plan([("maple\r", "18 of 96 MHz")])
+  edit_plan([
+    ("maple\r", "18 of 96 MHz"),
+    ("\x1bOld Town\rnlegacy\r{ctrl_s}", "couldn't be read"),
+    ("\x07\rds01\r{ctrl_s}", "24 of 96 MHz"),
+  ])
 }
 
 const node_count = 2_000
