@@ -2,7 +2,7 @@ import io
 import json
 import system { FakeDisk }
 import ./driver { Driver, ctrl_g, ctrl_o, ctrl_s, down, escape }
-import ./fixtures { add_group, plant_json, sample_json }
+import ./fixtures { add_group, describe, harbor, maple, mill, plant_json, sample_json }
 import ./plan_file { GroupEntry, PlanFile }
 
 with Fs, Disk, FileInfo, FileControl = FakeDisk.new()
@@ -157,6 +157,19 @@ test "a channel is picked by its label or its frequency, with the typed letters 
   expect editor.matched_letters() == ["567"]
   _ = editor.press("\r")
   expect editor.north() == ["BG1 Small: A B", "BG3 Large: A C Wide Far"]
+}
+
+test "a label that the node lacks matches nothing, and Enter adds nothing" {
+  (node, typed) = each((harbor, "ds13"), (mill, "ds09"), (maple, "ds25"))
+  var editor = Driver(sample_json)
+  expect editor.press("{node}\rnstd\r\r{typed}\r").contains("Nothing matches.")
+  expect describe(editor.app.document.plan, node) == ["BG1 Standard 8x4: "]
+}
+
+test "a channel is first for a part of its label, its frequency, or both as two words" {
+  var editor = Driver(sample_json)
+  _ = editor.press("maple\rnstd\r\r{each("ds9", "ds09 603", "603", "603.000 MHz", "603000")}\r")
+  expect editor.maple() == ["BG1 Standard 8x4: DS09"]
 }
 
 test "the end of a long label is shown, with the typed letters marked" {

@@ -24,6 +24,11 @@ test "a channel is found by part of its label or its frequency, in any case" {
   expect ranked("x", choices).is_empty()
 }
 
+test "a word isn't ranked or marked by letters from both the label and the frequency" {
+  expect ranked("ds6", [channel("DS06", 585_000), channel("DS16", 645_000)]) == ["DS06", "DS16"]
+  expect marked("ds6", channel("DS16", 645_000)) == "[DS]1[6]|645.000 MHz"
+}
+
 test "letters that are together rank above letters that are apart" {
   expect ranked("603", [channel("DS60", 435_000), channel("DS88", 603_500)]) == ["DS88", "DS60"]
 }
