@@ -70,6 +70,49 @@ test "a frequency comes first however it's written out" (khz: Carrier, is_whole:
   expect ranked("{wanted}", choices_below)[0] == "Wanted channel"
 }
 
+fn has_in_order(text: Str, word: Str) -> Bool {
+  var found = 0
+  for letter in text.lower_ascii().bytes {
+    if word.get(found) == letter { found += 1 }
+  }
+
+  found == word.size
+}
+
+type Number = Int where 0 <= it <= 199
+type Words = List<List<u8>> where 1 <= it.size <= 3
+
+// Each word has some of the first channel's letters, from its label, its frequency or both.
+test "a channel is offered just if each word is within its label or within its frequency" (
+  first: (Number, Carrier),
+  others: List<(Number, Carrier)>,
+  places: Words,
+) {
+  choices = ([first] + others).map(((number, khz)) => channel("DS{number}", khz))
+  letters = "ds{first.0}{exact_mhz(first.1)}mhz".char_list()
+  words = places.map(picks => {
+    Set.of(picks.first_items(4).map(pick => pick % letters.size))
+      .keys()
+      .sorted()
+      .map(at => "{letters[at]}")
+      .join("")
+  })
+
+  offered = Search(words.join(" ")).rank(choices)
+  for at, choice in choices {
+    frequency = "{exact_mhz(choice.khz else panic("it's a channel"))} MHz"
+    expect offered.has(at)
+      == words.all(word => has_in_order(choice.name, word) or has_in_order(frequency, word))
+  }
+
+  // A word's marks are all in one of the two.
+  (in_name, in_frequency) = Search(words[0]).highlight(choices[0])
+  marks = [in_name, in_frequency].map(
+    found => found.filter(piece => piece.is_match).sum(piece => piece.text.size)
+  )
+  if offered.has(0) { expect marks.sorted() == [0, words[0].size] }
+}
+
 type ShortName = Name where it.size <= 100
 
 test "a name comes first however the plant file spaces it or writes its accents" (name: ShortName) {
