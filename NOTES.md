@@ -22,6 +22,8 @@ None.
 11. A mend changes only the stranded groups that it's for. Every other group stays exactly as it was.
 12. Copying adds one group or none, and never replaces or alters a group that was already there.
 13. A later edit to a copy doesn't reach the original, nor the other way around.
+14. A search never offers a channel by matching one word partly in its label and partly in its
+    frequency.
 
 ## Other rules
 - Nodes, channels and modem models come from a plant file, which the editor never writes.

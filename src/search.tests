@@ -30,7 +30,7 @@ test "a word isn't ranked or marked by letters from both the label and the frequ
 }
 
 test "letters that are together rank above letters that are apart" {
-  expect ranked("603", [channel("DS60", 435_000), channel("DS88", 603_500)]) == ["DS88", "DS60"]
+  expect ranked("603", [channel("DS60", 600_300), channel("DS88", 603_500)]) == ["DS88", "DS60"]
 }
 
 test "a whole label or frequency comes first, even where a shorter text scores as well" {
