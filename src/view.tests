@@ -1,11 +1,11 @@
 import io
 import system { FakeDisk }
 import ./driver {
-  Driver, ctrl_c, ctrl_g, ctrl_o, ctrl_q, ctrl_r, ctrl_s, down, escape, everyday_keys, make_group,
-  says,
+  Driver, ctrl_c, ctrl_g, ctrl_o, ctrl_q, ctrl_r, ctrl_s, down, editor_on, escape, everyday_keys,
+  make_group, says,
 }
 import ./fixtures { describe, node, plant_json, sample_json }
-import ./listing { change_plant }
+import ./listing { ListedNode, change_plant }
 import ./plan_file { PlanFile }
 
 with Fs, Disk, FileInfo, FileControl = FakeDisk.new()
@@ -21,6 +21,24 @@ test "typing narrows the nodes and marks the letters, and Enter opens the best" 
   expect not editor.press("sth").contains("North")
   expect editor.matched_letters() == ["S", "th"]
   expect editor.press("\r").contains("Nodes › South")
+}
+
+// The plant has nodes of these names, with no channels.
+fn editor_with_nodes(names: [Str]) -> Driver {
+  editor_on([], plant => plant.nodes = names.map(name => ListedNode { name, channels: [] }))
+}
+
+test "a node is picked by its whole number, unless another has just that name" {
+  names = ["N120 Elm", "N12 Harbor View", "N10 Oak", "N1 Maple Street"]
+  var editor = editor_with_nodes(names)
+  for (typed, opened) in [("n12", names[1]), ("N1", names[3]), ("n120", names[0])] {
+    expect editor.press("{escape}{typed}\r").contains("› {opened}")
+  }
+
+  expect editor.press("{escape}oak\rnstd\rcn12\r").contains("Copied BG1 to N12 Harbor View as")
+
+  editor = editor_with_nodes(["N120 Elm", "N12 Harbor View", "N12"])
+  expect editor.press("n12\r").contains("› N12  ")
 }
 
 type Padding = Int where 0 <= it <= 60
