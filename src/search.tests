@@ -121,6 +121,27 @@ test "a name comes first however the plant file spaces it or writes its accents"
   expect ranked(typed, [Choice { name: "{typed}2" }, Choice { name: listed }]).first() == listed
 }
 
+// The rivals are shorter and earlier, so they'd win any tie.
+test "whole names come first, and then those that begin with the typed text and a space" (
+  start: ShortName,
+  rest: ShortName,
+) {
+  typed = unicode.trim(start)
+  (whole, begun) =
+    (Text(typed), "{each(Text(typed), typed.upper_ascii(), unicode.nfd(typed))} {rest}...")
+  names = ["{typed}0", "{typed}-x", "\u{2603} {typed}", begun, whole]
+  khz = each(none, some(555_555))
+  expect ranked(
+    each(Text(typed), "{typed.lower_ascii()} "),
+    names.map(name => Choice { name, khz }),
+  ).first_items(2) == [whole, begun]
+}
+
+test "a whole frequency comes before a label that begins with it" {
+  choices = [channel("6030", 99_000), channel("603 spare", 99_000), channel("DS09", 603_000)]
+  expect ranked("603", choices) == ["DS09", "603 spare", "6030"]
+}
+
 test "the typed letters are marked in the name and in the frequency" {
   expect marked("ds 61", channel("DS2", 561_000)) == "[DS]2|5[61].000 MHz"
   expect marked("", channel("DS2", 561_000)) == "DS2|561.000 MHz"
