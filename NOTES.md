@@ -56,7 +56,8 @@ None.
   A title is one line, and is cut short.
 - A group with no channels can be saved.
 - A search ignores case. A name or a frequency that's typed in full is ranked first. The
-  frequency may be in megahertz, with or without `MHz`, or in kilohertz with no unit.
+  frequency may be in megahertz, with or without `MHz`, or in kilohertz with no unit. Next come the
+  names that begin with the typed text and then a space.
 - A save checks every node, and saves all of them or none. A refused save gives the number of
   groups to mend and the first one's node, name and reasons, and never opens another node.
 - A save keeps, and takes in, what somebody else has saved for other nodes. If they've changed a

@@ -39,7 +39,7 @@ fn best_match(word: fuzzy.Query, name: Str, frequency: Str) -> Match? {
 // Returns the positions of the choices that match, with the best first. Ties go to the shorter
 // text, and then to the earlier. With nothing typed, that's all of them, in order.
 pub fn Search.rank(self, choices: [Choice]) -> List<Size> {
-  var found = List<(Int, Int, Int, Size)>()
+  var found = List<((Int, Int), Int, Int, Size)>()
   for at, choice in choices {
     frequency = choice.frequency()
     score = @score(choice.name, frequency) else continue
@@ -58,12 +58,14 @@ fn Search.score(self, name: Str, frequency: Str) -> Int? {
 }
 
 // Enter takes the first choice, so one that was typed in full has to come before any that only
-// begins the same way. Their fuzzy scores can be equal.
-fn Search.tier(self, choice: Choice) -> Int {
-  if unicode.name_key(choice.name) == @key { return 0 }
+// begins the same way, and so does a name whose first words were. Their fuzzy scores can be equal.
+fn Search.tier(self, choice: Choice) -> (Int, Int) {
+  name = unicode.name_key(choice.name)
+  if name == @key { return (0, 0) }
 
-  khz = choice.khz else return 3
-  if is_in_mhz(@key, khz) { 1 } else if @key == "{khz}" { 2 } else { 3 }
+  by_start = if name.strip_prefix(@key) is some(rest) and rest.starts_with(" ") { 0 } else { 1 }
+  khz = choice.khz else return (3, by_start)
+  (if is_in_mhz(@key, khz) { 1 } else if @key == "{khz}" { 2 } else { 3 }, by_start)
 }
 
 // True if `typed` is this frequency in megahertz, with or without its unit and the zeros at its

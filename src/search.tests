@@ -129,7 +129,7 @@ test "whole names come first, and then those that begin with the typed text and 
   typed = unicode.trim(start)
   (whole, begun) =
     (Text(typed), "{each(Text(typed), typed.upper_ascii(), unicode.nfd(typed))} {rest}...")
-  names = ["{typed}0", "{typed}-x", "\u{2603} {typed}", begun, whole]
+  names = ["{typed}0", "{typed}-x", "{typed}/{typed}", begun, whole]
   khz = each(none, some(555_555))
   expect ranked(
     each(Text(typed), "{typed.lower_ascii()} "),
@@ -140,6 +140,10 @@ test "whole names come first, and then those that begin with the typed text and 
 test "a whole frequency comes before a label that begins with it" {
   choices = [channel("6030", 99_000), channel("603 spare", 99_000), channel("DS09", 603_000)]
   expect ranked("603", choices) == ["DS09", "603 spare", "6030"]
+
+  // Two labels can share that frequency.
+  twins = [channel("6030", 603_000), channel("603 spare", 603_000)]
+  expect ranked("603", twins) == ["603 spare", "6030"]
 }
 
 test "the typed letters are marked in the name and in the frequency" {
