@@ -1,8 +1,8 @@
 import io
 import json
 import system { FakeDisk }
-import ./driver { Driver, ctrl_g, ctrl_o, ctrl_s, down, escape }
-import ./fixtures { add_group, describe, harbor, maple, mill, plant_json, sample_json }
+import ./driver { Driver, ctrl_g, ctrl_o, ctrl_s, down, editor_on, escape, has_saved }
+import ./fixtures { add_group, describe, harbor, maple, mill, plant_json, sample_json, standard }
 import ./plan_file { GroupEntry, PlanFile }
 
 with Fs, Disk, FileInfo, FileControl = FakeDisk.new()
@@ -50,6 +50,21 @@ test "r renames, a refused name can be corrected, and the selection follows the 
   expect not editor.press("{ctrl_g}0\r").contains("Not renamed")
   expect editor.north() == ["BG3 Large: A Far", "BG30 Small: A B"]
   expect editor.selection().starts_with("BG30 Small 2 of 3")
+}
+
+test "a name that can't be seen is refused, but one that only has such a character isn't" {
+  var editor = editor_with_groups()
+  unseen = each("\u{200b}", "\u{2060} \u{feff}")
+  expect editor.press("r\x15{unseen}\r").contains("Not renamed: a group needs a name.")
+  expect editor.north()[0] == "BG1 Small: A B"
+  _ = editor.press("{ctrl_g}\x15A\u{200b}B\r")
+  expect editor.north()[0] == "A\u{200b}B Small: A B"
+}
+
+test "a plan file that already has such a name loads, and is saved with it" {
+  var editor = editor_on([(maple, standard("\u{200b}", "DS01"))], _ => {})
+  expect editor.press("maple\r\rds02\r{ctrl_s}").contains("Checked and saved.")
+  expect has_saved([(maple, standard("\u{200b}", "DS01 DS02"))])
 }
 
 test "m changes the modem model, but not to one that can't bond the group" {
