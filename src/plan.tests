@@ -58,6 +58,31 @@ test "a group can take another spelling of its own name, but not a neighbor's na
   expect describe(plan, "North") == ["bg1 Small: A", "BG2 Small: B"]
 }
 
+table Mark              | text: Str  | is_seen: Bool {
+  space                 | " "        | false
+  no_break_space        | "\u{a0}"   | false
+  wide_space            | "\u{3000}" | false
+  zero_width_space      | "\u{200b}" | false
+  zero_width_non_joiner | "\u{200c}" | false
+  zero_width_joiner     | "\u{200d}" | false
+  word_joiner           | "\u{2060}" | false
+  byte_order_mark       | "\u{feff}" | false
+  letter                | "a"        | true
+  hyphen                | "\u{2010}" | true
+}
+
+test "a group takes a new name just if some of it can be seen" (marks: List<Mark>) {
+  var (plan, id) = plan_with("Small", "A")
+  name = marks.map(mark => mark.text).join("")
+  if marks.any(mark => mark.is_seen) {
+    plan.rename_group(id, name)
+    expect plan.group(id).name == unicode.trim(name)
+  } else {
+    expect plan.rename_group(id, name) fails Refusal.blank_name
+    expect plan.group(id).name == "BG1"
+  }
+}
+
 test "a group only moves to a modem that can bond it" {
   var (plan, id) = plan_with("Large", "A B C Far")
   expect plan.set_modem(id, modem(plan, "Small")) fails Refusal.too_many(3)
