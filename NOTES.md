@@ -46,6 +46,9 @@ None.
 - A group's name is unique on its node, ignoring case and the spaces around it. A new group gets the
   first free name of BG1, BG2 and so on. Groups are listed by name, and channels by frequency.
   A save puts every node in the file in that order.
+- A rename is refused as blank if the name has only spaces and zero-width characters (U+200B to
+  U+200D, U+2060 and U+FEFF). A group that already has such a name keeps it through a load, a save, a
+  copy or a move.
 - A copy has the picked node's own channels of the same labels, whatever their frequencies are. It's
   refused if that node lacks any of the labels, which are all named, or if its channels would be too
   wide there. So a group that's too wide on its own node can be copied to one where it fits.

@@ -305,13 +305,20 @@ pub fn Plan.copy_group(edit self, id: Id<Group>, node: Id<Node>) -> Id<Group> {
   added
 }
 
+// True if it has more than spaces and zero-width characters.
+fn is_visible(name: Str) -> Bool {
+  not name.chars.all(c => c.is_space() or c is '\u{200b}'..='\u{200d}' | '\u{2060}' | '\u{feff}')
+}
+
+// Only a new name has to be visible, since a plan file with one that isn't must still load.
 pub fn Plan.rename_group(edit self, id: Id<Group>, name: Str) {
   require @has(id)
-  claim succeeds == (old self).is_name_free((old self).node_of(id), name, id)
+  claim succeeds == (is_visible(name) and (old self).is_name_free((old self).node_of(id), name, id))
   claim if succeeds { @group(id).name == unicode.trim(name) } else { identical(self, old self) }
   claim @group(id).channels == old @group(id).channels and @group(id).modem == old @group(id).modem
   claim @differs_only_in(old self, id)
 
+  if not is_visible(name) { fail Refusal.blank_name }
   @groups.at(id).name = @free_name(@node_of(id), name, renamed: id)
 }
 
