@@ -27,6 +27,10 @@ channels. Then `ofdm` and Enter is refused as too far away. Ctrl-S saves, and Ct
 | In a box that opened unasked | Ctrl-G closes it, and Escape doesn't. Up, Down, Page Up and Page Down scroll a long one |
 | When a colleague has saved a node that you edited | Ctrl-R replaces their groups with yours |
 
+Each word that you type has to match within a channel's label or within its frequency, as in
+`ds09 603`. A name or a frequency that's typed in full comes first, and then the names that begin with
+what you typed and a space, so `n12` finds N12 Harbor View before N120 Elm.
+
 ## Typing ahead
 
 If `c`, `r`, `m`, `M` or `n` is refused, a box gives the reason. It drops the keys that you typed ahead
@@ -155,7 +159,8 @@ and that naming a new group, mending or taking in a colleague's groups repeats n
 - That a good plant file is accepted and a good or mended plan does get saved, that a refusal names
   the right group, and that the two files on the command line are the ones that are used.
 - Which key does what, including which keys save and load, and which of the open node's groups is
-  edited or copied. The ranking, the highlighting and the rest of the screen.
+  edited or copied. What a search offers, the ranking, the highlighting and the rest of the screen.
+- Which characters make a new name blank.
 - Which nodes are offered for a copy, the name that it gets if its own is taken, the reason that's
   given for a refusal, and that the copy is selected afterward.
 - The rows of the list to mend, their order, their reasons and the counts. Which mend each key makes,

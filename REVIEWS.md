@@ -1,5 +1,8 @@
 # Reviews
 
+The three bugs below have since been fixed, and the owner has settled every question in these two
+reviews. NOTES.md and README.md say what holds now.
+
 ## 2027-01-07, at 8595d77
 
 I read the code and its claims, and typed into the built program on a terminal of 80 by 24. Each
