@@ -162,7 +162,7 @@ test "every label that a copy lacks can be read, with Ctrl-G named throughout" {
 type Box = refused_copy | refused_save | question
 
 // Returns an editor with a box that has opened unasked, and that has to show this long name.
-fn editor_with_box(box: Box, name: Text) -> Driver {
+fn editor_with_box(box: Box, name: Text, size: (Int, Int)) -> Driver {
   node = if box is :question { name } else { Text(maple) }
   group = GroupEntry { ..standard("BG1", ""), channels: [name] }
   var editor = editor_on([(node, group)], plant => {
@@ -170,6 +170,7 @@ fn editor_with_box(box: Box, name: Text) -> Driver {
     plant.rename_node(maple, node)
   })
 
+  editor.session.resize(size)
   _ = editor.press("\r")
   match box {
     :refused_copy => {}
@@ -193,8 +194,7 @@ test "a box that opens unasked scrolls through all of its text, and always names
 ) {
   set_time_limit(120s)
   words = List.filled_by(count, n => "w{n.zero_pad(3)}")
-  var editor = editor_with_box(box, words.join(" "))
-  editor.session.resize((size.0, size.1))
+  var editor = editor_with_box(box, words.join(" "), (size.0, size.1))
   (forward, back) = if is_by_page { ("\x1b[6~", "\x1b[5~") } else { (down, "\x1b[A") }
 
   var screens: List<Text> = [editor.press("")]
