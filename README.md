@@ -43,7 +43,8 @@ in lower case, or wait until the screen shows that Escape has worked.
 **There's no box if your letters spell a real key.** Escape and `OF` is End, so Escape and `OFDM` is
 taken for End, `D` and `M`, and the keys that follow act on the screen that you meant to leave. That
 goes for `O` or `[` before A, B, C, D, F, H, M, P, Q, R, S or `~`, for `[Z`, and for longer spellings such
-as `[3~`. In an input it also goes for `Oc` and `Od`, which move by a word.
+as `[3~`. In an input it also goes for `Oc` and `Od`, which move by a word. Otherwise `Oa` to `Od` and
+`[a` to `[d`, which spell Ctrl or Shift with an arrow, get the box if another letter follows at once.
 
 ## Copying a group
 
