@@ -1,10 +1,5 @@
 # Notes
 
-## Open questions about the spec
-- Should Enter stop in a box when nothing matches in the dialog of `c`, `m`, `M` or `n`? It does
-  nothing, and isn't counted as a refusal. So after a mistyped node, an Escape that was typed ahead
-  closes the dialog, and the keys after it act on the original.
-
 ## Rules that must always hold
 1. No group is saved whose span is wider than its modem's capture window. The span runs from the
    lowest lower edge of its channels to the highest upper edge, in whole kilohertz.

@@ -87,6 +87,14 @@ A plan file refers to the plant by names and labels:
 
     {"nodes": {"N101": [{"name": "BG1", "modem": "Standard 8x4", "channels": ["DS01"]}]}}
 
+## Limits
+
+- Both files must be ordinary files, since a named pipe can hang the start or a save.
+- A save takes a replaced or older plan file for a colleague's work. On the nodes that you haven't
+  edited, it drops the groups which that file lacks.
+- Enter does nothing when nothing matches, and opens no box. So after a mistyped name in a dialog, an
+  Escape that you typed ahead cancels the dialog, and the later keys act on the screen behind it.
+
 ## What's proved
 
 The rules for edits, copies and mends are proved of those steps themselves. That a key takes just the
