@@ -1,6 +1,6 @@
 // A group is copied by its keys. The numbered cases are the ones that the owner gave.
 import system { FakeDisk }
-import ./driver { Driver, ctrl_g, ctrl_s, down, editor_on, escape, has_saved, says }
+import ./driver { Driver, ctrl_g, ctrl_s, ctrl_u, down, editor_on, escape, has_saved, says }
 import ./fixtures { describe, entry, harbor, maple, mill, old_town, sample_json, standard }
 import ./plan_file { GroupEntry }
 
@@ -28,7 +28,7 @@ test "case 1: the picked node opens with the copy selected, and a save has both 
 
 test "case 2: an edit to the copy doesn't reach the original, nor the other way around" {
   var editor = editor_with(first_three())
-  _ = editor.press("charbor\r\r\t{down}{down}d{escape}r\x15West\r")
+  _ = editor.press("charbor\r\r\t{down}{down}d{escape}r{ctrl_u}West\r")
   _ = editor.press("{escape}maple\r\rds04\r{ctrl_s}")
   expect has_saved([
     (maple, standard("BG1", "DS01 DS02 DS03 DS04")),
@@ -102,7 +102,7 @@ test "the nodes are ranked and marked by the typed letters, and the arrows choos
   var editor = editor_with(first_three())
   _ = editor.press("ctown")
   expect editor.matched_letters() == ["Town"]
-  expect editor.press("\x15{down}\r").contains("Copied BG1 to {mill} as BG1.")
+  expect editor.press("{ctrl_u}{down}\r").contains("Copied BG1 to {mill} as BG1.")
 }
 
 test "a refused copy says why and changes nothing, and another node can be picked" {
@@ -116,7 +116,7 @@ test "a refused copy says why and changes nothing, and another node can be picke
   expect editor.app.stop_reason == "Not copied to {mill}: {reason}."
   expect screen.contains("Not copied to {mill}: {reason[..20]}")
 
-  _ = editor.press("{ctrl_g}\x15harbor\r{ctrl_s}")
+  _ = editor.press("{ctrl_g}{ctrl_u}harbor\r{ctrl_s}")
   expect has_saved([(maple, standard("BG1", labels)), (harbor, standard("BG1", labels))])
 }
 
@@ -134,7 +134,7 @@ test "a group that has become too wide can be copied only to a node where it fit
   })
 
   expect editor.press("maple\rcmill\r").contains("Not copied to {mill}: a span of 180 MHz")
-  expect editor.press("{ctrl_g}\x15harbor\r").contains("Copied BG1 to {harbor} as BG1.")
+  expect editor.press("{ctrl_g}{ctrl_u}harbor\r").contains("Copied BG1 to {harbor} as BG1.")
   expect editor.to_mend() == ["{maple}, BG1"]
 }
 

@@ -10,15 +10,22 @@ import ./listing { Listing, change_plant }
 import ./plan_file { GroupEntry, PlanFile }
 import ./view
 
+pub const up = "\x1b[A"
 pub const down = "\x1b[B"
+pub const left = "\x1b[D"
+pub const end = "\x1b[F"
+pub const page_up = "\x1b[5~"
+pub const page_down = "\x1b[6~"
 pub const escape = "\x1b"
+pub const backspace = "\x7f"
 pub const ctrl_c = "\x03"
 pub const ctrl_g = "\x07"
 pub const ctrl_o = "\x0f"
+pub const ctrl_q = "\x11"
 pub const ctrl_r = "\x12"
 pub const ctrl_s = "\x13"
 pub const ctrl_t = "\x14"
-pub const ctrl_q = "\x11"
+pub const ctrl_u = "\x15"
 
 // Gives North a group of A and D, which fills its window.
 pub const make_group = "north\rnsmall\r\ra\rd\r"

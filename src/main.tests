@@ -5,7 +5,7 @@ import server/scenarios {
   CommandResult, HostProcess, becomes_true, power_loss, read_file, run_command, start_command,
   write_file,
 }
-import ./driver { ctrl_q, ctrl_s }
+import ./driver { ctrl_c, ctrl_q, ctrl_s }
 import ./fixtures { plant_json }
 
 const arguments = "plant.json plan.json"
@@ -82,7 +82,7 @@ test "the terminal is put back after SIGTERM" with scenarios {
 test "Ctrl-C isn't a success" with scenarios {
   on_machine(() => {
     editor = start_editor()
-    editor.type_text("\x03")
+    editor.type_text(ctrl_c)
     expect editor.wait_for_exit(5s) == 130
   })
 }

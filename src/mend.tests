@@ -2,7 +2,8 @@
 import io
 import system { FakeDisk }
 import ./driver {
-  Driver, ctrl_g, ctrl_o, ctrl_s, ctrl_t, down, editor_on, escape, has_saved, says, write_plan,
+  Driver, ctrl_g, ctrl_o, ctrl_s, ctrl_t, down, editor_on, end, escape, has_saved, says, up,
+  write_plan,
 }
 import ./fixtures { entry, harbor, maple, mill, old_town, standard }
 import ./plan_file { GroupEntry }
@@ -37,7 +38,7 @@ test "case 1: a group with a retired channel stops every save until that's remov
   })
 
   expect rows == ["DS01", "DS02 (gone)", "DS03"]
-  expect editor.press("\x1b[Ad").contains("{maple}, BG1 has rejoined its node.")
+  expect editor.press("{up}d").contains("{maple}, BG1 has rejoined its node.")
   expect editor.press(escape).contains("Nothing to mend.")
   expect editor.press(ctrl_s).contains("Checked and saved.")
   expect has_saved([
@@ -128,7 +129,7 @@ test "case 3: M gives another model to every stranded group of one that has gone
   _ = editor.press(down)
   expect editor.selection() == "{harbor}, BG1: 5 channels are over the limit of 4"
 
-  expect editor.press("\r\x1b[Fd").contains("Removed DS05 from BG1.")
+  expect editor.press("\r{end}d").contains("Removed DS05 from BG1.")
   expect editor.press("{escape}\r").contains("› {maple}")
   expect editor.selection().starts_with("BG1 {legacy}")
   expect editor.press("mwide\r{ctrl_s}").contains("Checked and saved.")

@@ -1,6 +1,6 @@
 import system { FakeDisk }
 import ./driver {
-  Driver, ctrl_g, ctrl_o, ctrl_s, ctrl_t, down, editor_on, escape, says, write_plan,
+  Driver, backspace, ctrl_g, ctrl_o, ctrl_s, ctrl_t, down, editor_on, escape, says, write_plan,
 }
 import ./fixtures { entry, harbor, maple, standard }
 import ./listing { change_plant }
@@ -54,7 +54,7 @@ test "each row has the node, the group and the span against the window" {
 test "Escape goes back to where I was" {
   var editor = editor_with_wide_groups()
   way = each("r{down}", "maple\r{down}", "maple\r\rds1{down}", "maple\r\r\t{down}", "old\r")
-  _ = editor.press("{way}{ctrl_s}x\x7f")
+  _ = editor.press("{way}{ctrl_s}x{backspace}")
   (screen, focus) = (editor.press(down), editor.session.focused_name())
   selection = editor.selection()
   _ = editor.press("{ctrl_t}{down}")

@@ -1,7 +1,9 @@
 import io
 import json
 import system { FakeDisk }
-import ./driver { Driver, ctrl_g, ctrl_o, ctrl_s, down, editor_on, escape, has_saved }
+import ./driver {
+  Driver, backspace, ctrl_g, ctrl_o, ctrl_s, ctrl_u, down, editor_on, end, escape, has_saved,
+}
 import ./fixtures { add_group, describe, harbor, maple, mill, plant_json, sample_json, standard }
 import ./plan_file { GroupEntry, PlanFile }
 
@@ -45,7 +47,7 @@ test "n doesn't ask if there's only one model" {
 
 test "r renames, a refused name can be corrected, and the selection follows the group" {
   var editor = editor_with_groups()
-  expect editor.press("r\x7f3\r")
+  expect editor.press("r{backspace}3\r")
     .contains("Not renamed: the node already has a group of that name.")
   expect not editor.press("{ctrl_g}0\r").contains("Not renamed")
   expect editor.north() == ["BG3 Large: A Far", "BG30 Small: A B"]
@@ -55,9 +57,9 @@ test "r renames, a refused name can be corrected, and the selection follows the 
 test "a name that can't be seen is refused, but one that only has such a character isn't" {
   var editor = editor_with_groups()
   unseen = each("\u{200b}", "\u{2060} \u{feff}")
-  expect editor.press("r\x15{unseen}\r").contains("Not renamed: a group needs a name.")
+  expect editor.press("r{ctrl_u}{unseen}\r").contains("Not renamed: a group needs a name.")
   expect editor.north()[0] == "BG1 Small: A B"
-  _ = editor.press("{ctrl_g}\x15A\u{200b}B\r")
+  _ = editor.press("{ctrl_g}{ctrl_u}A\u{200b}B\r")
   expect editor.north()[0] == "A\u{200b}B Small: A B"
 }
 
@@ -154,7 +156,7 @@ test "a dialog stays with its group, whatever is pressed or clicked behind it" {
   var editor = editor_with_groups()
   _ = editor.press(each("d", "r", "m", "c"))
   click_on_second_group = "\x1b[<0;3;5M\x1b[<0;3;5m"
-  move = each(down, "\x1b[F", "\t{down}", click_on_second_group)
+  move = each(down, end, "\t{down}", click_on_second_group)
   _ = editor.press(move)
   expect editor.app.dialog is not none and editor.app.group_row == 0
 
@@ -243,7 +245,7 @@ test "the list says what each channel would do to the group" {
   expect editor.selection() == "A 555.000 MHz in this group"
   _ = editor.press("d")
   expect editor.selection() == "D 573.000 MHz fits, span 24 MHz"
-  _ = editor.press("\x7fe")
+  _ = editor.press("{backspace}e")
   expect editor.selection() == "E 573.001 MHz 0.001 MHz too wide"
 }
 
@@ -251,8 +253,9 @@ test "a channel that would break a rule is refused, with the reason" {
   var editor = editor_with_groups()
   expect editor.press("\re\r")
     .contains("Can't add E: a span of 24.001 MHz is over the 24 MHz window.")
-  expect editor.press("\x7fa\r").contains("Can't add A: it's already in the group.")
-  expect editor.press("\x7fc\rd\r").contains("Can't add D: the modem bonds at most 3 channels.")
+  expect editor.press("{backspace}a\r").contains("Can't add A: it's already in the group.")
+  expect editor.press("{backspace}c\rd\r")
+    .contains("Can't add D: the modem bonds at most 3 channels.")
   expect editor.north()[0] == "BG1 Small: A B C"
 }
 

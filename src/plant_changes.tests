@@ -2,7 +2,7 @@
 import io
 import system { FakeDisk }
 import ./driver {
-  Driver, ctrl_g, ctrl_o, ctrl_r, ctrl_s, ctrl_t, down, editor_on, escape, has_saved, says,
+  Driver, ctrl_g, ctrl_o, ctrl_r, ctrl_s, ctrl_t, ctrl_u, down, editor_on, escape, has_saved, says,
   write_plan,
 }
 import ./fixtures { describe, entry, harbor, maple, sample_json, standard }
@@ -158,7 +158,7 @@ test "a plan that the plant no longer allows is loaded, or started with, and not
 test "a stranded group's name stays taken, and it rejoins its node when the plant is put back" {
   _ = mended_editor()
   var editor = Driver()
-  expect editor.press("maple\rnstd\rr\x15 bg1\r").contains("already has a group of that name")
+  expect editor.press("maple\rnstd\rr{ctrl_u} bg1\r").contains("already has a group of that name")
   io.save("plant.json", sample_json)
   expect editor.press("{ctrl_g}{escape}{ctrl_s}").contains("Checked and saved.")
   expect Driver().maple() == ["BG1 Standard 8x4: DS01 DS02", "BG2 Standard 8x4: "]

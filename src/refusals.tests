@@ -2,8 +2,8 @@
 import io
 import system { FakeDisk }
 import ./driver {
-  Driver, ctrl_c, ctrl_g, ctrl_q, ctrl_s, ctrl_t, down, editor_on, escape, everyday_keys, has_saved,
-  write_plan,
+  Driver, ctrl_c, ctrl_g, ctrl_q, ctrl_s, ctrl_t, ctrl_u, down, editor_on, escape, everyday_keys,
+  has_saved, left, page_down, page_up, up, write_plan,
 }
 import ./fixtures { entry, harbor, maple, mill, old_town, standard }
 import ./listing { change_plant }
@@ -22,10 +22,10 @@ fn Driver.expect_refusal(edit self, keys: Str, reason: Str) {
 test "keys that were typed ahead for a refused copy don't rename or delete the original" {
   group = standard("BG1", "DS01 DS09")
   var editor = editor_on([(maple, group)], _ => {})
-  ahead = each("{escape}harbor\r", "\r\t{down}{down}d{escape}r\x15West\r", "\rds04\r{escape}dy")
+  ahead = each("{escape}harbor\r", "\r\t{down}{down}d{escape}r{ctrl_u}West\r", "\rds04\r{escape}dy")
   editor.expect_refusal("maple\rcmill\r{ahead}{ctrl_s}", "doesn't carry DS09")
 
-  _ = editor.press("{ctrl_g}\x15harbor\r{ctrl_s}")
+  _ = editor.press("{ctrl_g}{ctrl_u}harbor\r{ctrl_s}")
   expect has_saved([(maple, group), (harbor, group)])
 }
 
@@ -35,7 +35,7 @@ test "nor do those after a refused rename or change of model, or a copy with now
     plant => plant.nodes.truncate(1),
   )
   (keys, reason) = each(
-    ("r\x15west\r{escape}", "Not renamed: the node already has a group of that name."),
+    ("r{ctrl_u}west\r{escape}", "Not renamed: the node already has a group of that name."),
     ("mlegacy\r{escape}", "Not changed: a span of 96 MHz is over the 60 MHz window."),
     ("c", "Not copied: the plant has no other node."),
   )
@@ -75,7 +75,7 @@ fn any_attempt() -> Text {
 
   key = each("c", "m", "r")
   answer = if key == "r" {
-    "\x15{each("", "bg1", "west", "East")}"
+    "{ctrl_u}{each("", "bg1", "west", "East")}"
   } else {
     down.repeat(each(0..3))
   }
@@ -105,8 +105,7 @@ test "every such edit is either made, or stops in a box where no everyday key do
 
 test "Ctrl-G goes back to the dialog, with its text and its cursor as they were" {
   var editor = editor_with_every_kind()
-  left = "\x1b[D"
-  _ = editor.press("maple\rr\x15west{left}{left}\rdropped{ctrl_g}-\r")
+  _ = editor.press("maple\rr{ctrl_u}west{left}{left}\rdropped{ctrl_g}-\r")
   expect editor.maple()[0] == "we-st Standard 8x4: DS01 DS16"
 
   before = editor.press(each("mlegacy", "c{down}"))
@@ -195,7 +194,7 @@ test "a box that opens unasked scrolls through all of its text, and always names
   set_time_limit(120s)
   words = List.filled_by(count, n => "w{n.zero_pad(3)}")
   var editor = editor_with_box(box, words.join(" "), (size.0, size.1))
-  (forward, back) = if is_by_page { ("\x1b[6~", "\x1b[5~") } else { (down, "\x1b[A") }
+  (forward, back) = if is_by_page { (page_down, page_up) } else { (down, up) }
 
   var screens: List<Text> = [editor.press("")]
   loop {

@@ -5,7 +5,7 @@ import io
 import system { FakeDisk }
 import unicode
 import extra/tui { Event }
-import ./driver { Driver, ctrl_g, ctrl_o, ctrl_r, ctrl_s, ctrl_t, escape }
+import ./driver { Driver, ctrl_g, ctrl_o, ctrl_r, ctrl_s, ctrl_t, ctrl_u, escape }
 import ./fixtures { plant_json }
 import ./listing { Listing, change_plant, read_listing }
 import ./plan_file { GroupEntry }
@@ -288,16 +288,16 @@ fn Seat.check_save(edit self, mine: Groups, file: Groups) {
 
 fn Seat.press(edit self, keys: Str) {
   for letter in keys.chars {
-    @send(match letter {
-      '\r' => :key(:enter, :plain)
-      '\t' => :key(:tab, :plain)
-      '\x1b' => :key(:escape, :plain)
-      '\x07' => :key(:char('g'), :ctrl)
-      '\x0f' => :key(:char('o'), :ctrl)
-      '\x12' => :key(:char('r'), :ctrl)
-      '\x13' => :key(:char('s'), :ctrl)
-      '\x14' => :key(:char('t'), :ctrl)
-      '\x15' => :key(:char('u'), :ctrl)
+    @send(match "{letter}" {
+      "\r" => :key(:enter, :plain)
+      "\t" => :key(:tab, :plain)
+      driver.escape => :key(:escape, :plain)
+      driver.ctrl_g => :key(:char('g'), :ctrl)
+      driver.ctrl_o => :key(:char('o'), :ctrl)
+      driver.ctrl_r => :key(:char('r'), :ctrl)
+      driver.ctrl_s => :key(:char('s'), :ctrl)
+      driver.ctrl_t => :key(:char('t'), :ctrl)
+      driver.ctrl_u => :key(:char('u'), :ctrl)
       else => :key(:char(letter), :plain)
     })
   }
@@ -371,7 +371,7 @@ fn Seat.take_step(edit self, step: Step) {
 
       @close_dialog()
       while @editor.app.is_list_open or @editor.app.node is not none { @press(escape) }
-      @press("\x15{site.title[..1]}\r")
+      @press("{ctrl_u}{site.title[..1]}\r")
       expect @open_name() == site.title
       @press(change.keys)
     }

@@ -2,7 +2,7 @@ import io
 import system { FakeDisk }
 import ./driver {
   Driver, ctrl_c, ctrl_g, ctrl_o, ctrl_q, ctrl_r, ctrl_s, down, editor_on, escape, everyday_keys,
-  make_group, says,
+  make_group, says, up,
 }
 import ./fixtures { describe, node, plant_json, sample_json }
 import ./listing { ListedNode, change_plant }
@@ -197,7 +197,7 @@ type Surprise =
 // Returns an editor that had North open, with a box that has just opened.
 fn surprised_editor(surprise: Surprise) -> Driver {
   var ours = Driver()
-  _ = ours.press("{make_group}{escape}n\r\x1b[A{ctrl_s}{each("", "\r", "\r\t")}")
+  _ = ours.press("{make_group}{escape}n\r{up}{ctrl_s}{each("", "\r", "\r\t")}")
   var theirs = Driver()
   _ = theirs.press(match surprise {
     :their_groups | :group_gone => "north\rdy{ctrl_s}"
