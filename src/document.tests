@@ -3,15 +3,13 @@ import sim
 import system { FakeDisk }
 import tasks
 import ./driver { open_document }
-import ./fixtures { add_group, channel, describe, plant_json }
+import ./fixtures { add_group, channel, describe, plant_with_d_moved }
 
 with Fs, Disk, FileInfo, FileControl = FakeDisk.new()
 
 fn open(plant_source: Str? = none) -> Document { open_document(plant_source) }
 
-fn move_d_away() {
-  io.save("plant.json", plant_json.replace("573000", "579000"))
-}
+fn move_d_away() { io.save("plant.json", plant_with_d_moved) }
 
 fn Document.add(edit self, node: Text, name: Str, labels: Str) {
   @change(plan => _ = add_group(edit plan, node, name, "Small", labels))
@@ -59,7 +57,7 @@ test "the edits are kept if there's no plan to reload" {
 test "a group that has become too wide stops every save until it's mended" {
   _ = saved_with("A D")
   before = io.read("plan.json")
-  var document = open(plant_json.replace("573000", "579000"))
+  var document = open(plant_with_d_moved)
   document.add("South", "BG1", "A")
   expect document.save() fails Fault { group: GroupName { node: "North", group: "BG1" } }
   expect io.read("plan.json") == before

@@ -5,9 +5,9 @@ import extra/term_ui as ui
 import extra/tui { Event, Frame }
 import ./app { App }
 import ./document { Document }
-import ./fixtures { describe, plant_json, sample_json }
+import ./fixtures { describe, file_of, plant_json, sample_json }
 import ./listing { Listing, change_plant }
-import ./plan_file { GroupEntry, PlanFile }
+import ./plan_file { GroupEntry }
 import ./view
 
 pub const up = "\x1b[A"
@@ -54,12 +54,6 @@ pub fn write_plan(groups: [(Text, GroupEntry)]) {
 // True if the plan file has just these groups, and no other node.
 pub fn has_saved(groups: [(Text, GroupEntry)]) -> Bool {
   plan_file.decode(io.read("plan.json")) == file_of(groups)
-}
-
-fn file_of(groups: [(Text, GroupEntry)]) -> PlanFile {
-  var file = PlanFile.new()
-  for (node, group) in groups { file.add(node, group) }
-  file
 }
 
 // Starts an editor on these groups, once `change` has been made to the sample plant.

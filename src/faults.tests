@@ -1,15 +1,12 @@
-import ./fixtures { plant_json, small_plant }
-import ./plan_file { PlanFile }
+import ./fixtures { entry, file_of, plant_json, small_plant }
 
 // Each group has A and B, and is too wide, unless it's called Fine.
 fn too_wide_plan(plant_source: Str, groups: [(Text, Text)]) -> Plan {
-  var file = PlanFile { nodes: Map() }
-  for (node, name) in groups {
-    channels: List<Text> = if name == "Fine" { ["A"] } else { ["A", "B"] }
-    file.nodes.get_or_insert(node, []).push(GroupEntry { name, modem: "Small", channels })
-  }
+  entries = groups.map(((node, name)) => {
+    (node, entry(name, "Small", if name == "Fine" { "A" } else { "A B" }))
+  })
 
-  file.to_plan(small_plant(plant_source.replace("24000", "11000")))
+  file_of(entries).to_plan(small_plant(plant_source.replace("24000", "11000")))
 }
 
 test "the groups to mend are in the order of node names and then group names, ignoring case" {
@@ -49,8 +46,7 @@ test "a stranded group is listed with every reason" {
     ),
   )
 
-  entry = GroupEntry { name: " BG1", modem, channels: labels.words().map(label => Text(label)) }
-  plan = PlanFile { nodes: Map.of_pairs([(Text(node), [entry])]) }.to_plan(small_plant())
+  plan = file_of([(node, entry(" BG1", modem, labels))]).to_plan(small_plant())
   name = GroupName { node, group: "BG1" }
   expect groups_to_mend(plan) == [name] and reasons(plan, name) == expected
 }

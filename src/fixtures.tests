@@ -1,7 +1,7 @@
 // A small plant for tests, and ways to name its parts.
 import idmap { Id }
 import ./plan { Group, Plan }
-import ./plan_file { GroupEntry }
+import ./plan_file { GroupEntry, PlanFile }
 import ./plant { Channel, Modem, Node, Plant }
 import ./plant_file
 
@@ -30,6 +30,9 @@ pub const plant_json = `
   }
   `
 
+// North's D has moved 6 MHz up, so that A and D span 30 MHz, and no longer fit Small's window.
+pub const plant_with_d_moved: Text = plant_json.replace("573000", "579000")
+
 pub const sample_json: Str = embed "../examples/plant.json"
 pub const maple = "N101 Maple Street"
 pub const harbor = "N102 Harbor View"
@@ -41,6 +44,13 @@ pub fn standard(name: Str, labels: Str) -> GroupEntry { entry(name, "Standard 8x
 
 pub fn entry(name: Str, modem_name: Str, labels: Str) -> GroupEntry {
   GroupEntry { name, modem: modem_name, channels: labels.words().map(label => Text(label)) }
+}
+
+// Each group comes with the name of its node.
+pub fn file_of(groups: [(Text, GroupEntry)]) -> PlanFile {
+  var file = PlanFile.new()
+  for (node, group) in groups { file.add(node, group) }
+  file
 }
 
 pub fn small_plant(source: Str = plant_json) -> Frozen<Plant> {

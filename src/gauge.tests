@@ -1,5 +1,4 @@
-import ./fixtures { add_group, plant_json, small_plant }
-import ./plan_file
+import ./fixtures { add_group, entry, file_of, plant_json, small_plant }
 
 fn draw(plan: Plan, columns: Int) -> List<Text> {
   id = plan.groups_of(fixtures.node(plan, "North"))[0]
@@ -36,8 +35,8 @@ test "the bar is full only when the window is" {
 }
 
 test "a group that's too wide says by how much" {
-  saved = `{"nodes":{"North":[{"name":"BG1","modem":"Small","channels":["A","E"]}]}}`
-  lines = draw(plan_file.decode(saved).to_plan(small_plant()), 68)
+  saved = file_of([("North", entry("BG1", "Small", "A E"))])
+  lines = draw(saved.to_plan(small_plant()), 68)
   expect lines[0] == "too wide by 0.001 MHz"
   expect lines[3] == " 552 to 576.001 MHz, 0.001 MHz too wide for the 24 MHz window."
 }

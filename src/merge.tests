@@ -1,13 +1,9 @@
+import ./fixtures { entry, file_of }
+
 // Each version gives North and South one group of this name, or none if it's empty.
 fn version(north: Str, south: Str) -> PlanFile {
-  var file = PlanFile { nodes: Map() }
-  for (node, name) in [("North", north), ("South", south)] {
-    if not name.is_empty() {
-      file.nodes[node] = [GroupEntry { name, modem: "M", channels: [] }]
-    }
-  }
-
-  file
+  named = [("North", north), ("South", south)].filter(((_, name)) => not name.is_empty())
+  file_of(named.map(((node, name)) => (Text(node), entry(name, "M", ""))))
 }
 
 test "changes to different nodes are both kept, even if they add or remove all of its groups" {

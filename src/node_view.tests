@@ -1,11 +1,13 @@
 import io
-import json
 import system { FakeDisk }
 import ./driver {
   Driver, backspace, ctrl_g, ctrl_o, ctrl_s, ctrl_u, down, editor_on, end, escape, has_saved,
+  write_plan,
 }
-import ./fixtures { add_group, describe, harbor, maple, mill, plant_json, sample_json, standard }
-import ./plan_file { GroupEntry, PlanFile }
+import ./fixtures {
+  add_group, describe, entry, harbor, maple, mill, plant_json, sample_json, standard,
+}
+import ./plan_file { GroupEntry }
 
 with Fs, Disk, FileInfo, FileControl = FakeDisk.new()
 
@@ -110,15 +112,12 @@ test "a save that takes away the selected group says so, and the next keys don't
 type Letter = a | b | c
 type Row = Int where 0 <= it < 3
 
-// Puts these groups on North in the plan file. Each is named by its letter.
-fn save_north(groups: Map<Letter, Set<Letter>>) {
-  entries = groups.map((name, channels) => GroupEntry {
-    name: name.name,
-    modem: "Small",
-    channels: channels.map(channel => channel.name.upper_ascii()),
+// Each group is named by its letter, and its channels are labeled by their capitals.
+fn on_north(groups: Map<Letter, Set<Letter>>) -> List<(Text, GroupEntry)> {
+  groups.map((name, channels) => {
+    labels = channels.map(channel => channel.name.upper_ascii())
+    (Text("North"), entry(name.name, "Small", labels.join(" ")))
   })
-
-  io.save("plan.json", json.encode(PlanFile { nodes: Map.of_pairs([("North", entries)]) }))
 }
 
 // Returns the selected group's name, and the label of the channel that d would remove from it.
@@ -135,12 +134,12 @@ test "whatever a save or a load takes in, the same group and channel stay select
   rows: (Row, Row),
   is_save: Bool,
 ) {
-  save_north(before)
+  write_plan(on_north(before))
   var editor = Driver()
   _ = editor.press("north\r{down.repeat(rows.0)}\r\t{down.repeat(rows.1)}")
   (name, label) = selected_names(editor.app) else return
 
-  save_north(after)
+  write_plan(on_north(after))
   _ = editor.press(if is_save { ctrl_s } else { ctrl_o })
   channels = after.get(Letter.from_name(name) else panic("it's a letter"))
   is_still_there = channels is some(held)
@@ -150,6 +149,15 @@ test "whatever a save or a load takes in, the same group and channel stay select
 
   // Nobody expects a save to take away what's selected, so a dialog has to stop the next keys.
   expect (editor.app.dialog is not none) == (is_save and not is_still_there)
+}
+
+test "a save or a load takes in a node that the file lists with no groups" {
+  write_plan([("North", entry("BG1", "Small", "A"))])
+  var editor = Driver()
+  io.save("plan.json", `{"nodes": {"North": []}}`)
+  key = each(ctrl_s, ctrl_o)
+  expect editor.press("north\r{key}").contains("changed or deleted BG1.") == (key == ctrl_s)
+  expect editor.north().is_empty()
 }
 
 test "a dialog stays with its group, whatever is pressed or clicked behind it" {
@@ -197,13 +205,11 @@ test "the end of a long label is shown, with the typed letters marked" {
 
 test "groups and channels whose long names only differ at the end can be told apart" {
   (first, second) = ("Integrated-Cable1/0/0:11", "Integrated-Cable1/0/0:12")
-  (modem, node) = ("Standard 8x4", "N101 Maple Street")
-  groups = [
-    GroupEntry { name: "Wideband-Cable1/0/0:1", modem, channels: [first, second] },
-    GroupEntry { name: "Wideband-Cable1/0/0:2", modem, channels: ["DS03"] },
-  ]
+  write_plan([
+    (maple, standard("Wideband-Cable1/0/0:1", "{first} {second}")),
+    (maple, standard("Wideband-Cable1/0/0:2", "DS03")),
+  ])
 
-  io.save("plan.json", json.encode(PlanFile { nodes: Map.of_pairs([(node, groups)]) }))
   var editor = Driver(sample_json.replace("DS01", first).replace("DS02", second))
   lines = editor.press("maple\r").lines()
   expect lines.any(line => line.contains("Wideband-Cable1/0/0:1") and line.contains("12 of 96 MHz"))
@@ -224,8 +230,8 @@ test "the lists of groups and of a group's channels show the whole of any name" 
 ) {
   (replaced, way) = each(("BG1", ""), ("Small", ""), ("Far", "\r\t{down}"))
   name = "{"#".repeat(length)}$"
-  plan = `{"nodes":{"North":[{"name":"BG1","modem":"Small","channels":["A","Far"]}]}}`
-  io.save("plan.json", plan.replace(replaced, name))
+  write_plan([("North", entry("BG1", "Small", "A Far"))])
+  io.save("plan.json", io.read_text("plan.json").replace(replaced, name))
   var editor = Driver(plant_json.replace(replaced, name))
   editor.session.resize((columns, 24))
   _ = editor.press("north\r{way}")

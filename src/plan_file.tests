@@ -1,4 +1,4 @@
-import ./fixtures { add_group, channel, describe, plant_json, small_plant }
+import ./fixtures { add_group, channel, describe, plant_json, plant_with_d_moved, small_plant }
 
 const saved = `{"nodes":{"North":[{"name":"BG1","modem":"Small","channels":["A","D"]}]}}`
 
@@ -33,7 +33,7 @@ test "what's saved is what's loaded" (groups: List<(Bool, Text, Bool, List<u8>)>
 }
 
 test "a group whose channel has moved out of the window is loaded, and fails the check" {
-  var plan = decode(saved).to_plan(small_plant(plant_json.replace("573000", "579000")))
+  var plan = decode(saved).to_plan(small_plant(plant_with_d_moved))
   [id] = plan.too_wide_groups() else panic("it's too wide")
   expect plan.fault(id) == :too_wide(30_000, 24_000)
     and describe(plan, "North") == ["BG1 Small: A D"]

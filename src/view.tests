@@ -4,7 +4,7 @@ import ./driver {
   Driver, ctrl_c, ctrl_g, ctrl_o, ctrl_q, ctrl_r, ctrl_s, down, editor_on, escape, everyday_keys,
   make_group, says, up,
 }
-import ./fixtures { describe, node, plant_json, sample_json }
+import ./fixtures { describe, node, plant_json, plant_with_d_moved, sample_json }
 import ./listing { ListedNode, change_plant }
 import ./plan_file { PlanFile }
 
@@ -115,7 +115,7 @@ test "a group that has become too wide is pointed out, and a save names it" {
   var earlier = Driver()
   _ = earlier.press("{make_group}{ctrl_s}")
 
-  var editor = Driver(plant_json.replace("573000", "579000"))
+  var editor = Driver(plant_with_d_moved)
   opening = editor.press("")
   expect opening.contains("North, BG1: a span of 30 MHz is over the 24 MHz window.")
   expect opening.contains("1 group, 1 too wide")
@@ -130,7 +130,7 @@ test "keys typed straight after a refused save don't delete another node's group
   var earlier = Driver()
   _ = earlier.press("{make_group}{ctrl_s}")
 
-  var editor = Driver(plant_json.replace("573000", "579000"))
+  var editor = Driver(plant_with_d_moved)
   _ = editor.press("south\rn\r{ctrl_s}dy{ctrl_s}")
   expect Driver().north() == ["BG1 Small: A D"]
 }
