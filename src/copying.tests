@@ -1,6 +1,8 @@
-// A group is copied by its keys. The numbered cases are the ones that the owner gave.
+// A group is copied by its keys.
 import system { FakeDisk }
-import ./driver { Driver, ctrl_g, ctrl_s, ctrl_u, down, editor_on, escape, has_saved, says }
+import ./driver {
+  Driver, ctrl_g, ctrl_s, ctrl_u, down, editor_on, editor_on_maple, escape, has_saved, says,
+}
 import ./fixtures { describe, entry, harbor, maple, mill, old_town, sample_json, standard }
 import ./plan_file { GroupEntry }
 
@@ -8,15 +10,52 @@ with Fs, Disk, FileInfo, FileControl = FakeDisk.new()
 
 fn first_three() -> GroupEntry { standard("BG1", "DS01 DS02 DS03") }
 
-// N101 is open, and this is the plan's only group.
-fn editor_with(group: GroupEntry) -> Driver {
-  var editor = editor_on([(maple, group)], _ => {})
-  _ = editor.press("maple\r")
-  editor
+test "the dialog names the group and lists the other nodes, and Escape cancels" {
+  var editor = editor_on_maple(first_three())
+  screen = editor.press("c")
+  expect screen.contains("Pick a node for a copy of BG1.")
+  listed = [maple, harbor, mill, old_town].map(name => screen.contains("│ {name}"))
+  expect listed == [false, true, true, true]
+
+  closed = editor.press(escape)
+  expect closed.contains("› {maple}") and not closed.contains("[unsaved]")
+  expect editor.app.dialog is none and editor.selection().starts_with("BG1")
 }
 
-test "case 1: the picked node opens with the copy selected, and a save has both groups" {
-  var editor = editor_with(first_three())
+test "c does nothing with no group selected" {
+  var editor = editor_on_maple(first_three())
+  screen = editor.press("{escape}mill\r")
+  expect editor.press("c") == screen and not screen.contains("c copy")
+}
+
+test "c says so if the plant has no other node" {
+  var editor = editor_on([(maple, first_three())], plant => plant.nodes.truncate(1))
+  screen = editor.press("maple\rc")
+  expect screen.contains("Not copied: the plant has no other node.")
+  expect editor.app.dialog is none and not screen.contains("[unsaved]")
+}
+
+test "c is only a letter while channels are being added, and does nothing among a group's own" {
+  var editor = editor_on_maple(first_three())
+  _ = editor.press(each("\rc", "\r\tc"))
+  expect editor.app.dialog is none
+}
+
+test "the nodes are ranked and marked by the typed letters, and the arrows choose" {
+  var editor = editor_on_maple(first_three())
+  _ = editor.press("ctown")
+  expect editor.matched_letters() == ["Town"]
+  expect editor.press("{ctrl_u}{down}\r").contains("Copied BG1 to {mill} as BG1.")
+}
+
+test "the dialog and the notice show the whole of a long name" {
+  var editor = editor_on_maple(standard("{"#".repeat(90)}$", ""))
+  expect says(editor.press("c"), "#$.")
+  expect editor.press("harbor\r").contains("#$.")
+}
+
+test "the picked node opens with the copy selected, and a save has both groups" {
+  var editor = editor_on_maple(first_three())
   expect editor.press("").contains("c copy  d delete")
   screen = editor.press("charbor\r")
   expect screen.contains("› {harbor}") and screen.contains("[unsaved]")
@@ -26,8 +65,8 @@ test "case 1: the picked node opens with the copy selected, and a save has both 
   expect has_saved([(maple, first_three()), (harbor, first_three())])
 }
 
-test "case 2: an edit to the copy doesn't reach the original, nor the other way around" {
-  var editor = editor_with(first_three())
+test "an edit to the copy doesn't reach the original, nor the other way around" {
+  var editor = editor_on_maple(first_three())
   _ = editor.press("charbor\r\r\t{down}{down}d{escape}r{ctrl_u}West\r")
   _ = editor.press("{escape}maple\r\rds04\r{ctrl_s}")
   expect has_saved([
@@ -36,7 +75,7 @@ test "case 2: an edit to the copy doesn't reach the original, nor the other way 
   ])
 }
 
-test "case 3: a copy whose name is taken gets a new group's, and can be copied on at once" {
+test "a copy whose name is taken gets a new group's, and can be copied on at once" {
   east = entry("East", "Legacy 4x4", "DS01 DS02")
   groups: List<(Text, GroupEntry)> = [
     (maple, east),
@@ -50,59 +89,11 @@ test "case 3: a copy whose name is taken gets a new group's, and can be copied o
   expect has_saved([groups[0], groups[1], (harbor, copied), groups[2], (mill, copied)])
 }
 
-test "case 4: the dialog names the group and lists the other nodes, and Escape cancels" {
-  var editor = editor_with(first_three())
-  screen = editor.press("c")
-  expect screen.contains("Pick a node for a copy of BG1.")
-  listed = [maple, harbor, mill, old_town].map(name => screen.contains("│ {name}"))
-  expect listed == [false, true, true, true]
-
-  closed = editor.press(escape)
-  expect closed.contains("› {maple}") and not closed.contains("[unsaved]")
-  expect editor.app.dialog is none and editor.selection().starts_with("BG1")
-}
-
-test "case 4: c does nothing with no group selected" {
-  var editor = editor_with(first_three())
-  screen = editor.press("{escape}mill\r")
-  expect editor.press("c") == screen and not screen.contains("c copy")
-}
-
-test "case 4: c says so if the plant has no other node" {
-  var editor = editor_on([(maple, first_three())], plant => plant.nodes.truncate(1))
-  screen = editor.press("maple\rc")
-  expect screen.contains("Not copied: the plant has no other node.")
-  expect editor.app.dialog is none and not screen.contains("[unsaved]")
-}
-
-test "case 5: an empty group can be copied, before there's a plan file" {
+test "an empty group can be copied, before there's a plan file" {
   var editor = Driver(sample_json)
   _ = editor.press("maple\rnwide\rcold\r{ctrl_s}")
   empty = entry("BG1", "Wideband 24x8", "")
   expect has_saved([(maple, empty), (old_town, empty)])
-}
-
-test "case 6: a copy is no edit to the node that it came from" {
-  var first = editor_with(first_three()), second = Driver()
-  _ = first.press("charbor\r")
-  _ = second.press("maple\r\rds04\r{ctrl_s}")
-  expect first.press(ctrl_s).contains("Checked and saved.") and first.app.dialog is none
-  expect has_saved([(maple, standard("BG1", "DS01 DS02 DS03 DS04")), (harbor, first_three())])
-}
-
-test "case 6: a save asks if a colleague has changed the node that got the copy" {
-  var first = editor_with(first_three()), second = Driver()
-  _ = first.press("charbor\r")
-  _ = second.press("harbor\rnstd\r\rds09\r{ctrl_s}")
-  expect first.press(ctrl_s).contains("saved different groups for {harbor}.")
-  expect has_saved([(maple, first_three()), (harbor, standard("BG1", "DS09"))])
-}
-
-test "the nodes are ranked and marked by the typed letters, and the arrows choose" {
-  var editor = editor_with(first_three())
-  _ = editor.press("ctown")
-  expect editor.matched_letters() == ["Town"]
-  expect editor.press("{ctrl_u}{down}\r").contains("Copied BG1 to {mill} as BG1.")
 }
 
 test "a refused copy says why and changes nothing, and another node can be picked" {
@@ -110,7 +101,7 @@ test "a refused copy says why and changes nothing, and another node can be picke
     ("DS01 DS09 DS10", "the node doesn't carry DS09, DS10"),
     ("DS04 DS05", "a span of 162 MHz is over the 96 MHz window"),
   )
-  var editor = editor_with(standard("BG1", labels))
+  var editor = editor_on_maple(standard("BG1", labels))
   screen = editor.press("cmill\r")
   expect screen.contains("› {maple}") and not screen.contains("[unsaved]")
   expect editor.app.stop_reason == "Not copied to {mill}: {reason}."
@@ -122,7 +113,7 @@ test "a refused copy says why and changes nothing, and another node can be picke
 
 test "keys that were typed ahead for a copy that's refused don't reach the original" {
   group = standard("BG1", "DS09")
-  var editor = editor_with(group)
+  var editor = editor_on_maple(group)
   _ = editor.press("cmill\r{each("dy", "rx\r", "\rds08\r", "\r\td", "mwide\r")}{escape}{ctrl_s}")
   expect editor.press("{ctrl_g}{escape}{ctrl_s}").contains("Checked and saved.")
   expect has_saved([(maple, group)])
@@ -158,14 +149,18 @@ test "the selected group is the one that's copied, and its copy is in view below
   expect editor.selection().starts_with("West Standard 8x4 1 of 8")
 }
 
-test "the dialog and the notice show the whole of a long name" {
-  var editor = editor_with(standard("{"#".repeat(90)}$", ""))
-  expect says(editor.press("c"), "#$.")
-  expect editor.press("harbor\r").contains("#$.")
+test "a copy is no edit to the node that it came from" {
+  var first = editor_on_maple(first_three()), second = Driver()
+  _ = first.press("charbor\r")
+  _ = second.press("maple\r\rds04\r{ctrl_s}")
+  expect first.press(ctrl_s).contains("Checked and saved.") and first.app.dialog is none
+  expect has_saved([(maple, standard("BG1", "DS01 DS02 DS03 DS04")), (harbor, first_three())])
 }
 
-test "c is only a letter while channels are being added, and does nothing among a group's own" {
-  var editor = editor_with(first_three())
-  _ = editor.press(each("\rc", "\r\tc"))
-  expect editor.app.dialog is none
+test "a save asks if a colleague has changed the node that got the copy" {
+  var first = editor_on_maple(first_three()), second = Driver()
+  _ = first.press("charbor\r")
+  _ = second.press("harbor\rnstd\r\rds09\r{ctrl_s}")
+  expect first.press(ctrl_s).contains("saved different groups for {harbor}.")
+  expect has_saved([(maple, first_three()), (harbor, standard("BG1", "DS09"))])
 }

@@ -5,7 +5,7 @@ import extra/term_ui as ui
 import extra/tui { Event, Frame }
 import ./app { App }
 import ./document { Document }
-import ./fixtures { describe, file_of, plant_json, sample_json }
+import ./fixtures { describe, file_of, maple, plant_json, sample_json }
 import ./listing { Listing, change_plant }
 import ./plan_file { GroupEntry }
 import ./view
@@ -64,10 +64,17 @@ pub fn editor_on(groups: [(Text, GroupEntry)], change: fn(edit Listing)) -> Driv
   Driver()
 }
 
+// N101 of the sample plant is open, and this is the plan's only group.
+pub fn editor_on_maple(group: GroupEntry) -> Driver {
+  var editor = editor_on([(maple, group)], _ => {})
+  _ = editor.press("maple\r")
+  editor
+}
+
 pub fn Driver.north(self) -> List<Text> { describe(@app.document.plan, "North") }
 
 // Like `north`, for the first node of the sample plant.
-pub fn Driver.maple(self) -> List<Text> { describe(@app.document.plan, "N101 Maple Street") }
+pub fn Driver.maple(self) -> List<Text> { describe(@app.document.plan, maple) }
 
 pub fn Driver.frame(edit self) -> Frame {
   @session.render((edit provider) => with ui.View = edit provider { view.show(edit @app) })

@@ -1,4 +1,4 @@
-// Each mend is made by its keys. The numbered cases are the ones that the owner gave.
+// Each mend is made by its keys.
 import io
 import system { FakeDisk }
 import ./driver {
@@ -20,7 +20,7 @@ fn editor_without_ds02() -> Driver {
 
 const remove_ds02 = "{ctrl_t}\r{down}d{escape}"
 
-test "case 1: a group with a retired channel stops every save until that's removed" {
+test "a group with a retired channel stops every save until that's removed" {
   var editor = editor_without_ds02()
   opening = editor.press("")
   expect opening.contains("1 to mend") and not opening.contains("[unsaved]")
@@ -46,18 +46,6 @@ test "case 1: a group with a retired channel stops every save until that's remov
     (maple, standard("BG2", "DS09")),
     (maple, standard("BG3", "")),
   ])
-}
-
-test "case 7: a colleague's mend is taken in, unless I've mended that node another way" {
-  var first = editor_without_ds02(), second = Driver()
-  expect first.press("{remove_ds02}{ctrl_s}").contains("Checked and saved.")
-  if each(true, false) {
-    expect second.press(ctrl_s).contains("Checked and saved.") and second.to_mend().is_empty()
-  } else {
-    expect second.press("{ctrl_t}dy{ctrl_s}").contains("saved different groups for {maple}.")
-  }
-
-  expect has_saved([(maple, standard("BG1", "DS01 DS03")), (maple, standard("BG2", "DS09"))])
 }
 
 test "once a group has rejoined its node, more of the same keys change nothing" {
@@ -121,7 +109,7 @@ fn editor_without_standard() -> Driver {
   )
 }
 
-test "case 3: M gives another model to every stranded group of one that has gone" {
+test "M gives another model to every stranded group of one that has gone" {
   var editor = editor_without_standard()
   expect editor.press("{ctrl_t}M").contains("Modem model for 3 groups of Standard 8x4")
   expect editor.press("legacy\r").contains("2 to mend")
@@ -167,7 +155,7 @@ fn editor_with_renamed_node(on_harbor: GroupEntry) -> Driver {
   )
 }
 
-test "case 4: n moves all the groups of a renamed node, or none if a name is taken" {
+test "n moves all the groups of a renamed node, or none if a name is taken" {
   var editor = editor_with_renamed_node(standard("bg2", "DS03"))
   refused = editor.press("{ctrl_t}nharbor\r")
   expect refused.contains("Not moved: {harbor} already has BG2.")
@@ -200,7 +188,7 @@ test "a group that's moved keeps a label that its new node lacks, and stays sele
   expect editor.selection() == "{mill}, BG1: the node doesn't carry DS20"
 }
 
-test "case 2: a removes the gone channels, but not from the groups of a node that has gone" {
+test "a removes the gone channels, but not from the groups of a node that has gone" {
   var editor = editor_on(
     [
       (old_town, standard("BG1", "DS02")),
@@ -248,6 +236,18 @@ test "a works on a row that's only too wide, and a group with another reason sta
   expect editor.press("y").contains("{maple}, BG2: the plant has no modem model Gone ")
   expect editor.maple() == ["BG1 Standard 8x4: DS01 DS24", "BG3 Standard 8x4: DS01 DS24"]
   expect editor.to_mend().size == 3
+}
+
+test "a colleague's mend is taken in, unless I've mended that node another way" {
+  var first = editor_without_ds02(), second = Driver()
+  expect first.press("{remove_ds02}{ctrl_s}").contains("Checked and saved.")
+  if each(true, false) {
+    expect second.press(ctrl_s).contains("Checked and saved.") and second.to_mend().is_empty()
+  } else {
+    expect second.press("{ctrl_t}dy{ctrl_s}").contains("saved different groups for {maple}.")
+  }
+
+  expect has_saved([(maple, standard("BG1", "DS01 DS03")), (maple, standard("BG2", "DS09"))])
 }
 
 test "a move is an edit to both nodes, and meets a colleague's save of either" {

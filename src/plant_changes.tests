@@ -11,7 +11,7 @@ import ./listing { change_plant }
 with Fs, Disk, FileInfo, FileControl = FakeDisk.new()
 
 // On the sample plant, N101 has an unsaved BG1 with these channels, and the keys add more.
-fn editor_with(labels: Str) -> Driver {
+fn editor_with_new_group(labels: Str) -> Driver {
   var editor = Driver(sample_json)
   _ = editor.press("maple\rnstd\r\r")
   for label in labels.words() { _ = editor.press("{label}\r") }
@@ -19,7 +19,7 @@ fn editor_with(labels: Str) -> Driver {
 }
 
 test "a group that the plant has made too wide is marked, and stops the save" {
-  var editor = editor_with("DS01 DS02")
+  var editor = editor_with_new_group("DS01 DS02")
   change_plant(plant => plant.put_channel(maple, "DS02", 651_000))
   screen = editor.press(ctrl_s)
   expect not io.exists("plan.json")
@@ -33,7 +33,7 @@ test "a group that the plant has made too wide is marked, and stops the save" {
 }
 
 test "a plant that's listed in another order leaves the groups and the selection as they were" {
-  var editor = editor_with("DS01 DS02")
+  var editor = editor_with_new_group("DS01 DS02")
   _ = editor.press(escape)
   change_plant(plant => {
     plant.put_channel(maple, "DS02", 645_000)
@@ -47,7 +47,7 @@ test "a plant that's listed in another order leaves the groups and the selection
 }
 
 test "each list stays on the same node or channel, wherever the plant now puts it" {
-  var editor = editor_with("DS01 DS02")
+  var editor = editor_with_new_group("DS01 DS02")
   (way, selected) = each(
     ("", "DS03 "),
     ("ds0{down}{down}{down}", "DS04 "),
@@ -67,13 +67,13 @@ test "each list stays on the same node or channel, wherever the plant now puts i
 }
 
 test "Enter adds the next channel up, though the plant has retired the one that was offered" {
-  var editor = editor_with("DS01")
+  var editor = editor_with_new_group("DS01")
   change_plant(plant => plant.retire_channel(maple, "DS02"))
   expect editor.press("{ctrl_s}\r").contains("Added DS03 to BG1.")
 }
 
 test "a save or a load takes in a colleague's group with a channel that's new to the plant" {
-  var ours = editor_with("DS01")
+  var ours = editor_with_new_group("DS01")
   change_plant(plant => plant.put_channel(harbor, "DS13", 555_000))
   var theirs = Driver()
   _ = theirs.press("harbor\rnstd\r\rds13\r{ctrl_s}")
@@ -89,7 +89,7 @@ test "a save or a load takes in a colleague's group with a channel that's new to
 }
 
 test "a group with a retired channel isn't saved, and can be mended though the file holds it" {
-  var editor = editor_with("DS01 DS02")
+  var editor = editor_with_new_group("DS01 DS02")
   _ = editor.press("{ctrl_s}ds03\r")
   before = io.read("plan.json")
   change_plant(plant => plant.retire_channel(maple, "DS02"))
@@ -105,10 +105,39 @@ test "a group with a retired channel isn't saved, and can be mended though the f
   expect Driver().maple() == ["BG1 Standard 8x4: DS01 DS03"]
 }
 
+test "a save that strands my group says so, and it's saved once the plant is put back" {
+  var editor = editor_on([(maple, standard("BG1", "DS01 DS02"))], _ => {})
+  _ = editor.press("maple\r\rds03\r")
+  before = io.read("plan.json")
+  change_plant(plant => plant.retire_channel(maple, "DS02"))
+  screen = editor.press(ctrl_s)
+  expect screen.contains("BG1 is stranded") and io.read("plan.json") == before
+  expect editor.press(escape) == screen
+
+  closed = editor.press(ctrl_g)
+  expect closed.contains("This node has no groups yet.") and closed.contains("1 to mend")
+  io.save("plant.json", sample_json)
+  expect editor.press(ctrl_s).contains("Checked and saved.")
+  expect has_saved([(maple, standard("BG1", "DS01 DS02 DS03"))])
+}
+
+test "being stranded by a save is no edit, and the group is kept even if the plan file has gone" {
+  var editor = editor_on([(maple, standard("BG1", "DS01 DS02"))], _ => {})
+  change_plant(plant => plant.drop_node(maple))
+  if each(true, false) { io.remove("plan.json") }
+  screen = editor.press(ctrl_s)
+  expect screen.contains("1 to mend") and not screen.contains("[unsaved]")
+
+  io.save("plant.json", sample_json)
+  change_plant(plant => plant.put_channel(maple, "DS02", 651_000))
+  expect editor.press("{ctrl_s}maple\r").contains("too wide by 6 MHz")
+  expect editor.maple() == ["BG1 Standard 8x4: DS01 DS02"]
+}
+
 type Breach = node_gone | model_gone | over_limit
 
 test "a group that breaks any other rule is named with the reason, and can be mended" {
-  var editor = editor_with("DS01 DS02")
+  var editor = editor_with_new_group("DS01 DS02")
   _ = editor.press("{escape}{each("", ctrl_s)}")
   before = io.read("plan.json") catch _ { [] }
   breach = each(Breach.all)
@@ -137,7 +166,7 @@ test "a group that breaks any other rule is named with the reason, and can be me
 
 // N101's BG1 has been saved with DS01 and DS02, and then mended here, since DS02 has been retired.
 fn mended_editor() -> Driver {
-  var editor = editor_with("DS01 DS02")
+  var editor = editor_with_new_group("DS01 DS02")
   _ = editor.press(ctrl_s)
   change_plant(plant => plant.retire_channel(maple, "DS02"))
   _ = editor.press("\t{down}d")
@@ -193,7 +222,7 @@ test "a plan file that has anything else wrong with it isn't overwritten, even b
 }
 
 test "a save ignores a gone node with no groups, and takes in a group that no plant has allowed" {
-  var editor = editor_with("DS01")
+  var editor = editor_with_new_group("DS01")
   io.save("plan.json", `{"nodes": {"Nowhere": []}}`)
   expect editor.press(ctrl_s).contains("Checked and saved.")
   mine = (Text(maple), standard("BG1", "DS01"))
@@ -206,7 +235,7 @@ test "a save ignores a gone node with no groups, and takes in a group that no pl
 }
 
 test "a group can be mended though the file also has a channel that only the new plant has" {
-  var ours = editor_with("DS01 DS02")
+  var ours = editor_with_new_group("DS01 DS02")
   _ = ours.press(ctrl_s)
   change_plant(plant => plant.put_channel(harbor, "DS13", 555_000))
   var theirs = Driver()
@@ -219,7 +248,7 @@ test "a group can be mended though the file also has a channel that only the new
 }
 
 test "a colleague's group that the plant no longer allows is taken in, and can be mended here" {
-  var ours = editor_with("DS01"), theirs = Driver()
+  var ours = editor_with_new_group("DS01"), theirs = Driver()
   _ = theirs.press("harbor\rnstd\r\rds01\rds02\r{ctrl_s}")
   change_plant(plant => plant.retire_channel(harbor, "DS01"))
 
@@ -230,8 +259,21 @@ test "a colleague's group that the plant no longer allows is taken in, and can b
   expect Driver().maple() == ["BG1 Standard 8x4: DS01"]
 }
 
+test "a colleague's group that fits neither my plant nor the new one is mended here" {
+  var ours = editor_with_new_group("DS01")
+  change_plant(plant => plant.put_channel(harbor, "DS13", 555_000))
+  var theirs = Driver()
+  _ = theirs.press("harbor\rnstd\r\rds12\rds13\r{ctrl_s}")
+  change_plant(plant => plant.retire_channel(harbor, "DS13"))
+
+  _ = ours.press(ctrl_s)
+  expect has_saved([(harbor, standard("BG1", "DS12 DS13"))]) and ours.to_mend() == ["{harbor}, BG1"]
+  expect ours.press("{ctrl_t}ay{ctrl_s}").contains("Checked and saved.")
+  expect has_saved([(maple, standard("BG1", "DS01")), (harbor, standard("BG1", "DS12"))])
+}
+
 test "channels that change places aren't taken for anybody's edit" {
-  var ours = editor_with("DS01 DS02")
+  var ours = editor_with_new_group("DS01 DS02")
   _ = ours.press("{ctrl_s}ds03\r")
   change_plant(plant => plant.put_channel(maple, "DS02", 549_000))
   var theirs = Driver()
@@ -241,7 +283,7 @@ test "channels that change places aren't taken for anybody's edit" {
 }
 
 test "a plant file that's cut off or missing stops a save until it's put back" {
-  var editor = editor_with("DS01")
+  var editor = editor_with_new_group("DS01")
   if each(true, false) {
     io.save("plant.json", sample_json[..sample_json.size / 2])
   } else {
@@ -258,7 +300,7 @@ test "a plant file that's cut off or missing stops a save until it's put back" {
 }
 
 test "if the open node has gone, a box says so above the list of nodes" {
-  var editor = editor_with("DS01")
+  var editor = editor_with_new_group("DS01")
   _ = editor.press("{escape}{escape}old\r")
   change_plant(plant => plant.drop_node("N305 Old Town"))
   expect editor.press("{ctrl_s}{escape}").contains("N305 Old Town has gone")
@@ -266,46 +308,4 @@ test "if the open node has gone, a box says so above the list of nodes" {
 
   screen = editor.press(ctrl_g)
   expect screen.count(" channels, ") == 3 and not screen.contains("N305")
-}
-
-test "case 5: a save that strands my group says so, and it's saved once the plant is put back" {
-  var editor = editor_on([(maple, standard("BG1", "DS01 DS02"))], _ => {})
-  _ = editor.press("maple\r\rds03\r")
-  before = io.read("plan.json")
-  change_plant(plant => plant.retire_channel(maple, "DS02"))
-  screen = editor.press(ctrl_s)
-  expect screen.contains("BG1 is stranded") and io.read("plan.json") == before
-  expect editor.press(escape) == screen
-
-  closed = editor.press(ctrl_g)
-  expect closed.contains("This node has no groups yet.") and closed.contains("1 to mend")
-  io.save("plant.json", sample_json)
-  expect editor.press(ctrl_s).contains("Checked and saved.")
-  expect has_saved([(maple, standard("BG1", "DS01 DS02 DS03"))])
-}
-
-test "case 6: a colleague's group that fits neither my plant nor the new one is mended here" {
-  var ours = editor_with("DS01")
-  change_plant(plant => plant.put_channel(harbor, "DS13", 555_000))
-  var theirs = Driver()
-  _ = theirs.press("harbor\rnstd\r\rds12\rds13\r{ctrl_s}")
-  change_plant(plant => plant.retire_channel(harbor, "DS13"))
-
-  _ = ours.press(ctrl_s)
-  expect has_saved([(harbor, standard("BG1", "DS12 DS13"))]) and ours.to_mend() == ["{harbor}, BG1"]
-  expect ours.press("{ctrl_t}ay{ctrl_s}").contains("Checked and saved.")
-  expect has_saved([(maple, standard("BG1", "DS01")), (harbor, standard("BG1", "DS12"))])
-}
-
-test "being stranded by a save is no edit, and the group is kept even if the plan file has gone" {
-  var editor = editor_on([(maple, standard("BG1", "DS01 DS02"))], _ => {})
-  change_plant(plant => plant.drop_node(maple))
-  if each(true, false) { io.remove("plan.json") }
-  screen = editor.press(ctrl_s)
-  expect screen.contains("1 to mend") and not screen.contains("[unsaved]")
-
-  io.save("plant.json", sample_json)
-  change_plant(plant => plant.put_channel(maple, "DS02", 651_000))
-  expect editor.press("{ctrl_s}maple\r").contains("too wide by 6 MHz")
-  expect editor.maple() == ["BG1 Standard 8x4: DS01 DS02"]
 }

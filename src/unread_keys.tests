@@ -1,40 +1,33 @@
 // Escape before O or [ is how a terminal begins many keys, so it can't always be read as typed.
 import io
 import system { FakeDisk }
-import ./driver { Driver, ctrl_g, ctrl_s, ctrl_t, down, editor_on, escape, has_saved }
+import ./driver { ctrl_g, ctrl_s, ctrl_t, down, editor_on_maple, escape, has_saved }
 import ./fixtures { entry, maple, old_town, standard }
+import ./plan_file { GroupEntry }
 
 with Fs, Disk, FileInfo, FileControl = FakeDisk.new()
 
-// N101 is open, with one group.
-fn editor_on_maple() -> Driver {
-  var editor = editor_on([(maple, standard("BG1", "DS01 DS02"))], _ => {})
-  _ = editor.press("maple\r")
-  editor
-}
+fn first_two() -> GroupEntry { standard("BG1", "DS01 DS02") }
 
 test "a capital O straight after Escape stops in a box, and doesn't cost me a group" {
-  var editor = editor_on_maple()
+  var editor = editor_on_maple(first_two())
   screen = editor.press("{escape}Old Town\rnlegacy\r{ctrl_s}")
   expect editor.maple() == ["BG1 Standard 8x4: DS01 DS02"]
-  expect has_saved([(maple, standard("BG1", "DS01 DS02"))])
+  expect has_saved([(maple, first_two())])
   expect screen.contains("couldn't be read") and not screen.contains("[unsaved]")
   expect editor.press(ctrl_g).contains("› {maple}")
 }
 
 test "a small o, or a capital after a pause, goes to the node" {
-  var editor = editor_on_maple()
+  var editor = editor_on_maple(first_two())
   (first, rest) = each(("{escape}old", " town"), (Text(escape), "Old Town"))
   _ = editor.press(first)
   _ = editor.press("{rest}\rnlegacy\r{ctrl_s}")
-  expect has_saved([
-    (maple, standard("BG1", "DS01 DS02")),
-    (old_town, entry("BG1", "Legacy 4x4", "")),
-  ])
+  expect has_saved([(maple, first_two()), (old_town, entry("BG1", "Legacy 4x4", ""))])
 }
 
 test "the arrows, Home and End work in either spelling" {
-  var editor = editor_on_maple()
+  var editor = editor_on_maple(first_two())
   _ = editor.press("n\rn\r")
   lead = each("{escape}[", "{escape}O")
   rows = ["H", "B", "F", "A"].map(letter => {
@@ -59,7 +52,7 @@ fn beginnings() -> List<Text> {
 
 test "wherever Escape runs into a name, a box stops the keys, and Ctrl-G goes back" {
   set_time_limit(120s)
-  var editor = editor_on_maple()
+  var editor = editor_on_maple(first_two())
   (way, is_input) = each(
     ("", false),
     ("\r\t", false),
@@ -85,7 +78,7 @@ test "wherever Escape runs into a name, a box stops the keys, and Ctrl-G goes ba
 }
 
 test "a real key that has no use here does nothing, and the next key works" {
-  var editor = editor_on_maple()
+  var editor = editor_on_maple(first_two())
   screen = editor.press("")
   expect editor.press("{escape}{each("OP", "[15~", "[2~", "[1;5A", "[1;2B", "Oa")}") == screen
   if each(true, false) { editor.session.advance(1s) } else { _ = editor.press(down) }
@@ -93,13 +86,13 @@ test "a real key that has no use here does nothing, and the next key works" {
 }
 
 test "Ctrl-Left still moves by a word in an input" {
-  var editor = editor_on_maple()
+  var editor = editor_on_maple(first_two())
   _ = editor.press("r West{escape}{each("Od", "[1;5D")}Far \r")
   expect editor.maple() == ["BG1 Far West Standard 8x4: DS01 DS02"]
 }
 
 test "keys that can't be read leave a box that's already open as it is" {
-  var editor = editor_on([(maple, standard("BG1", "DS09"))], _ => {})
-  screen = editor.press("maple\rcmill\r")
+  var editor = editor_on_maple(standard("BG1", "DS09"))
+  screen = editor.press("cmill\r")
   expect editor.press("{escape}{each("Old", "Oak", "[x]", "O")}\r") == screen
 }
