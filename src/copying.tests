@@ -48,6 +48,16 @@ test "the nodes are ranked and marked by the typed letters, and the arrows choos
   expect editor.press("{ctrl_u}{down}\r").contains("Copied BG1 to {mill} as BG1.")
 }
 
+test "Enter does nothing after a mistyped node, which can then be typed again" {
+  group = standard("BG1", "DS01 DS09")
+  var editor = editor_on_maple(group)
+  screen = editor.press("chrabor\r")
+  expect screen.contains("Copy a group") and screen.contains("Nothing matches.")
+  expect not screen.contains("ctrl+g") and not screen.contains("[unsaved]")
+  _ = editor.press("{ctrl_u}harbor\r{ctrl_s}")
+  expect has_saved([(maple, group), (harbor, group)])
+}
+
 test "the dialog and the notice show the whole of a long name" {
   var editor = editor_on_maple(standard("{"#".repeat(90)}$", ""))
   expect says(editor.press("c"), "#$.")

@@ -63,6 +63,13 @@ test "a plant that can't be read stops it before the screen opens" with scenario
   })
 }
 
+test "the plant file alone is too few arguments" with scenarios {
+  on_machine(() => {
+    outcome = run_command("plant.json")
+    expect outcome.exit_code == 2 and outcome.stderr.contains("too few arguments")
+  })
+}
+
 test "it says so if there's no terminal" with scenarios {
   on_machine(() => {
     outcome = run_command(arguments)

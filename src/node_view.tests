@@ -1,8 +1,8 @@
 import io
 import system { FakeDisk }
 import ./driver {
-  Driver, backspace, ctrl_g, ctrl_o, ctrl_s, ctrl_u, down, editor_on, end, escape, has_saved,
-  write_plan,
+  Driver, backspace, ctrl_g, ctrl_o, ctrl_s, ctrl_t, ctrl_u, down, editor_on, end, escape,
+  has_saved, says, write_plan,
 }
 import ./fixtures {
   add_group, describe, entry, harbor, maple, mill, plant_json, sample_json, standard,
@@ -69,6 +69,13 @@ test "a plan file that already has such a name loads, and is saved with it" {
   var editor = editor_on([(maple, standard("\u{200b}", "DS01"))], _ => {})
   expect editor.press("maple\r\rds02\r{ctrl_s}").contains("Checked and saved.")
   expect has_saved([(maple, standard("\u{200b}", "DS01 DS02"))])
+}
+
+test "such a name is kept through a copy and a move" {
+  (placed, stranded) = (standard("\u{200b}", "DS01"), standard("\u{200b}", "DS02"))
+  var editor = editor_on([(maple, placed), ("Gone", stranded)], _ => {})
+  _ = editor.press("maple\rcharbor\r{ctrl_t}nmill\r{ctrl_s}")
+  expect has_saved([(maple, placed), (harbor, placed), (mill, stranded)])
 }
 
 test "m changes the modem model, but not to one that can't bond the group" {
@@ -263,6 +270,12 @@ test "a channel that would break a rule is refused, with the reason" {
   expect editor.press("{backspace}c\rd\r")
     .contains("Can't add D: the modem bonds at most 3 channels.")
   expect editor.north()[0] == "BG1 Small: A B C"
+}
+
+test "two labels on one frequency are two channels, and are saved in the order of their labels" {
+  var editor = editor_on([], plant => plant.put_channel(maple, "Twin", 555_000))
+  expect says(editor.press("maple\rnstd\r\rtwin\rds01\r{ctrl_s}"), "2 of 8 6 of 96 MHz")
+  expect has_saved([(maple, standard("BG1", "DS01 Twin"))])
 }
 
 test "Enter alone adds the next channel up" {

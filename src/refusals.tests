@@ -2,8 +2,8 @@
 import io
 import system { FakeDisk }
 import ./driver {
-  Driver, ctrl_c, ctrl_g, ctrl_q, ctrl_s, ctrl_t, ctrl_u, down, editor_on, escape, everyday_keys,
-  has_saved, left, page_down, page_up, up, write_plan,
+  Driver, ctrl_c, ctrl_g, ctrl_q, ctrl_s, ctrl_t, ctrl_u, down, editor_on, editor_on_maple, escape,
+  everyday_keys, has_saved, left, page_down, page_up, up, write_plan,
 }
 import ./fixtures { entry, harbor, maple, mill, old_town, standard }
 import ./listing { change_plant }
@@ -127,6 +127,17 @@ test "Ctrl-Q and Ctrl-C work in a refusal's box" {
   expect editor.session.has_quit() == not has_edits
   _ = editor.press("x")
   expect editor.session.has_quit()
+}
+
+test "a quit that's canceled has closed both a refusal's box and the dialog behind it" {
+  group = standard("BG1", "DS01 DS09")
+  var editor = editor_on_maple(group)
+  expect editor.press("rx\rcmill\r").contains("ctrl+g close")
+  expect editor.press(ctrl_q).contains("Save your edits before quitting?")
+  screen = editor.press(escape)
+  expect not screen.contains("ctrl+g") and not screen.contains("Copy a group")
+  expect screen.contains("› {maple}") and editor.selection().starts_with("BG1x")
+  expect screen.contains("[unsaved]") and has_saved([(maple, group)])
 }
 
 test "other refusals don't stop the keys" {

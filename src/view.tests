@@ -1,10 +1,12 @@
 import io
 import system { FakeDisk }
 import ./driver {
-  Driver, ctrl_c, ctrl_g, ctrl_o, ctrl_q, ctrl_r, ctrl_s, down, editor_on, escape, everyday_keys,
-  make_group, says, up,
+  Driver, ctrl_c, ctrl_g, ctrl_o, ctrl_q, ctrl_r, ctrl_s, down, editor_on, editor_on_maple, escape,
+  everyday_keys, has_saved, make_group, says, up,
 }
-import ./fixtures { describe, node, plant_json, plant_with_d_moved, sample_json }
+import ./fixtures {
+  describe, harbor, maple, node, plant_json, plant_with_d_moved, sample_json, standard,
+}
 import ./listing { ListedNode, change_plant }
 import ./plan_file { PlanFile }
 
@@ -88,6 +90,14 @@ test "Ctrl-S saves, and Ctrl-O asks before it drops edits" {
   expect editor.north() == ["BG1 Small: A D"]
 }
 
+test "a load with no plan file says so, and keeps the edits" {
+  var editor = Driver(sample_json)
+  screen = editor.press("maple\rnstd\r\rds01\r{ctrl_o}y")
+  expect screen.contains("Not loaded: there's no plan file yet.") and not screen.contains("ctrl+g")
+  expect editor.maple() == ["BG1 Standard 8x4: DS01"] and screen.contains("[unsaved]")
+  expect not io.exists("plan.json")
+}
+
 test "a refused channel leaves nothing to save" {
   var editor = Driver()
   expect not editor.press("{make_group}{ctrl_s}far\r").contains("[unsaved]")
@@ -145,6 +155,31 @@ test "replacing somebody else's groups for a node takes Ctrl-R, and leaves their
   expect ours.press("{ctrl_s}{ctrl_r}").contains("Checked and saved.")
   var later = Driver()
   expect later.north() == ["BG1 Small: A D"] and later.press("").contains("2 channels, 1 group")
+}
+
+test "a save asks about each node in turn, and an answer stands if the next is canceled" {
+  (first, mine, other) =
+    (standard("BG1", "DS01"), standard("BG1", "DS01 DS02"), standard("BG1", "DS01 DS03"))
+  var ours = editor_on([(maple, first), (harbor, first)], _ => {}), theirs = Driver()
+  _ = ours.press("maple\r\rds02\r{escape}{escape}harbor\r\rds02\r")
+  _ = theirs.press("maple\r\rds03\r{escape}{escape}harbor\r\rds03\r{ctrl_s}")
+  expect ours.press(ctrl_s).contains("saved different groups for {maple}.")
+  expect ours.press(ctrl_r).contains("saved different groups for {harbor}.")
+  _ = ours.press(ctrl_g)
+  expect has_saved([(maple, other), (harbor, other)])
+
+  expect ours.press(ctrl_s).contains("saved different groups for {harbor}.")
+  expect ours.press(ctrl_r).contains("Checked and saved.")
+  expect has_saved([(maple, mine), (harbor, mine)])
+}
+
+test "Ctrl-R only saves, even if the question came from saving to quit" {
+  var ours = editor_on_maple(standard("BG1", "DS01")), theirs = Driver()
+  _ = ours.press("\rds02\r")
+  _ = theirs.press("maple\r\rds03\r{ctrl_s}")
+  screen = ours.press("{ctrl_q}s{ctrl_r}")
+  expect screen.contains("Checked and saved.") and not screen.contains("ctrl+g")
+  expect has_saved([(maple, standard("BG1", "DS01 DS02"))]) and not ours.session.has_quit()
 }
 
 test "a node's name that's typed straight after Ctrl-S doesn't replace somebody else's groups" {
