@@ -12,7 +12,8 @@ import ./plant { Channel, Modem, Node, Plant }
 import ./plant_file { BadPlant }
 import ./search { Choice }
 
-// A dialog about a group acts on the selected one. It holds no id, which could be another node's.
+// A dialog is opened by the technician's own key. One that's about a group acts on the selected
+// one. It holds no id, which could be another node's.
 pub type Dialog =
   | new_group(Picker)
   | change_modem(Picker)
@@ -25,8 +26,12 @@ pub type Dialog =
   | remove_gone(GoneCount)
   | load
   | quit
-  | overrule(Conflict)
-  | moved(List<Move>)
+
+// A box that the editor opens by itself. unasked_box.stet draws it, and says which keys it takes.
+pub type UnaskedBox =
+  | conflict(Conflict)     // a save asks whether to replace a colleague's groups
+  | moved(List<Move>)      // a save or a load has taken away what was selected
+  | stopped(reason: Text)  // an edit was refused, or keys couldn't be read
 
 // A way in which a save or a load has taken away what was selected. With the list to mend open,
 // there may be one for that list and one for the node behind it.
@@ -36,16 +41,6 @@ pub type Move =
   | stranded(GroupName)
   | row_gone(GroupName)
   | label_lost(GroupName)
-
-// True for a box that a save or a load opens by itself. Keys that were typed ahead arrive before
-// anybody has seen it, so it only takes keys that can't have been meant for anything else.
-pub fn Dialog.is_unasked(self) -> Bool {
-  match self {
-    :overrule(_) | :moved(_) => true
-    :new_group(_) | :change_modem(_) | :rename(_) | :delete | :load | :quit => false
-    :copy_group(_) | :delete_stranded | :move_groups(_) | :remodel(_, _) | :remove_gone(_) => false
-  }
-}
 
 pub data Notice { text: Text, is_refusal: Bool = false }
 
@@ -80,8 +75,8 @@ pub type App {
   // The name of the control that had the keys when the list was opened.
   pub earlier_focus: Text = "",
   pub dialog: Dialog? = none,
-  // Why the keys have been stopped. Its box covers any dialog, which goes on once that's closed.
-  pub stop_reason: Text? = none,
+  // This covers any dialog, which goes on once it's closed.
+  pub readonly unasked_box: UnaskedBox? = none,
   // When the last key came, if it was Ctrl or Shift with an arrow and did nothing.
   pub unused_arrow_at: Duration? = none,
   // What came of the last key.
@@ -159,13 +154,13 @@ pub fn App.new(take document: Document) -> App {
   app
 }
 
-pub fn App.has_unasked_box(self) -> Bool {
-  @stop_reason is not none or (@dialog is some(dialog) and dialog.is_unasked())
-}
+// True if a dialog or an unasked box is above the screen.
+pub fn App.is_covered(self) -> Bool { @dialog is not none or @unasked_box is not none }
 
-pub fn App.close_unasked_box(edit self) {
-  if @stop_reason is none { @dialog = none } else { @stop_reason = none }
-}
+pub fn App.close_unasked_box(edit self) { @unasked_box = none }
+
+// The question takes the place of whatever was open, which doesn't come back if it's canceled.
+pub fn App.ask_to_quit(edit self) { (@dialog, @unasked_box) = (:quit, none) }
 
 fn App.plan(self) -> read Plan { @document.plan }
 
@@ -276,7 +271,7 @@ fn App.return_to_node(edit self, place: Place) -> Move? {
 }
 
 fn App.report_moves(edit self, take moves: List<Move>) {
-  if not moves.is_empty() { @dialog = :moved(moves) }
+  if not moves.is_empty() { @unasked_box = :moved(moves) }
 }
 
 // Every edit to a group finds it here.
@@ -295,7 +290,7 @@ fn App.tell(edit self, text: Str) { @notice = Notice { text } }
 fn App.refuse(edit self, text: Str) { @notice = Notice { text, is_refusal: true } }
 
 // Use this in place of `refuse` where the keys that were typed ahead would now mean something else.
-pub fn App.stop(edit self, reason: Str) { @stop_reason = reason }
+pub fn App.stop(edit self, reason: Str) { @unasked_box = :stopped(reason) }
 
 // There's nothing to ask if the plant has only one modem model.
 pub fn App.begin_group(edit self) {
@@ -419,7 +414,7 @@ fn App.save_and_report(edit self) -> Bool {
     match e {
       BadPlant(problem) => @refuse("Not saved: the plant file is at fault: {problem.reason}.")
       FileProblem(problem) => @refuse("Not saved: {problem.reason}.")
-      Conflict(conflict) => @dialog = :overrule(conflict)
+      Conflict(conflict) => @unasked_box = :conflict(conflict)
       Fault(fault) => {
         reasons = faults.reasons(@plan(), fault.group)
         count = @document.to_mend.size.with_noun("group", "groups")
@@ -435,6 +430,7 @@ fn App.save_and_report(edit self) -> Bool {
 }
 
 pub fn App.overrule(edit self, conflict: Conflict) {
+  @close_unasked_box()
   @document.overrule(conflict)
   _ = @save()
 }

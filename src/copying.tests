@@ -19,7 +19,7 @@ test "the dialog names the group and lists the other nodes, and Escape cancels" 
 
   closed = editor.press(escape)
   expect closed.contains("› {maple}") and not closed.contains("[unsaved]")
-  expect editor.app.dialog is none and editor.selection().starts_with("BG1")
+  expect not editor.app.is_covered() and editor.selection().starts_with("BG1")
 }
 
 test "c does nothing with no group selected" {
@@ -32,13 +32,14 @@ test "c says so if the plant has no other node" {
   var editor = editor_on([(maple, first_three())], plant => plant.nodes.truncate(1))
   screen = editor.press("maple\rc")
   expect screen.contains("Not copied: the plant has no other node.")
+  expect editor.app.unasked_box is some(:stopped(_))
   expect editor.app.dialog is none and not screen.contains("[unsaved]")
 }
 
 test "c is only a letter while channels are being added, and does nothing among a group's own" {
   var editor = editor_on_maple(first_three())
   _ = editor.press(each("\rc", "\r\tc"))
-  expect editor.app.dialog is none
+  expect not editor.app.is_covered()
 }
 
 test "the nodes are ranked and marked by the typed letters, and the arrows choose" {
@@ -114,7 +115,7 @@ test "a refused copy says why and changes nothing, and another node can be picke
   var editor = editor_on_maple(standard("BG1", labels))
   screen = editor.press("cmill\r")
   expect screen.contains("› {maple}") and not screen.contains("[unsaved]")
-  expect editor.app.stop_reason == "Not copied to {mill}: {reason}."
+  expect editor.app.unasked_box == :stopped("Not copied to {mill}: {reason}.")
   expect screen.contains("Not copied to {mill}: {reason[..20]}")
 
   _ = editor.press("{ctrl_g}{ctrl_u}harbor\r{ctrl_s}")
@@ -163,7 +164,7 @@ test "a copy is no edit to the node that it came from" {
   var first = editor_on_maple(first_three()), second = Driver()
   _ = first.press("charbor\r")
   _ = second.press("maple\r\rds04\r{ctrl_s}")
-  expect first.press(ctrl_s).contains("Checked and saved.") and first.app.dialog is none
+  expect first.press(ctrl_s).contains("Checked and saved.") and not first.app.is_covered()
   expect has_saved([(maple, standard("BG1", "DS01 DS02 DS03 DS04")), (harbor, first_three())])
 }
 

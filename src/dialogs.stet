@@ -1,4 +1,4 @@
-// The questions that the editor asks, each in a box above the screen.
+// The dialogs that the technician opens, each in a box above the screen.
 import idmap { Id }
 import extra/term_ui as ui
 import extra/tui { Style }
@@ -43,15 +43,6 @@ pub fn show(edit app: App) {
     :load => box(edit app, "Drop your unsaved edits and load the plan file?", current => {
       if ui.is_pressed(:char('y'), help: "load") { current.load() }
     })
-    :overrule(conflict) => unasked_box(edit app, "Not saved", current => {
-      ui.text("Somebody else has saved different groups for {conflict.node}.")
-      if ui.is_pressed(:char('r'), mods: :ctrl, help: "replace theirs with yours") {
-        current.overrule(conflict)
-      }
-    })
-    :moved(moves) => unasked_box(edit app, move_title(moves), _ => {
-      for move in moves { ui.text(move_sentence(move)) }
-    })
     :quit => box(edit app, "Save your edits before quitting?", current => {
       if ui.is_pressed(:char('s'), help: "save and quit") and current.save() { ui.quit() }
       if ui.is_pressed(:char('x'), help: "quit without saving") { ui.quit() }
@@ -59,35 +50,12 @@ pub fn show(edit app: App) {
   }
 }
 
-// This has to be drawn last, to be on top.
-pub fn show_stop(edit app: App) {
-  reason = app.stop_reason else return
-  unasked_box(edit app, "Stopped", _ => ui.text(reason, style: refusal_style))
-}
-
-fn move_title(moves: [Move]) -> Text {
-  if moves.any(move => move is :node_gone(_)) {
-    "The node has gone"
-  } else {
-    "The selection has moved"
-  }
-}
-
-fn move_sentence(move: Move) -> Text {
-  match move {
-    :node_gone(name) => "{name} has gone from the plant."
-    :selection_lost(group) => "Somebody else has changed or deleted {group}."
-    :stranded(name) => "{name.in_full()} is stranded, and is in the list to mend."
-    :row_gone(name) => "{name.in_full()} has left the list to mend."
-    :label_lost(name) => "Somebody else has changed or deleted {name.in_full()}."
-  }
-}
-
 fn selected_name(app: App) -> Text {
   app.document.plan.group(app.selected_group() else panic("the dialog is about a group")).name
 }
 
-const refusal_style = Style { color: :red, bold: true }
+pub const box_width = 74
+pub const refusal_style = Style { color: :red, bold: true }
 
 // What came of the last key, and the keys that work now. It ends the screen, or else the dialog.
 pub fn footer(app: App) {
@@ -95,7 +63,7 @@ pub fn footer(app: App) {
   ui.key_help()
 }
 
-fn notice_line(app: App) {
+pub fn notice_line(app: App) {
   if app.notice is some(notice) {
     color = if notice.is_refusal { refusal_style } else { Style { color: :green } }
     ui.text(notice.text, style: color)
@@ -105,24 +73,11 @@ fn notice_line(app: App) {
 }
 
 fn box(edit app: App, title: Str, contents: fn(edit App)) {
-  ui.dialog("dialog", title, width: :fixed(74), () => {
+  ui.dialog("dialog", title, width: :fixed(box_width), () => {
     contents(edit app)
     unread_keys.watch(edit app)
     if ui.is_pressed(:escape, help: "cancel") { app.dialog = none }
-    if app.stop_reason is none { footer(app) }
-  })
-}
-
-// Only the text scrolls, so that the way out stays in view.
-fn unasked_box(edit app: App, title: Str, contents: fn(edit App)) {
-  ui.dialog("unasked", title, width: :fixed(74), () => {
-    if ui.is_pressed(:char('g'), mods: :ctrl, help: "close") { app.close_unasked_box() }
-    ui.scroll("text", height: :fit, () => {
-      contents(edit app)
-      notice_line(app)
-    })
-
-    ui.key_help()
+    if app.unasked_box is none { footer(app) }
   })
 }
 

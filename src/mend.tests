@@ -86,7 +86,7 @@ test "the selected label stays through a save or a load, and a box says if a sav
   _ = editor.press("{ctrl_t}\r{down}{down}")
   write_plan([(maple, standard("BG1", "DS02 DS03 DS04"))])
   _ = editor.press(ctrl_o)
-  expect editor.selection() == "DS03" and editor.app.dialog is none
+  expect editor.selection() == "DS03" and not editor.app.is_covered()
 
   write_plan(if each(true, false) { [(Text(maple), standard("BG1", "DS01 DS04"))][..] } else { [] })
   expect editor.press("{ctrl_s}d").contains("changed or deleted {maple}, BG1.")

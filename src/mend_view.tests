@@ -76,7 +76,7 @@ test "the selected row stays through a save or a load that lists another above i
   _ = editor.press("{ctrl_t}{down}")
   change_plant(plant => plant.put_channel(maple, "DS03", 657_000))
   expect editor.press(each(ctrl_s, ctrl_o)).contains("3 to mend")
-  expect editor.selection().starts_with("{harbor}, BG1") and editor.app.dialog is none
+  expect editor.selection().starts_with("{harbor}, BG1") and not editor.app.is_covered()
 }
 
 test "a box says if a save takes away the selected row, and the next keys don't reach another" {
@@ -90,7 +90,7 @@ test "a box says if a save takes away the selected row, and the next keys don't 
     _ = editor.press(ctrl_o)
   }
 
-  expect editor.selection().starts_with("{harbor}, BG1") and editor.app.dialog is none
+  expect editor.selection().starts_with("{harbor}, BG1") and not editor.app.is_covered()
 }
 
 test "one box says what a save has taken from the list, and from the node behind it" {

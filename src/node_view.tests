@@ -154,8 +154,8 @@ test "whatever a save or a load takes in, the same group and channel stay select
   if channels is not none { expect selected_names(editor.app)?.0 == name }
   if is_still_there and label is not none { expect selected_names(editor.app) == (name, label) }
 
-  // Nobody expects a save to take away what's selected, so a dialog has to stop the next keys.
-  expect (editor.app.dialog is not none) == (is_save and not is_still_there)
+  // Nobody expects a save to take away what's selected, so a box has to stop the next keys.
+  expect editor.app.is_covered() == (is_save and not is_still_there)
 }
 
 test "a save or a load takes in a node that the file lists with no groups" {

@@ -63,7 +63,7 @@ test "each list stays on the same node or channel, wherever the plant now puts i
   })
 
   _ = editor.press(each(ctrl_s, ctrl_o))
-  expect editor.selection().starts_with(selected) and editor.app.dialog is none
+  expect editor.selection().starts_with(selected) and not editor.app.is_covered()
 }
 
 test "Enter adds the next channel up, though the plant has retired the one that was offered" {

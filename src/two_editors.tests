@@ -160,27 +160,27 @@ fn Seat.open_name(self) -> Text? {
 fn Seat.send(edit self, event: Event) {
   _ = @editor.frame()
   (mine, file, bytes) = (on_screen(@editor), in_file(), io.read("plan.json"))
-  dialog = copy @editor.app.dialog
+  (box, dialog) = (copy @editor.app.unasked_box, copy @editor.app.dialog)
   var open_name = @open_name()
   has_edits = @editor.app.document.has_unsaved_edits
-  was_stopped = @editor.app.stop_reason is not none
   was_in_list = @editor.app.is_list_open
   selected = @editor.app.selected_group().map(id => Text(@editor.app.document.plan.group(id).name))
   @editor.session.send_event(event)
   _ = @editor.frame()
 
-  match (dialog, event) {
-    _ if was_stopped => expect on_screen(@editor) == mine and io.read("plan.json") == bytes
-    (none, :key(:char('s'), :ctrl)) => @check_save(mine, file)
-    (some(:overrule(conflict)), :key(:char('r'), :ctrl)) => {
+  match (box, dialog, event) {
+    (some(:stopped(_)), _, _) => expect on_screen(@editor) == mine and io.read("plan.json") == bytes
+    (none, none, :key(:char('s'), :ctrl)) => @check_save(mine, file)
+    (some(:conflict(conflict)), _, :key(:char('r'), :ctrl)) => {
       // The answer is for the version that was asked about, and not for one that was saved since.
       at = Site.all.find_where(site => site.title == conflict.node) else panic("it's a node")
       @base[at] = conflict.theirs else []
       @check_save(mine, file)
     }
-    (none, :key(:char('o'), :ctrl)) if not has_edits => @check_load(mine, file)
-    (some(:load), :key(:char('y'), :plain)) => @check_load(mine, file)
-    (some(:copy_group(picker)), :key(:enter, _)) if @lists_a_node(picker.typed, open_name) => {
+    (none, none, :key(:char('o'), :ctrl)) if not has_edits => @check_load(mine, file)
+    (none, some(:load), :key(:char('y'), :plain)) => @check_load(mine, file)
+    (none, some(:copy_group(picker)), :key(:enter, _))
+        if @lists_a_node(picker.typed, open_name) => {
       expect io.read("plan.json") == bytes
       open_name = @check_copy(mine, open_name, selected)
     }
@@ -203,7 +203,7 @@ fn Seat.send(edit self, event: Event) {
   if open_name is some(name) and not is_leaving {
     has_gone = not @plant.has_node(name)
     expect if has_gone {
-      @open_name() is none and @editor.app.has_unasked_box()
+      @open_name() is none and @editor.app.unasked_box is not none
     } else {
       @open_name() == name
     }
@@ -233,7 +233,7 @@ fn Seat.check_copy(self, mine: Groups, open_name: Text?, selected: Text?) -> Tex
   var group = mine[Int(home)].first_where(each => each.name == selected) else panic("it's selected")
   if not @plant.allows(target.title, group) or @plant.is_too_wide(target.title, group) {
     expect on_screen(@editor) == mine
-    expect @editor.app.stop_reason is some(reason)
+    expect @editor.app.unasked_box is some(:stopped(reason))
       and reason.starts_with("Not copied to {target.title}: ")
     return home.title
   }
@@ -266,7 +266,7 @@ fn Seat.check_save(edit self, mine: Groups, file: Groups) {
   })
 
   if not disputed.is_empty() {
-    expect @editor.app.dialog is some(:overrule(conflict))
+    expect @editor.app.unasked_box is some(:conflict(conflict))
       and disputed.any(site => site.title == conflict.node)
     expect on_screen(@editor) == mine and in_file() == file
     return
@@ -304,7 +304,7 @@ fn Seat.press(edit self, keys: Str) {
 }
 
 fn Seat.close_dialog(edit self) {
-  if @editor.app.has_unasked_box() { @press(ctrl_g) }
+  if @editor.app.unasked_box is not none { @press(ctrl_g) }
   if @editor.app.dialog is not none { @press(escape) }
 }
 
@@ -381,8 +381,8 @@ fn Seat.take_step(edit self, step: Step) {
       @press(ctrl_s)
     }
     :save_and_confirm => {
-      if @editor.app.dialog is not some(:overrule(_)) { @take_step(:save) }
-      while @editor.app.dialog is some(:overrule(_)) { @press(ctrl_r) }
+      if @editor.app.unasked_box is not some(:conflict(_)) { @take_step(:save) }
+      while @editor.app.unasked_box is some(:conflict(_)) { @press(ctrl_r) }
     }
     :load => {
       @close_dialog()

@@ -9,6 +9,7 @@ import ./node_view
 import ./picker { Remark }
 import ./plan { Plan }
 import ./plant { Node }
+import ./unasked_box
 import ./unread_keys
 
 // This runs again after every key, so the state only changes inside a handler.
@@ -24,9 +25,10 @@ pub fn show(edit app: App) {
   }
 
   ui.intercept_keys(event => {
-    if is_dropped(app, event) { return true }
+    // A key that's dropped doesn't even clear the notice, which may say what became of a save.
+    if unasked_box.drops(app, event) { return true }
 
-    if not scrolls_box(app, event) { app.notice = none }
+    if not unasked_box.is_scrolled_by(app, event) { app.notice = none }
     unread_keys.stop_after_arrow(edit app, event) or handle_quit_key(edit app, event)
   })
 
@@ -41,26 +43,12 @@ pub fn show(edit app: App) {
     node_view.show(edit app)
   }
 
-  if app.dialog is none and app.stop_reason is none { dialogs.footer(app) }
+  if not app.is_covered() { dialogs.footer(app) }
   if ui.is_pressed(:char('s'), mods: :ctrl) { _ = app.save() }
   if ui.is_pressed(:char('o'), mods: :ctrl) { app.ask_to_load() }
   dialogs.show(edit app)
-  dialogs.show_stop(edit app)
+  unasked_box.show(edit app)
   if ui.is_pressed(:char('t'), mods: :ctrl) { mend_view.open(edit app) }
-}
-
-// A key that's dropped doesn't even clear the notice, which may say what became of a save.
-fn is_dropped(app: App, event: Event) -> Bool {
-  match event {
-    :key(:char('q' | 'c'), :ctrl) => false
-    :key(:char('g'), :ctrl) => not app.has_unasked_box()
-    :key(:char('r'), :ctrl) if app.dialog is some(:overrule(_)) => false
-    else => app.has_unasked_box() and not scrolls_box(app, event)
-  }
-}
-
-fn scrolls_box(app: App, event: Event) -> Bool {
-  app.has_unasked_box() and event is :key(:up | :down | :page_up | :page_down, :plain)
 }
 
 // Returns whether it took the key. This comes before any dialog, where Ctrl-C would otherwise drop
@@ -70,7 +58,7 @@ fn handle_quit_key(edit app: App, event: Event) -> Bool {
   has_edits = app.document.has_unsaved_edits
   match letter {
     'c' if not has_edits or app.dialog is some(:quit) => return false
-    'c' | 'q' if has_edits => (app.dialog, app.stop_reason) = (:quit, none)
+    'c' | 'q' if has_edits => app.ask_to_quit()
     'q' => ui.quit()
     else => return false
   }

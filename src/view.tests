@@ -203,7 +203,7 @@ test "an Escape that's typed straight after Ctrl-S doesn't close the question, o
 
   closed = ours.press(ctrl_g)
   expect closed.contains("› N101 Maple Street") and closed.contains("[unsaved]")
-  expect ours.app.dialog is none and ours.maple() == ["BG1 Standard 8x4: DS01 DS02"]
+  expect not ours.app.is_covered() and ours.maple() == ["BG1 Standard 8x4: DS01 DS02"]
 }
 
 test "no key that could be meant for something else replaces somebody else's groups" {
@@ -213,7 +213,7 @@ test "no key that could be meant for something else replaces somebody else's gro
   _ = theirs.press("north\rnlarge\r{ctrl_s}")
   for key in keys {
     _ = ours.press(ctrl_s)
-    expect ours.app.dialog is some(:overrule(_))
+    expect ours.app.unasked_box is some(:conflict(_))
     ours.session.send_event(key)
     _ = ours.frame()
     expect Driver().north() == ["BG1 Large: "]
@@ -248,7 +248,7 @@ fn surprised_editor(surprise: Surprise) -> Driver {
   if surprise is :stranded { change_plant(plant => plant.retire_channel("North", "D")) }
   if surprise is :their_groups { ours.app.rename_group("BG0") }
   _ = ours.press(if surprise is :node_gone_at_load { ctrl_o } else { ctrl_s })
-  expect ours.app.dialog is not none
+  expect ours.app.unasked_box is some(:conflict(_) | :moved(_))
   ours
 }
 
@@ -264,7 +264,7 @@ test "no everyday key closes a box that opened unasked, or does anything while i
 
   expect screen.contains("ctrl+g close") and not screen.contains("escape")
   _ = editor.press(ctrl_g)
-  expect editor.app.dialog is none and not editor.session.has_quit()
+  expect not editor.app.is_covered() and not editor.session.has_quit()
   expect PlanFile.of_plan(editor.app.document.plan) == groups and io.read("plan.json") == file
 }
 
