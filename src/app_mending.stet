@@ -48,18 +48,6 @@ fn App.select_label(edit self, label: Text) -> Bool {
   true
 }
 
-// Opens a dialog that's about the selected group, if that's stranded.
-pub fn App.ask_to_mend(edit self, take dialog: Dialog) {
-  name = @mended_group()
-  if @is_stranded(name) {
-    @dialog = dialog
-  } else if dialog is :delete_stranded {
-    @refuse("{name.group} is only too wide. Enter opens its node.")
-  } else {
-    @stop("{name.group} is only too wide. In the list, Enter opens its node.")
-  }
-}
-
 // A group that rejoins its node moves the rows of the list, and those of the node behind it.
 fn App.try_mend(edit self, change: Mend) {
   require @is_list_open
@@ -72,6 +60,16 @@ fn App.try_mend(edit self, change: Mend) {
 
 fn App.mend(edit self, change: Mend) {
   @try_mend(change) catch _ { panic("only a move can be refused") }
+}
+
+// A refusal needn't stop the keys, since the y that was typed ahead does nothing in the list.
+pub fn App.ask_to_delete_stranded(edit self) {
+  name = @mended_group()
+  if @is_stranded(name) {
+    @dialog = :delete_stranded
+  } else {
+    @refuse("{name.group} is only too wide. Enter opens its node.")
+  }
 }
 
 pub fn App.delete_stranded(edit self) {
@@ -92,6 +90,16 @@ pub fn App.remove_label(edit self, label: Text) {
 
 pub fn App.mended_model(self) -> Text {
   @mended_group().entry(@plan())?.modem else panic("a listed group is in the plan")
+}
+
+// A refusal stops the keys, since the list would take the letters of a model's name for commands.
+pub fn App.ask_to_remodel(edit self, is_for_all: Bool) {
+  name = @mended_group()
+  if @is_stranded(name) {
+    @dialog = :remodel(Picker {}, is_for_all)
+  } else {
+    @stop("{name.group} is only too wide. In the list, Enter opens its node.")
+  }
 }
 
 // Any model will do, since a group that it's too small for stays in the list.

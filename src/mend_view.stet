@@ -4,7 +4,6 @@ import extra/tui { Run, Style }
 import ./app { App }
 import ./faults { GroupName }
 import ./node_view { hint }
-import ./picker { Picker }
 import ./plan { Plan }
 
 // A line for the top of every screen.
@@ -50,10 +49,10 @@ fn group_list(edit app: App) {
     if not app.is_list_open { ui.focus("groups") }
   }
 
-  if ui.is_pressed(:char('m'), help: "modem") { app.ask_to_mend(:remodel(Picker {}, false)) }
-  if ui.is_pressed(:char('M'), help: "all") { app.ask_to_mend(:remodel(Picker {}, true)) }
+  if ui.is_pressed(:char('m'), help: "modem") { app.ask_to_remodel(is_for_all: false) }
+  if ui.is_pressed(:char('M'), help: "all") { app.ask_to_remodel(is_for_all: true) }
   if ui.is_pressed(:char('n'), help: "node") { app.ask_to_move() }
-  if ui.is_pressed(:char('d'), help: "delete") { app.ask_to_mend(:delete_stranded) }
+  if ui.is_pressed(:char('d'), help: "delete") { app.ask_to_delete_stranded() }
   if ui.is_pressed(:char('a'), help: "remove gone") { app.ask_to_remove_gone() }
 }
 
