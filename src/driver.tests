@@ -7,7 +7,7 @@ import ./app { App }
 import ./document { Document }
 import ./fixtures { describe, file_of, maple, plant_json, sample_json }
 import ./listing { Listing, change_plant }
-import ./plan_file { GroupEntry }
+import ./plan_file { GroupEntry, PlanFile }
 import ./view
 
 pub const up = "\x1b[A"
@@ -130,4 +130,26 @@ pub fn everyday_keys() -> List<Event> {
   }
 
   keys
+}
+
+// None of these keys does anything in the box that's open. Ctrl-G then closes it, with the groups
+// and the plan file as they were.
+pub fn Driver.expect_box_to_drop(edit self, keys: [Event]) {
+  (screen, groups, file) = (@press(""), PlanFile.of_plan(@app.document.plan), io.read("plan.json"))
+  for key in keys {
+    @session.send_event(key)
+    expect @frame().text() == screen
+  }
+
+  expect screen.contains("ctrl+g close") and not screen.contains("escape")
+  expect not @press(ctrl_g).contains("ctrl+g") and not @session.has_quit()
+  expect PlanFile.of_plan(@app.document.plan) == groups and io.read("plan.json") == file
+}
+
+// Ctrl-Q and Ctrl-C each quit, and ask first just if there are unsaved edits.
+pub fn Driver.expect_quit_keys_to_work(edit self, has_edits: Bool) {
+  expect @press(each(ctrl_q, ctrl_c)).contains("Save your edits before quitting?") == has_edits
+  expect @session.has_quit() == not has_edits
+  _ = @press("x")
+  expect @session.has_quit()
 }

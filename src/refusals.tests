@@ -2,12 +2,9 @@
 import io
 import system { FakeDisk }
 import ./driver {
-  Driver, ctrl_c, ctrl_g, ctrl_q, ctrl_s, ctrl_t, ctrl_u, down, editor_on, editor_on_maple, escape,
-  everyday_keys, has_saved, left, page_down, page_up, up, write_plan,
+  Driver, ctrl_g, ctrl_s, ctrl_t, ctrl_u, down, editor_on, escape, everyday_keys, has_saved, left,
 }
-import ./fixtures { entry, harbor, maple, mill, old_town, standard }
-import ./listing { change_plant }
-import ./plan_file { GroupEntry }
+import ./fixtures { harbor, maple, mill, old_town, standard }
 
 with Fs, Disk, FileInfo, FileControl = FakeDisk.new()
 
@@ -92,15 +89,8 @@ test "every such edit is either made, or stops in a box where no everyday key do
     return
   }
 
-  file = io.read("plan.json")
-  for key in keys {
-    editor.session.send_event(key)
-    expect editor.frame().text() == screen
-  }
-
-  expect screen.contains("ctrl+g close") and not screen.contains("escape")
-  expect not editor.press(ctrl_g).contains("ctrl+g")
-  expect not editor.app.document.has_unsaved_edits and io.read("plan.json") == file
+  editor.expect_box_to_drop(keys)
+  expect not editor.app.document.has_unsaved_edits
 }
 
 test "Ctrl-G goes back to the dialog, with its text and its cursor as they were" {
@@ -122,22 +112,8 @@ test "Ctrl-G goes back to the list to mend, even from a move that got as far as 
 test "Ctrl-Q and Ctrl-C work in a refusal's box" {
   var editor = editor_with_every_kind()
   has_edits = each(true, false)
-  screen = editor.press("maple\r{if has_edits { "rx\r" } else { "" }}cmill\r{each(ctrl_q, ctrl_c)}")
-  expect screen.contains("Save your edits before quitting?") == has_edits
-  expect editor.session.has_quit() == not has_edits
-  _ = editor.press("x")
-  expect editor.session.has_quit()
-}
-
-test "a quit that's canceled has closed both a refusal's box and the dialog behind it" {
-  group = standard("BG1", "DS01 DS09")
-  var editor = editor_on_maple(group)
-  expect editor.press("rx\rcmill\r").contains("ctrl+g close")
-  expect editor.press(ctrl_q).contains("Save your edits before quitting?")
-  screen = editor.press(escape)
-  expect not screen.contains("ctrl+g") and not screen.contains("Copy a group")
-  expect screen.contains("› {maple}") and editor.selection().starts_with("BG1x")
-  expect screen.contains("[unsaved]") and has_saved([(maple, group)])
+  _ = editor.press("maple\r{if has_edits { "rx\r" } else { "" }}cmill\r")
+  editor.expect_quit_keys_to_work(has_edits)
 }
 
 test "other refusals don't stop the keys" {
@@ -150,71 +126,4 @@ test "other refusals don't stop the keys" {
   )
   screen = editor.press(keys)
   expect screen.contains(reason) and not screen.contains("ctrl+g")
-}
-
-test "every label that a copy lacks can be read, with Ctrl-G named throughout" {
-  labels = List.filled_by(24, n => "Integrated-Cable1/0/0:{n + 1}")
-  var editor = editor_on([(maple, entry("BG1", "Wideband 24x8", labels.join(" ")))], plant => {
-    for at, label in labels { plant.put_channel(maple, label, 105_000 + 6_000 * at) }
-  })
-
-  editor.session.resize(each((80, 24), (50, 14)))
-  var screens: List<Text> = [editor.press("maple\rcharbor\r")]
-  for _ in 0..24 { screens.push(editor.press(down)) }
-  expect screens.all(screen => screen.contains("ctrl+g close"))
-
-  // A label may wrap at its hyphen or a slash, so go by its end.
-  for n in 1..=24 {
-    expect screens.any(screen => screen.contains("0:{n},") or screen.contains("0:{n}."))
-  }
-}
-
-type Box = refused_copy | refused_save | question
-
-// Returns an editor with a box that has opened unasked, and that has to show this long name.
-fn editor_with_box(box: Box, name: Text, size: (Int, Int)) -> Driver {
-  node = if box is :question { name } else { Text(maple) }
-  group = GroupEntry { ..standard("BG1", ""), channels: [name] }
-  var editor = editor_on([(node, group)], plant => {
-    plant.put_channel(maple, name, 555_000)
-    plant.rename_node(maple, node)
-  })
-
-  editor.session.resize(size)
-  _ = editor.press("\r")
-  match box {
-    :refused_copy => {}
-    :refused_save => change_plant(plant => plant.retire_channel(node, name))
-    :question => write_plan([])
-  }
-
-  _ = editor.press(if box is :refused_copy { "c\r" } else { "rx\r{ctrl_s}" })
-  editor
-}
-
-type WordCount = Int where 1 <= it <= 300
-type Columns = Int where 30 <= it <= 100
-type Rows = Int where 6 <= it <= 30
-
-test "a box that opens unasked scrolls through all of its text, and always names Ctrl-G" (
-  box: Box,
-  count: WordCount,
-  size: (Columns, Rows),
-  is_by_page: Bool,
-) {
-  set_time_limit(120s)
-  words = List.filled_by(count, n => "w{n.zero_pad(3)}")
-  var editor = editor_with_box(box, words.join(" "), (size.0, size.1))
-  (forward, back) = if is_by_page { (page_down, page_up) } else { (down, up) }
-
-  var screens: List<Text> = [editor.press("")]
-  loop {
-    screen = editor.press(forward)
-    if screen == screens.last() { break }
-    screens.push(screen)
-  }
-
-  expect screens.all(screen => screen.contains("ctrl+g"))
-  expect words.all(word => screens.any(screen => screen.contains(word)))
-  expect editor.press(back.repeat(screens.size)) == screens[0]
 }

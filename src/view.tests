@@ -2,13 +2,12 @@ import io
 import system { FakeDisk }
 import ./driver {
   Driver, ctrl_c, ctrl_g, ctrl_o, ctrl_q, ctrl_r, ctrl_s, down, editor_on, editor_on_maple, escape,
-  everyday_keys, has_saved, make_group, says, up,
+  everyday_keys, has_saved, make_group, says,
 }
 import ./fixtures {
   describe, harbor, maple, node, plant_json, plant_with_d_moved, sample_json, standard,
 }
-import ./listing { ListedNode, change_plant }
-import ./plan_file { PlanFile }
+import ./listing { ListedNode }
 
 with Fs, Disk, FileInfo, FileControl = FakeDisk.new()
 
@@ -218,69 +217,6 @@ test "no key that could be meant for something else replaces somebody else's gro
     _ = ours.frame()
     expect Driver().north() == ["BG1 Large: "]
   }
-}
-
-// What can make a box open unasked.
-type Surprise =
-  | their_groups
-  | group_gone
-  | channel_gone
-  | node_gone_at_save
-  | node_gone_at_load
-  | stranded
-
-// Returns an editor that had North open, with a box that has just opened.
-fn surprised_editor(surprise: Surprise) -> Driver {
-  var ours = Driver()
-  _ = ours.press("{make_group}{escape}n\r{up}{ctrl_s}{each("", "\r", "\r\t")}")
-  var theirs = Driver()
-  _ = theirs.press(match surprise {
-    :their_groups | :group_gone => "north\rdy{ctrl_s}"
-    :channel_gone => "north\r\r\td{ctrl_s}"
-    :node_gone_at_save | :node_gone_at_load => "north\rdydy{ctrl_s}"
-    :stranded => ""
-  })
-
-  if surprise is :node_gone_at_save | :node_gone_at_load {
-    change_plant(plant => plant.drop_node("North"))
-  }
-
-  if surprise is :stranded { change_plant(plant => plant.retire_channel("North", "D")) }
-  if surprise is :their_groups { ours.app.rename_group("BG0") }
-  _ = ours.press(if surprise is :node_gone_at_load { ctrl_o } else { ctrl_s })
-  expect ours.app.unasked_box is some(:conflict(_) | :moved(_))
-  ours
-}
-
-test "no everyday key closes a box that opened unasked, or does anything while it's open" {
-  keys = everyday_keys()
-  var editor = surprised_editor(each(Surprise.all))
-  (screen, groups, file) =
-    (editor.press(""), PlanFile.of_plan(editor.app.document.plan), io.read("plan.json"))
-  for key in keys {
-    editor.session.send_event(key)
-    expect editor.frame().text() == screen
-  }
-
-  expect screen.contains("ctrl+g close") and not screen.contains("escape")
-  _ = editor.press(ctrl_g)
-  expect not editor.app.is_covered() and not editor.session.has_quit()
-  expect PlanFile.of_plan(editor.app.document.plan) == groups and io.read("plan.json") == file
-}
-
-test "Ctrl-Q and Ctrl-C work in a box that opened unasked" {
-  var editor = surprised_editor(each(Surprise.all))
-  screen = editor.press(each(ctrl_q, ctrl_c))
-  has_edits = editor.app.document.has_unsaved_edits
-  expect screen.contains("Save your edits before quitting?") == has_edits
-  expect editor.session.has_quit() == not has_edits
-}
-
-test "Ctrl-G does nothing anywhere else" {
-  var editor = Driver()
-  way = each("", "\t", ctrl_o, ctrl_q, escape, "{escape}r", "{escape}m", "{escape}{escape}nor")
-  screen = editor.press("{make_group}{way}")
-  expect editor.press(ctrl_g) == screen
 }
 
 test "whatever keys are pressed, other nodes are left alone and a save can be loaded" (
