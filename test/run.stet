@@ -10,6 +10,10 @@ import extra/tui
 
 const sample_plant: [u8] = embed "../examples/plant.json"
 
+const end = "\x1b[F"
+const escape = "\x1b"
+const backspace = "\x7f"
+const ctrl_g = "\x07"
 const ctrl_q = "\x11"
 const ctrl_s = "\x13"
 const ctrl_t = "\x14"
@@ -59,12 +63,24 @@ fn edit_plan(steps: [(Str, Str)], later_plant: Str? = none) {
   if not exec.wait_for_end(child) is :exited(0) { panic("it didn't end cleanly") }
 }
 
-fn check_saved(expected: Str) {
-  if io.read_text("plan.json") != json.pretty(expected) + "\n" { panic("it saved something else") }
+// Each scenario begins with this, so that none depends on another.
+fn set_files(plant: [u8], plan: Str?) {
+  io.save("plant.json", plant)
+  if plan is some(source) { io.save("plan.json", source) } else { io.remove("plan.json") }
 }
 
+// Lays out a plan as a save does.
+fn as_saved(plan: Str) -> Text { json.pretty(plan) + "\n" }
+
+fn check_saved(expected: Str) {
+  if io.read_text("plan.json") != as_saved(expected) { panic("it saved something else") }
+}
+
+// What the example in README.md saves.
+const sample_plan = `{"nodes":{"N101 Maple Street":[{"name":"BG1","modem":"Standard 8x4","channels":["DS02","DS03","DS04"]}]}}`
+
 fn readme_example() {
-  io.save("plant.json", sample_plant)
+  set_files(sample_plant, none)
   edit_plan([
     ("maple\r", "› N101 Maple Street"),
     ("nstd\r", "0 of 96 MHz"),
@@ -72,17 +88,26 @@ fn readme_example() {
     ("ofdm\r", "Can't add OFDM-A"),
     (ctrl_s, "Checked and saved."),
   ])
-  check_saved(
-    `{"nodes":{"N101 Maple Street":[{"name":"BG1","modem":"Standard 8x4","channels":["DS02","DS03","DS04"]}]}}`
-  )
+  check_saved(sample_plan)
+  edit_plan([("maple\r", "18 of 96 MHz")])
+}
+
+fn unreadable_keys() {
+  set_files(sample_plant, sample_plan)
   edit_plan([
     ("maple\r", "18 of 96 MHz"),
-    ("\x1bOld Town\rnlegacy\r{ctrl_s}", "couldn't be read"),
-    ("\x07\rds01\r{ctrl_s}", "24 of 96 MHz"),
+    ("{escape}Old Town\rnlegacy\r{ctrl_s}", "couldn't be read"),
+    ("{ctrl_g}\rds01\r{ctrl_s}", "24 of 96 MHz"),
   ])
 }
 
 const node_count = 2_000
+
+// The plant has one modem model, and every node carries the same channels.
+fn plant_of(modem: Str, lineup: Str) -> Text {
+  nodes = List.filled_by(node_count, n => "\{\"name\":\"Node {n + 1}\",\"channels\":[{lineup}]}")
+  "\{\"modems\":[{modem}],\"nodes\":[{nodes.join(",")}]}"
+}
 
 // Every node has four groups of 32 channels, except that the last node's last group has this many.
 fn large_plan(last_size: Size) -> Text {
@@ -100,53 +125,61 @@ fn large_plan(last_size: Size) -> Text {
 }
 
 // Every node carries all 158 channels from 54 to 1002 MHz.
-fn large_plant() {
+fn large_plant() -> Text {
   lineup = List
     .filled_by(158, n => {
       "\{\"label\":\"DS{n + 1}\",\"center_khz\":{57_000 + 6_000 * n},\"width_khz\":6000}"
     })
     .join(",")
-  nodes = List.filled_by(node_count, n => "\{\"name\":\"Node {n + 1}\",\"channels\":[{lineup}]}")
-  modem = `{"name":"M32","window_khz":192000,"max_channels":32}`
-  plant = "\{\"modems\":[{modem}],\"nodes\":[{nodes.join(",")}]}"
-  io.save("plant.json", plant)
-  io.save("plan.json", large_plan(31))
+  plant_of(`{"name":"M32","window_khz":192000,"max_channels":32}`, lineup)
+}
 
+fn large_edit() {
+  set_files(large_plant(), large_plan(31))
   edit_plan([
     ("{node_count}\r", "› Node {node_count}"),
-    ("\x1b[F\rds129\r", "a span of 198 MHz is over the 192 MHz window"),
-    ("\x7f8\r", "Added DS128 to BG4."),
+    ("{end}\rds129\r", "a span of 198 MHz is over the 192 MHz window"),
+    ("{backspace}8\r", "Added DS128 to BG4."),
     (ctrl_s, "Checked and saved."),
   ])
   check_saved(large_plan(32))
+}
 
-  // Every node's DS128 moves out of its group's window while the editor is open.
+// Every node's DS128 moves out of its group's window while the editor is open.
+fn too_wide_everywhere() {
+  plant = large_plant()
+  set_files(plant, as_saved(large_plan(32)))
   edit_plan(
     [(ctrl_s, "Mend Node 1, BG4 first: a span of 193 MHz")],
     later_plant: plant.replace("819000", "820000"),
   )
   check_saved(large_plan(32))
+}
 
-  // The modem model goes, which strands every group.
-  io.save("plant.json", plant.replace("M32", "N32"))
+// The modem model goes, which strands every group.
+fn stranded_everywhere() {
+  set_files(large_plant().replace("M32", "N32"), large_plan(32))
   edit_plan([
     (ctrl_t, "8,000 to mend"),
     ("M", "8,000 groups of M32"),
     ("\r", "Nothing to mend."),
     (ctrl_s, "Checked and saved."),
   ])
-  renamed = large_plan(32).replace("M32", "N32")
-  check_saved(renamed)
+  check_saved(large_plan(32).replace("M32", "N32"))
+}
 
-  // The first node's BG1 is copied to the last, which has BG1 to BG4 already.
+// The first node's BG1 is copied to the last, which has BG1 to BG4 already.
+fn large_copy() {
+  plan = large_plan(32)
+  set_files(large_plant(), plan)
   edit_plan([
     ("\rc", "Pick a node for a copy of BG1."),
     ("{node_count}\r", "Copied BG1 to Node {node_count} as BG5."),
     (ctrl_s, "Checked and saved."),
   ])
   labels = json.encode(List.filled_by(32, n => "DS{n + 1}"))
-  copied = "\{\"name\":\"BG5\",\"modem\":\"N32\",\"channels\":{labels}}"
-  check_saved("{renamed.trim_suffix("]}}")},{copied}]}}")
+  copied = "\{\"name\":\"BG5\",\"modem\":\"M32\",\"channels\":{labels}}"
+  check_saved("{plan.trim_suffix("]}}")},{copied}]}}")
 }
 
 // Every node has one group, with these labels.
@@ -157,21 +190,25 @@ fn plan_of(labels: Str) -> Text {
 }
 
 // DS02 has been retired on every node.
-fn retired_everywhere() {
+fn plant_without_ds02() -> Text {
   lineup = `{"label":"DS01","center_khz":555000,"width_khz":6000}`
-  nodes = List.filled_by(node_count, n => "\{\"name\":\"Node {n + 1}\",\"channels\":[{lineup}]}")
-  modem = `{"name":"M8","window_khz":96000,"max_channels":8}`
-  io.save("plant.json", "\{\"modems\":[{modem}],\"nodes\":[{nodes.join(",")}]}")
-  plan = plan_of(`"DS01","DS02"`)
-  io.save("plan.json", plan)
+  plant_of(`{"name":"M8","window_khz":96000,"max_channels":8}`, lineup)
+}
+
+fn retired_everywhere() {
+  set_files(plant_without_ds02(), plan_of(`"DS01","DS02"`))
   edit_plan([
     ("", "2,000 to mend"),
     ("{ctrl_t}a", "2,000 channels in 2,000 groups"),
     ("y{ctrl_s}", "Checked and saved."),
   ])
   check_saved(plan_of(`"DS01"`))
+}
 
-  io.save("plan.json", plan.replace(`]}],"Node 1501"`, `,"DS02"]}],"Node 1501"`))
+// One group has DS02 twice, so the editor doesn't start.
+fn repeated_label() {
+  plan = plan_of(`"DS01","DS02"`)
+  set_files(plant_without_ds02(), plan.replace(`]}],"Node 1501"`, `,"DS02"]}],"Node 1501"`))
   child = start_editor()
   terminal = Exec.stream(child, :input) else panic("it has no terminal")
   var screen = tui.Pane.new(80, 24, 0)
@@ -181,6 +218,11 @@ fn retired_everywhere() {
 
 fn main() {
   readme_example()
-  large_plant()
+  unreadable_keys()
+  large_edit()
+  too_wide_everywhere()
+  stranded_everywhere()
+  large_copy()
   retired_everywhere()
+  repeated_label()
 }
