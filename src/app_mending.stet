@@ -13,12 +13,6 @@ pub fn App.listed_group(self) -> GroupName? {
   if @is_list_open { @document.to_mend.get(@mend_row) } else { none }
 }
 
-// Returns false, and stays on the same row, if the group isn't listed.
-fn App.select_row(edit self, name: GroupName) -> Bool {
-  @mend_row = @document.to_mend.find(name) else return false
-  true
-}
-
 pub fn App.is_stranded(self, name: GroupName) -> Bool {
   @plan().stranded.groups_at(name.node).any(entry => name.is_for(name.node, entry))
 }
@@ -42,11 +36,6 @@ pub fn App.close_labels(edit self) { @opened_group = none }
 
 // Returns the labels of the group that has been opened from the list.
 pub fn App.labels(self) -> List<Text> { @opened_group?.entry(@plan())?.channels else [] }
-
-fn App.select_label(edit self, label: Text) -> Bool {
-  @label_row = @labels().find(label) else return false
-  true
-}
 
 // A group that rejoins its node moves the rows of the list, and those of the node behind it.
 fn App.try_mend(edit self, change: Mend) {
