@@ -1,5 +1,6 @@
-// The state of the interface, and what the technician can do to it. It knows nothing about drawing.
-part app_mending, app_place
+// The state of the interface: what's open, what's selected and what's being said. Its parts have
+// what the technician can do to the plan. None of it knows anything about drawing.
+part app_editing, app_mending, app_place, app_saving
 
 import idmap { Id }
 import ./document { Document, Fault, FileProblem }
@@ -132,14 +133,6 @@ pub fn App.new(take document: Document) -> App {
   app
 }
 
-// True if a dialog or an unasked box is above the screen.
-pub fn App.is_covered(self) -> Bool { @dialog is not none or @unasked_box is not none }
-
-pub fn App.close_unasked_box(edit self) { @unasked_box = none }
-
-// The question takes the place of whatever was open, which doesn't come back if it's canceled.
-pub fn App.ask_to_quit(edit self) { (@dialog, @unasked_box) = (:quit, none) }
-
 fn App.plan(self) -> read Plan { @document.plan }
 
 pub fn App.open_node(edit self, node: Id<Node>) {
@@ -177,17 +170,6 @@ pub fn App.members(self) -> List<Id<Channel>> {
   @plan().plant.by_frequency(@plan().group(id).channels)
 }
 
-fn App.report_moves(edit self, take moves: List<Move>) {
-  if not moves.is_empty() { @unasked_box = :moved(moves) }
-}
-
-// Every edit to a group finds it here.
-fn App.edited_group(self) -> Id<Group> {
-  claim @node is some(node) and @plan().is_on(node, result)
-
-  @selected_group() else panic("a group is selected while it's edited")
-}
-
 fn App.select_group(edit self, id: Id<Group>) {
   @group_row = @groups().find(id) else panic("the group is on the open node")
   @channel_picker = Picker {}
@@ -199,169 +181,10 @@ fn App.refuse(edit self, text: Str) { @notice = Notice { text, is_refusal: true 
 // Use this in place of `refuse` where the keys that were typed ahead would now mean something else.
 pub fn App.stop(edit self, reason: Str) { @unasked_box = :stopped(reason) }
 
-// There's nothing to ask if the plant has only one modem model.
-pub fn App.begin_group(edit self) {
-  if @plan().plant.modem_ids() is [only] {
-    @add_group(only)
-  } else {
-    @dialog = :new_group(Picker {})
-  }
-}
+// True if a dialog or an unasked box is above the screen.
+pub fn App.is_covered(self) -> Bool { @dialog is not none or @unasked_box is not none }
 
-pub fn App.add_group(edit self, modem: Id<Modem>) {
-  node = @node else panic("groups are added to an open node")
-  name = @plan().new_group_name(node)
-  var added: Id<Group>? = none
-  @document.change(plan => added = plan.add_group(node, name, modem)) catch _ {
-    panic("the name is free")
-  }
+pub fn App.close_unasked_box(edit self) { @unasked_box = none }
 
-  @select_group(added else panic("it was just added"))
-  @dialog = none
-}
-
-// After a refusal the dialog stays open, for another try.
-pub fn App.rename_group(edit self, name: Str) {
-  id = @edited_group()
-  @document.change(plan => plan.rename_group(id, name)) catch refusal {
-    return @stop("Not renamed: {refusal.reason()}.")
-  }
-
-  @select_group(id)
-  @dialog = none
-}
-
-pub fn App.set_modem(edit self, modem: Id<Modem>) {
-  id = @edited_group()
-  @document.change(plan => plan.set_modem(id, modem)) catch refusal {
-    return @stop("Not changed: {refusal.reason()}.")
-  }
-
-  @dialog = none
-}
-
-// Returns the nodes that a group of the open one can be copied to.
-pub fn App.other_nodes(self) -> List<Id<Node>> {
-  @plan().plant.node_ids().filter(id => id != @node)
-}
-
-pub fn App.ask_to_copy(edit self) {
-  if @other_nodes().is_empty() {
-    @stop("Not copied: the plant has no other node.")
-  } else {
-    @dialog = :copy_group(Picker {})
-  }
-}
-
-// Opens the node with the copy selected. After a refusal the dialog stays open, for another node.
-pub fn App.copy_group(edit self, node: Id<Node>) {
-  claim @has_copied_or_stayed(old self)
-  claim @node == node or identical(@document, old @document)
-
-  id = @edited_group()
-  target: Text = @plan().plant.node(node).name
-  var added: Id<Group>? = none
-  @document.change(plan => added = plan.copy_group(id, node)) catch refusal {
-    return @stop("Not copied to {target}: {refusal.reason()}.")
-  }
-
-  copied = added else panic("it was just added")
-  @open_node(node)
-  @select_group(copied)
-  @dialog = none
-  @tell("Copied {@plan().group(id).name} to {target} as {@plan().group(copied).name}.")
-}
-
-pub fn App.delete_group(edit self) {
-  id = @edited_group()
-  @tell("Deleted {@plan().group(id).name}.")
-  @document.change(plan => plan.remove_group(id))
-  @dialog = none
-}
-
-// Afterward the whole lineup is listed again with the next channel up selected, so that Enter alone
-// adds a run of neighbors.
-pub fn App.add_channel(edit self, channel: Id<Channel>) {
-  id = @edited_group()
-  label = @plan().plant.channel(channel).label
-  @document.change(plan => plan.add_channel(id, channel)) catch refusal {
-    return @refuse("Can't add {label}: {refusal.reason()}.")
-  }
-
-  lineup = @plan().plant.lineup(@plan().node_of(id))
-  row = lineup.find(channel) else panic("the node carries it")
-  @channel_picker = Picker { row: min(row + 1, lineup.size - 1) }
-  @tell("Added {label} to {@plan().group(id).name}.")
-}
-
-pub fn App.remove_channel(edit self, channel: Id<Channel>) {
-  id = @edited_group()
-  @document.change(plan => plan.remove_channel(id, channel))
-  @tell("Removed {@plan().plant.channel(channel).label} from {@plan().group(id).name}.")
-}
-
-// Returns whether it was saved.
-pub fn App.save(edit self) -> Bool {
-  claim result == (Document.save returned _)
-
-  @dialog = none
-  place = @place()
-  is_saved = @save_and_report()
-
-  // Even a save that fails may have taken in a new plant, or somebody else's groups.
-  @report_moves(@return_to(place))
-
-  is_saved
-}
-
-fn App.save_and_report(edit self) -> Bool {
-  claim result == (Document.save returned _)
-
-  @document.save() catch e {
-    match e {
-      BadPlant(problem) => @refuse("Not saved: the plant file is at fault: {problem.reason}.")
-      FileProblem(problem) => @refuse("Not saved: {problem.reason}.")
-      Conflict(conflict) => @unasked_box = :conflict(conflict)
-      Fault(fault) => {
-        reasons = faults.reasons(@plan(), fault.group)
-        count = @document.to_mend.size.with_noun("group", "groups")
-        @refuse("Not saved. Mend {fault.group.in_full()} first: {reasons}. {count} to mend in all.")
-      }
-    }
-
-    return false
-  }
-
-  @tell("Checked and saved.")
-  true
-}
-
-pub fn App.overrule(edit self, conflict: Conflict) {
-  @close_unasked_box()
-  @document.overrule(conflict)
-  _ = @save()
-}
-
-pub fn App.ask_to_load(edit self) {
-  if @document.has_unsaved_edits { @dialog = :load } else { @load() }
-}
-
-pub fn App.load(edit self) {
-  @dialog = none
-  place = @place()
-  @document.reload() catch e {
-    return match e {
-      BadPlant(problem) => @refuse("Not loaded: the plant file is at fault: {problem.reason}.")
-      FileProblem(problem) => @refuse("Not loaded: {problem.reason}.")
-    }
-  }
-
-  @report_moves(@return_to(place).filter(move => move is :node_gone(_)))
-  @tell("Loaded.")
-  @warn_of_fault()
-}
-
-fn App.warn_of_fault(edit self) {
-  name = @document.to_mend.first() else return
-  @refuse("{name.in_full()}: {faults.reasons(@plan(), name)}.")
-}
+// The question takes the place of whatever was open, which doesn't come back if it's canceled.
+pub fn App.ask_to_quit(edit self) { (@dialog, @unasked_box) = (:quit, none) }
