@@ -30,9 +30,9 @@ pub type Dialog =
 
 // A box that the editor opens by itself. unasked_box.stet draws it, and says which keys it takes.
 pub type UnaskedBox =
-  | conflict(Conflict)     // a save asks whether to replace a colleague's groups
-  | moved(List<Move>)      // a save or a load has taken away what was selected
-  | stopped(reason: Text)  // an edit was refused, or keys couldn't be read
+  | conflict(Conflict)                   // a save asks whether to replace a colleague's groups
+  | selection_lost(List<SelectionLoss>)  // a save or a load has taken away what was selected
+  | stopped(reason: Text)                // an edit was refused, or keys couldn't be read
 
 pub data Notice { text: Text, is_refusal: Bool = false }
 

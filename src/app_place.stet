@@ -16,12 +16,12 @@ type Place {
 
 // A way in which a save or a load has taken away what was selected. With the list to mend open,
 // there may be one for that list and one for the node behind it.
-pub type Move =
+pub type SelectionLoss =
   | node_gone(name: Text)
-  | selection_lost(group: Text)
+  | group_changed(group: Text)
   | stranded(GroupName)
   | row_gone(GroupName)
-  | label_lost(GroupName)
+  | label_gone(GroupName)
 
 fn App.place(self) -> Place {
   picker = if @node is none { @node_picker } else { @channel_picker }
@@ -50,22 +50,22 @@ fn App.selection(self) -> Selection? {
 }
 
 // Finds the place again in whatever a save or a load has taken in, and returns what has gone.
-fn App.return_to(edit self, place: Place) -> List<Move> {
-  var moves = List<Move>()
-  if @return_to_node(place) is some(move) { moves.push(move) }
+fn App.return_to(edit self, place: Place) -> List<SelectionLoss> {
+  var losses = List<SelectionLoss>()
+  if @return_to_node(place) is some(loss) { losses.push(loss) }
   for name in place.placed {
-    if @is_stranded(name) { moves.push_unique(:stranded(name)) }
+    if @is_stranded(name) { losses.push_unique(:stranded(name)) }
   }
 
-  if place.row is some(name) and not @select_row(name) { moves.push(:row_gone(name)) }
+  if place.row is some(name) and not @select_row(name) { losses.push(:row_gone(name)) }
   if place.label is some(label) and not @select_label(label) and @opened_group is some(name) {
-    moves.push(:label_lost(name))
+    losses.push(:label_gone(name))
   }
 
-  moves
+  losses
 }
 
-fn App.return_to_node(edit self, place: Place) -> Move? {
+fn App.return_to_node(edit self, place: Place) -> SelectionLoss? {
   if place.node is some(name) {
     @node = @plan().plant.find_node(name)
     if @node is none {
@@ -82,7 +82,7 @@ fn App.return_to_node(edit self, place: Place) -> Move? {
   if @reselect(selection) { return none }
 
   name = GroupName { node: try place.node, group: selection.group }
-  if @is_stranded(name) { :stranded(name) } else { :selection_lost(name.group) }
+  if @is_stranded(name) { :stranded(name) } else { :group_changed(name.group) }
 }
 
 // Returns false if the group or its channel has gone.

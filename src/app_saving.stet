@@ -10,7 +10,7 @@ pub fn App.save(edit self) -> Bool {
   is_saved = @save_and_report()
 
   // Even a save that fails may have taken in a new plant, or somebody else's groups.
-  @report_moves(@return_to(place))
+  @report_losses(@return_to(place))
 
   is_saved
 }
@@ -57,7 +57,7 @@ pub fn App.load(edit self) {
     }
   }
 
-  @report_moves(@return_to(place).filter(move => move is :node_gone(_)))
+  @report_losses(@return_to(place).filter(loss => loss is :node_gone(_)))
   @tell("Loaded.")
   @warn_of_fault()
 }
@@ -67,6 +67,6 @@ fn App.warn_of_fault(edit self) {
   @refuse("{name.in_full()}: {faults.reasons(@plan(), name)}.")
 }
 
-fn App.report_moves(edit self, take moves: List<Move>) {
-  if not moves.is_empty() { @unasked_box = :moved(moves) }
+fn App.report_losses(edit self, take losses: List<SelectionLoss>) {
+  if not losses.is_empty() { @unasked_box = :selection_lost(losses) }
 }

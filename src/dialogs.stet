@@ -2,7 +2,7 @@
 import idmap { Id }
 import extra/term_ui as ui
 import extra/tui { Style }
-import ./app { App, Move }
+import ./app { App }
 import ./mend
 import ./picker { Picker, Remark }
 import ./plan { Group, Plan }

@@ -63,7 +63,7 @@ test "a group that has become too wide stops every save until it's mended" {
   expect io.read("plan.json") == before
 
   [id] = document.plan.too_wide_groups() else panic("it's still too wide")
-  expect document.plan.fault(id) == :too_wide(30_000, 24_000)
+  expect document.plan.width_refusal(id) == :too_wide(30_000, 24_000)
   document.change(plan => plan.remove_channel(id, channel(plan, "North", "D")))
   document.save()
   expect open().groups() == ["North BG1 Small: A", "South BG1 Small: A"]

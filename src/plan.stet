@@ -446,7 +446,7 @@ pub spec fn Plan.can_be_saved(self) -> Bool { @is_all_captured() and has_none_st
 
 // Returns why the group can't be saved, or none if it can. The window is the only rule that a
 // placed group can break.
-pub fn Plan.fault(self, id: Id<Group>) -> Refusal? {
+pub fn Plan.width_refusal(self, id: Id<Group>) -> Refusal? {
   require @has(id)
   claim (result is none) == @is_captured(id)
 
@@ -457,5 +457,5 @@ pub fn Plan.fault(self, id: Id<Group>) -> Refusal? {
 pub fn Plan.too_wide_groups(self) -> List<Id<Group>> {
   claim every id: Id<Group> { result.has(id) == (@has(id) and not @is_captured(id)) }
 
-  @groups.ids().filter(id => @fault(id) is not none)
+  @groups.ids().filter(id => @width_refusal(id) is not none)
 }

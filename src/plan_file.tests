@@ -35,7 +35,7 @@ test "what's saved is what's loaded" (groups: List<(Bool, Text, Bool, List<u8>)>
 test "a group whose channel has moved out of the window is loaded, and fails the check" {
   var plan = decode(saved).to_plan(small_plant(plant_with_d_moved))
   [id] = plan.too_wide_groups() else panic("it's too wide")
-  expect plan.fault(id) == :too_wide(30_000, 24_000)
+  expect plan.width_refusal(id) == :too_wide(30_000, 24_000)
     and describe(plan, "North") == ["BG1 Small: A D"]
 
   plan.remove_channel(id, channel(plan, "North", "D"))

@@ -3,7 +3,7 @@
 // for anything else, and those that scroll its text.
 import extra/term_ui as ui
 import extra/tui { Event }
-import ./app { App, Move }
+import ./app { App, SelectionLoss }
 import ./dialogs { box_width, notice_line, refusal_style }
 
 // True if nothing at all may get this key. With no box open, that's only so of Ctrl-G.
@@ -32,8 +32,8 @@ pub fn show(edit app: App) {
         current.overrule(conflict)
       }
     })
-    :moved(moves) => frame(edit app, move_title(moves), _ => {
-      for move in moves { ui.text(move_sentence(move)) }
+    :selection_lost(losses) => frame(edit app, loss_title(losses), _ => {
+      for loss in losses { ui.text(loss_sentence(loss)) }
     })
     :stopped(reason) => frame(edit app, "Stopped", _ => ui.text(reason, style: refusal_style))
   }
@@ -52,20 +52,20 @@ fn frame(edit app: App, title: Str, contents: fn(edit App)) {
   })
 }
 
-fn move_title(moves: [Move]) -> Text {
-  if moves.any(move => move is :node_gone(_)) {
+fn loss_title(losses: [SelectionLoss]) -> Text {
+  if losses.any(loss => loss is :node_gone(_)) {
     "The node has gone"
   } else {
     "The selection has moved"
   }
 }
 
-fn move_sentence(move: Move) -> Text {
-  match move {
+fn loss_sentence(loss: SelectionLoss) -> Text {
+  match loss {
     :node_gone(name) => "{name} has gone from the plant."
-    :selection_lost(group) => "Somebody else has changed or deleted {group}."
+    :group_changed(group) => "Somebody else has changed or deleted {group}."
     :stranded(name) => "{name.in_full()} is stranded, and is in the list to mend."
     :row_gone(name) => "{name.in_full()} has left the list to mend."
-    :label_lost(name) => "Somebody else has changed or deleted {name.in_full()}."
+    :label_gone(name) => "Somebody else has changed or deleted {name.in_full()}."
   }
 }

@@ -38,7 +38,7 @@ fn surprised_editor(surprise: Surprise) -> Driver {
   if surprise is :stranded { change_plant(plant => plant.retire_channel("North", "D")) }
   if surprise is :their_groups { ours.app.rename_group("BG0") }
   _ = ours.press(if surprise is :node_gone_at_load { ctrl_o } else { ctrl_s })
-  expect ours.app.unasked_box is some(:conflict(_) | :moved(_))
+  expect ours.app.unasked_box is some(:conflict(_) | :selection_lost(_))
   ours
 }
 

@@ -92,7 +92,7 @@ fn node_list(edit app: App) {
 pub fn node_summary(plan: Plan, node: Id<Node>) -> Remark {
   groups = plan.groups_of(node)
   channels = plan.plant.lineup(node).size.with_noun("channel", "channels")
-  too_wide = groups.count(id => plan.fault(id) is not none)
+  too_wide = groups.count(id => plan.width_refusal(id) is not none)
   stranded = plan.stranded.groups_at(plan.plant.node(node).name).size
   var text = "{channels}, {groups.size.with_noun("group", "groups")}"
   if too_wide > 0 { text.add(", {too_wide} too wide") }
