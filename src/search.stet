@@ -36,18 +36,44 @@ fn best_match(word: fuzzy.Query, name: Str, frequency: Str) -> Match? {
   }
 }
 
-// Returns the positions of the choices that match, with the best first. Ties go to the shorter
-// text, and then to the earlier. With nothing typed, that's all of them, in order.
+// Which part of a choice was typed in full. Enter takes the first choice, so these have to come
+// before any that only begins the same way, though their fuzzy scores can be equal.
+table Tier            | order: Int {
+  whole_name          | 1
+  mhz_and_first_words | 2
+  mhz                 | 3
+  khz_and_first_words | 4
+  khz                 | 5
+  first_words         | 6
+  no_part             | 7
+}
+
+// Choices are sorted by each of these in turn, with the lowest first.
+type Rank {
+  tier_order: Int,
+  negated_score: Int,  // so that the closer match comes first
+  text_size: Int,
+  position: Size,  // among the choices
+}
+
+Rank is Ordered
+
+// Returns the positions of the choices that match, with the best first. With nothing typed, that's
+// all of them, in order.
 pub fn Search.rank(self, choices: [Choice]) -> List<Size> {
-  var found = List<((Int, Int), Int, Int, Size)>()
-  for at, choice in choices {
+  var found = List<Rank>()
+  for position, choice in choices {
     frequency = choice.frequency()
     score = @score(choice.name, frequency) else continue
-    size = if @words.is_empty() { 0 } else { choice.name.size + frequency.size }
-    found.push((@tier(choice), -score, size, at))
+    found.push(Rank {
+      tier_order: @tier(choice).order,
+      negated_score: -score,
+      text_size: if @words.is_empty() { 0 } else { choice.name.size + frequency.size },
+      position,
+    })
   }
 
-  found.sorted().map(ranked => ranked.3)
+  found.sorted().map(rank => rank.position)
 }
 
 // Returns none unless every word matches.
@@ -57,15 +83,22 @@ fn Search.score(self, name: Str, frequency: Str) -> Int? {
   total
 }
 
-// Enter takes the first choice, so one that was typed in full has to come before any that only
-// begins the same way, and so does a name whose first words were. Their fuzzy scores can be equal.
-fn Search.tier(self, choice: Choice) -> (Int, Int) {
+fn Search.tier(self, choice: Choice) -> Tier {
   name = unicode.name_key(choice.name)
-  if name == @key { return (0, 0) }
+  if name == @key { return :whole_name }
 
-  by_start = if name.strip_prefix(@key) is some(rest) and rest.starts_with(" ") { 0 } else { 1 }
-  khz = choice.khz else return (3, by_start)
-  (if is_in_mhz(@key, khz) { 1 } else if @key == "{khz}" { 2 } else { 3 }, by_start)
+  is_first_words = name.strip_prefix(@key) is some(rest) and rest.starts_with(" ")
+  if choice.khz is some(khz) {
+    if is_in_mhz(@key, khz) {
+      return if is_first_words { :mhz_and_first_words } else { :mhz }
+    }
+
+    if @key == "{khz}" {
+      return if is_first_words { :khz_and_first_words } else { :khz }
+    }
+  }
+
+  if is_first_words { :first_words } else { :no_part }
 }
 
 // True if `typed` is this frequency in megahertz, with or without its unit and the zeros at its

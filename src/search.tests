@@ -146,6 +146,19 @@ test "a whole frequency comes before a label that begins with it" {
   expect ranked("603", twins) == ["603 spare", "6030"]
 }
 
+test "every tier comes before the next, though the plant lists them the other way around" {
+  best_first = [
+    channel("603", 99_000),
+    channel("603 in MHz", 603_000),
+    channel("M", 603_000),
+    channel("603 in kHz", 603),
+    channel("K", 603),
+    channel("603 spare", 99_000),
+    channel("6030", 99_000),
+  ]
+  expect ranked("603", best_first.reversed()) == best_first.map(choice => choice.name)
+}
+
 test "the typed letters are marked in the name and in the frequency" {
   expect marked("ds 61", channel("DS2", 561_000)) == "[DS]2|5[61].000 MHz"
   expect marked("", channel("DS2", 561_000)) == "DS2|561.000 MHz"
