@@ -52,7 +52,7 @@ pub type App {
   pub readonly opened_group: GroupName? = none,
   pub label_row: Size = 0,
   // The name of the control that had the keys when the list was opened.
-  pub earlier_focus: Text = "",
+  pub readonly earlier_focus: Text = "",
   pub dialog: Dialog? = none,
   // This covers any dialog, which goes on once it's closed.
   pub readonly unasked_box: UnaskedBox? = none,

@@ -1,8 +1,12 @@
 // What the technician can do in the list of groups to mend.
 part of app
 
-pub fn App.open_list(edit self) {
-  if not @is_list_open { (@is_list_open, @mend_row) = (true, 0) }
+// `focus` is the name of the control that gets the keys back afterward.
+pub fn App.open_list(edit self, take focus: Text) {
+  if not @is_list_open {
+    (@is_list_open, @mend_row, @earlier_focus) = (true, 0, focus)
+  }
+
   @close_labels()
 }
 

@@ -10,7 +10,7 @@ import ./plant { Modem, Node }
 import ./search { Choice }
 import ./spectrum { mhz }
 import ./unread_keys
-import ./view { node_summary }
+import ./widgets { box_width, footer, name_placeholder, node_summary }
 
 pub fn show(edit app: App) {
   claim if App.save never called and App.load never called {
@@ -52,24 +52,6 @@ pub fn show(edit app: App) {
 
 fn selected_name(app: App) -> Text {
   app.document.plan.group(app.selected_group() else panic("the dialog is about a group")).name
-}
-
-pub const box_width = 74
-pub const refusal_style = Style { color: :red, bold: true }
-
-// What came of the last key, and the keys that work now. It ends the screen, or else the dialog.
-pub fn footer(app: App) {
-  notice_line(app)
-  ui.key_help()
-}
-
-pub fn notice_line(app: App) {
-  if app.notice is some(notice) {
-    color = if notice.is_refusal { refusal_style } else { Style { color: :green } }
-    ui.text(notice.text, style: color)
-  } else {
-    ui.label("")
-  }
 }
 
 fn box(edit app: App, title: Str, contents: fn(edit App)) {
@@ -135,8 +117,6 @@ fn copy_group(edit app: App) {
   }
 }
 
-const picker_rows = 10
-
 fn move_groups(edit app: App) {
   claim app.node == old app.node and (old app.is_list_open or app.has_kept_to_node(old app))
 
@@ -150,33 +130,34 @@ fn move_groups(edit app: App) {
 
 fn pick_node(plan: Plan, edit picker: Picker, nodes: [Id<Node>]) -> Id<Node>? {
   choices = nodes.map(id => Choice { name: plan.plant.node(id).name })
-  var picked: Size? = none
-  ui.column(height: :fixed(picker_rows), () => {
-    picked = picker.show("target", "Type part of a name, then Enter", choices, at => {
-      node_summary(plan, nodes[at])
-    })
-  })
-
-  nodes[try picked]
+  nodes[try pick(edit picker, "target", choices, at => node_summary(plan, nodes[at]))]
 }
 
 // Models that can't bond `group` are marked.
 fn pick_modem(plan: Plan, edit picker: Picker, group: Id<Group>?) -> Id<Modem>? {
   modems = plan.plant.modem_ids()
   choices = modems.map(id => Choice { name: plan.plant.modem(id).name })
+  modems[try pick(edit picker, "modem", choices, at => modem_summary(plan, modems[at], group))]
+}
+
+fn modem_summary(plan: Plan, id: Id<Modem>, group: Id<Group>?) -> Remark {
+  modem = plan.plant.modem(id)
+  limits = "{modem.max_channels.with_noun("channel", "channels")} in {mhz(modem.window_khz)} MHz"
+  if group is some(bonded) and plan.modem_refusal(bonded, id) is not none {
+    Remark { text: "{limits}, too small for this group", style: Style { color: :red } }
+  } else {
+    Remark { text: limits }
+  }
+}
+
+const picker_rows = 10
+
+// Like `Picker.show`, but of a fixed height, so that the dialog keeps its size as the list narrows.
+fn pick(edit picker: Picker, name: Str, choices: [Choice], remark: fn(Size) -> Remark) -> Size? {
   var picked: Size? = none
   ui.column(height: :fixed(picker_rows), () => {
-    picked = picker.show("modem", "Type part of a name, then Enter", choices, at => {
-      modem = plan.plant.modem(modems[at])
-      limits =
-        "{modem.max_channels.with_noun("channel", "channels")} in {mhz(modem.window_khz)} MHz"
-      if group is some(id) and plan.modem_refusal(id, modems[at]) is not none {
-        Remark { text: "{limits}, too small for this group", style: Style { color: :red } }
-      } else {
-        Remark { text: limits }
-      }
-    })
+    picked = picker.show(name, name_placeholder, choices, remark)
   })
 
-  modems[try picked]
+  picked
 }

@@ -3,8 +3,8 @@ import extra/term_ui as ui
 import extra/tui { Run, Style }
 import ./app { App }
 import ./faults { GroupName }
-import ./node_view { hint }
 import ./plan { Plan }
+import ./widgets { hint }
 
 // A line for the top of every screen.
 pub fn banner(app: App) {
@@ -12,11 +12,6 @@ pub fn banner(app: App) {
   if count == 0 { return }
 
   ui.label(" {count.with_commas()} to mend: ctrl+t lists them", style: Style { color: :red })
-}
-
-pub fn open(edit app: App) {
-  if not app.is_list_open { app.earlier_focus = node_view.focused_control() }
-  app.open_list()
 }
 
 pub fn show(edit app: App) {

@@ -8,6 +8,7 @@ import ./picker { Picker, Remark }
 import ./plan { Group, Plan }
 import ./plant { Channel }
 import ./spectrum { exact_mhz, mhz }
+import ./widgets { hint }
 
 // A name that's longer than its column wraps.
 const name_width = 24
@@ -114,11 +115,6 @@ fn group_cell(plan: Plan, id: Id<Group>, column: Size) {
     3 => ui.label(Reading.of_group(plan, id).figures(), align: :right)
     else => Reading.of_group(plan, id).show_bar()
   }
-}
-
-// Stands in for an empty list under the same name, so that the focus stays where it is.
-pub fn hint(name: Str, text: Str) {
-  ui.control(name, _ => ui.label(text, style: Style { dim: true }))
 }
 
 fn channel_picker(edit app: App, id: Id<Group>) {

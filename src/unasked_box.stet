@@ -4,7 +4,7 @@
 import extra/term_ui as ui
 import extra/tui { Event }
 import ./app { App, SelectionLoss }
-import ./dialogs { box_width, notice_line, refusal_style }
+import ./widgets { box_width, notice_line, refusal_style }
 
 // True if nothing at all may get this key. With no box open, that's only so of Ctrl-G.
 pub fn drops(app: App, event: Event) -> Bool {

@@ -1,16 +1,13 @@
 // The frame of the screen, the list of nodes, and the keys that work everywhere.
-import idmap { Id }
 import extra/term_ui as ui
 import extra/tui { Event, Style }
 import ./app { App }
 import ./dialogs
 import ./mend_view
 import ./node_view
-import ./picker { Remark }
-import ./plan { Plan }
-import ./plant { Node }
 import ./unasked_box
 import ./unread_keys
+import ./widgets { footer, name_placeholder, node_summary }
 
 // This runs again after every key, so the state only changes inside a handler.
 pub fn show(edit app: App) {
@@ -43,12 +40,12 @@ pub fn show(edit app: App) {
     node_view.show(edit app)
   }
 
-  if not app.is_covered() { dialogs.footer(app) }
+  if not app.is_covered() { footer(app) }
   if ui.is_pressed(:char('s'), mods: :ctrl) { _ = app.save() }
   if ui.is_pressed(:char('o'), mods: :ctrl) { app.ask_to_load() }
   dialogs.show(edit app)
   unasked_box.show(edit app)
-  if ui.is_pressed(:char('t'), mods: :ctrl) { mend_view.open(edit app) }
+  if ui.is_pressed(:char('t'), mods: :ctrl) { app.open_list(node_view.focused_control()) }
 }
 
 // Returns whether it took the key. This comes before any dialog, where Ctrl-C would otherwise drop
@@ -81,25 +78,10 @@ fn node_list(edit app: App) {
   nodes = plan.plant.node_ids()
   choices = app.choices()
   ui.panel("Pick a node", height: :fill, () => {
-    picked = app.node_picker.show("node", "Type part of a name, then Enter", choices, at => {
+    picked = app.node_picker.show("node", name_placeholder, choices, at => {
       node_summary(plan, nodes[at])
     })
 
     if picked is some(at) { app.open_node(nodes[at]) }
   })
-}
-
-pub fn node_summary(plan: Plan, node: Id<Node>) -> Remark {
-  groups = plan.groups_of(node)
-  channels = plan.plant.lineup(node).size.with_noun("channel", "channels")
-  too_wide = groups.count(id => plan.width_refusal(id) is not none)
-  stranded = plan.stranded.groups_at(plan.plant.node(node).name).size
-  var text = "{channels}, {groups.size.with_noun("group", "groups")}"
-  if too_wide > 0 { text.add(", {too_wide} too wide") }
-  if stranded > 0 { text.add(", {stranded} stranded") }
-  if too_wide + stranded == 0 {
-    Remark { text }
-  } else {
-    Remark { text, style: Style { color: :red } }
-  }
 }
