@@ -1,6 +1,6 @@
 import system { FakeDisk }
 import ./driver {
-  Driver, backspace, ctrl_g, ctrl_o, ctrl_s, ctrl_t, down, editor_on, escape, says, write_plan,
+  Driver, backspace, ctrl_g, ctrl_o, ctrl_s, ctrl_t, down, editor_on, escape, write_plan,
 }
 import ./fixtures { entry, harbor, maple, standard }
 import ./listing { change_plant }

@@ -22,7 +22,10 @@ pub fn is_scrolled_by(app: App, event: Event) -> Bool {
 
 // This has to be drawn after any dialog, to be on top.
 pub fn show(edit app: App) {
-  claim if App.save never called { app.node == old app.node and app.has_kept_to_node(old app) }
+  // Unless Ctrl-R saves, no key here changes a group or opens another node.
+  claim if App.save never called {
+    identical(app.document, old app.document) and app.node == old app.node
+  }
 
   box = app.unasked_box else return
   match box {
