@@ -1,21 +1,50 @@
 # Bonding Group Editor
 
-A full-screen editor for the bonding groups of each fiber node. You pick a node, and add channels to
-a group by typing part of a label or a frequency. It shows each group's span against its modem's
-capture window, and refuses a channel that wouldn't fit.
+This is a full-screen terminal editor for cable network technicians. A fiber node carries many
+downstream channels, and a *bonding group* is a set of them that a modem receives together, as one
+faster link. The modem's tuner can only take in one unbroken stretch of frequencies at a time, which is
+its *capture window*. So a group's *span*, from its lowest channel's lower edge to its highest
+channel's upper edge, has to fit in that window.
+
+You pick a node, and add channels to a group by typing part of a label or a frequency. The editor shows
+each group's span against its window, and refuses a channel that wouldn't fit. Each group is for one
+modem model, and groups may share channels.
 
 ## Running it
+
+In a terminal of 80 by 24 or more, run these from the top of the project:
 
     stet build
     tmp/main examples/plant.json plan.json
 
-The first file describes the plant, and is only read: at the start, and again at every save and
-load. The second holds the groups, and the first save creates it. The screen is laid out for 80 by
-24 or more.
+1. Type `maple` and press Enter, to open the node N101 Maple Street.
+2. Press `n`, type `std` and press Enter, to start a group for Standard 8x4 modems.
+3. Press Enter, type `561`, and press Enter three times. That adds three neighboring channels, and the
+   group shows "18 of 96 MHz".
+4. Type `ofdm` and press Enter. That channel is refused, as it's too far from the others.
+5. Press Ctrl-S to save, and Ctrl-Q to quit.
 
-To try it, type `maple` and Enter to open a node. Press `n`, and type `std` and Enter for a group of
-Standard 8x4 modems. Press Enter, type `561`, and press Enter three times to add three neighboring
-channels. Then `ofdm` and Enter is refused as too far away. Ctrl-S saves, and Ctrl-Q quits.
+## The files
+
+The first file describes the *plant*, which is the modem models, the nodes and each node's channels.
+The editor never writes it, but reads it at the start, and again at every save and load. Its
+frequencies are whole kilohertz, and a small one looks like this:
+
+    {
+      "modems": [{"name": "Standard 8x4", "window_khz": 96000, "max_channels": 8}],
+      "nodes": [
+        {"name": "N101", "channels": [{"label": "DS01", "center_khz": 555000, "width_khz": 6000}]}
+      ]
+    }
+
+The second file is the *plan*, which holds the groups. The first save creates it, and it refers to the
+plant by names and labels. The example above saves this, spread over more lines:
+
+    {"nodes": {"N101 Maple Street": [
+      {"name": "BG1", "modem": "Standard 8x4", "channels": ["DS02", "DS03", "DS04"]}
+    ]}}
+
+## The keys
 
 | Where | Keys |
 |-|-|
@@ -27,24 +56,19 @@ channels. Then `ofdm` and Enter is refused as too far away. Ctrl-S saves, and Ct
 | In a box that opened unasked | Ctrl-G closes it, and Escape doesn't. Up, Down, Page Up and Page Down scroll a long one |
 | When a colleague has saved a node that you edited | Ctrl-R replaces their groups with yours |
 
-Each word that you type has to match within a channel's label or within its frequency, as in
-`ds09 603`. A name or a frequency that's typed in full comes first, and then the names that begin with
-what you typed and a space, so `n12` finds N12 Harbor View before N120 Elm.
+## Searching
 
-## Typing ahead
+A search ignores case. Each word that you type has to match within a name or a label, or within a
+channel's frequency, as in `ds09 603`. The matches come in this order:
 
-If `c`, `r`, `m`, `M` or `n` is refused, a box gives the reason. It drops the keys that you typed ahead
-until you press Ctrl-G, as do the boxes that a save or a load opens.
+1. A name or a label that you typed in full comes first.
+2. Next is a channel whose frequency you typed in full in megahertz, with or without `MHz`.
+3. Next is one whose frequency you typed in full in kilohertz, with no unit.
+4. Every other match follows.
 
-A terminal spells many keys as Escape and then `O` or `[`. So if you type `Old Town` straight after
-Escape, or while the editor is busy, it can't be read, and a box stops the keys there too. Type the name
-in lower case, or wait until the screen shows that Escape has worked.
-
-**There's no box if your letters spell a real key.** Escape and `OF` is End, so Escape and `OFDM` is
-taken for End, `D` and `M`, and the keys that follow act on the screen that you meant to leave. That
-goes for `O` or `[` before A, B, C, D, F, H, M, P, Q, R, S or `~`, for `[Z`, and for longer spellings such
-as `[3~`. In an input it also goes for `Oc` and `Od`, which move by a word. Otherwise `Oa` to `Od` and
-`[a` to `[d`, which spell Ctrl or Shift with an arrow, get the box if another letter follows at once.
+Within each of those, the names that begin with what you typed and a space come first, so `n12` finds
+N12 Harbor View before N120 Elm. After that the closer match wins, then the shorter text, and then the
+one that's listed earlier when nothing is typed.
 
 ## Copying a group
 
@@ -54,12 +78,24 @@ that's free there, and otherwise gets a new group's. It's refused if the node la
 or if its channels of those labels don't fit the window. A box then says why, and after Ctrl-G you can
 pick another node or press Escape. A copy is an unsaved edit to the node that gets it.
 
+## Sharing a plan with a colleague
+
+You and a colleague can each run the editor on the same plan file at the same time. Your save writes
+the nodes that you've edited, and keeps what they've saved for the others. You see their work after
+your next save, or after Ctrl-O, which loads the file and drops your unsaved edits.
+
+If you've both changed one node in different ways, your save stops and asks about that node. Ctrl-R
+replaces all of their groups on it with yours, and Ctrl-G cancels the save and keeps your edits. If
+there are several such nodes, it asks about each in turn, and writes nothing until you've answered for
+all of them.
+
 ## When the plant changes
 
 A group is *stranded* if its node, its modem model or one of its channels has gone, or if it has more
 channels than its model allows. It's set aside with its name, model and labels, and rejoins its node
-once the plant or a mend leaves no reason for that. Nothing is saved while any group is stranded or
-too wide. Every screen then says how many there are, and Ctrl-T lists them with their reasons.
+once the plant or a mend leaves no reason for that. A group that has only become too wide for its
+window stays on its node, and is marked. Nothing is saved while any group is stranded or too wide.
+Every screen then says how many there are to mend, and Ctrl-T lists them with their reasons.
 
 | In that list | What it does |
 |-|-|
@@ -72,20 +108,24 @@ too wide. Every screen then says how many there are, and Ctrl-T lists them with 
 
 A mend is an unsaved edit like any other.
 
-## The files
+## Typing ahead
 
-Frequencies are whole kilohertz. A plant file looks like this:
+You can type without waiting for the screen. If `c`, `r`, `m`, `M` or `n` is refused, a box gives the
+reason. It drops the keys that you typed ahead until you press Ctrl-G, as do the boxes that a save or a
+load opens. The dialog for a copy, a rename or a model is then as you left it, for another try or
+Escape. Other refusals, such as a channel's or that of `d`, are a line at the foot of the screen, and
+stop no keys.
 
-    {
-      "modems": [{"name": "Standard 8x4", "window_khz": 96000, "max_channels": 8}],
-      "nodes": [
-        {"name": "N101", "channels": [{"label": "DS01", "center_khz": 555000, "width_khz": 6000}]}
-      ]
-    }
+A terminal spells many keys as Escape and then `O` or `[`. So if you type `Old Town` straight after
+Escape, or while the editor is busy, it can't be read, and a box stops the keys there too. Ctrl-G goes
+back to where you were before that Escape. Type the name in lower case, or wait until the screen shows
+that Escape has worked.
 
-A plan file refers to the plant by names and labels:
-
-    {"nodes": {"N101": [{"name": "BG1", "modem": "Standard 8x4", "channels": ["DS01"]}]}}
+**There's no box if your letters spell a real key.** Escape and `OF` is End, so Escape and `OFDM` is
+taken for End, `D` and `M`, and the keys that follow act on the screen that you meant to leave. That
+goes for `O` or `[` before A, B, C, D, F, H, M, P, Q, R, S or `~`, for `[Z`, and for longer spellings such
+as `[3~`. In an input it also goes for `Oc` and `Od`, which move by a word. Otherwise `Oa` to `Od` and
+`[a` to `[d`, which spell Ctrl or Shift with an arrow, get the box if another letter follows at once.
 
 ## Limits
 
@@ -94,6 +134,14 @@ A plan file refers to the plant by names and labels:
   edited, it drops the groups which that file lacks.
 - Enter does nothing when nothing matches, and opens no box. So after a mistyped name in a dialog, an
   Escape that you typed ahead cancels the dialog, and the later keys act on the screen behind it.
+
+## Running the proofs and the tests
+
+The first command checks the proofs, and the second runs all the tests, including those of the built
+program.
+
+    stet prove --thorough
+    stet test --thorough --scripts
 
 ## What's proved
 
@@ -165,25 +213,29 @@ and that naming a new group, mending or taking in a colleague's groups repeats n
 
 ## What's only tested
 
-- That a good plant file is accepted and a good or mended plan does get saved, that a refusal names
-  the right group, and that the two files on the command line are the ones that are used.
-- Which key does what, including which keys save and load, and which of the open node's groups is
-  edited or copied. What a search offers, the ranking, the highlighting and the rest of the screen.
-- Which characters make a new name blank.
-- Which nodes are offered for a copy, the name that it gets if its own is taken, the reason that's
-  given for a refusal, and that the copy is selected afterward.
-- The rows of the list to mend, their order, their reasons and the counts. Which mend each key makes,
-  that keys in the list change nothing else, and that `n` is refused just when it should be.
-- That the selection stays through a save or a load, that a box says if it has gone or is stranded,
-  and that no everyday key replaces a colleague's groups, or does anything in a box that opened
-  unasked.
-- That a refused copy, rename, change of model or move opens such a box, so that the keys that you
-  typed ahead change no group. That keys which can't be read open one too, and that all of a long box
-  can be read.
-- That the editor remembers the file correctly, and that a save asks about a clash with a colleague.
-  Two editors on one file are compared with a plain model, under random keys, copies, mends and
-  changes to the plant.
-- That the disk keeps what a save wrote. One save is tested against kills, power losses and a failing
-  disk. Two at once are tested against each single disk fault that the simulator has, and with one
-  of them stalled at each of its file operations.
-- The built program, on 2,000 nodes of 158 channels each, and with 8,000 groups to mend.
+The rest is tested, but not proved.
+
+- A good plant file is accepted, and a good or mended plan does get saved. A refusal names the right
+  group. The two files on the command line are the ones that are used.
+- Each key does what this page says, including the keys that save and load. An edit or a copy acts on
+  the group that's selected.
+- A search offers the right choices in the order above, and marks the letters that matched. The rest
+  of the screen shows what it should.
+- A new name counts as blank if it has only spaces and zero-width characters.
+- A copy offers every other node, gets a new group's name if its own is taken, and is selected
+  afterward. A refused copy gives the right reason.
+- The list to mend has the right rows, order, reasons and counts. Each of its keys makes its own mend
+  and changes nothing else, and `n` is refused just when it should be.
+- The selection stays through a save or a load, and a box says if a save has taken it away or stranded
+  it.
+- A refused copy, rename, change of model or move opens a box, and so do keys that can't be read. No
+  everyday key does anything in a box that opened unasked, or replaces a colleague's groups. All of a
+  long box can be read.
+- The editor remembers the file correctly, and a save asks about a clash with a colleague. Two editors
+  on one file are compared with a plain model, under random keys, copies, mends and changes to the
+  plant.
+- The disk keeps what a save wrote. One save is tested against kills, power losses and a failing disk.
+  Two at once are tested against each single disk fault that the simulator has, and with one of them
+  stalled at each of its file operations.
+- The built program runs the example above. It also works on 2,000 nodes of 158 channels each, and with
+  8,000 groups to mend.
